@@ -12,9 +12,9 @@ pub fn share_out(needs: [Need], available: Size) -> List<Int> {
   claim every i in 0..result.size { needs[i].minimum <= result[i] <= needs[i].ideal }
   claim result.sum() <= available
 
-  // A topic only drops off if its minimum doesn't fit after those of the topics ahead of it.
-  claim if result.size < needs.size {
-    needs[..result.size + 1].sum(need => need.minimum) > available
+  // A topic stays just if its minimum fits after those of the topics ahead of it.
+  claim every i in 0..needs.size {
+    (i < result.size) == (needs[..i + 1].sum(need => need.minimum) <= available)
   }
 
   // No minute is left free while a topic that fits could use it.
@@ -55,8 +55,8 @@ pub fn share_out(needs: [Need], available: Size) -> List<Int> {
 fn grant_minimums(needs: [Need], available: Size) -> List<Int> {
   claim result.size <= needs.size and result.sum() <= available
   claim every i in 0..result.size { result[i] == needs[i].minimum }
-  claim if result.size < needs.size {
-    needs[..result.size + 1].sum(need => need.minimum) > available
+  claim every i in 0..needs.size {
+    (i < result.size) == (needs[..i + 1].sum(need => need.minimum) <= available)
   }
 
   var granted = List<Int>(), used = 0

@@ -1,0 +1,160 @@
+// Cuts an agenda into stretches at its pins, and gives each topic that fits a start time.
+import ./sharing { Need, share_out }
+
+// Times here are minutes since midnight.
+pub data Request { need: Need, pin: Int? = none }
+pub data Slot { start: Int, minutes: Int }
+
+pub fn Slot.end(self) -> Int { @start + @minutes }
+
+// `short_by` is how much longer the stretch would have to be for the topic to fit.
+pub type Outcome = timed(Slot) | dropped(short_by: Int)
+
+spec fn go_up_within(pins: [Int?], start: Int, finish: Int) -> Bool {
+  every i in 0..pins.size {
+    if pins[i] is some(pin) {
+      start <= pin < finish and every j in 0..i {
+        if pins[j] is some(earlier) { earlier < pin }
+      }
+    }
+  }
+}
+
+pub fn are_in_order(pins: [Int?], start: Int, finish: Int) -> Bool {
+  claim result == (start < finish and go_up_within(pins, start, finish))
+
+  var earliest = start
+  for at, place in pins {
+    invariant earliest >= start
+    invariant earliest == start or any j in 0..at { pins[j] == earliest - 1 }
+    invariant every j in 0..at {
+      if pins[j] is some(earlier) { earlier < earliest }
+    }
+
+    invariant go_up_within(pins[..at], start, finish)
+
+    pin = place else continue
+    if pin < earliest or pin >= finish { return false }
+    earliest = pin + 1
+  }
+
+  start < finish
+}
+
+// Returns an outcome for each request.
+pub fn plan(requests: [Request], start: Int, finish: Int) -> List<Outcome> {
+  require are_in_order(requests.map(request => request.pin), start, finish)
+  claim result.size == requests.size
+  claim keeps_promises(requests, result, start, finish)
+  claim keeps_what_fits(requests, result, start, finish)
+
+  var outcomes = List<Outcome>(), from = 0
+  while from < requests.size {
+    invariant outcomes.size == from and 0 <= from <= requests.size
+    invariant from == 0 or from == requests.size or requests[from].pin is not none
+    invariant keeps_promises(requests, outcomes, start, closing_time(requests, from, finish))
+    invariant keeps_what_fits(requests, outcomes, start, finish)
+
+    to = next_pinned(requests, from)
+    opens = requests[from].pin else start
+    outcomes.append(plan_stretch(requests[from..to], opens, closing_time(requests, to, finish)))
+    from = to
+  }
+
+  outcomes
+}
+
+// What people rely on when they read these outcomes.
+spec fn keeps_promises(requests: [Request], outcomes: [Outcome], start: Int, finish: Int) -> Bool {
+  every i in 0..outcomes.size {
+    if outcomes[i] is :timed(slot) {
+      Request { need, pin } = requests[i]
+      has_its_time = need.minimum <= slot.minutes <= need.ideal
+      is_inside_hours = start <= slot.start and slot.start + slot.minutes <= finish
+      is_after_the_others = every j in 0..i {
+        if outcomes[j] is :timed(earlier) { earlier.start + earlier.minutes <= slot.start }
+      }
+
+      // A topic with no pin follows straight on, so it never stays if the one ahead has dropped
+      // off.
+      starts_on_time = match pin {
+        some(minute) => slot.start == minute
+        none => if i == 0 {
+          slot.start == start
+        } else {
+          outcomes[i - 1] is :timed(ahead) and slot.start == ahead.start + ahead.minutes
+        }
+      }
+
+      has_its_time and is_inside_hours and is_after_the_others and starts_on_time
+    } else {
+      true
+    }
+  }
+}
+
+// A topic stays just if its minimum, and those ahead of it in its stretch, fit in that stretch.
+spec fn keeps_what_fits(requests: [Request], outcomes: [Outcome], start: Int, finish: Int) -> Bool {
+  every from in 0..outcomes.size {
+    every to in from + 1..=requests.size {
+      if is_stretch(requests, from, to) {
+        length = (requests.get(to)?.pin else finish) - (requests[from].pin else start)
+        to <= outcomes.size and every i in from..to {
+          (outcomes[i] is :timed(_)) == (minimums(requests[from..to], i - from + 1) <= length)
+        }
+      }
+    }
+  }
+}
+
+spec fn is_stretch(requests: [Request], from: Int, to: Int) -> Bool {
+  (from == 0 or requests[from].pin is not none)
+    and (to == requests.size or requests[to].pin is not none)
+    and every i in from + 1..to { requests[i].pin is none }
+}
+
+spec fn minimums(requests: [Request], count: Int) -> Int {
+  requests.map(request => request.need)[..count].sum(need => need.minimum)
+}
+
+// Returns the position of the first pinned topic after `from`, or else the agenda's end.
+fn next_pinned(requests: [Request], from: Int) -> Int {
+  require 0 <= from < requests.size
+  claim from < result <= requests.size
+  claim result == requests.size or requests[result].pin is not none
+  claim every i in from + 1..result { requests[i].pin is none }
+
+  for at in from + 1..requests.size {
+    if requests[at].pin is not none { return at }
+  }
+
+  requests.size
+}
+
+// When the stretch that comes before this position has to end.
+fn closing_time(requests: [Request], position: Int, finish: Int) -> Int {
+  requests.get(position)?.pin else finish
+}
+
+fn plan_stretch(requests: [Request], opens: Int, closes: Int) -> List<Outcome> {
+  require opens <= closes
+  proved require every i in 0..requests.size {
+    requests[i].pin is none or (i == 0 and requests[i].pin == opens)
+  }
+
+  claim result.size == requests.size
+  claim keeps_promises(requests, result, opens, closes)
+  claim every i in 0..result.size {
+    (result[i] is :timed(_)) == (minimums(requests, i + 1) <= closes - opens)
+  }
+
+  needs = requests.map(request => request.need)
+  shares = share_out(needs, closes - opens)
+  List.filled_by(needs.size, i => {
+    if i < shares.size {
+      Outcome.timed(Slot { start: opens + shares[..i].sum(), minutes: shares[i] })
+    } else {
+      :dropped(needs[..i + 1].sum(need => need.minimum) - (closes - opens))
+    }
+  })
+}
