@@ -18,7 +18,11 @@ import ./routes
 import ./state { database }
 
 // Only these functions can look inside a saved meeting.
-claim never uses private_rows.read_as except [access.meeting]
+claim never uses private_rows.read_as except [
+  access.meeting,
+  state.State.rules,
+  state.State.invariants,
+]
 
 fn main() {
   system.private_file_modes()  // so that this machine's other users can't read what it saves

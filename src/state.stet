@@ -4,18 +4,35 @@ import server/members
 import server/private_rows { Private }
 import server/saved_state
 import server/store
-import ../share/details { MeetingDetails }
+import ../share/details { MeetingDetails, Pin, TopicDetails }
+import ../share/timetable
 import ./roles { Role }
+import ./rules
 
 // A form shows the message that follows each `where`.
 pub type UserName = Text
   where not it.is_blank() and it.char_count() <= 100, "Enter a name of up to 100 characters."
+
+// A topic holds just what its owner decides. Its place and its pin are the chair's, so they're in
+// the meeting.
+pub data Topic { owner_id: Text, details: TopicDetails }
+
+pub data Place { topic_id: Text, pin: Pin? = none }
 
 pub data Meeting {
   chair_id: Text,
   details: MeetingDetails,
   zone: Text,  // The times in `details` are on this zone's clocks.
   starts_at: Moment,
+
+  // The topics as the chair last arranged them. Those added since come after these, and one that
+  // has been removed since is passed over.
+  order: List<Place> = [],
+} where has_pins_in_order(order, details)
+
+pub fn has_pins_in_order(order: [Place], details: MeetingDetails) -> Bool {
+  pins = order.map(place => place.pin?.minute())
+  timetable.are_in_order(pins, details.start_minute(), details.finish_minute())
 }
 
 pub fn Meeting.is_over(self, now: Moment) -> Bool { now >= @starts_at + 1m * @details.minutes() }
@@ -34,6 +51,9 @@ pub type State {
   // By user id. Show these to others, and not email addresses.
   pub names: store.Table<Text, UserName> = store.Table(),
   pub meetings: store.Table<Text, Private<Meeting>> = store.Table(),  // by id
+
+  // By meeting id and topic id. A later topic's id sorts after an earlier one's.
+  pub topics: store.Table<(Text, Text), Private<Topic>> = store.Table(),
 
   // By meeting id and user id.
   pub seats: store.Table<(Text, Text), Seat, store.InMemory, SeatIndexes> = store.Table(),
@@ -63,12 +83,88 @@ pub State is saved_state.Stored {
   // nothing is saved. To add a rule, copy one of these, and test it in state.tests.
   fn rules(before: State, after: State, edit tx: saved_state.Tx) {
     // A new table won't compile until it's listed here. Give it a rule, or write `name: _`.
-    State { names, meetings: _, seats: _ } = after
+    State { names, meetings, topics, seats } = after
 
     only_own_name = names.all_changes(before.names, (member_id, _, _) => member_id == tx.user_id)
     tx.guard_rule(
       "only staff can set someone else's name",
       only_own_name or tx.role >= Role.staff.rank(),
     )
+
+    only_owners = topics.all_changes(
+      before.topics,
+      (_, was, saved) => rules.is_written_by_owner(was, saved, tx.user_id),
+    )
+    kept_owners = tx.keeps_rule("only its owner adds a topic or changes its minutes", only_owners)
+    proved require kept_owners
+
+    only_attendees =
+      topics.all_changes(before.topics, (key, _, _) => before.seats.has((key.0, tx.user_id)))
+    kept_attendees = tx.keeps_rule("only the people in a meeting touch its topics", only_attendees)
+    proved require kept_attendees
+
+    fair_removals = topics.all_changes(before.topics, (key, was, saved) => {
+      saved is not none
+        or rules.is_owner(was, tx.user_id)
+        or rules.is_chair(before, key.0, tx.user_id)
+    })
+
+    kept_removals = tx.keeps_rule("only its owner or the chair removes a topic", fair_removals)
+    proved require kept_removals
+
+    only_chairs = meetings.all_changes(before.meetings, (id, was, _) => {
+      if was is none {
+        rules.is_chair(after, id, tx.user_id)
+      } else {
+        rules.is_chair(before, id, tx.user_id)
+      }
+    })
+
+    kept_chairs =
+      tx.keeps_rule("only the chair changes the order, the pins or the hours", only_chairs)
+    proved require kept_chairs
+
+    own_seats = seats.all_changes(before.seats, (key, _, _) => {
+      key.1 == tx.user_id or rules.is_chair(before, key.0, tx.user_id)
+    })
+
+    kept_seats = tx.keeps_rule("only the chair adds or removes someone else", own_seats)
+    proved require kept_seats
+
+    past_is_fixed = topics.all_changes(
+      before.topics,
+      (key, _, _) => not rules.is_over(after, key.0, tx.now),
+    )
+      and meetings.all_changes(before.meetings, (id, was, saved) => {
+        not rules.is_over(after, id, tx.now) or rules.has_same_plan(was, saved)
+      })
+
+    kept_past = tx.keeps_rule("the agenda of a meeting that's over stays as it was", past_is_fixed)
+    proved require kept_past
+  }
+
+  fn invariants(before: State, after: State, edit checks: saved_state.Checks) {
+    State { meetings, topics, seats, .. } = after
+
+    has_chair = meetings.all_changes(
+      before.meetings,
+      (id, _, _) => rules.is_chair_seated(after, id),
+    )
+      and seats.all_changes(
+        before.seats,
+        (key, _, saved) => saved is not none or rules.is_chair_seated(after, key.0),
+      )
+    checks.guard_rule("the chair is always in the meeting", has_chair)
+
+    no_strays = topics.all_changes(
+      before.topics,
+      (key, _, saved) => saved is none or meetings.has(key.0),
+    )
+      and seats.all_changes(before.seats, (key, _, saved) => saved is none or meetings.has(key.0))
+      and meetings.all_changes(before.meetings, (id, _, saved) => {
+        saved is not none or (topics.count_under(id) == 0 and seats.count_under(id) == 0)
+      })
+
+    checks.guard_rule("every topic and seat belongs to a meeting", no_strays)
   }
 }

@@ -1,17 +1,112 @@
 // These tests break each rule in `State.rules` on purpose. The mutations never do, so nothing else
-// would notice if a rule were weakened or removed. The same works for a rule that you add.
+// would notice if a rule were weakened or removed.
+import ../share/sharing { need }
+import ./meetings { tomorrow }
 
-// Returns whether the rules let `user_id` make this edit.
-fn is_allowed(user_id: Str, role: Int = 0, make_edit: fn(edit State)) -> Bool {
-  before = State {}
-  var after = copy before, tx = saved_state.fake_tx(user_id, Moment.epoch(), role)
+// Ann chairs meeting "m", which lasts the first hour of 1970. Bo and Cy are in it, and Bo has a
+// topic.
+fn sample() -> State {
+  var db = State {}
+  put_meeting(edit db, "m", chaired_by("ann"))
+  for person in ["ann", "bo", "cy"] { seat(edit db, "m", person) }
+  put_topic(edit db, "budget", "bo")
+  db
+}
+
+fn chaired_by(chair_id: Str) -> Meeting {
+  Meeting { chair_id, details: tomorrow("Review"), zone: "UTC", starts_at: Moment.epoch() }
+}
+
+fn put_meeting(edit db: State, id: Str, meeting: Meeting) {
+  db.meetings.put(id, Private(id, meeting))
+}
+
+fn seat(edit db: State, meeting_id: Str, person: Str) {
+  db.seats.put((meeting_id, person), Seat { since: Moment.epoch() })
+}
+
+fn put_topic(edit db: State, id: Str, owner_id: Str, ideal: Int = 10) {
+  details = TopicDetails { title: "A topic", note: "", need: need(5, ideal) }
+  db.topics.put(("m", id), Private("m", Topic { owner_id, details }))
+}
+
+fn reorder(edit db: State) {
+  put_meeting(edit db, "m", Meeting { ..chaired_by("ann"), order: [Place { topic_id: "budget" }] })
+}
+
+// Returns whether the rules let `user_id` make this edit, `elapsed` after the meeting started.
+fn is_allowed(
+  user_id: Str,
+  role: Int = 0,
+  elapsed: Duration = 0s,
+  make_edit: fn(edit State),
+) -> Bool {
+  before = sample()
+  var after = copy before, tx = saved_state.fake_tx(user_id, Moment.epoch() + elapsed, role)
   make_edit(edit after)
   saved_state.run_rules(before, after, edit tx)
-  tx.broken_rule is none  // It's an Error, whose text() is the rule's message, or else its name.
+  tx.broken_rule is none
 }
 
 test "only staff can set someone else's name" {
-  expect is_allowed("ann", current => current.names.put("ann", "Ann"))
-  expect not is_allowed("bo", current => current.names.put("ann", "Ann"))
-  expect is_allowed("bo", Role.staff.rank(), current => current.names.put("ann", "Ann"))
+  expect is_allowed("ann", db => db.names.put("ann", "Ann"))
+  expect not is_allowed("bo", db => db.names.put("ann", "Ann"))
+  expect is_allowed("bo", role: Role.staff.rank(), db => db.names.put("ann", "Ann"))
+}
+
+test "only its owner changes a topic, and not even the chair or an admin can take it over" {
+  expect is_allowed("bo", db => put_topic(edit db, "budget", "bo", ideal: 20))
+  other = each("ann", "cy")
+  expect not is_allowed(
+    other,
+    role: Role.admin.rank(),
+    db => put_topic(edit db, "budget", "bo", ideal: 20),
+  )
+  expect not is_allowed(other, db => put_topic(edit db, "budget", other))
+  expect not is_allowed("bo", db => put_topic(edit db, "budget", other))
+}
+
+test "only the people in a meeting add topics, each in their own name" {
+  expect is_allowed("cy", db => put_topic(edit db, "new", "cy"))
+  expect not is_allowed("ann", db => put_topic(edit db, "new", "cy"))
+  expect not is_allowed("di", db => put_topic(edit db, "new", "di"))
+}
+
+test "only its owner or the chair removes a topic" {
+  expect is_allowed(each("ann", "bo"), db => db.topics.remove(("m", "budget")))
+  expect not is_allowed("cy", db => db.topics.remove(("m", "budget")))
+}
+
+test "only the chair changes the order or the hours, or hands over the chair" {
+  expect is_allowed("ann", reorder) and not is_allowed("bo", reorder)
+  longer = Meeting { ..chaired_by("ann"), details: tomorrow("Review", finish: "12:00") }
+  for changed in [longer, chaired_by("bo")] {
+    expect is_allowed("ann", db => put_meeting(edit db, "m", changed))
+    expect not is_allowed("bo", db => put_meeting(edit db, "m", changed))
+  }
+}
+
+test "only the chair adds or removes someone else" {
+  expect is_allowed(each("ann", "di"), db => seat(edit db, "m", "di"))
+  expect not is_allowed("bo", db => seat(edit db, "m", "di"))
+  expect is_allowed(each("ann", "cy"), db => db.seats.remove(("m", "cy")))
+  expect not is_allowed("bo", db => db.seats.remove(("m", "cy")))
+}
+
+test "the agenda of a meeting that's over stays as it was" {
+  for (elapsed, is_open) in [(59m, true), (1h, false)] {
+    expect is_allowed("ann", elapsed: elapsed, reorder) == is_open
+    expect is_allowed("bo", elapsed: elapsed, db => put_topic(edit db, "new", "bo")) == is_open
+    expect is_allowed("bo", elapsed: elapsed, db => db.topics.remove(("m", "budget"))) == is_open
+  }
+}
+
+test "the chair is always in the meeting" {
+  expect not is_allowed("ann", db => db.seats.remove(("m", "ann")))
+  expect not is_allowed("ann", db => put_meeting(edit db, "m", chaired_by("di")))
+}
+
+test "every topic and seat belongs to a meeting" {
+  expect not is_allowed("ann", db => db.meetings.remove("m"))
+  expect not is_allowed("ann", db => seat(edit db, "other", "ann"))
 }

@@ -1,0 +1,34 @@
+// The questions that `State.rules` asks about a change. They can look inside anyone's rows, so the
+// claim in main.stet keeps queries and mutations from calling them.
+import server/private_rows { Private }
+import ./state { Meeting, State, Topic }
+
+pub fn is_owner(topic: Private<Topic>?, user_id: Str) -> Bool { opened(topic)?.owner_id == user_id }
+
+// A topic that's saved has to be the user's, and so does any that it replaces.
+pub fn is_written_by_owner(was: Private<Topic>?, saved: Private<Topic>?, user_id: Str) -> Bool {
+  saved is none or (is_owner(saved, user_id) and (was is none or is_owner(was, user_id)))
+}
+
+pub fn is_chair(db: State, meeting_id: Str, user_id: Str) -> Bool {
+  opened(db.meetings.get(meeting_id))?.chair_id == user_id
+}
+
+pub fn is_over(db: State, meeting_id: Str, now: Moment) -> Bool {
+  opened(db.meetings.get(meeting_id)) is some(meeting) and meeting.is_over(now)
+}
+
+pub fn has_same_plan(was: Private<Meeting>?, saved: Private<Meeting>?) -> Bool {
+  (some(earlier), some(later)) = (opened(was), opened(saved)) else return false
+  earlier.order == later.order and earlier.details == later.details
+}
+
+pub fn is_chair_seated(db: State, meeting_id: Str) -> Bool {
+  meeting = opened(db.meetings.get(meeting_id)) else return true
+  db.seats.has((meeting_id, meeting.chair_id))
+}
+
+fn opened<T: Owned + Copy>(row: Private<T>?) -> T? {
+  stored = try row
+  stored.read(private_rows.read_as(stored.owner))
+}
