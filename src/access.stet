@@ -21,3 +21,5 @@ pub fn meeting(db: State, user: User, id: Str) -> Meeting {
 pub fn meeting_ids(db: State, user: User) -> List<Text> {
   db.seats.all_with_key(it => it.person, user.id).keys().map(((meeting_id, _)) => meeting_id)
 }
+
+pub fn is_chair(user: User, saved: Meeting) -> Bool { saved.chair_id == user.id }

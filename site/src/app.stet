@@ -1,10 +1,13 @@
 // The page. Each screen is a view with an address. To add one, write it in a file of its own and
 // import that file here.
 import calls { CallError }
+import icons { Icon }
 import site
-import ./layout { Layout }
 import ./account_screen
 import ./home_screen
+import ./layout { Layout }
+import ./meeting_forms
+import ./meeting_screen
 import ./people_screen
 import ./reset_screens
 import ./sign_in { SignInForm }
@@ -17,9 +20,24 @@ const config = site.Config {}
 view ErrorPage(error: CallError) at else in Layout {
   // If a session has just ended, the layout is already offering a sign-in.
   if error.kind is :signed_out and not Server.session_ended {
-    <SignInForm/>
+    <Welcome/>
   } else {
-    <h1>{error.message}</h1>
-    <a href="/">"Go to your meetings"</a>
+    <main class="flow narrow">
+      <h1>{error.message}</h1>
+      <a href="/">"Go to your meetings"</a>
+    </main>
   }
+}
+
+view Welcome() {
+  <main class="welcome">
+    <div class="stack">
+      <p class="wordmark"><Icon name={icons.chart_no_axes_gantt}/>"Agenda That Fits"</p>
+      <p class="slogan">"Finish on time, and give every topic its share."</p>
+      <p class="muted">
+        "Everyone says the least and the most time that their topic needs. The chair sets the order and pins the visitors' times, and the minutes are shared out for you."
+      </p>
+    </div>
+    <SignInForm/>
+  </main>
 }

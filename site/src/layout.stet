@@ -1,4 +1,10 @@
 // What the screens share.
+import avatar { Avatar }
+import icons { Icon }
+import router
+import widgets/dialog
+import widgets/toasts
+import ../../src/account
 import ./sign_in { SignInAgain }
 
 // Goes around every screen.
@@ -8,12 +14,51 @@ pub view Layout(children: view()) {
 
   // Put any header in here too. An invisible screen keeps its typing and its scroll position.
   <div class.signed-out={Server.session_ended}>
-    <main class="flow narrow">children()</main>
+    children()
+    <dialog.ConfirmDialog/>
+    <toasts.ToastList/>
   </div>
 
   // The last title wins, and the screen's may be private.
   if Server.session_ended { <title>"Sign in again"</title> }
 }
+
+// Goes around the screens that need an account.
+pub view Shell(children: view()) in Layout {
+  live name = await Server.account.my_name()
+  live is_staff = await Server.account.is_staff()
+
+  task live { await Server.follow_changes() }
+
+  <div class="shell">
+    <header>
+      <a class="brand" href="/"><Icon name={icons.chart_no_axes_gantt}/>"Agenda That Fits"</a>
+      <nav>
+        <a href="/" aria-current={if router.segments().is_empty() { "page" }}>
+          <Icon name={icons.calendar_days}/>"Meetings"
+        </a>
+        if @is_staff {
+          <a href="/people" aria-current={if router.segments() == ["people"] { "page" }}>
+            <Icon name={icons.users}/>"People"
+          </a>
+        }
+        <a href="/account" aria-current={if router.segments() == ["account"] { "page" }}>
+          <Icon name={icons.circle_user}/>"Account"
+        </a>
+      </nav>
+      <div class="row screen-only">
+        <Avatar name={@name} class="wide-only"/>
+        <span class="wide-only">{@name}</span>
+        // This waits for unfinished saves itself, and holds even if the tab is closed meanwhile.
+        <button class="ghost" on.click={Server.sign_out("/")}>"Sign out"</button>
+      </div>
+    </header>
+    children()
+  </div>
+}
+
+// Goes around the screens that a visitor may see.
+pub view Narrow(children: view()) in Layout { <main class="flow narrow">children()</main> }
 
 // An input and its label. If what's typed is refused, Stet puts the reason after the label, inside
 // the div.

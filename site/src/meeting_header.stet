@@ -1,0 +1,30 @@
+// What a meeting is, and when and where.
+import icons { Icon }
+import locale
+import ../../share/agenda { Agenda }
+import ./times { span_text }
+
+pub view MeetingHeader(agenda: Agenda) {
+  live details = agenda.details
+
+  <header>
+    <hgroup>
+      <h1>{@details.title}</h1>
+      <p class="facts">
+        <span><Icon name={icons.calendar}/>{locale.date(@details.date, :full)}</span>
+        <span>
+          <Icon name={icons.clock}/>{span_text(@details.start_minute(), @details.finish_minute())}
+        </span>
+        if not @details.location.is_blank() {
+          <span><Icon name={icons.map_pin}/>{@details.location}</span>
+        }
+        <span><Icon name={icons.gavel}/>"Chaired by {agenda.chair}"</span>
+      </p>
+    </hgroup>
+  </header>
+  if locale.utc_offset(agenda.starts_at) != locale.utc_offset(agenda.starts_at, agenda.zone) {
+    <p class="alert" id="zone">
+      "These times are in the {agenda.zone} time zone. Where you are, it starts on {locale.date_time(agenda.starts_at)}."
+    </p>
+  }
+}
