@@ -1,6 +1,8 @@
 // A meeting as the people in it are shown it.
 import ./details { MeetingDetails }
 
+pub data Attendee { key id: Text, name: Text, is_chair: Bool, is_me: Bool }
+
 pub data Agenda {
   key id: Text,
   details: MeetingDetails,
@@ -8,6 +10,8 @@ pub data Agenda {
   starts_at: Moment,
   chair: Text,
   is_chair: Bool,
+  invitation_code: Text?,  // Only the chair gets this.
+  attendees: List<Attendee>,
 }
 
 pub type Stage = upcoming | under_way | over

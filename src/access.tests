@@ -1,19 +1,24 @@
 import server/access_test { Customer }
-import server/scenarios { anonymous }
+import server/scenarios { TestClient, anonymous }
 import server/two_worlds
 import ./account { joined, signed_in }
+import ./agendas
+import ./invitations
 import ./main { play }
 import ./meetings { tomorrow }
 import ./people { invited }
 
 // This fails if a user can see or change what's another's, or use what's only for staff. It finds
-// each export by itself, so keep it when you replace the example. If the app is meant to share
-// something, list that here.
+// each export by itself, so only what the app is meant to share is listed here.
 test "each route keeps users apart" with scenarios {
   set_time_limit(5m)
   access_test.run(play, set_up_users, [
     :shared("/_calls/account/join"),
     :shared("/_calls/reset/*"),
+
+    // A link works for whoever has it. invitations.tests shows that nothing else does.
+    :shared("/_calls/invitations/show"),
+    :shared("/_calls/invitations/accept"),
   ])
 }
 
@@ -46,12 +51,22 @@ fn set_up_users(name: Str) -> Customer {
   expect signed_out.post("/_calls/sign_out", "").status() == 204
   ((clerk, _), (leaver, leaver_id)) =
     (invited("clerk-{name}", :staff), invited("left-{name}", :staff))
-  _ = user.send(Server.meetings.create("UTC", tomorrow("Review by {name}")))
+  colleague = joined("with-{name}")
+  hold_meeting(name, user, [copy colleague, copy leaver])
   Customer {
-    people: [user],
+    people: [user, colleague],
     staff: [copy admin, copy clerk],  // They may see every user's data.
     staff_only: ["/_calls/people/*"],
     refused: [(signed_out, "/_calls/account/my_name"), (clerk, only_for_admins)],
     leavers: [(leaver, admin.new_call(Server.people.set_disabled(leaver_id, true)))],
+  }
+}
+
+fn hold_meeting(name: Str, chair: TestClient, colleagues: [TestClient]) {
+  id = chair.send(Server.meetings.create("UTC", tomorrow("Review by {name}")))
+  code = chair.send(Server.agendas.get(id)).invitation_code else panic("the chair has the link")
+  for colleague in colleagues {
+    _ = colleague.send(Server.invitations.show(id, code))
+    colleague.send(Server.invitations.accept(id, code))
   }
 }

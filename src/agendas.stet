@@ -1,20 +1,36 @@
 // What the people in a meeting see of it.
+import unicode
 import server/backend { User }
-import ../share/agenda { Agenda }
+import ../share/agenda { Agenda, Attendee }
 import ./access
 import ./account { name_of }
-import ./state { State }
+import ./state { Meeting, State }
 
 export query get(user: User, db: State, id: Text) -> Agenda { agenda_for(db, user, id) }
 
 pub fn agenda_for(db: State, user: User, id: Str) -> Agenda {
   meeting = access.meeting(db, user, id)
+  is_chair = access.is_chair(user, meeting)
   Agenda {
     id,
     details: meeting.details,
     zone: meeting.zone,
     starts_at: meeting.starts_at,
     chair: name_of(db, meeting.chair_id),
-    is_chair: access.is_chair(user, meeting),
+    is_chair,
+    invitation_code: if is_chair { some(meeting.invitation_code) } else { none },
+    attendees: attendees_of(db, user, id, meeting),
   }
+}
+
+// The chair comes first, and then the others by name.
+fn attendees_of(db: State, user: User, id: Str, meeting: Meeting) -> List<Attendee> {
+  attendees = access.attendee_ids(db, user, id).map(person => Attendee {
+    id: person,
+    name: name_of(db, person),
+    is_chair: person == meeting.chair_id,
+    is_me: person == user.id,
+  })
+
+  attendees.sorted_by(person => (not person.is_chair, unicode.name_key(person.name)))
 }

@@ -20,6 +20,7 @@ import ./state { database }
 // Only these functions can look inside a saved meeting.
 claim never uses private_rows.read_as except [
   access.meeting,
+  access.invitation,
   state.State.rules,
   state.State.invariants,
 ]

@@ -29,7 +29,7 @@ export mutation create(
   details: MeetingDetails,
 ) -> Text {
   starts_at = zones.start_of(details, zone)
-  meeting = Meeting { chair_id: user.id, details, zone, starts_at }
+  meeting = Meeting { chair_id: user.id, details, zone, starts_at, invitation_code: tx.new_id() }
   check_still_to_finish(meeting, tx.now)
 
   id = tx.new_id()

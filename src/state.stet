@@ -24,6 +24,7 @@ pub data Meeting {
   details: MeetingDetails,
   zone: Text,  // The times in `details` are on this zone's clocks.
   starts_at: Moment,
+  invitation_code: Text,
 
   // The topics as the chair last arranged them. Those added since come after these, and one that
   // has been removed since is passed over.

@@ -14,7 +14,13 @@ fn sample() -> State {
 }
 
 fn chaired_by(chair_id: Str) -> Meeting {
-  Meeting { chair_id, details: tomorrow("Review"), zone: "UTC", starts_at: Moment.epoch() }
+  Meeting {
+    chair_id,
+    details: tomorrow("Review"),
+    zone: "UTC",
+    starts_at: Moment.epoch(),
+    invitation_code: "code",
+  }
 }
 
 fn put_meeting(edit db: State, id: Str, meeting: Meeting) {

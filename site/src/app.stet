@@ -5,6 +5,7 @@ import icons { Icon }
 import site
 import ./account_screen
 import ./home_screen
+import ./join_screen
 import ./layout { Layout }
 import ./meeting_forms
 import ./meeting_screen

@@ -1,5 +1,6 @@
 // One meeting, with its agenda.
 import ../../src/agendas
+import ./attendee_list { AttendeeList }
 import ./layout { Shell }
 import ./meeting_header { MeetingHeader }
 
@@ -9,5 +10,8 @@ view MeetingScreen(id: Text) at "/meetings/{id}" in Shell {
   <title>{@agenda.details.title}</title>
   <main class="flow">
     <MeetingHeader agenda={@agenda}/>
+    <div class="board">
+      <aside class="stack"><AttendeeList agenda={@agenda}/></aside>
+    </div>
   </main>
 }
