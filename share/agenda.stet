@@ -1,7 +1,17 @@
 // A meeting as the people in it are shown it.
-import ./details { MeetingDetails }
+import ./details { MeetingDetails, Pin, TopicDetails }
+import ./timetable { Outcome, Request, Slot }
 
 pub data Attendee { key id: Text, name: Text, is_chair: Bool, is_me: Bool }
+
+pub data AgendaTopic {
+  key id: Text,
+  details: TopicDetails,
+  pin: Pin?,
+  owner: Text,
+  is_mine: Bool,
+  may_remove: Bool,
+}
 
 pub data Agenda {
   key id: Text,
@@ -12,6 +22,7 @@ pub data Agenda {
   is_chair: Bool,
   invitation_code: Text?,  // Only the chair gets this.
   attendees: List<Attendee>,
+  topics: List<AgendaTopic>,
 }
 
 pub type Stage = upcoming | under_way | over
@@ -19,4 +30,33 @@ pub type Stage = upcoming | under_way | over
 pub fn Agenda.stage(self, now: Moment) -> Stage {
   if now < @starts_at { return :upcoming }
   if now < @starts_at + 1m * @details.minutes() { :under_way } else { :over }
+}
+
+// ## Times
+// These are never saved. The server and the page both work them out, so they can't be out of date.
+
+// `free_before` is what a pinned topic's previous stretch leaves unused, and 0 for any other topic.
+pub data Line { topic: AgendaTopic, outcome: Outcome, free_before: Int }
+
+pub fn Line.slot(self) -> Slot? {
+  if @outcome is :timed(slot) { slot } else { none }
+}
+
+pub fn Agenda.lines(self) -> List<Line> {
+  requests = @topics.map(topic => Request { need: topic.details.need, pin: topic.pin?.minute() })
+  outcomes = timetable.plan(requests, @details.start_minute(), @details.finish_minute())
+
+  var lines = List<Line>(), clock = @details.start_minute()
+  for i, topic in @topics {
+    opens = topic.pin?.minute() else clock
+    line = Line { topic, outcome: outcomes[i], free_before: opens - clock }
+    clock = line.slot()?.end() else opens
+    lines.push(line)
+  }
+
+  lines
+}
+
+pub fn Agenda.free_minutes(self) -> Int {
+  @details.minutes() - @lines().sum(line => line.slot()?.minutes else 0)
 }

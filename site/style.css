@@ -5,6 +5,7 @@
 
 :root {
   --radius: 0.6rem;
+  --hatching: repeating-linear-gradient(135deg, transparent 0 6px, var(--muted) 6px 12px);
   --font-heading: "Iowan Old Style", Charter, Georgia, serif;
 }
 

@@ -2,21 +2,33 @@
 // test the user themselves.
 import calls
 import server/backend { User }
-import server/private_rows
+import server/private_rows { Reader }
 import ../share/details { MeetingDetails }
-import ./state { Meeting, State }
+import ./state { Meeting, State, Topic }
 
 // A stranger gets the same answer as for a meeting that doesn't exist.
+const no_such_meeting = "That meeting has been deleted, or you aren't in it."
+
+// Only the people in a meeting can look inside its rows.
+pub fn reader(db: State, user: User, id: Str) -> Reader {
+  claim succeeds == db.seats.has((id, user.id))
+  claim if succeeds { result.owner == id }
+
+  if not is_in(db, user, id) { fail calls.not_found(no_such_meeting) }
+  private_rows.read_as(id)
+}
+
+// ## Meetings
+
 pub fn meeting(db: State, user: User, id: Str) -> Meeting {
-  claim if succeeds { db.seats.has((id, user.id)) }
+  stored = db.meetings.get(id) else fail calls.not_found(no_such_meeting)
+  stored.read(reader(db, user, id)) else panic("a meeting owns its row")
+}
 
-  if is_in(db, user, id)
-      and db.meetings.get(id) is some(stored)
-      and stored.read(private_rows.read_as(id)) is some(found) {
-    return found
+pub fn check_open(saved: Meeting, now: Moment) {
+  if saved.is_over(now) {
+    fail calls.forbidden("This meeting is over, so its agenda can't be changed.")
   }
-
-  fail calls.not_found("That meeting has been deleted, or you aren't in it.")
 }
 
 pub fn meeting_ids(db: State, user: User) -> List<Text> {
@@ -35,6 +47,10 @@ pub fn chaired_meeting(db: State, user: User, id: Str) -> Meeting {
 
 // Returns all that a link shares, which is the meeting's details, its zone and its chair's id.
 pub fn invitation(db: State, id: Str, code: Str) -> (MeetingDetails, Text, Text) {
+  claim succeeds
+    == (db.meetings.get(id) is some(row)
+      and row.read(private_rows.read_as(id))?.invitation_code == code)
+
   if db.meetings.get(id) is some(stored)
       and stored.read(private_rows.read_as(id)) is some(found)
       and found.invitation_code == code {
@@ -47,4 +63,53 @@ pub fn invitation(db: State, id: Str, code: Str) -> (MeetingDetails, Text, Text)
 pub fn attendee_ids(db: State, user: User, id: Str) -> List<Text> {
   if not is_in(db, user, id) { return [] }
   db.seats.all().under(id).keys().map(((_, person)) => person)
+}
+
+// ## Topics
+
+pub type TopicAction = update | remove
+
+// The first row that matches wins.
+table topic_rules(action: TopicAction, is_owner: Bool, is_chairing: Bool) -> Str? {
+  _       | true  | _    => none
+  :update | false | _    => "Only a topic's owner can change it."
+  :remove | false | true => none
+  :remove | false | _    => "Only its owner or the chair can remove a topic."
+}
+
+// Returns why the user may not do this, or none if they may. The agenda asks this too, so the page
+// offers only what the server would allow.
+pub fn topic_refusal(user: User, its_meeting: Meeting, saved: Topic, action: TopicAction) -> Str? {
+  topic_rules(action, is_owner: saved.owner_id == user.id, is_chairing: is_chair(user, its_meeting))
+}
+
+pub fn topic(
+  db: State,
+  user: User,
+  id: Str,
+  topic_id: Str,
+  action: TopicAction,
+  now: Moment,
+) -> Topic {
+  its_meeting = meeting(db, user, id)
+  check_open(its_meeting, now)
+  stored = db.topics.get((id, topic_id)) else fail calls.not_found("That topic has been removed.")
+  saved = stored.read(reader(db, user, id)) else panic("a meeting owns its topics")
+  if topic_refusal(user, its_meeting, saved, action) is some(reason) {
+    fail calls.forbidden(reason)
+  }
+
+  saved
+}
+
+// A meeting's topics by their ids, in the order that they were added.
+pub fn topics(db: State, user: User, id: Str) -> Map<Text, Topic> {
+  attendee = reader(db, user, id)
+  var found = Map<Text, Topic>()
+  for row in db.topics.all().under(id) {
+    stored = row.value()
+    found[row.key().1] = stored.read(attendee) else panic("a meeting owns its topics")
+  }
+
+  found
 }

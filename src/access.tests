@@ -1,3 +1,4 @@
+import calls { Edit, Seen }
 import server/access_test { Customer }
 import server/scenarios { TestClient, anonymous }
 import server/two_worlds
@@ -7,6 +8,8 @@ import ./invitations
 import ./main { play }
 import ./meetings { tomorrow }
 import ./people { invited }
+import ./scenes
+import ./topics
 
 // This fails if a user can see or change what's another's, or use what's only for staff. It finds
 // each export by itself, so only what the app is meant to share is listed here.
@@ -69,4 +72,12 @@ fn hold_meeting(name: Str, chair: TestClient, colleagues: [TestClient]) {
     _ = colleague.send(Server.invitations.show(id, code))
     colleague.send(Server.invitations.accept(id, code))
   }
+
+  details = scenes.topic("Budget of {name}", 10, 20)
+  (kept, spare) =
+    (chair.send(Server.topics.add(id, details)), chair.send(Server.topics.add(id, details)))
+  _ = chair.send(
+    Server.topics.update(id, kept, Edit.of(details, scenes.topic("Costs of {name}", 5, 20)))
+  )
+  chair.send(Server.topics.remove(id, spare, Seen.of(details)))
 }

@@ -1,7 +1,7 @@
 // What the people in a meeting see of it.
 import unicode
 import server/backend { User }
-import ../share/agenda { Agenda, Attendee }
+import ../share/agenda { Agenda, AgendaTopic, Attendee }
 import ./access
 import ./account { name_of }
 import ./state { Meeting, State }
@@ -20,6 +20,7 @@ pub fn agenda_for(db: State, user: User, id: Str) -> Agenda {
     is_chair,
     invitation_code: if is_chair { some(meeting.invitation_code) } else { none },
     attendees: attendees_of(db, user, id, meeting),
+    topics: topics_of(db, user, id, meeting),
   }
 }
 
@@ -33,4 +34,19 @@ fn attendees_of(db: State, user: User, id: Str, meeting: Meeting) -> List<Attend
   })
 
   attendees.sorted_by(person => (not person.is_chair, unicode.name_key(person.name)))
+}
+
+fn topics_of(db: State, user: User, id: Str, meeting: Meeting) -> List<AgendaTopic> {
+  topics = access.topics(db, user, id)
+  meeting.places(topics.keys()).map(place => {
+    topic = topics.get(place.topic_id) else panic("only a topic has a place")
+    AgendaTopic {
+      id: place.topic_id,
+      details: topic.details,
+      pin: place.pin,
+      owner: name_of(db, topic.owner_id),
+      is_mine: topic.owner_id == user.id,
+      may_remove: access.topic_refusal(user, meeting, topic, :remove) is none,
+    }
+  })
 }

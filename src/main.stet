@@ -17,9 +17,9 @@ import ./people
 import ./routes
 import ./state { database }
 
-// Only these functions can look inside a saved meeting.
+// Only these functions can look inside a saved meeting or topic.
 claim never uses private_rows.read_as except [
-  access.meeting,
+  access.reader,
   access.invitation,
   state.State.rules,
   state.State.invariants,

@@ -2,10 +2,13 @@
 import test_tabs { BrowserTab }
 import server/scenarios { TestClient }
 import ../share/agenda { Agenda }
+import ../share/details { TopicDetails }
+import ../share/sharing { need }
 import ./account { joined }
 import ./agendas
 import ./invitations
 import ./meetings { tomorrow }
+import ./topics
 
 // Ann chairs a meeting tomorrow from 10:00 to 11:00, and Bo and Cy are in it.
 pub data Team { id: Text, ann: TestClient, bo: TestClient, cy: TestClient }
@@ -23,3 +26,23 @@ pub fn Team.agenda(self) -> Agenda { @ann.send(Server.agendas.get(@id)) }
 pub fn Team.code(self) -> Text { @agenda().invitation_code else panic("Ann isn't the chair") }
 
 pub fn Team.open(self, person: TestClient) -> BrowserTab { person.open_tab("/meetings/{@id}") }
+
+pub fn topic(title: Str, minimum: Int, ideal: Int) -> TopicDetails {
+  TopicDetails { title, note: "", need: need(minimum, ideal) }
+}
+
+// Returns the topic's id.
+pub fn Team.add(self, owner: TestClient, title: Str, minimum: Int, ideal: Int) -> ignorable Text {
+  owner.send(Server.topics.add(@id, topic(title, minimum, ideal)))
+}
+
+// Each topic, as in "10:05 Budget 20" or "Hiring is 5 short".
+pub fn Team.times(self) -> List<Text> {
+  @agenda().lines().map(line => {
+    title = line.topic.details.title
+    match line.outcome {
+      :timed(slot) => "{slot.start / 60}:{(slot.start % 60).zero_pad(2)} {title} {slot.minutes}"
+      :dropped(short_by) => "{title} is {short_by} short"
+    }
+  })
+}

@@ -38,6 +38,13 @@ pub fn has_pins_in_order(order: [Place], details: MeetingDetails) -> Bool {
 
 pub fn Meeting.is_over(self, now: Moment) -> Bool { now >= @starts_at + 1m * @details.minutes() }
 
+// Gives each of the meeting's topics its place. `topic_ids` is in the order that they were added.
+pub fn Meeting.places(self, topic_ids: [Text]) -> List<Place> {
+  placed = @order.filter(place => topic_ids.has(place.topic_id))
+  added = topic_ids.filter(id => not placed.any(place => place.topic_id == id))
+  placed + added.map(topic_id => Place { topic_id })
+}
+
 // A person has a seat in each meeting that they're in.
 pub data Seat { since: Moment }
 

@@ -1,0 +1,56 @@
+// The topics in order, with their start times, the pins between them, and the minutes left free.
+import icons { Icon }
+import ../../share/agenda { Agenda, Line }
+import ./times { clock_text }
+import ./topic_row { TopicRow }
+
+pub view AgendaList(agenda: Agenda) {
+  live lines = agenda.lines()
+
+  <section class="stack" aria-label="Agenda">
+    if @lines.is_empty() {
+      <p class="empty">
+        "There are no topics yet, so all {agenda.details.minutes()} minutes are free. Add the first one."
+      </p>
+    } else {
+      <div class="card sheet">
+        <ul class="agenda">
+          for line in @lines key line.topic.id { <li><Entry agenda={agenda} line={line}/></li> }
+        </ul>
+        <FreeTime
+          minutes={agenda.free_minutes() - @lines.sum(line => line.free_before)}
+          until={agenda.details.finish_minute()}
+        />
+        <p class="marker finish">
+          <span class="when">{clock_text(agenda.details.finish_minute())}</span>
+          <span><Icon name={icons.flag}/>"Finish"</span>
+        </p>
+      </div>
+    }
+  </section>
+}
+
+view Entry(agenda: Agenda, line: Line) {
+  <div class="entry">
+    if line.topic.pin is some(pin) {
+      <FreeTime minutes={line.free_before} until={pin.minute()}/>
+      <p class="marker pin">
+        <span class="when">{clock_text(pin.minute())}</span>
+        <span>
+          <Icon name={icons.pin}/>
+          if pin.visitor.is_blank() { "Pinned" } else { "Pinned for {pin.visitor}" }
+        </span>
+      </p>
+    }
+    <TopicRow agenda={agenda} line={line}/>
+  </div>
+}
+
+view FreeTime(minutes: Int, until: Int) {
+  if minutes > 0 {
+    <p class="marker free">
+      <span class="when">{clock_text(until - minutes)}</span>
+      <span><Icon name={icons.coffee}/>"{minutes} min free"</span>
+    </p>
+  }
+}

@@ -1,0 +1,38 @@
+// The forms that add a topic and edit one.
+import editing { Draft }
+import widgets/toasts
+import ../../share/agenda { Agenda }
+import ../../share/details { TopicDetails }
+import ../../src/topics
+import ./layout { Field }
+
+pub view NewTopicForm(agenda: Agenda) {
+  var draft = Draft<TopicDetails>.blank()
+
+  <form
+    class="card screen-only"
+    aria-label="Add a topic"
+    edits={edit @draft}
+    key={agenda.id}
+    on.submit={
+      _ = await Server.topics.add(agenda.id, form)
+      form.reset()
+      toasts.show("Your topic has been added at the end.", kind: :success)
+    }
+  >
+    <h2>"Add a topic"</h2>
+    <TopicFields topic={edit @draft}/>
+    <button class="primary">"Add topic"</button>
+  </form>
+}
+
+view TopicFields(edit topic: Draft<TopicDetails>) {
+  <Field label="Topic" value={edit @topic.title} required autocomplete="off"/>
+  <div class="side-by-side">
+    <Field label="Minimum minutes" type="number" value={edit @topic.need.minimum} required/>
+    <Field label="Ideal minutes" type="number" value={edit @topic.need.ideal} required/>
+  </div>
+  <div>
+    <label>"Note (optional)" <textarea rows="2" value={edit @topic.note}></textarea></label>
+  </div>
+}

@@ -1,0 +1,52 @@
+// One topic: when it starts, whose it is, and how its minutes compare with what was asked for.
+import ../../share/agenda { Agenda, Line }
+import ../../share/sharing { Need }
+import ./times { clock_text }
+
+// A topic's color goes by when it was added, so that moving it doesn't change that.
+pub fn hue_of(agenda: Agenda, topic_id: Str) -> Int {
+  (265 + 137 * agenda.topics.count(other => other.id < topic_id)) % 360
+}
+
+pub view TopicRow(agenda: Agenda, line: Line) {
+  live topic = line.topic
+
+  <div class="topic" class.dropped={line.slot() is none} style.--hue={hue_of(agenda, @topic.id)}>
+    <p class="when">
+      if line.slot() is some(slot) { {clock_text(slot.start)} } else { "Dropped" }
+    </p>
+    <div class="what">
+      <h3>{@topic.details.title}</h3>
+      <p class="owner">
+        {@topic.owner} if @topic.is_mine { " (you)" }
+      </p>
+      if not @topic.details.note.is_blank() { <p class="note">{@topic.details.note}</p> }
+    </div>
+    <div class="share">
+      match line.outcome {
+        :timed(slot) => {
+          <p class="minutes">"{slot.minutes} min"</p>
+          <Gauge need={@topic.details.need} minutes={slot.minutes}/>
+        }
+        :dropped(short_by) => <p class="minutes">"{short_by} min short"</p>
+      }
+      <p class="asked">{asked_text(@topic.details.need)}</p>
+    </div>
+  </div>
+}
+
+fn asked_text(need: Need) -> Text {
+  if need.minimum == need.ideal {
+    "asked for {need.minimum}"
+  } else {
+    "asked for {need.minimum}–{need.ideal}"
+  }
+}
+
+// The whole bar is the ideal. Its solid part is the minimum, and the paler one the spare minutes.
+view Gauge(need: Need, minutes: Int) {
+  <div class="gauge" aria-hidden="true">
+    <div class="minimum" style.width="{100 * need.minimum / need.ideal}%"></div>
+    <div class="granted" style.width="{100 * minutes / need.ideal}%"></div>
+  </div>
+}

@@ -1,0 +1,73 @@
+// These read back what the agenda's screen shows.
+import test_tabs { BrowserTab, css }
+import server/scenarios { becomes_true, wait }
+import ./main { play }
+import ./scenes { gather }
+
+// Every line of the agenda, including its pins, its free time and its finish.
+pub fn rows(tab: BrowserTab) -> List<Text> { tab.texts(css(".topic, .marker")) }
+
+pub fn fill_topic(tab: BrowserTab, title: Str, minimum: Int, ideal: Int) {
+  tab.type("Topic", title)
+  tab.type("Minimum minutes", "{minimum}")
+  tab.type("Ideal minutes", "{ideal}")
+}
+
+test "a colleague adds a topic, and the others see its time without reloading"
+    with scenarios, test_tabs {
+  play(() => {
+    team = gather()
+    (bo, cy) = (team.open(team.bo), team.open(team.cy))
+    expect bo.has_text(css(".empty"), "all 60 minutes are free")
+    fill_topic(bo, "Budget", 25, 10)
+    bo.click("Add topic")
+    expect bo.is_visible("The ideal can't be less than the minimum.")
+
+    fill_topic(bo, "Budget", 10, 25)
+    bo.type("Note (optional)", "Bring figures")
+    bo.click("Add topic")
+    expected: List<Text> = [
+      "10:00 AM Budget bo Bring figures 25 min asked for 10–25",
+      "10:25 AM 35 min free",
+      "11:00 AM Finish",
+    ]
+    _ = becomes_true(15s, () => rows(cy).size == 3)
+    expect rows(cy) == expected
+    expect bo.value("Topic") == "" and bo.texts(css(".owner")) == ["bo (you)"]
+  })
+}
+
+test "each topic shows its share, and a dropped one how far it is from fitting"
+    with scenarios, test_tabs {
+  play(() => {
+    team = gather()
+    team.add(team.ann, "Welcome", 5, 5)
+    team.add(team.bo, "Roadmap", 20, 50)
+    team.add(team.ann, "Budget", 20, 30)
+    team.add(team.bo, "Hiring", 18, 20)
+    tab = team.open(team.cy)
+    expect rows(tab) == [
+      "10:00 AM Welcome ann 5 min asked for 5",
+      "10:05 AM Roadmap bo 28 min asked for 20–50",
+      "10:33 AM Budget ann 27 min asked for 20–30",
+      "Dropped Hiring bo 3 min short asked for 18–20",
+      "11:00 AM Finish",
+    ]
+    expect tab.attribute(css("li:nth-child(2) .minimum"), "style") == "width: 40%;"
+    expect tab.attribute(css("li:nth-child(2) .granted"), "style") == "width: 56%;"
+  })
+}
+
+test "a page that's left open stops offering changes when the meeting is over"
+    with scenarios, test_tabs {
+  play(() => {
+    team = gather()
+    team.add(team.ann, "Budget", 10, 20)
+    wait(25h + 58m)
+    tab = team.open(team.ann)
+    expect tab.is_visible("Add topic")
+    wait(3m)
+    expect tab.is_visible("This meeting is over, so its agenda stays as it was.")
+    expect not tab.is_visible("Add topic")
+  })
+}

@@ -1,0 +1,56 @@
+// Adding, editing and removing topics. In each of these, `id` is the meeting's.
+import calls { Edit, Seen }
+import server/backend { Now, Tx, User }
+import server/private_rows { Private }
+import ../share/details { TopicDetails }
+import ./access
+import ./state { State, Topic }
+
+// This keeps one person from making an agenda too long for anyone else to open.
+const max_topics = 100
+
+// Returns the new topic's id. The chair hasn't placed it yet, so it comes last.
+export mutation add(
+  user: User,
+  edit db: State,
+  edit tx: Tx,
+  id: Text,
+  details: TopicDetails,
+) -> Text {
+  access.check_open(access.meeting(db, user, id), tx.now)
+  if db.topics.count_under(id) >= max_topics {
+    fail calls.invalid(
+      "This agenda is full, with {max_topics} topics. One has to be removed first."
+    )
+  }
+
+  topic_id = tx.new_id()
+  db.topics.insert((id, topic_id), Private(id, Topic { owner_id: user.id, details }))
+  topic_id
+}
+
+export mutation update(
+  user: User,
+  edit db: State,
+  now: Now,
+  id: Text,
+  topic_id: Text,
+  change: Edit<TopicDetails>,
+) -> TopicDetails {
+  topic = access.topic(db, user, id, topic_id, :update, now)
+  details = change.over(topic.details)
+  db.topics.put((id, topic_id), Private(id, Topic { ..topic, details }))
+  details
+}
+
+export mutation remove(
+  user: User,
+  edit db: State,
+  now: Now,
+  id: Text,
+  topic_id: Text,
+  seen: Seen<TopicDetails>,
+) {
+  seen.check_unchanged(access.topic(db, user, id, topic_id, :remove, now).details)
+  db.topics.remove((id, topic_id))
+}

@@ -1,0 +1,99 @@
+import server/scenarios { wait }
+import ./account { joined }
+import ./main { play }
+import ./scenes { gather, topic }
+
+test "topics line up as they're added, and the last drops off when they don't fit" with scenarios {
+  play(() => {
+    team = gather()
+    team.add(team.cy, "Roadmap", 20, 40)
+    team.add(team.bo, "Budget", 25, 30)
+    team.add(team.ann, "Hiring", 20, 20)
+    expect team.times() == ["10:00 Roadmap 30", "10:30 Budget 30", "Hiring is 5 short"]
+  })
+}
+
+test "only its owner changes a topic's minutes, and not from a screen that's behind"
+    with scenarios {
+  play(() => {
+    team = gather()
+    budget = team.add(team.bo, "Budget", 10, 20)
+    change =
+      Server.topics.update(team.id, budget, Edit.of(topic("Budget", 10, 20), topic("Budget", 5, 8)))
+    for other in [copy team.ann, copy team.cy] {
+      expect other.send(change) fails e and e.message == "Only a topic's owner can change it."
+    }
+
+    _ = team.bo.send(change)
+    late = Edit.of(topic("Budget", 10, 20), topic("Costs", 10, 20))
+    expect team.bo.send(Server.topics.update(team.id, budget, late)) fails e
+      and e.code == "changed_elsewhere"
+    expect team.times() == ["10:00 Budget 8"]
+  })
+}
+
+test "its owner or the chair removes a topic, if it's as they saw it" with scenarios {
+  play(() => {
+    team = gather()
+    for remover in [copy team.ann, copy team.bo] {
+      budget = team.add(team.bo, "Budget", 10, 20)
+      stale = Server.topics.remove(team.id, budget, Seen.of(topic("Budget", 15, 20)))
+      expect remover.send(stale) fails e and e.code == "changed_elsewhere"
+
+      removal = Server.topics.remove(team.id, budget, Seen.of(topic("Budget", 10, 20)))
+      expect team.cy.send(removal) fails e and e.kind is :forbidden
+      remover.send(removal)
+      expect team.times().is_empty()
+      expect remover.send(removal) fails e and e.message == "That topic has been removed."
+    }
+  })
+}
+
+test "a stranger can't add, change or remove a topic" with scenarios {
+  play(() => {
+    (team, mal, details) = (gather(), joined("mal"), topic("Budget", 10, 20))
+    budget = team.add(team.bo, "Budget", 10, 20)
+    expect mal.send(Server.topics.add(team.id, details)) fails e and e.kind is :not_found
+    expect mal.send(Server.topics.update(team.id, budget, Edit.of(details, details))) fails e
+      and e.kind is :not_found
+    expect mal.send(Server.topics.remove(team.id, budget, Seen.of(details))) fails e
+      and e.kind is :not_found
+  })
+}
+
+test "the server refuses minutes that the form wouldn't send" with scenarios {
+  play(() => {
+    team = gather()
+    call = Server.topics.add(team.id, topic("Budget", 10, 20))
+    for minimum in [-5, 0, 21] {
+      forged = call.body.replace(`"minimum":10`, "\"minimum\":{minimum}")
+      expect team.bo.send(calls.ExportCall { ..call, body: forged }) fails e and e.kind is :invalid
+    }
+
+    expect team.times().is_empty()
+  })
+}
+
+test "topics can change while a meeting is on, but not once it's over" with scenarios {
+  play(() => {
+    (team, details) = (gather(), topic("Budget", 10, 20))
+    wait(25h + 50m)
+    budget = team.add(team.bo, "Budget", 10, 20)
+    wait(10m)
+    over = "This meeting is over, so its agenda can't be changed."
+    expect team.bo.send(Server.topics.add(team.id, details)) fails e and e.message == over
+    expect team.bo.send(Server.topics.update(team.id, budget, Edit.of(details, details))) fails e
+      and e.message == over
+    expect team.ann.send(Server.topics.remove(team.id, budget, Seen.of(details))) fails e
+      and e.message == over
+  })
+}
+
+test "an agenda holds a hundred topics" with scenarios {
+  play(() => {
+    team = gather()
+    for number in 1..=100 { team.add(team.bo, "Item {number}", 1, 1_440) }
+    expect team.add(team.cy, "One more", 1, 1) fails e and "{e}".contains("This agenda is full")
+    expect team.times()[59..61] == ["10:59 Item 60 1", "Item 61 is 1 short"]
+  })
+}
