@@ -62,12 +62,12 @@ test "a page that's left open stops offering changes when the meeting is over"
     with scenarios, test_tabs {
   play(() => {
     team = gather()
-    team.add(team.ann, "Budget", 10, 20)
+    team.add(team.bo, "Budget", 10, 20)
     wait(25h + 58m)
     tab = team.open(team.ann)
     expect tab.is_visible("Add topic")
     wait(3m)
     expect tab.is_visible("This meeting is over, so its agenda stays as it was.")
-    expect not tab.is_visible("Add topic")
+    expect not tab.is_visible("Add topic") and not tab.is_visible("Options for Budget")
   })
 }

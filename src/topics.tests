@@ -1,5 +1,7 @@
-import server/scenarios { wait }
+import test_tabs { css, role }
+import server/scenarios { becomes_true, wait }
 import ./account { joined }
+import ./agendas { fill_topic }
 import ./main { play }
 import ./scenes { gather, topic }
 
@@ -95,5 +97,51 @@ test "an agenda holds a hundred topics" with scenarios {
     for number in 1..=100 { team.add(team.bo, "Item {number}", 1, 1_440) }
     expect team.add(team.cy, "One more", 1, 1) fails e and "{e}".contains("This agenda is full")
     expect team.times()[59..61] == ["10:59 Item 60 1", "Item 61 is 1 short"]
+  })
+}
+
+// ## Through the page
+
+test "its owner trims a topic so that it fits, and then removes it" with scenarios, test_tabs {
+  play(() => {
+    team = gather()
+    team.add(team.ann, "Roadmap", 45, 60)
+    team.add(team.bo, "Budget", 20, 30)
+    tab = team.open(team.bo)
+    tab.click("Options for Budget")
+    tab.click("Edit")
+    tab.type("Minimum minutes", "10")
+    tab.click("Save")
+    expect tab.texts(css(".minutes")) == ["48 min", "12 min"]
+
+    tab.click("Options for Budget")
+    tab.click("Remove")
+    tab.click("Remove topic")
+    expect tab.texts(css(".minutes")) == ["60 min"]
+  })
+}
+
+test "the chair may remove someone's topic but not edit it, and a colleague neither"
+    with scenarios, test_tabs {
+  play(() => {
+    team = gather()
+    team.add(team.bo, "Budget", 20, 30)
+    expect not team.open(team.cy).is_visible("Options for Budget")
+    chair = team.open(team.ann)
+    chair.click("Options for Budget")
+    expect chair.is_visible(role(:menuitem, "Remove"))
+      and not chair.is_visible(role(:menuitem, "Edit"))
+  })
+}
+
+test "a topic is added once, whatever the network does" with scenarios, test_tabs {
+  play(() => {
+    team = gather()
+    tab = team.open(team.bo)
+    fill_topic(tab, "Budget", 10, 20)
+    tab.set_network(each(:lost_request(1), :lost_reply(1), :repeat(5s)))
+    tab.click("Add topic")
+    wait(45s)
+    expect team.times() == ["10:00 Budget 20"] and tab.value("Topic") == ""
   })
 }

@@ -1,7 +1,8 @@
 // The forms that add a topic and edit one.
 import editing { Draft }
+import widgets/dialog
 import widgets/toasts
-import ../../share/agenda { Agenda }
+import ../../share/agenda { Agenda, AgendaTopic }
 import ../../share/details { TopicDetails }
 import ../../src/topics
 import ./layout { Field }
@@ -24,6 +25,28 @@ pub view NewTopicForm(agenda: Agenda) {
     <TopicFields topic={edit @draft}/>
     <button class="primary">"Add topic"</button>
   </form>
+}
+
+pub view TopicEditor(agenda: Agenda, topic: AgendaTopic, on.close) {
+  var draft = Draft.of(topic.details)
+
+  <dialog.Dialog aria-label="Edit your topic" on.close={on.close()}>
+    <form
+      edits={edit @draft}
+      key={topic.id}
+      on.submit={
+        await Server.topics.update(agenda.id, topic.id, form)
+        on.close()
+      }
+    >
+      <h2>"Edit your topic"</h2>
+      <TopicFields topic={edit @draft}/>
+      <footer>
+        <button type="button" on.click={on.close()}>"Cancel"</button>
+        <button class="primary">"Save"</button>
+      </footer>
+    </form>
+  </dialog.Dialog>
 }
 
 view TopicFields(edit topic: Draft<TopicDetails>) {

@@ -1,6 +1,6 @@
 .topic {
   display: grid;
-  grid-template-columns: var(--when-width) minmax(0, 1fr) 7.5rem;
+  grid-template-columns: var(--when-width) minmax(0, 1fr) 7.5rem 1.75rem;
   gap: 0.75rem;
   align-items: start;
   padding: 0.8rem 1rem;

@@ -2,6 +2,7 @@
 import ../../share/agenda { Agenda, Line }
 import ../../share/sharing { Need }
 import ./times { clock_text }
+import ./topic_menu { TopicMenu }
 
 // A topic's color goes by when it was added, so that moving it doesn't change that.
 pub fn hue_of(agenda: Agenda, topic_id: Str) -> Int {
@@ -32,6 +33,7 @@ pub view TopicRow(agenda: Agenda, line: Line) {
       }
       <p class="asked">{asked_text(@topic.details.need)}</p>
     </div>
+    <div class="options"><TopicMenu agenda={agenda} topic={@topic}/></div>
   </div>
 }
 
