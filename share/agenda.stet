@@ -1,5 +1,6 @@
 // A meeting as the people in it are shown it.
 import ./details { MeetingDetails, Pin, TopicDetails }
+import ./moves { moved }
 import ./timetable { Outcome, Request, Slot }
 
 pub data Attendee { key id: Text, name: Text, is_chair: Bool, is_me: Bool }
@@ -30,6 +31,17 @@ pub type Stage = upcoming | under_way | over
 pub fn Agenda.stage(self, now: Moment) -> Stage {
   if now < @starts_at { return :upcoming }
   if now < @starts_at + 1m * @details.minutes() { :under_way } else { :over }
+}
+
+// Returns none for a move that the server would refuse.
+pub fn Agenda.after_move(self, topic_id: Str, before: Text?) -> Agenda? {
+  topics = try moved(@topics, topic_id, before, topic => topic.id)
+  pins = topics.map(topic => topic.pin?.minute())
+  if not timetable.are_in_order(pins, @details.start_minute(), @details.finish_minute()) {
+    return none
+  }
+
+  Agenda { ..self, topics }
 }
 
 // ## Times

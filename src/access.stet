@@ -45,6 +45,12 @@ pub fn chaired_meeting(db: State, user: User, id: Str) -> Meeting {
   found
 }
 
+pub fn meeting_to_arrange(db: State, user: User, id: Str, now: Moment) -> Meeting {
+  found = chaired_meeting(db, user, id)
+  check_open(found, now)
+  found
+}
+
 // Returns all that a link shares, which is the meeting's details, its zone and its chair's id.
 pub fn invitation(db: State, id: Str, code: Str) -> (MeetingDetails, Text, Text) {
   claim succeeds

@@ -10,6 +10,7 @@ import ./meetings { tomorrow }
 import ./people { invited }
 import ./scenes
 import ./topics
+import ./arranging
 
 // This fails if a user can see or change what's another's, or use what's only for staff. It finds
 // each export by itself, so only what the app is meant to share is listed here.
@@ -79,5 +80,6 @@ fn hold_meeting(name: Str, chair: TestClient, colleagues: [TestClient]) {
   _ = chair.send(
     Server.topics.update(id, kept, Edit.of(details, scenes.topic("Costs of {name}", 5, 20)))
   )
+  chair.send(Server.arranging.move(id, kept, none))
   chair.send(Server.topics.remove(id, spare, Seen.of(details)))
 }

@@ -4,6 +4,7 @@ import server/http
 import ./account
 import ./account_mail
 import ./agendas
+import ./arranging
 import ./invitations
 import ./meetings
 import ./people
@@ -22,6 +23,7 @@ pub fn config() -> http.Config {
 pub fn add(edit router: backend.Router) {
   account.add_routes(edit router)
   agendas.add_routes(edit router)
+  arranging.add_routes(edit router)
   invitations.add_routes(edit router)
   meetings.add_routes(edit router)
   people.add_routes(edit router)

@@ -1,6 +1,8 @@
 // The topics in order, with their start times, the pins between them, and the minutes left free.
 import icons { Icon }
+import extra/sortable { Sortable }
 import ../../share/agenda { Agenda, Line }
+import ../../src/arranging
 import ./times { clock_text }
 import ./topic_row { TopicRow }
 
@@ -14,9 +16,23 @@ pub view AgendaList(agenda: Agenda) {
       </p>
     } else {
       <div class="card sheet">
-        <ul class="agenda">
-          for line in @lines key line.topic.id { <li><Entry agenda={agenda} line={line}/></li> }
-        </ul>
+        if agenda.is_chair and agenda.stage(times.now) is not :over {
+          <Sortable
+            class="agenda"
+            label="Topics"
+            items={@lines}
+            id={line => line.topic.id}
+            name={line => line.topic.details.title}
+            by_handle_only={true}
+            on.move={Server.arranging.move(agenda.id, value.id, value.before)}
+          >
+            view row(line) { <Entry agenda={agenda} line={line}/> }
+          </Sortable>
+        } else {
+          <ul class="agenda" aria-label="Topics">
+            for line in @lines key line.topic.id { <li><Entry agenda={agenda} line={line}/></li> }
+          </ul>
+        }
         <FreeTime
           minutes={agenda.free_minutes() - @lines.sum(line => line.free_before)}
           until={agenda.details.finish_minute()}

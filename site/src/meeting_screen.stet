@@ -1,5 +1,7 @@
 // One meeting, with its agenda.
+import ../../share/agenda { Agenda }
 import ../../src/agendas
+import ../../src/arranging
 import ./agenda_list { AgendaList }
 import ./attendee_list { AttendeeList }
 import ./layout { Shell }
@@ -8,7 +10,8 @@ import ./times
 import ./topic_forms { NewTopicForm }
 
 view MeetingScreen(id: Text) at "/meetings/{id}" in Shell {
-  live agenda = await Server.agendas.get(id)
+  live saved = await Server.agendas.get(id)
+  live agenda = with_pending_moves(@saved)
   live is_open = @agenda.stage(times.now) is not :over
 
   <title>{@agenda.details.title}</title>
@@ -25,4 +28,14 @@ view MeetingScreen(id: Text) at "/meetings/{id}" in Shell {
       </aside>
     </div>
   </main>
+}
+
+// A dragged topic gets its new time at once, and goes back by itself if the move isn't saved.
+fn with_pending_moves(saved: Agenda) -> Agenda {
+  var shown = copy saved
+  for call in Server.arranging.move.pending {
+    if shown.after_move(call.args.topic_id, call.args.before) is some(next) { shown = next }
+  }
+
+  shown
 }

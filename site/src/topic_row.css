@@ -3,7 +3,8 @@
   grid-template-columns: var(--when-width) minmax(0, 1fr) 7.5rem 1.75rem;
   gap: 0.75rem;
   align-items: start;
-  padding: 0.8rem 1rem;
+  padding: 0.8rem 0.6rem;
+  padding-inline-start: var(--gutter);
   border-bottom: 1px solid var(--border);
   --color: oklch(0.66 0.13 var(--hue));
 }
