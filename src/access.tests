@@ -80,6 +80,7 @@ fn hold_meeting(name: Str, chair: TestClient, colleagues: [TestClient]) {
   _ = chair.send(
     Server.topics.update(id, kept, Edit.of(details, scenes.topic("Costs of {name}", 5, 20)))
   )
-  chair.send(Server.arranging.move(id, kept, none))
+  chair.send(Server.arranging.move(id, spare, kept))
+  _ = chair.send(scenes.pinning(id, kept, "10:30", "Guest of {name}"))
   chair.send(Server.topics.remove(id, spare, Seen.of(details)))
 }

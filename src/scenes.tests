@@ -1,13 +1,15 @@
 // The meeting that most scenes begin with, and the steps that they share.
+import calls { Edit, ExportCall }
 import test_tabs { BrowserTab }
 import server/scenarios { TestClient }
 import ../share/agenda { Agenda }
-import ../share/details { TopicDetails }
+import ../share/details { Pin, TopicDetails }
 import ../share/sharing { need }
 import ./account { joined }
 import ./agendas
+import ./arranging
 import ./invitations
-import ./meetings { tomorrow }
+import ./meetings { clock, tomorrow }
 import ./topics
 
 // Ann chairs a meeting tomorrow from 10:00 to 11:00, and Bo and Cy are in it.
@@ -45,4 +47,13 @@ pub fn Team.times(self) -> List<Text> {
       :dropped(short_by) => "{title} is {short_by} short"
     }
   })
+}
+
+// The call that pins a topic which has no pin yet.
+pub fn pinning(id: Str, topic_id: Str, at: Str, visitor: Str = "") -> ExportCall<Pin?> {
+  Server.arranging.set_pin(id, topic_id, Edit<Pin?>.of(none, Pin { at: clock(at), visitor }))
+}
+
+pub fn Team.pin(self, topic_id: Str, at: Str, visitor: Str = "") {
+  _ = @ann.send(pinning(@id, topic_id, at, visitor))
 }
