@@ -74,6 +74,9 @@ fn hold_meeting(name: Str, chair: TestClient, colleagues: [TestClient]) {
     colleague.send(Server.invitations.accept(id, code))
   }
 
+  called_off = chair.send(Server.meetings.create("UTC", tomorrow("Lunch with {name}")))
+  chair.send(Server.meetings.delete(called_off, Seen.of(List<Text>())))
+
   details = scenes.topic("Budget of {name}", 10, 20)
   (kept, spare) =
     (chair.send(Server.topics.add(id, details)), chair.send(Server.topics.add(id, details)))

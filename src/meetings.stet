@@ -1,11 +1,13 @@
-// Setting up meetings, and listing someone's own.
-import calls
+// Setting up, changing and deleting meetings, and listing someone's own.
+import calls { Edit, Seen }
 import server/backend { Now, Tx, User }
 import server/private_rows { Private }
+import ../share/agenda { AgendaTopic }
 import ../share/details { MeetingDetails }
 import ./access
 import ./account
-import ./state { Meeting, Seat, State }
+import ./agendas { agenda_for }
+import ./state { Meeting, Place, Seat, State }
 import ./zones
 
 pub data Listing { key id: Text, details: MeetingDetails, chair: Text, starts_at: Moment }
@@ -38,8 +40,46 @@ export mutation create(
   id
 }
 
+// A meeting that's over can only be moved to a later time, as when it was put off.
+export mutation update(
+  user: User,
+  edit db: State,
+  edit tx: Tx,
+  id: Text,
+  change: Edit<MeetingDetails>,
+) -> MeetingDetails {
+  saved = access.chaired_meeting(db, user, id)
+  details = change.over(saved.details)
+  topics = agenda_for(db, user, id).topics
+  check_covers_pins(details, topics)
+
+  order = topics.map(topic => Place { topic_id: topic.id, pin: topic.pin })
+  meeting = Meeting { ..saved, details, order, starts_at: zones.start_of(details, saved.zone) }
+  check_still_to_finish(meeting, tx.now)
+  db.meetings.put(id, Private(id, meeting))
+  details
+}
+
+// `seen` has the ids of the topics that the chair was shown, so that a new one isn't lost unread.
+export mutation delete(user: User, edit db: State, id: Text, seen: Seen<List<Text>>) {
+  _ = access.chaired_meeting(db, user, id)
+  seen.check_unchanged(agenda_for(db, user, id).topics.map(topic => topic.id))
+  _ = db.topics.remove_range(:under(id))
+  _ = db.seats.remove_range(:under(id))
+  db.meetings.remove(id)
+}
+
 fn check_still_to_finish(meeting: Meeting, now: Moment) {
   if meeting.is_over(now) {
     fail calls.invalid("That meeting would already be over.", field: "date")
+  }
+}
+
+fn check_covers_pins(details: MeetingDetails, topics: [AgendaTopic]) {
+  for topic in topics {
+    if topic.pin is some(pin)
+        and not (details.start_minute() <= pin.minute() < details.finish_minute()) {
+      fail calls.invalid("“{topic.details.title}” is pinned outside those hours. Unpin it first.")
+    }
   }
 }

@@ -1,10 +1,12 @@
 // A scene starts on Monday 2027-03-01, just after 09:00 UTC.
 import test_tabs { css, open_blank_tab, open_tab }
 import time
-import server/scenarios { anonymous }
+import server/scenarios { anonymous, becomes_true, wait }
 import ../share/clock { ClockTime }
 import ./account { join_by_form, joined, sign_in_by_form }
 import ./main { play }
+import ./scenes { gather, topic }
+import ./topics
 
 pub fn clock(text: Str) -> ClockTime { time.TimeOfDay.parse(text) else panic("that isn't a time") }
 
@@ -55,6 +57,53 @@ test "hours in which the clocks change are refused, and so is an unknown zone" w
   })
 }
 
+test "only the chair changes the hours or deletes the meeting" with scenarios {
+  play(() => {
+    team = gather()
+    longer = Edit.of(tomorrow("Review"), tomorrow("Review", finish: "12:00"))
+    expect team.bo.send(Server.meetings.update(team.id, longer)) fails e and e.kind is :forbidden
+    expect team.bo.send(Server.meetings.delete(team.id, Seen.of(List<Text>()))) fails e
+      and e.kind is :forbidden
+  })
+}
+
+test "new hours can't leave a pin outside them, unless its topic has been removed" with scenarios {
+  play(() => {
+    team = gather()
+    audit = team.add(team.bo, "Audit", 5, 5)
+    team.pin(audit, "10:30")
+    hours = each(tomorrow("Review", finish: "10:30"), tomorrow("Review", start: "10:31"))
+    change = Server.meetings.update(team.id, Edit.of(tomorrow("Review"), hours))
+    expect team.ann.send(change) fails e
+      and e.message == "“Audit” is pinned outside those hours. Unpin it first."
+
+    team.bo.send(Server.topics.remove(team.id, audit, Seen.of(topic("Audit", 5, 5))))
+    expect team.ann.send(change) == hours
+  })
+}
+
+test "a meeting that's over can't be rewritten, but can be put off until later" with scenarios {
+  play(() => {
+    team = gather()
+    wait(30h)
+    shorter = Edit.of(tomorrow("Review"), tomorrow("Review", finish: "10:30"))
+    expect team.ann.send(Server.meetings.update(team.id, shorter)) fails e and e.kind is :invalid
+    _ = team.ann.send(
+      Server.meetings.update(team.id, Edit.of(tomorrow("Review"), on_day("2027-03-09", "Review")))
+    )
+    team.add(team.bo, "Budget", 5, 5)
+  })
+}
+
+test "a meeting isn't deleted with a topic that the chair hasn't seen" with scenarios {
+  play(() => {
+    team = gather()
+    team.add(team.bo, "Budget", 5, 5)
+    expect team.ann.send(Server.meetings.delete(team.id, Seen.of(List<Text>()))) fails e
+      and e.code == "changed_elsewhere"
+  })
+}
+
 // ## Through the page
 
 test "someone joins and sets up a meeting, after putting its hours right"
@@ -88,5 +137,35 @@ test "someone in another time zone is told when it starts for them" with scenari
     sign_in_by_form(tab, "ann", "a-password")
     expect tab.is_visible("10:00 AM – 11:00 AM")
     expect tab.has_text(css("#zone"), "it starts on Mar 2, 2027, 4:00 AM.")
+  })
+}
+
+test "a later finish brings a dropped topic back" with scenarios, test_tabs {
+  play(() => {
+    team = gather()
+    team.add(team.bo, "Roadmap", 50, 90)
+    team.add(team.cy, "Budget", 15, 30)
+    chair = team.open(team.ann)
+    expect chair.texts(css(".minutes")) == ["60 min", "5 min short"]
+    chair.click("Edit meeting")
+    chair.type("Finish", "11:05")
+    chair.click("Save")
+    expect chair.texts(css(".minutes")) == ["50 min", "15 min"]
+  })
+}
+
+test "the chair deletes a meeting, and someone who has it open is told" with scenarios, test_tabs {
+  play(() => {
+    team = gather()
+    team.add(team.bo, "Budget", 5, 5)
+    (chair, bo) = (team.open(team.ann), team.open(team.bo))
+    chair.click("More")
+    chair.click("Delete meeting")
+    chair.click("Delete for everyone")
+    expect chair.address() == "/" and team.bo.send(Server.meetings.list()).is_empty()
+    expect becomes_true(
+      15s,
+      () => bo.is_visible("That meeting has been deleted, or you aren't in it."),
+    )
   })
 }

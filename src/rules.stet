@@ -14,8 +14,8 @@ pub fn is_chair(db: State, meeting_id: Str, user_id: Str) -> Bool {
   opened(db.meetings.get(meeting_id))?.chair_id == user_id
 }
 
-pub fn is_over(db: State, meeting_id: Str, now: Moment) -> Bool {
-  opened(db.meetings.get(meeting_id)) is some(meeting) and meeting.is_over(now)
+pub fn is_over(row: Private<Meeting>?, now: Moment) -> Bool {
+  opened(row) is some(meeting) and meeting.is_over(now)
 }
 
 pub fn has_same_plan(was: Private<Meeting>?, saved: Private<Meeting>?) -> Bool {

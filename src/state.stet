@@ -141,10 +141,10 @@ pub State is saved_state.Stored {
 
     past_is_fixed = topics.all_changes(
       before.topics,
-      (key, _, _) => not rules.is_over(after, key.0, tx.now),
+      (key, _, _) => not rules.is_over(meetings.get(key.0), tx.now),
     )
-      and meetings.all_changes(before.meetings, (id, was, saved) => {
-        not rules.is_over(after, id, tx.now) or rules.has_same_plan(was, saved)
+      and meetings.all_changes(before.meetings, (_, was, saved) => {
+        not rules.is_over(saved, tx.now) or rules.has_same_plan(was, saved)
       })
 
     kept_past = tx.keeps_rule("the agenda of a meeting that's over stays as it was", past_is_fixed)

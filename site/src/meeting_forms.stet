@@ -1,7 +1,9 @@
-// The screen that sets up a meeting.
+// The screen that sets up a meeting, and the dialog that changes one.
 import editing { Draft }
 import locale
 import router
+import widgets/dialog
+import ../../share/agenda { Agenda }
 import ../../share/details { MeetingDetails }
 import ../../src/meetings
 import ./layout { Field, Shell }
@@ -33,6 +35,28 @@ view NewMeetingScreen() at "/new" in Shell {
       </footer>
     </form>
   </main>
+}
+
+pub view MeetingEditor(agenda: Agenda, on.close) {
+  var draft = Draft.of(agenda.details)
+
+  <dialog.Dialog aria-label="Edit the meeting" on.close={on.close()}>
+    <form
+      edits={edit @draft}
+      key={agenda.id}
+      on.submit={
+        await Server.meetings.update(agenda.id, form)
+        on.close()
+      }
+    >
+      <h2>"Edit the meeting"</h2>
+      <MeetingFields meeting={edit @draft} zone={agenda.zone}/>
+      <footer>
+        <button type="button" on.click={on.close()}>"Cancel"</button>
+        <button class="primary">"Save"</button>
+      </footer>
+    </form>
+  </dialog.Dialog>
 }
 
 view MeetingFields(edit meeting: Draft<MeetingDetails>, zone: Str) {

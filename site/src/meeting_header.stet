@@ -2,6 +2,7 @@
 import icons { Icon }
 import locale
 import ../../share/agenda { Agenda }
+import ./meeting_menu { MeetingMenu }
 import ./times { span_text }
 
 pub view MeetingHeader(agenda: Agenda) {
@@ -21,6 +22,7 @@ pub view MeetingHeader(agenda: Agenda) {
         <span><Icon name={icons.gavel}/>"Chaired by {agenda.chair}"</span>
       </p>
     </hgroup>
+    <MeetingMenu agenda={agenda}/>
   </header>
   if locale.utc_offset(agenda.starts_at) != locale.utc_offset(agenda.starts_at, agenda.zone) {
     <p class="alert" id="zone">

@@ -1,0 +1,42 @@
+// What someone may do to a whole meeting.
+import calls
+import icons { Icon }
+import router
+import widgets/dialog
+import widgets/floating
+import widgets/menus { Menu, MenuItem }
+import ../../share/agenda { Agenda }
+import ../../src/meetings
+import ./meeting_forms { MeetingEditor }
+
+pub view MeetingMenu(agenda: Agenda) {
+  live decision = calls.deciding_on(agenda.topics.map(topic => topic.id))
+  var is_editing = false
+
+  action delete() {
+    skip if running
+
+    question = "Delete “{agenda.details.title}”?"
+    detail = "Everyone loses the meeting and its topics. This can't be undone."
+    if await dialog.confirm(question, detail, accept: "Delete for everyone", is_destructive: true) {
+      await Server.meetings.delete(agenda.id, @decision.seen)
+      router.replace("/")
+    }
+  }
+
+  <div class="row screen-only">
+    if agenda.is_chair {
+      <button on.click={@is_editing = true}><Icon name={icons.pencil}/>"Edit meeting"</button>
+    }
+    <Menu class="icon" aria-label="More" placement={floating.Placement { align: :end }}>
+      view label() { <Icon name={icons.ellipsis}/> }
+      <MenuItem on.click={Window.print()}><Icon name={icons.printer}/>"Print"</MenuItem>
+      if agenda.is_chair {
+        <MenuItem on.click={delete()}><Icon name={icons.trash}/>"Delete meeting"</MenuItem>
+      }
+    </Menu>
+  </div>
+  if @is_editing {
+    <MeetingEditor agenda={agenda} on.close={@is_editing = false}/>
+  }
+}
