@@ -71,6 +71,12 @@ pub fn attendee_ids(db: State, user: User, id: Str) -> List<Text> {
   db.seats.all().under(id).keys().map(((_, person)) => person)
 }
 
+// Everyone else in the user's meetings. There's no wider directory, since anyone may sign up.
+pub fn colleague_ids(db: State, user: User) -> List<Text> {
+  everyone = meeting_ids(db, user).flat_map(id => attendee_ids(db, user, id))
+  Set.of(everyone.filter(person => person != user.id)).into_list()
+}
+
 // ## Topics
 
 pub type TopicAction = update | remove

@@ -5,6 +5,7 @@ import ./account
 import ./account_mail
 import ./agendas
 import ./arranging
+import ./attendees
 import ./invitations
 import ./meetings
 import ./people
@@ -24,6 +25,7 @@ pub fn add(edit router: backend.Router) {
   account.add_routes(edit router)
   agendas.add_routes(edit router)
   arranging.add_routes(edit router)
+  attendees.add_routes(edit router)
   invitations.add_routes(edit router)
   meetings.add_routes(edit router)
   people.add_routes(edit router)

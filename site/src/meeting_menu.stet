@@ -6,6 +6,7 @@ import widgets/dialog
 import widgets/floating
 import widgets/menus { Menu, MenuItem }
 import ../../share/agenda { Agenda }
+import ../../src/attendees
 import ../../src/meetings
 import ./meeting_forms { MeetingEditor }
 
@@ -24,6 +25,16 @@ pub view MeetingMenu(agenda: Agenda) {
     }
   }
 
+  action leave() {
+    skip if running
+
+    detail = "Any topics of yours stay on the agenda, unless you remove them first."
+    if await dialog.confirm("Leave “{agenda.details.title}”?", detail, accept: "Leave") {
+      await Server.attendees.leave(agenda.id)
+      router.replace("/")
+    }
+  }
+
   <div class="row screen-only">
     if agenda.is_chair {
       <button on.click={@is_editing = true}><Icon name={icons.pencil}/>"Edit meeting"</button>
@@ -33,6 +44,8 @@ pub view MeetingMenu(agenda: Agenda) {
       <MenuItem on.click={Window.print()}><Icon name={icons.printer}/>"Print"</MenuItem>
       if agenda.is_chair {
         <MenuItem on.click={delete()}><Icon name={icons.trash}/>"Delete meeting"</MenuItem>
+      } else {
+        <MenuItem on.click={leave()}><Icon name={icons.log_out}/>"Leave meeting"</MenuItem>
       }
     </Menu>
   </div>
