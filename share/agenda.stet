@@ -33,6 +33,11 @@ pub fn Agenda.stage(self, now: Moment) -> Stage {
   if now < @starts_at + 1m * @details.minutes() { :under_way } else { :over }
 }
 
+// The minute that the meeting's clocks show. On another day it's below 0, or past that day's end.
+pub fn Agenda.minute_at(self, now: Moment) -> Int {
+  @details.start_minute() + (now - @starts_at).ms().floor_div(60_000)
+}
+
 // Returns none for a move that the server would refuse.
 pub fn Agenda.after_move(self, topic_id: Str, before: Text?) -> Agenda? {
   topics = try moved(@topics, topic_id, before, topic => topic.id)
@@ -54,6 +59,10 @@ pub fn Line.slot(self) -> Slot? {
   if @outcome is :timed(slot) { slot } else { none }
 }
 
+pub fn Line.is_on_at(self, minute: Int) -> Bool {
+  @slot() is some(slot) and slot.start <= minute < slot.end()
+}
+
 pub fn Agenda.lines(self) -> List<Line> {
   requests = @topics.map(topic => Request { need: topic.details.need, pin: topic.pin?.minute() })
   outcomes = timetable.plan(requests, @details.start_minute(), @details.finish_minute())
@@ -71,4 +80,8 @@ pub fn Agenda.lines(self) -> List<Line> {
 
 pub fn Agenda.free_minutes(self) -> Int {
   @details.minutes() - @lines().sum(line => line.slot()?.minutes else 0)
+}
+
+pub fn Agenda.dropped(self) -> List<AgendaTopic> {
+  @lines().filter(line => line.slot() is none).map(line => line.topic)
 }

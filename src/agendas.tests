@@ -2,7 +2,7 @@
 import test_tabs { BrowserTab, css }
 import server/scenarios { becomes_true, wait }
 import ./main { play }
-import ./scenes { gather }
+import ./scenes { Team, gather }
 
 // Every line of the agenda, including its pins, its free time and its finish.
 pub fn rows(tab: BrowserTab) -> List<Text> { tab.texts(css(".topic, .marker")) }
@@ -69,5 +69,52 @@ test "a page that's left open stops offering changes when the meeting is over"
     wait(3m)
     expect tab.is_visible("This meeting is over, so its agenda stays as it was.")
     expect not tab.is_visible("Add topic") and not tab.is_visible("Options for Budget")
+  })
+}
+
+// Roadmap is from 10:00 to 10:15, Hiring drops off, and Audit is pinned from 10:30 to 10:36.
+pub fn crowded() -> Team {
+  team = gather()
+  team.add(team.ann, "Roadmap", 10, 15)
+  team.add(team.bo, "Hiring", 25, 30)
+  team.pin(team.add(team.cy, "Audit", 5, 6), "10:30", "Dana")
+  team
+}
+
+test "the overview draws the meeting to scale, and names what dropped off"
+    with scenarios, test_tabs {
+  play(() => {
+    team = crowded()
+    tab = team.open(team.bo)
+    expect tab.texts(css(".scale"))
+      == ["10:00 AM Room for 2 of 3 topics, with 39 min free 11:00 AM"]
+    expect tab.texts(css("#dropped")) == ["Dropped off: Hiring (bo)."]
+    expect tab.texts(css(".block")) == ["Roadmap", "Audit"]
+    expect tab.attribute(css(".block", text: "Roadmap"), "style")
+        ?.ends_with("left: 0%; width: 25%;")
+      == true
+    expect tab.attribute(css(".block", text: "Audit"), "style")?.ends_with("left: 50%; width: 10%;")
+      == true
+    expect tab.attribute(css(".tack"), "style") == "left: 50%;"
+  })
+}
+
+test "during the meeting, the page follows the clock" with scenarios, test_tabs {
+  play(() => {
+    team = crowded()
+    wait(1h + 5m)  // It's the right time, but a day early.
+    early = team.open(team.cy)
+    expect early.count(css(".progress, .needle, .topic[aria-current]")) == 0
+    early.close()
+
+    wait(24h + 7m)
+    tab = team.open(team.bo)
+    expect tab.texts(css(".progress p")) == ["Now: Roadmap · 3 min left", "Next: Audit at 10:30 AM"]
+    expect tab.attribute(css(".needle"), "style") == "left: 20%;"
+    wait(3m + 10s)
+    expect tab.texts(css(".progress p")) == ["Now: free time", "Next: Audit at 10:30 AM"]
+    wait(15m)
+    expect tab.texts(css(".progress p")) == ["Now: Audit · 6 min left", "Finish at 11:00 AM"]
+    expect tab.texts(css(".topic[aria-current] h3")) == ["Audit"]
   })
 }

@@ -11,6 +11,7 @@
 .entry > .pin { grid-area: pin }
 .entry > :global(.topic) { grid-area: topic }
 
+@media (max-width: 36rem) { .sheet { --when-width: 4rem } }
 @media print { .agenda :global(.sortable-handle) { display: none } }
 
 /* A line between topics, for a pin, free time or the finish. */

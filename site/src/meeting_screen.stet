@@ -6,6 +6,7 @@ import ./agenda_list { AgendaList }
 import ./attendee_list { AttendeeList }
 import ./layout { Shell }
 import ./meeting_header { MeetingHeader }
+import ./overview { Overview }
 import ./times
 import ./topic_forms { NewTopicForm }
 
@@ -17,9 +18,7 @@ view MeetingScreen(id: Text) at "/meetings/{id}" in Shell {
   <title>{@agenda.details.title}</title>
   <main class="flow">
     <MeetingHeader agenda={@agenda}/>
-    if not @is_open {
-      <p class="alert">"This meeting is over, so its agenda stays as it was."</p>
-    }
+    <Overview agenda={@agenda}/>
     <div class="board">
       <AgendaList agenda={@agenda}/>
       <aside class="stack">

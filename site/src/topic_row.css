@@ -8,6 +8,7 @@
   border-bottom: 1px solid var(--border);
   --color: oklch(0.66 0.13 var(--hue));
 }
+.topic[aria-current] { background: color-mix(in oklab, var(--color) 16%, var(--card)) }
 p, h3 { margin: 0 }
 h3 { font: 600 1rem / 1.5 var(--font-sans) }
 .when, .minutes { font-size: 1rem; line-height: 1.5; font-weight: 600; font-variant-numeric: tabular-nums }
@@ -23,3 +24,10 @@ h3 { font: 600 1rem / 1.5 var(--font-sans) }
 .dropped .what { border-inline-start: 4px dotted var(--border); color: var(--muted-foreground) }
 .dropped h3 { text-decoration: line-through; text-decoration-thickness: 1px }
 .dropped :is(.when, .minutes) { color: var(--destructive); font-size: 0.875rem; line-height: 1.7 }
+
+@media (max-width: 36rem) {
+  .topic { grid-template: "when what options" ". share share" / var(--when-width) minmax(0, 1fr) 1.75rem; row-gap: 0.35rem }
+  .when, .minutes { font-size: 0.875rem; line-height: 1.7 }
+  .share { grid-area: share; display: flex; align-items: center; gap: 0.5rem; white-space: nowrap }
+  .gauge { flex: 1 }
+}

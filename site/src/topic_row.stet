@@ -12,7 +12,12 @@ pub fn hue_of(agenda: Agenda, topic_id: Str) -> Int {
 pub view TopicRow(agenda: Agenda, line: Line) {
   live topic = line.topic
 
-  <div class="topic" class.dropped={line.slot() is none} style.--hue={hue_of(agenda, @topic.id)}>
+  <div
+    class="topic"
+    aria-current={if line.is_on_at(agenda.minute_at(times.now)) { "time" }}
+    class.dropped={line.slot() is none}
+    style.--hue={hue_of(agenda, @topic.id)}
+  >
     <p class="when">
       if line.slot() is some(slot) { {clock_text(slot.start)} } else { "Dropped" }
     </p>

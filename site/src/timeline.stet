@@ -1,0 +1,41 @@
+// The whole meeting as one bar, drawn to scale.
+import icons { Icon }
+import ../../share/agenda { Agenda }
+import ./times { clock_text, span_text }
+import ./topic_row { hue_of }
+
+pub view Timeline(agenda: Agenda, is_compact: Bool = false) {
+  live start = agenda.details.start_minute()
+  live lines = agenda.lines()
+
+  fn percent(minutes: Int) -> F64 { 100.0 * F64(minutes) / F64(agenda.details.minutes()) }
+
+  // The agenda says all of this in words, so screen readers can skip it.
+  <div class="timeline" class.compact={is_compact} aria-hidden="true">
+    <div class="track">
+      for line in @lines key line.topic.id {
+        slot = line.slot() else continue
+        <div
+          class="block"
+          style.--hue={hue_of(agenda, line.topic.id)}
+          style.left="{percent(slot.start - @start)}%"
+          style.width="{percent(slot.minutes)}%"
+          data-tip="{line.topic.details.title}, {span_text(slot.start, slot.end())}"
+        >
+          if not is_compact { <span>{line.topic.details.title}</span> }
+        </div>
+      }
+    </div>
+    if not is_compact {
+      for topic in agenda.topics {
+        minute = topic.pin?.minute() else continue
+        <div class="tack" style.left="{percent(minute - @start)}%">
+          <span data-tip="Pinned at {clock_text(minute)}"><Icon name={icons.pin}/></span>
+        </div>
+      }
+    }
+    if agenda.stage(times.now) is :under_way {
+      <div class="needle" style.left="{percent(agenda.minute_at(times.now) - @start)}%"></div>
+    }
+  </div>
+}
