@@ -63,10 +63,16 @@ pub fn Line.is_on_at(self, minute: Int) -> Bool {
   @slot() is some(slot) and slot.start <= minute < slot.end()
 }
 
-pub fn Agenda.lines(self) -> List<Line> {
-  requests = @topics.map(topic => Request { need: topic.details.need, pin: topic.pin?.minute() })
-  outcomes = timetable.plan(requests, @details.start_minute(), @details.finish_minute())
+pub fn Agenda.requests(self) -> List<Request> {
+  @topics.map(topic => Request { need: topic.details.need, pin: topic.pin?.minute() })
+}
 
+pub fn Agenda.plan(self, requests: [Request]) -> List<Outcome> {
+  timetable.plan(requests, @details.start_minute(), @details.finish_minute())
+}
+
+pub fn Agenda.lines(self) -> List<Line> {
+  outcomes = @plan(@requests())
   var lines = List<Line>(), clock = @details.start_minute()
   for i, topic in @topics {
     opens = topic.pin?.minute() else clock

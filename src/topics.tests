@@ -145,3 +145,36 @@ test "a topic is added once, whatever the network does" with scenarios, test_tab
     expect team.times() == ["10:00 Budget 20"] and tab.value("Topic") == ""
   })
 }
+
+test "the form says what a new topic would get, before it's added" with scenarios, test_tabs {
+  play(() => {
+    team = gather()
+    team.add(team.ann, "Roadmap", 45, 60)
+    tab = team.open(team.bo)
+    fill_topic(tab, "Budget", 10, 30)
+    expect tab.texts(css(".forecast")) == ["It would get 12 min, from 10:48 AM."]
+    fill_topic(tab, "Budget", 19, 30)
+    expect tab.has_text(css(".forecast"), "It would be 4 min short and drop off")
+    fill_topic(tab, "Budget", 19, 3)
+    expect tab.has_text(css(".forecast"), "Give the least time")
+  })
+}
+
+test "the editor says whose topics a change would push off or bring back"
+    with scenarios, test_tabs {
+  play(() => {
+    team = gather()
+    team.add(team.bo, "Budget", 30, 60)
+    team.add(team.ann, "Roadmap", 20, 20)
+    team.add(team.cy, "Hiring", 15, 15)
+    tab = team.open(team.bo)
+    tab.click("Options for Budget")
+    tab.click("Edit")
+    tab.type("Minimum minutes", "41")
+    expect tab.texts(css("dialog .forecast"))
+      == ["It would get 60 min, from 10:00 AM. “Roadmap” would drop off."]
+    tab.type("Minimum minutes", "25")
+    expect tab.texts(css("dialog .forecast"))
+      == ["It would get 25 min, from 10:00 AM. “Hiring” would fit again."]
+  })
+}

@@ -5,6 +5,7 @@ import widgets/toasts
 import ../../share/agenda { Agenda, AgendaTopic }
 import ../../share/details { TopicDetails }
 import ../../src/topics
+import ./forecast { Forecast }
 import ./layout { Field }
 
 pub view NewTopicForm(agenda: Agenda) {
@@ -23,6 +24,7 @@ pub view NewTopicForm(agenda: Agenda) {
   >
     <h2>"Add a topic"</h2>
     <TopicFields topic={edit @draft}/>
+    <Forecast agenda={agenda} topic_id={none} need={@draft.need.value()}/>
     <button class="primary">"Add topic"</button>
   </form>
 }
@@ -41,6 +43,7 @@ pub view TopicEditor(agenda: Agenda, topic: AgendaTopic, on.close) {
     >
       <h2>"Edit your topic"</h2>
       <TopicFields topic={edit @draft}/>
+      <Forecast agenda={agenda} topic_id={topic.id} need={@draft.need.value()}/>
       <footer>
         <button type="button" on.click={on.close()}>"Cancel"</button>
         <button class="primary">"Save"</button>

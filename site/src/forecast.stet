@@ -1,0 +1,52 @@
+// Tells a topic's owner what their minutes would do to the agenda, before they save them.
+import locale
+import ../../share/agenda { Agenda, AgendaTopic }
+import ../../share/sharing { Need }
+import ../../share/timetable { Outcome, Request }
+import ./times { clock_text }
+
+// `topic_id` is none for a topic that's being added.
+pub view Forecast(agenda: Agenda, topic_id: Text?, need: Need?) {
+  <p class="forecast" role="status">
+    if need is some(wanted) {
+      {forecast_text(agenda, topic_id, wanted)}
+    } else {
+      "Give the least time that's worth having, and the most that you could use."
+    }
+  </p>
+}
+
+fn forecast_text(agenda: Agenda, topic_id: Text?, need: Need) -> Text {
+  var requests = agenda.requests()
+  position = agenda.topics.find_where(topic => topic.id == topic_id) else requests.size
+  if position < requests.size {
+    requests[position].need = need
+  } else {
+    requests.push(Request { need })
+  }
+
+  outcomes = agenda.plan(requests)
+
+  var pushed_off = List<Text>(), brought_back = List<Text>()
+  for i, line in agenda.lines() {
+    if i == position { continue }
+    match (line.outcome, outcomes[i]) {
+      (:timed(_), :dropped(_)) => pushed_off.push("“{line.topic.details.title}”")
+      (:dropped(_), :timed(_)) => brought_back.push("“{line.topic.details.title}”")
+      else => {}
+    }
+  }
+
+  var text = outcome_text(outcomes[position])
+  if not pushed_off.is_empty() { text += " {locale.list(pushed_off)} would drop off." }
+  if not brought_back.is_empty() { text += " {locale.list(brought_back)} would fit again." }
+  text
+}
+
+fn outcome_text(outcome: Outcome) -> Text {
+  match outcome {
+    :timed(slot) => "It would get {slot.minutes} min, from {clock_text(slot.start)}."
+    :dropped(short_by) =>
+      "It would be {short_by} min short and drop off, unless the chair makes room."
+  }
+}
