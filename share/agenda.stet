@@ -1,4 +1,6 @@
 // A meeting as the people in it are shown it.
+import fields
+import time
 import ./details { MeetingDetails, Pin, TopicDetails }
 import ./moves { moved }
 import ./timetable { Outcome, Request, Slot }
@@ -25,6 +27,17 @@ pub data Agenda {
   attendees: List<Attendee>,
   topics: List<AgendaTopic>,
 }
+
+pub data PastMeeting {
+  id: Text,
+  title: Text,
+  date: time.Date,
+  chair: Text,
+  topics: Int,
+  dropped: Int,
+}
+
+pub PastMeeting is fields.Fields
 
 pub type Stage = upcoming | under_way | over
 

@@ -1,12 +1,34 @@
 // What the people in a meeting see of it.
 import unicode
-import server/backend { User }
-import ../share/agenda { Agenda, AgendaTopic, Attendee }
+import server/backend { Now, User }
+import ../share/agenda { Agenda, AgendaTopic, Attendee, PastMeeting }
 import ./access
 import ./account { name_of }
 import ./state { Meeting, State }
 
 export query get(user: User, db: State, id: Text) -> Agenda { agenda_for(db, user, id) }
+
+// The user's meetings that aren't over, with the soonest first.
+export query coming(user: User, db: State, now: Now) -> List<Agenda> {
+  agendas_where(db, user, meeting => not meeting.is_over(now))
+}
+
+// The rest of them, with the latest first.
+export query past(user: User, db: State, now: Now) -> List<PastMeeting> {
+  agendas_where(db, user, meeting => meeting.is_over(now)).reversed().map(held => PastMeeting {
+    id: held.id,
+    title: held.details.title,
+    date: held.details.date,
+    chair: held.chair,
+    topics: held.topics.size,
+    dropped: held.dropped().size,
+  })
+}
+
+fn agendas_where(db: State, user: User, is_wanted: fn(Meeting) -> Bool) -> List<Agenda> {
+  ids = access.meeting_ids(db, user).filter(id => is_wanted(access.meeting(db, user, id)))
+  ids.map(id => agenda_for(db, user, id)).sorted_by(it => it.starts_at)
+}
 
 pub fn agenda_for(db: State, user: User, id: Str) -> Agenda {
   meeting = access.meeting(db, user, id)

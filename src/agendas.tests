@@ -2,6 +2,7 @@
 import test_tabs { BrowserTab, css }
 import server/scenarios { becomes_true, wait }
 import ./main { play }
+import ./meetings { on_day }
 import ./scenes { Team, gather }
 
 // Every line of the agenda, including its pins, its free time and its finish.
@@ -116,5 +117,32 @@ test "during the meeting, the page follows the clock" with scenarios, test_tabs 
     wait(15m)
     expect tab.texts(css(".progress p")) == ["Now: Audit · 6 min left", "Finish at 11:00 AM"]
     expect tab.texts(css(".topic[aria-current] h3")) == ["Audit"]
+  })
+}
+
+test "the first screen shows how someone's own topics are doing" with scenarios, test_tabs {
+  play(() => {
+    team = crowded()
+    team.add(team.bo, "Party", 5, 9)
+    _ = team.bo.send(
+      Server.meetings.create("UTC", on_day("2027-03-01", "Stand-up", "09:00", "09:15"))
+    )
+    tab = team.bo.open_tab("/")
+    expect tab.texts(css(".meeting")) == [
+      "Monday, March 1, 2027 On now Stand-up 9:00 AM – 9:15 AM You chair No topics yet",
+      "Tuesday, March 2, 2027 Review 10:00 AM – 11:00 AM ann chairs Room for 3 of 4 topics, with 30 min free Hiring Dropped off Party 10:36 AM, 9 min",
+    ]
+  })
+}
+
+test "meetings that are over move to a table, with the latest first" with scenarios, test_tabs {
+  play(() => {
+    team = crowded()
+    _ = team.bo.send(Server.meetings.create("UTC", on_day("2027-03-01", "Stand-up")))
+    wait(27h)
+    tab = team.bo.open_tab("/")
+    expect tab.has_text(css(".empty"), "Nothing is coming up.")
+    expect tab.texts(css("tbody tr"))
+      == ["Review Mar 2, 2027 ann 3 1", "Stand-up Mar 1, 2027 bo 0 0"]
   })
 }

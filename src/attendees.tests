@@ -6,6 +6,7 @@ import ./main { play }
 import ./meetings { tomorrow }
 import ./people { invited }
 import ./scenes { Team, gather }
+import ./agendas
 
 fn id_of(team: Team, name: Str) -> Text {
   team.agenda().attendees.first_where(person => person.name == name)?.id
@@ -86,6 +87,6 @@ test "the chair has to hand over before leaving, and the order is then the new c
     tab.click("More")
     tab.click("Leave meeting")
     tab.click("Leave")
-    expect tab.address() == "/" and team.ann.send(Server.meetings.list()).is_empty()
+    expect tab.address() == "/" and team.ann.send(Server.agendas.coming()).is_empty()
   })
 }

@@ -1,4 +1,4 @@
-// Setting up, changing and deleting meetings, and listing someone's own.
+// Setting up, changing and deleting meetings.
 import calls { Edit, Seen }
 import server/backend { Now, Tx, User }
 import server/private_rows { Private }
@@ -9,18 +9,6 @@ import ./account
 import ./agendas { agenda_for }
 import ./state { Meeting, Place, Seat, State }
 import ./zones
-
-pub data Listing { key id: Text, details: MeetingDetails, chair: Text, starts_at: Moment }
-
-// The earliest comes first.
-export query list(user: User, db: State) -> List<Listing> {
-  listings = access.meeting_ids(db, user).map(id => {
-    Meeting { details, chair_id, starts_at, .. } = access.meeting(db, user, id)
-    Listing { id, details, chair: account.name_of(db, chair_id), starts_at }
-  })
-
-  listings.sorted_by(listing => listing.starts_at)
-}
 
 // Returns the new meeting's id. Whoever sets it up is its chair.
 export mutation create(

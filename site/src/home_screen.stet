@@ -1,10 +1,17 @@
-// The first screen lists the meetings that someone is in.
+// The first screen has the meetings that someone is in, and how their own topics are doing.
 import icons { Icon }
-import ../../src/meetings
+import locale
+import ../../share/agenda { Agenda, Line }
+import ../../src/agendas
 import ./layout { Shell }
+import ./overview { fit_text }
+import ./past_meetings { PastMeetings }
+import ./timeline { Timeline }
+import ./times { clock_text, span_text }
 
 view HomeScreen() at "/" in Shell {
-  live listings = await Server.meetings.list()
+  live coming = await Server.agendas.coming()
+  live past = await Server.agendas.past()
 
   <title>"Your meetings"</title>
   <main class="flow">
@@ -12,10 +19,59 @@ view HomeScreen() at "/" in Shell {
       <h1>"Your meetings"</h1>
       <a class="button primary" href="/new"><Icon name={icons.plus}/>"New meeting"</a>
     </header>
-    <ul class="list">
-      for listing in @listings {
-        <li><a href="/meetings/{listing.id}">{listing.details.title}</a></li>
-      }
-    </ul>
+    if @coming.is_empty() {
+      <p class="empty">
+        "Nothing is coming up. Set up a meeting, or open the invitation link that a chair has sent you."
+      </p>
+    } else {
+      <div class="meetings">
+        for agenda in @coming { <MeetingCard agenda={agenda}/> }
+      </div>
+    }
+    if not @past.is_empty() { <PastMeetings meetings={@past}/> }
   </main>
+}
+
+view MeetingCard(agenda: Agenda) {
+  live details = agenda.details
+  live mine = agenda.lines().filter(line => line.topic.is_mine)
+
+  <article class="card stack meeting">
+    <div class="row">
+      <span class="date">{locale.date(@details.date, :full)}</span>
+      match agenda.stage(times.now) {
+        :upcoming => {}
+        :under_way => <span class="badge primary end">"On now"</span>
+        :over => <span class="badge end">"Over"</span>
+      }
+    </div>
+    <h2><a href="/meetings/{agenda.id}">{@details.title}</a></h2>
+    <p class="facts">
+      <span>
+        <Icon name={icons.clock}/>{span_text(@details.start_minute(), @details.finish_minute())}
+      </span>
+      <span>
+        <Icon name={icons.gavel}/>
+        if agenda.is_chair { "You chair" } else { "{agenda.chair} chairs" }
+      </span>
+    </p>
+    <Timeline agenda={agenda} is_compact={true}/>
+    <p class="muted">{fit_text(agenda)}</p>
+    if not @mine.is_empty() {
+      <ul class="mine" aria-label="Your topics">
+        for line in @mine key line.topic.id { <OwnTopic line={line}/> }
+      </ul>
+    }
+  </article>
+}
+
+view OwnTopic(line: Line) {
+  <li>
+    <span>{line.topic.details.title}</span>
+    if line.slot() is some(slot) {
+      <span class="outcome muted">"{clock_text(slot.start)}, {slot.minutes} min"</span>
+    } else {
+      <span class="outcome danger">"Dropped off"</span>
+    }
+  </li>
 }
