@@ -3,6 +3,7 @@ import server/scenarios { becomes_true, wait }
 import ./account { joined }
 import ./agendas { fill_topic }
 import ./main { play }
+import ./meetings { on_day }
 import ./scenes { gather, topic }
 
 test "topics line up as they're added, and the last drops off when they don't fit" with scenarios {
@@ -176,5 +177,24 @@ test "the editor says whose topics a change would push off or bring back"
     tab.type("Minimum minutes", "25")
     expect tab.texts(css("dialog .forecast"))
       == ["It would get 25 min, from 10:00 AM. “Hiring” would fit again."]
+  })
+}
+
+test "after the meeting, its owner takes a dropped topic to the next one"
+    with scenarios, test_tabs {
+  play(() => {
+    team = gather()
+    team.add(team.bo, "Budget", 70, 80)
+    next =
+      team.bo.send(Server.meetings.create("UTC", on_day("2027-03-09", "Retro", "14:00", "15:15")))
+    wait(27h)
+    tab = team.open(team.bo)
+    tab.click("Options for Budget")
+    expect tab.texts(role(:menuitem)) == ["Copy to another meeting"]
+    tab.click("Copy to another meeting")
+    expect tab.is_visible("It would get 75 min, from 2:00 PM.")
+    tab.click("Add to Retro, Mar 9")
+    expect tab.address() == "/meetings/{next}" and tab.texts(css(".minutes")) == ["75 min"]
+    expect team.times() == ["Budget is 10 short"]
   })
 }

@@ -16,7 +16,7 @@ pub view Forecast(agenda: Agenda, topic_id: Text?, need: Need?) {
   </p>
 }
 
-fn forecast_text(agenda: Agenda, topic_id: Text?, need: Need) -> Text {
+pub fn forecast_text(agenda: Agenda, topic_id: Text?, need: Need) -> Text {
   var requests = agenda.requests()
   position = agenda.topics.find_where(topic => topic.id == topic_id) else requests.size
   if position < requests.size {

@@ -7,15 +7,17 @@ import widgets/menus { Menu, MenuItem }
 import ../../share/agenda { Agenda, AgendaTopic }
 import ../../src/arranging
 import ../../src/topics
+import ./carry_over_dialog { CarryOverDialog }
 import ./pin_dialog { PinDialog }
 import ./times
 import ./topic_forms { TopicEditor }
 
+type Showing = no_dialog | editor | pin_dialog | carry_over_dialog
+
 pub view TopicMenu(agenda: Agenda, topic: AgendaTopic) {
   live is_open = agenda.stage(times.now) is not :over
   live decision = calls.deciding_on(topic.details)
-  var is_editing = false
-  var is_pinning = false
+  var showing = Showing.no_dialog
 
   action remove() {
     skip if running
@@ -31,36 +33,51 @@ pub view TopicMenu(agenda: Agenda, topic: AgendaTopic) {
     }
   }
 
-  if @is_open and topic.may_remove {
+  fn close() { @showing = :no_dialog }
+
+  if topic.is_mine or (@is_open and agenda.is_chair) {
     <Menu
       class="ghost icon small screen-only"
       aria-label="Options for {topic.details.title}"
       placement={floating.Placement { align: :end }}
     >
       view label() { <Icon name={icons.ellipsis}/> }
+      if @is_open and topic.is_mine {
+        <MenuItem on.click={@showing = :editor}><Icon name={icons.pencil}/>"Edit"</MenuItem>
+      }
+      if @is_open and agenda.is_chair {
+        <PinItems id={agenda.id} topic={topic} on.pin={@showing = :pin_dialog}/>
+      }
       if topic.is_mine {
-        <MenuItem on.click={@is_editing = true}><Icon name={icons.pencil}/>"Edit"</MenuItem>
-      }
-      if agenda.is_chair {
-        <MenuItem on.click={@is_pinning = true}>
-          <Icon name={icons.pin}/>
-          if topic.pin is none { "Pin to a time" } else { "Change pin" }
+        <MenuItem on.click={@showing = :carry_over_dialog}>
+          <Icon name={icons.calendar_plus}/>"Copy to another meeting"
         </MenuItem>
       }
-      if agenda.is_chair and topic.pin is not none {
-        <MenuItem
-          on.click={Server.arranging.set_pin(agenda.id, topic.id, Edit.of(topic.pin, none))}
-        >
-          <Icon name={icons.pin_off}/>"Unpin"
-        </MenuItem>
+      if @is_open and topic.may_remove {
+        <MenuItem on.click={remove()}><Icon name={icons.trash}/>"Remove"</MenuItem>
       }
-      <MenuItem on.click={remove()}><Icon name={icons.trash}/>"Remove"</MenuItem>
     </Menu>
   }
-  if @is_pinning {
-    <PinDialog agenda={agenda} topic={topic} on.close={@is_pinning = false}/>
+  match @showing {
+    :no_dialog => {}
+    :editor => <TopicEditor agenda={agenda} topic={topic} on.close={close()}/>
+    :pin_dialog => <PinDialog agenda={agenda} topic={topic} on.close={close()}/>
+    :carry_over_dialog => <CarryOverDialog
+      from_id={agenda.id}
+      topic={topic.details}
+      on.close={close()}
+    />
   }
-  if @is_editing {
-    <TopicEditor agenda={agenda} topic={topic} on.close={@is_editing = false}/>
+}
+
+view PinItems(id: Str, topic: AgendaTopic, on.pin) {
+  <MenuItem on.click={on.pin()}>
+    <Icon name={icons.pin}/>
+    if topic.pin is none { "Pin to a time" } else { "Change pin" }
+  </MenuItem>
+  if topic.pin is not none {
+    <MenuItem on.click={Server.arranging.set_pin(id, topic.id, Edit.of(topic.pin, none))}>
+      <Icon name={icons.pin_off}/>"Unpin"
+    </MenuItem>
   }
 }

@@ -1,0 +1,47 @@
+// Where an owner takes a topic, often one that has dropped off, to another of their meetings.
+import locale
+import router
+import widgets/dialog
+import ../../share/agenda { Agenda }
+import ../../share/details { TopicDetails }
+import ../../src/agendas
+import ../../src/topics
+import ./forecast { forecast_text }
+
+pub view CarryOverDialog(from_id: Str, topic: TopicDetails, on.close) {
+  live coming = Server.agendas.coming()
+
+  <dialog.Dialog aria-label="Copy to another meeting" on.close={on.close()}>
+    <div class="stack">
+      <h2>"Copy “{topic.title}”"</h2>
+      if @coming is some(meetings) {
+        others = meetings.filter(meeting => meeting.id != from_id)
+        if others.is_empty() {
+          <p class="empty">"You have no other meetings coming up."</p>
+        } else {
+          <ul class="list">
+            for other in others { <Destination agenda={other} topic={topic}/> }
+          </ul>
+        }
+      }
+      <div class="row"><button class="end" on.click={on.close()}>"Cancel"</button></div>
+    </div>
+  </dialog.Dialog>
+}
+
+view Destination(agenda: Agenda, topic: TopicDetails) {
+  live name = "{agenda.details.title}, {locale.date(agenda.details.date, :month_and_day)}"
+
+  <li>
+    <div>{@name}<small>{forecast_text(agenda, none, topic.need)}</small></div>
+    <button
+      aria-label="Add to {@name}"
+      on.click={
+        _ = await Server.topics.add(agenda.id, topic)
+        router.push("/meetings/{agenda.id}")
+      }
+    >
+      "Add"
+    </button>
+  </li>
+}
