@@ -146,3 +146,24 @@ test "meetings that are over move to a table, with the latest first" with scenar
       == ["Review Mar 2, 2027 ann 3 1", "Stand-up Mar 1, 2027 bo 0 0"]
   })
 }
+
+test "an agenda can be copied as text" with scenarios, test_tabs {
+  play(() => {
+    team = crowded()
+    tab = team.open(team.bo)
+    tab.click("More")
+    tab.click("Copy as text")
+    expected = """
+      Review
+      Tuesday, March 2, 2027, 10:00 AM – 11:00 AM (UTC)
+      Room 2
+
+      10:00 AM  Roadmap (ann), 15 min
+      10:30 AM  Audit (cy, pinned for Dana), 6 min
+
+      Dropped off:
+      Hiring (bo)
+      """
+    expect tab.copied() == "{expected}\n"
+  })
+}

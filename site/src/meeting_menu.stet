@@ -8,11 +8,19 @@ import widgets/menus { Menu, MenuItem }
 import ../../share/agenda { Agenda }
 import ../../src/attendees
 import ../../src/meetings
+import ./copying { copy_text }
 import ./meeting_forms { MeetingEditor }
+import ./plain_text { agenda_text }
 
 pub view MeetingMenu(agenda: Agenda) {
   live decision = calls.deciding_on(agenda.topics.map(topic => topic.id))
   var is_editing = false
+
+  action copy_agenda() {
+    skip if running
+
+    await copy_text(agenda_text(agenda), "The agenda")
+  }
 
   action delete() {
     skip if running
@@ -41,6 +49,9 @@ pub view MeetingMenu(agenda: Agenda) {
     }
     <Menu class="icon" aria-label="More" placement={floating.Placement { align: :end }}>
       view label() { <Icon name={icons.ellipsis}/> }
+      <MenuItem on.click={copy_agenda()}>
+        <Icon name={icons.clipboard_list}/>"Copy as text"
+      </MenuItem>
       <MenuItem on.click={Window.print()}><Icon name={icons.printer}/>"Print"</MenuItem>
       if agenda.is_chair {
         <MenuItem on.click={delete()}><Icon name={icons.trash}/>"Delete meeting"</MenuItem>

@@ -1,11 +1,12 @@
 // How well the agenda fits, and where the meeting has got to.
 import locale
 import ../../share/agenda { Agenda }
+import ./plain_text { topic_text }
 import ./timeline { Timeline }
 import ./times { clock_text }
 
 pub view Overview(agenda: Agenda) {
-  live dropped = agenda.dropped().map(topic => "{topic.details.title} ({topic.owner})")
+  live dropped = agenda.dropped().map(topic_text)
 
   <div class="stack">
     <div>
