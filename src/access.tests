@@ -1,16 +1,20 @@
 import calls { Edit, Seen }
+import time
 import server/access_test { Customer }
-import server/scenarios { TestClient, anonymous }
+import server/scenarios { TestClient, anonymous, wait }
 import server/two_worlds
+import ../share/clock { minute_of, time_at }
+import ../share/details { MeetingDetails }
 import ./account { joined, signed_in }
 import ./agendas
+import ./arranging
 import ./invitations
 import ./main { play }
-import ./meetings { tomorrow }
+import ./meetings { on_day, tomorrow }
 import ./people { invited }
+import ./reset
 import ./scenes
 import ./topics
-import ./arranging
 
 // This fails if a user can see or change what's another's, or use what's only for staff. It finds
 // each export by itself, so only what the app is meant to share is listed here.
@@ -27,8 +31,7 @@ test "each route keeps users apart" with scenarios {
 }
 
 // The test above lets a `:shared` route send anything. This one plays a scene twice, changing only
-// a secret, and fails if any route then sends an outsider something different. Copy it for each
-// thing that your app hides, such as a private title or a bid.
+// a secret, and fails if any route then sends an outsider something different.
 test "only staff can tell what a member's email address is" with scenarios {
   set_time_limit(5m)
   two_worlds.run(play, worlds => {
@@ -39,7 +42,39 @@ test "only staff can tell what a member's email address is" with scenarios {
       () => admin.post_call(Server.people.invite("Ann", "ann@example.com", :member)),
       () => admin.post_call(Server.people.invite("Ann", "amy@example.com", :member)),
     )
+    try_harder_calls(bo, "no-meeting", "no-topic")
   })
+}
+
+test "an outsider can't tell what's on an agenda, before the meeting or after it" with scenarios {
+  set_time_limit(5m)
+  elapsed = each(0h, 27h)
+  two_worlds.run(play, worlds => {
+    (team, mal, admin) = (scenes.gather(), joined("mal"), signed_in("admin"))
+    _ = worlds.secretly_either(
+      owner: team.bo,
+      outsiders: [copy mal, copy admin, anonymous()],
+      () => team.bo.post_call(Server.topics.add(team.id, scenes.topic("Layoffs", 70, 80))),
+      () => team.bo.post_call(Server.topics.add(team.id, scenes.topic("Bonuses", 10, 20))),
+    )
+
+    topic_id = team.agenda().topics[0].id
+    for outsider in [mal, admin] { try_harder_calls(outsider, team.id, topic_id) }
+
+    // The outsiders try every word in the scene, and a link that still worked would rightly let
+    // them in.
+    team.ann.send(Server.invitations.renew(team.id))
+    wait(elapsed)
+  })
+}
+
+// two_worlds can't make up the arguments of these calls, so a scene has to make them.
+fn try_harder_calls(outsider: TestClient, id: Str, topic_id: Str) {
+  _ = outsider.post_call(Server.meetings.create("UTC", tomorrow("Decoy")))
+  _ = outsider.post_call(Server.meetings.update(id, Edit.of(tomorrow("Review"), tomorrow("Decoy"))))
+  _ = outsider.post_call(Server.reset.set_password("a-guess", "another-password"))
+  _ = outsider.post_call(Server.arranging.move(id, topic_id, none))
+  _ = outsider.post_call(scenes.pinning(id, topic_id, "10:30"))
 }
 
 // List what a lower role may use after `except`, so that a route that's added later is refused too.
@@ -56,6 +91,7 @@ fn set_up_users(name: Str) -> Customer {
   ((clerk, _), (leaver, leaver_id)) =
     (invited("clerk-{name}", :staff), invited("left-{name}", :staff))
   colleague = joined("with-{name}")
+  finish_meeting(name, user)
   hold_meeting(name, user, [copy colleague, copy leaver])
   Customer {
     people: [user, colleague],
@@ -86,4 +122,16 @@ fn hold_meeting(name: Str, chair: TestClient, colleagues: [TestClient]) {
   chair.send(Server.arranging.move(id, spare, kept))
   _ = chair.send(scenes.pinning(id, kept, "10:30", "Guest of {name}"))
   chair.send(Server.topics.remove(id, spare, Seen.of(details)))
+}
+
+// Sets up a meeting that's in its last minute, and waits until it's over.
+fn finish_meeting(name: Str, chair: TestClient) {
+  finish = time_at(minute_of(time.time_of_day(Clock.now())) + 1)
+  breakfast = MeetingDetails {
+    ..on_day("2027-03-01", "Breakfast with {name}", start: "08:00"),
+    finish,
+  }
+
+  _ = chair.send(Server.meetings.create("UTC", breakfast))
+  wait(1m)
 }

@@ -1,6 +1,13 @@
 // Scenes run the real main on a simulated network, disk and clock.
-import server/scenarios
+import calls { Edit, Seen }
+import tasks
+import server/scenarios { kill, start }
 import ./account { joined }  // so that stet eval has it
+import ./agendas
+import ./arranging
+import ./meetings { tomorrow }
+import ./scenes { gather, pinning, topic }
+import ./topics
 
 // Starts the server and runs a scene. Put any settings that the server needs here, as in "LIMIT=5".
 pub fn play(scene: fn()) {
@@ -13,4 +20,89 @@ pub fn play(scene: fn()) {
   ]
 
   scenarios.run(main, settings: settings, scene)
+}
+
+// ## What happens between people
+
+test "topics that are added while the chair reorders are all kept, behind the chair's order"
+    with scenarios {
+  play(() => {
+    team = gather()
+    (first, second) = (team.add(team.bo, "First", 5, 5), team.add(team.cy, "Second", 5, 5))
+    simulate(only: [], () => {
+      _ = tasks.map_index(3, i => match i {
+        0 => team.ann.send(Server.arranging.move(team.id, second, first))
+        1 => { _ = team.add(team.bo, "Late", 10, 10) }
+        else => { _ = team.add(team.cy, "Late", 10, 10) }
+      })
+    })
+
+    expect team.times() == ["10:00 Second 5", "10:05 First 5", "10:10 Late 10", "10:20 Late 10"]
+  })
+}
+
+test "of a late pin and an early finish that are sent at once, just one is saved" with scenarios {
+  play(() => {
+    team = gather()
+    pin = pinning(team.id, team.add(team.bo, "Audit", 5, 60), "10:45")
+    shorten = Server.meetings.update(
+      team.id,
+      Edit.of(tomorrow("Review"), tomorrow("Review", finish: "10:30")),
+    )
+    replies = simulate(only: [], () => {
+      tasks.map_index(2, i => if i == 0 {
+        team.ann.post_call(pin)
+      } else {
+        team.ann.post_call(shorten)
+      })
+    })
+
+    expect replies.count(reply => reply.status() == 200) == 1
+    expect team.times()
+      == [if replies[0].status() == 200 { "10:45 Audit 15" } else { "10:00 Audit 30" }]
+  })
+}
+
+test "a topic that's added as its meeting is deleted either saves the meeting or is refused"
+    with scenarios {
+  play(() => {
+    team = gather()
+    adding = Server.topics.add(team.id, topic("Budget", 5, 5))
+    deleting = Server.meetings.delete(team.id, Seen.of(List<Text>()))
+    replies = simulate(only: [], () => {
+      tasks.map_index(2, i => if i == 0 {
+        team.bo.post_call(adding)
+      } else {
+        team.ann.post_call(deleting)
+      })
+    })
+
+    expect replies.count(reply => reply.status() == 200) == 1
+    expect team.bo.send(Server.agendas.coming()).is_empty() == (replies[1].status() == 200)
+  })
+}
+
+test "an agenda comes back after a crash, with its order and its pins" with scenarios {
+  play(() => {
+    team = gather()
+    audit = team.add(team.bo, "Audit", 5, 10)
+    team.add(team.cy, "Roadmap", 5, 60)
+    team.ann.send(Server.arranging.move(team.id, audit, none))
+    team.pin(audit, "10:20")
+    kill()
+    start([])
+    team.add(team.cy, "Party", 5, 5)
+    expect team.times() == ["10:00 Roadmap 20", "10:20 Audit 10", "10:30 Party 5"]
+  })
+}
+
+test "a topic is saved once, even if the server crashes or its disk fails" with scenarios {
+  play(() => {
+    team = gather()
+    same_call = team.bo.with_header("idempotency-key", "first-topic")
+    adding = Server.topics.add(team.id, topic("Budget", 5, 5))
+    _ = simulate(() => same_call.post_call(adding))
+    _ = same_call.send(adding)
+    expect team.times() == ["10:00 Budget 5"]
+  })
 }
