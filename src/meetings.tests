@@ -137,6 +137,9 @@ test "someone in another time zone is told when it starts for them" with scenari
     sign_in_by_form(tab, "ann", "a-password")
     expect tab.is_visible("10:00 AM – 11:00 AM")
     expect tab.has_text(css("#zone"), "it starts on Mar 2, 2027, 4:00 AM.")
+    tab.click("Meetings")
+    expect tab.texts(css(".meeting .facts > span"))
+      == ["10:00 AM – 11:00 AM", "Europe/Berlin time", "You chair"]
   })
 }
 

@@ -24,7 +24,7 @@ pub view MeetingHeader(agenda: Agenda) {
     </hgroup>
     <MeetingMenu agenda={agenda}/>
   </header>
-  if locale.utc_offset(agenda.starts_at) != locale.utc_offset(agenda.starts_at, agenda.zone) {
+  if times.is_elsewhere(agenda) {
     <p class="alert" id="zone">
       "These times are in the {agenda.zone} time zone. Where you are, it starts on {locale.date_time(agenda.starts_at)}."
     </p>
