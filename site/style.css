@@ -10,7 +10,7 @@
 }
 
 h1, h2, h3, p, li { overflow-wrap: anywhere }
-.alert { max-width: none }
+.alert, .narrow > form { max-width: none }
 
 /* Fields that share a line when there's room. */
 .side-by-side { display: grid; grid-template-columns: repeat(auto-fit, minmax(7.5rem, 1fr)); gap: 0.75rem }

@@ -19,7 +19,7 @@ test "a colleague adds a topic, and the others see its time without reloading"
   play(() => {
     team = gather()
     (bo, cy) = (team.open(team.bo), team.open(team.cy))
-    expect bo.has_text(css(".empty"), "all 60 minutes are free")
+    expect bo.is_visible("All 60 minutes are free")
     fill_topic(bo, "Budget", 25, 10)
     bo.click("Add topic")
     expect bo.is_visible("The ideal can't be less than the minimum.")
@@ -87,8 +87,7 @@ test "the overview draws the meeting to scale, and names what dropped off"
   play(() => {
     team = crowded()
     tab = team.open(team.bo)
-    expect tab.texts(css(".scale"))
-      == ["10:00 AM Room for 2 of 3 topics, with 39 min free 11:00 AM"]
+    expect tab.texts(css(".scale")) == ["10:00 AM 2 of 3 topics scheduled, 39 min free 11:00 AM"]
     expect tab.texts(css("#dropped")) == ["Dropped off: Hiring (bo)."]
     expect tab.texts(css(".block")) == ["Roadmap", "Audit"]
     expect tab.attribute(css(".block", text: "Roadmap"), "style")
@@ -130,7 +129,7 @@ test "the first screen shows how someone's own topics are doing" with scenarios,
     tab = team.bo.open_tab("/")
     expect tab.texts(css(".meeting")) == [
       "Monday, March 1, 2027 On now Stand-up 9:00 AM – 9:15 AM You chair No topics yet",
-      "Tuesday, March 2, 2027 Review 10:00 AM – 11:00 AM ann chairs Room for 3 of 4 topics, with 30 min free Hiring Dropped off Party 10:36 AM, 9 min",
+      "Tuesday, March 2, 2027 Review 10:00 AM – 11:00 AM ann chairs 3 of 4 topics scheduled, 30 min free Hiring Dropped off Party 10:36 AM, 9 min",
     ]
   })
 }

@@ -3,20 +3,22 @@ import icons { Icon }
 import extra/sortable { Sortable }
 import ../../share/agenda { Agenda, Line }
 import ../../src/arranging
+import ./explanations { GettingStarted, HowTimeIsShared }
 import ./times { clock_text }
 import ./topic_row { TopicRow }
 
 pub view AgendaList(agenda: Agenda) {
   live lines = agenda.lines()
+  live is_open = agenda.stage(times.now) is not :over
 
   <section class="stack" aria-label="Agenda">
-    if @lines.is_empty() {
-      <p class="empty">
-        "There are no topics yet, so all {agenda.details.minutes()} minutes are free. Add the first one."
-      </p>
+    if @lines.is_empty() and @is_open {
+      <GettingStarted minutes={agenda.details.minutes()}/>
+    } else if @lines.is_empty() {
+      <p class="empty">"Nobody added a topic."</p>
     } else {
       <div class="card sheet">
-        if agenda.is_chair and agenda.stage(times.now) is not :over {
+        if agenda.is_chair and @is_open {
           <Sortable
             class="agenda"
             label="Topics"
@@ -42,6 +44,7 @@ pub view AgendaList(agenda: Agenda) {
           <span><Icon name={icons.flag}/>"Finish"</span>
         </p>
       </div>
+      <HowTimeIsShared/>
     }
   </section>
 }

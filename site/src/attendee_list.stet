@@ -9,24 +9,12 @@ import ../../src/attendees
 import ./invite_dialog { InviteDialog }
 
 pub view AttendeeList(agenda: Agenda) {
-  var is_inviting = false
-
   <section class="card stack" aria-label="People">
-    <div class="row">
-      <h2>"People"</h2>
-      if agenda.is_chair {
-        <button class="small end screen-only" on.click={@is_inviting = true}>
-          <Icon name={icons.user_plus}/>"Invite"
-        </button>
-      }
-    </div>
+    <h2>"People"</h2>
     <ul class="attendees">
       for person in agenda.attendees { <AttendeeRow agenda={agenda} person={person}/> }
     </ul>
   </section>
-  if @is_inviting and agenda.invitation_code is some(code) {
-    <InviteDialog agenda={agenda} code={code} on.close={@is_inviting = false}/>
-  }
 }
 
 view AttendeeRow(agenda: Agenda, person: Attendee) {

@@ -2,6 +2,7 @@
 .empty { max-width: none }
 
 .meeting { position: relative; align-content: start; --gap: 0.55rem }
+.meeting > p { margin: 0 }
 .meeting:hover { border-color: var(--primary) }
 .date { font-weight: 600; color: var(--primary-text) }
 h2 { font: 600 1.3rem / 1.25 var(--font-heading) }

@@ -50,7 +50,9 @@ view MeetingCard(agenda: Agenda) {
       <span>
         <Icon name={icons.clock}/>{span_text(@details.start_minute(), @details.finish_minute())}
       </span>
-      if times.is_elsewhere(agenda) { <span><Icon name={icons.globe}/>"{agenda.zone} time"</span> }
+      if times.is_elsewhere(agenda) {
+        <span><Icon name={icons.globe}/>"{agenda.zone} time"</span>
+      }
       <span>
         <Icon name={icons.gavel}/>
         if agenda.is_chair { "You chair" } else { "{agenda.chair} chairs" }

@@ -9,12 +9,15 @@ import ../../share/agenda { Agenda }
 import ../../src/attendees
 import ../../src/meetings
 import ./copying { copy_text }
+import ./invite_dialog { InviteDialog }
 import ./meeting_forms { MeetingEditor }
 import ./plain_text { agenda_text }
+import ./times
 
 pub view MeetingMenu(agenda: Agenda) {
   live decision = calls.deciding_on(agenda.topics.map(topic => topic.id))
   var is_editing = false
+  var is_inviting = false
 
   action copy_agenda() {
     skip if running
@@ -44,8 +47,17 @@ pub view MeetingMenu(agenda: Agenda) {
   }
 
   <div class="row screen-only">
+    // On a phone, the form is below the whole agenda.
+    if agenda.stage(times.now) is not :over {
+      <button class="narrow-only" on.click={Window.focus("new-topic")}>
+        <Icon name={icons.plus}/>"New topic"
+      </button>
+    }
     if agenda.is_chair {
-      <button on.click={@is_editing = true}><Icon name={icons.pencil}/>"Edit meeting"</button>
+      <button on.click={@is_inviting = true}><Icon name={icons.user_plus}/>"Invite"</button>
+      <button aria-label="Edit meeting" on.click={@is_editing = true}>
+        <Icon name={icons.pencil}/><span class="wide-only">"Edit meeting"</span>
+      </button>
     }
     <Menu class="icon" aria-label="More" placement={floating.Placement { align: :end }}>
       view label() { <Icon name={icons.ellipsis}/> }
@@ -60,6 +72,9 @@ pub view MeetingMenu(agenda: Agenda) {
       }
     </Menu>
   </div>
+  if @is_inviting and agenda.invitation_code is some(code) {
+    <InviteDialog agenda={agenda} code={code} on.close={@is_inviting = false}/>
+  }
   if @is_editing {
     <MeetingEditor agenda={agenda} on.close={@is_editing = false}/>
   }

@@ -34,8 +34,8 @@ pub fn fit_text(agenda: Agenda) -> Text {
   (total, dropped, free) = (agenda.topics.size, agenda.dropped().size, agenda.free_minutes())
   if total == 0 { return "No topics yet" }
   topics = total.with_noun("topic", "topics")
-  fit = if dropped == 0 { "Room for {topics}" } else { "Room for {total - dropped} of {topics}" }
-  if free == 0 { fit } else { "{fit}, with {free} min free" }
+  fitting = if dropped == 0 { topics } else { "{total - dropped} of {topics}" }
+  if free == 0 { "{fitting} scheduled" } else { "{fitting} scheduled, {free} min free" }
 }
 
 view Progress(agenda: Agenda, minute: Int) {

@@ -23,7 +23,7 @@ pub view NewTopicForm(agenda: Agenda) {
     }
   >
     <h2>"Add a topic"</h2>
-    <TopicFields topic={edit @draft}/>
+    <TopicFields topic={edit @draft} title_id="new-topic"/>
     <Forecast agenda={agenda} topic_id={none} need={@draft.need.value()}/>
     <button class="primary">"Add topic"</button>
   </form>
@@ -52,8 +52,8 @@ pub view TopicEditor(agenda: Agenda, topic: AgendaTopic, on.close) {
   </dialog.Dialog>
 }
 
-view TopicFields(edit topic: Draft<TopicDetails>) {
-  <Field label="Topic" value={edit @topic.title} required autocomplete="off"/>
+view TopicFields(edit topic: Draft<TopicDetails>, title_id: HtmlName? = none) {
+  <Field label="Topic" id={title_id} value={edit @topic.title} required autocomplete="off"/>
   <div class="side-by-side">
     <Field label="Minimum minutes" type="number" value={edit @topic.need.minimum} required/>
     <Field label="Ideal minutes" type="number" value={edit @topic.need.ideal} required/>
