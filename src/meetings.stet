@@ -1,11 +1,10 @@
 // Setting up, changing and deleting meetings.
 import calls { Edit, Seen }
-import server/backend { Now, Tx, User }
+import server/backend { Tx, User }
 import server/private_rows { Private }
 import ../share/agenda { AgendaTopic }
 import ../share/details { MeetingDetails }
 import ./access
-import ./account
 import ./agendas { agenda_for }
 import ./state { Meeting, Place, Seat, State }
 import ./zones

@@ -139,14 +139,15 @@ pub State is saved_state.Stored {
     kept_seats = tx.keeps_rule("only the chair adds or removes someone else", own_seats)
     proved require kept_seats
 
-    past_is_fixed = topics.all_changes(
-      before.topics,
-      (key, _, _) => not rules.is_over(meetings.get(key.0), tx.now),
-    )
-      and meetings.all_changes(before.meetings, (_, was, saved) => {
-        not rules.is_over(saved, tx.now) or rules.has_same_plan(was, saved)
-      })
+    no_late_topics = topics.all_changes(before.topics, (key, _, _) => {
+      not rules.is_over(meetings.get(key.0), tx.now)
+    })
 
+    no_late_plans = meetings.all_changes(before.meetings, (_, was, saved) => {
+      not rules.is_over(saved, tx.now) or rules.has_same_plan(was, saved)
+    })
+
+    past_is_fixed = no_late_topics and no_late_plans
     kept_past = tx.keeps_rule("the agenda of a meeting that's over stays as it was", past_is_fixed)
     proved require kept_past
   }
@@ -154,25 +155,23 @@ pub State is saved_state.Stored {
   fn invariants(before: State, after: State, edit checks: saved_state.Checks) {
     State { meetings, topics, seats, .. } = after
 
-    has_chair = meetings.all_changes(
-      before.meetings,
-      (id, _, _) => rules.is_chair_seated(after, id),
-    )
-      and seats.all_changes(
-        before.seats,
-        (key, _, saved) => saved is not none or rules.is_chair_seated(after, key.0),
-      )
-    checks.guard_rule("the chair is always in the meeting", has_chair)
+    chairs_are_seated =
+      meetings.all_changes(before.meetings, (id, _, _) => { rules.is_chair_seated(after, id) })
 
-    no_strays = topics.all_changes(
-      before.topics,
-      (key, _, saved) => saved is none or meetings.has(key.0),
-    )
-      and seats.all_changes(before.seats, (key, _, saved) => saved is none or meetings.has(key.0))
-      and meetings.all_changes(before.meetings, (id, _, saved) => {
-        saved is not none or (topics.count_under(id) == 0 and seats.count_under(id) == 0)
-      })
+    chairs_stay =
+      seats.all_changes(before.seats, (key, _, _) => rules.is_chair_seated(after, key.0))
+    checks.guard_rule("the chair is always in the meeting", chairs_are_seated and chairs_stay)
 
-    checks.guard_rule("every topic and seat belongs to a meeting", no_strays)
+    topics_belong =
+      topics.all_changes(before.topics, (key, _, saved) => saved is none or meetings.has(key.0))
+    seats_belong =
+      seats.all_changes(before.seats, (key, _, saved) => saved is none or meetings.has(key.0))
+    checks.guard_rule("every topic and seat belongs to a meeting", topics_belong and seats_belong)
+
+    nothing_left = meetings.all_changes(before.meetings, (id, _, saved) => {
+      saved is not none or (topics.count_under(id) == 0 and seats.count_under(id) == 0)
+    })
+
+    checks.guard_rule("a deleted meeting leaves nothing behind", nothing_left)
   }
 }

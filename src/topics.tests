@@ -1,5 +1,5 @@
 import test_tabs { css, role }
-import server/scenarios { becomes_true, wait }
+import server/scenarios { wait }
 import ./account { joined }
 import ./agendas { fill_topic }
 import ./main { play }

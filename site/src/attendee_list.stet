@@ -6,7 +6,6 @@ import widgets/floating
 import widgets/menus { Menu, MenuItem }
 import ../../share/agenda { Agenda, Attendee }
 import ../../src/attendees
-import ./invite_dialog { InviteDialog }
 
 pub view AttendeeList(agenda: Agenda) {
   <section class="card stack" aria-label="People">

@@ -1,6 +1,6 @@
 // Tells a topic's owner what their minutes would do to the agenda, before they save them.
 import locale
-import ../../share/agenda { Agenda, AgendaTopic }
+import ../../share/agenda { Agenda }
 import ../../share/sharing { Need }
 import ../../share/timetable { Outcome, Request }
 import ./times { clock_text }
