@@ -3,7 +3,9 @@ import test_tabs { BrowserTab, css }
 import server/scenarios { becomes_true, wait }
 import ./main { play }
 import ./meetings { on_day }
-import ./scenes { Team, gather }
+import ./scenes { Team, gather, pinning, topic }
+import ./topics
+import ./account { joined }
 
 // Every line of the agenda, including its pins, its free time and its finish.
 pub fn rows(tab: BrowserTab) -> List<Text> { tab.texts(css(".topic, .marker")) }
@@ -164,5 +166,27 @@ test "an agenda can be copied as text" with scenarios, test_tabs {
       Hiring (bo)
       """
     expect tab.copied() == "{expected}\n"
+  })
+}
+
+test "a meeting on the last day of the calendar, with the longest words, still fits on a phone"
+    with scenarios, test_tabs {
+  play(() => {
+    (ann, word) = (joined("ann"), "W".repeat(100))
+    id = ann.send(
+      Server.meetings.create("Pacific/Honolulu", on_day("9999-12-31", word, "20:00", "23:59"))
+    )
+    topic_id = ann.send(Server.topics.add(id, topic(word, 100, 1_440)))
+    _ = ann.send(Server.topics.add(id, topic(word, 1_000, 1_440)))
+    _ = ann.send(pinning(id, topic_id, "20:00", word))
+
+    tab = ann.open_tab("/")
+    tab.resize(390, 800)
+    expect tab.is_visible("8:00 PM, 239 min") and not tab.overflows_horizontally(css("html"))
+    tab.visit("/meetings/{id}")
+    expect tab.texts(css(".minutes")) == ["239 min", "861 min short"]
+    expect not tab.overflows_horizontally(css("html, .topic, .marker"))
+    tab.click("New topic")
+    expect tab.is_focused("Topic")
   })
 }
