@@ -36,6 +36,7 @@ test "a colleague adds a topic, and the others see its time without reloading"
     ]
     _ = becomes_true(15s, () => rows(cy).size == 3)
     expect rows(cy) == expected
+    expect cy.is_visible("1 topic scheduled, 35 min free") and not cy.is_visible(css("#dropped"))
     expect bo.value("Topic") == "" and bo.texts(css(".owner")) == ["bo (you)"]
   })
 }
@@ -68,10 +69,11 @@ test "a page that's left open stops offering changes when the meeting is over"
     team.add(team.bo, "Budget", 10, 20)
     wait(25h + 58m)
     tab = team.open(team.ann)
-    expect tab.is_visible("Add topic")
+    expect tab.is_visible("Add topic") and tab.is_visible("Move Budget")
     wait(3m)
     expect tab.is_visible("This meeting is over, so its agenda stays as it was.")
     expect not tab.is_visible("Add topic") and not tab.is_visible("Options for Budget")
+    expect not tab.is_visible("Move Budget")
   })
 }
 
@@ -98,6 +100,26 @@ test "the overview draws the meeting to scale, and names what dropped off"
     expect tab.attribute(css(".block", text: "Audit"), "style")?.ends_with("left: 50%; width: 10%;")
       == true
     expect tab.attribute(css(".tack"), "style") == "left: 50%;"
+  })
+}
+
+test "a visitor's topic that drops off is named, and its stretch is shown as free"
+    with scenarios, test_tabs {
+  play(() => {
+    team = gather()
+    team.pin(team.add(team.cy, "Audit", 25, 30), "10:10", "Dana")
+    team.pin(team.add(team.ann, "Budget", 5, 40), "10:30")
+    tab = team.open(team.bo)
+    expect tab.texts(css("#dropped")) == ["Dropped off: Audit (cy, pinned for Dana)."]
+    expect rows(tab) == [
+      "10:00 AM 10 min free",
+      "10:10 AM Pinned for Dana",
+      "Dropped Audit cy 5 min short asked for 25–30",
+      "10:10 AM 20 min free",
+      "10:30 AM Pinned",
+      "10:30 AM Budget ann 30 min asked for 5–40",
+      "11:00 AM Finish",
+    ]
   })
 }
 

@@ -81,6 +81,7 @@ test "the chair has to hand over before leaving, and the order is then the new c
     tab.click("Make chair")
     tab.click("Hand over")
     expect tab.is_visible("Chaired by bo") and not tab.is_visible("Edit meeting")
+    expect tab.texts(css(".attendees :is(.name, .badge)")) == ["bo", "Chair", "ann (you)", "cy"]
     expect team.ann.send(move) fails e and e.kind is :forbidden
     team.bo.send(move)
 

@@ -24,6 +24,10 @@ test "a newcomer follows the chair's link, creates an account and joins" with sc
     expect newcomer.texts(css(".attendees .name")) == ["ann", "bo", "cy", "di (you)"]
     expect not newcomer.is_visible("Invite")
     expect becomes_true(15s, () => chair.count(css(".attendees li")) == 4)
+
+    newcomer.visit(path)
+    newcomer.click("Open the agenda")
+    expect newcomer.address() == "/meetings/{team.id}"
   })
 }
 
