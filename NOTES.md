@@ -8,6 +8,8 @@ The brief leaves these open. Each says what the app does today.
 3. **Who gets the odd spare minute?** They're dealt from the top of the stretch, so the earlier topic does.
 4. **Who is the chair, and who are the colleagues?** Whoever sets up a meeting chairs it. Its colleagues are those who open its invitation link, or whom the chair adds.
 5. **May the chair remove someone's topic?** Yes, but never edit it.
+6. **What if something changes while the meeting is on?** The whole agenda is worked out again, including the topics that have had their turn. The app doesn't record how long they really took.
+7. **Who takes over if the chair's account is disabled?** Nobody, since only the chair changes the order. The others can still edit their topics, or copy them to a new meeting.
 
 ## Rules that always hold
 ### Sharing out the time
@@ -27,8 +29,18 @@ The brief leaves these open. Each says what the app does today.
 - Only the chair changes the order, the pins or the meeting's hours, hands over the chair, or deletes the meeting.
 - Nobody gets into a meeting without its current link, unless the chair adds them. Only the chair removes someone else.
 - The chair is always in the meeting.
-- Once a meeting is over, its topics, order and pins stay as they were.
+- Once a meeting is over, its topics, order and pins stay as they were, unless the chair deletes it or reopens it with a finish that's still to come.
 
 ## Other rules
 - A new topic goes at the end of the agenda.
-- A meeting starts and finishes on one day, in the time zone of the device that set it up.
+- A meeting starts and finishes on one day, in the time zone of the device that set it up. Its times are always shown in that zone, and someone elsewhere is also told when it starts for them.
+- Hours are refused if they're already over, if the clocks change during them, or if they'd leave a pin outside the meeting.
+- A pin or a move that would put two pins out of order is refused. Pinning never moves a topic.
+- Removing a pinned topic removes its pin, even if its owner does that.
+- An agenda holds 100 topics, of 1 to 1,440 minutes each. A title, a place or a visitor's name has up to 100 characters, and a note up to 500.
+- Only the chair sees the invitation link. Before someone joins, it shows them the meeting's title, time and chair.
+- The chair can add by name only those who are in another meeting with them. There's no directory of accounts.
+- Removing someone replaces the link. Someone who leaves by themselves can come back by it.
+- The topics of someone who leaves or is removed stay until the chair removes them.
+- The chair has to hand over before leaving.
+- Copying a topic to another meeting leaves the original where it is, and doesn't copy its pin.
