@@ -47,6 +47,7 @@ pub fn plan(requests: [Request], start: Int, finish: Int) -> List<Outcome> {
   claim result.size == requests.size
   claim keeps_promises(requests, result, start, finish)
   claim keeps_what_fits(requests, result, start, finish)
+  claim shares_out_each_stretch(requests, result, start, finish)
 
   var outcomes = List<Outcome>(), from = 0
   while from < requests.size {
@@ -54,6 +55,7 @@ pub fn plan(requests: [Request], start: Int, finish: Int) -> List<Outcome> {
     invariant from == 0 or from == requests.size or requests[from].pin is not none
     invariant keeps_promises(requests, outcomes, start, closing_time(requests, from, finish))
     invariant keeps_what_fits(requests, outcomes, start, finish)
+    invariant shares_out_each_stretch(requests, outcomes, start, finish)
 
     to = next_pinned(requests, from)
     opens = requests[from].pin else start
@@ -107,6 +109,59 @@ spec fn keeps_what_fits(requests: [Request], outcomes: [Outcome], start: Int, fi
   }
 }
 
+// Each stretch deals out its own spare minutes, and measures what its dropped topics lack.
+spec fn shares_out_each_stretch(
+  requests: [Request],
+  outcomes: [Outcome],
+  start: Int,
+  finish: Int,
+) -> Bool {
+  every from in 0..outcomes.size {
+    every to in from + 1..=requests.size {
+      if is_stretch(requests, from, to) {
+        length = (requests.get(to)?.pin else finish) - (requests[from].pin else start)
+        to <= outcomes.size
+          and wastes_nothing(requests[from..to], outcomes[from..to], length)
+          and deals_in_turn(requests[from..to], outcomes[from..to])
+          and says_how_short(requests[from..to], outcomes[from..to], length)
+      }
+    }
+  }
+}
+
+// No minute is left free while a topic that stays could use it.
+spec fn wastes_nothing(stretch: [Request], outcomes: [Outcome], length: Int) -> Bool {
+  outcomes.sum(minutes_of) == length or every i in 0..outcomes.size {
+    if outcomes[i] is :timed(slot) { slot.minutes == stretch[i].need.ideal }
+  }
+}
+
+// A topic that wants more has as many spare minutes as any later one, and at most one fewer than
+// any earlier one.
+spec fn deals_in_turn(stretch: [Request], outcomes: [Outcome]) -> Bool {
+  every i in 0..outcomes.size {
+    every j in 0..outcomes.size {
+      if outcomes[i] is :timed(own)
+          and outcomes[j] is :timed(other)
+          and own.minutes < stretch[i].need.ideal {
+        other.minutes - stretch[j].need.minimum
+          <= own.minutes - stretch[i].need.minimum + (if j < i { 1 } else { 0 })
+      }
+    }
+  }
+}
+
+// A dropped topic is short by just the minutes that its stretch would need to hold it.
+spec fn says_how_short(stretch: [Request], outcomes: [Outcome], length: Int) -> Bool {
+  every i in 0..outcomes.size {
+    if outcomes[i] is :dropped(short_by) { length + short_by == minimums(stretch, i + 1) }
+  }
+}
+
+pub spec fn minutes_of(outcome: Outcome) -> Int {
+  if outcome is :timed(slot) { slot.minutes } else { 0 }
+}
+
 spec fn is_stretch(requests: [Request], from: Int, to: Int) -> Bool {
   (from == 0 or requests[from].pin is not none)
     and (to == requests.size or requests[to].pin is not none)
@@ -148,13 +203,23 @@ fn plan_stretch(requests: [Request], opens: Int, closes: Int) -> List<Outcome> {
     (result[i] is :timed(_)) == (minimums(requests, i + 1) <= closes - opens)
   }
 
+  claim wastes_nothing(requests, result, closes - opens)
+  claim deals_in_turn(requests, result)
+  claim says_how_short(requests, result, closes - opens)
+
   needs = requests.map(request => request.need)
   shares = share_out(needs, closes - opens)
-  List.filled_by(needs.size, i => {
+  outcomes = List.filled_by(needs.size, i => {
     if i < shares.size {
       Outcome.timed(Slot { start: opens + shares[..i].sum(), minutes: shares[i] })
     } else {
       :dropped(needs[..i + 1].sum(need => need.minimum) - (closes - opens))
     }
   })
+
+  prove every n in 0..=outcomes.size {
+    outcomes[..n].sum(minutes_of) == shares[..min(n, shares.size)].sum()
+  }
+
+  outcomes
 }

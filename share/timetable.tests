@@ -81,3 +81,16 @@ test "any agenda gets the times that a plain model gives it" (topics: List<Drawn
   slots = plan(requests, 600, finish).map(it => if it is :timed(slot) { some(slot) } else { none })
   expect slots == expected
 }
+
+test "a dropped topic fits once the finish is as much later as it was short, and no sooner" (
+  topics: List<Drawn>,
+  tail: Few,
+) {
+  requests = topics.map(it => free(1 + it.extra_minimum, 1 + it.extra_minimum + it.extra_ideal))
+  finish = 601 + tail
+  for i, outcome in plan(requests, 600, finish) {
+    :dropped(short_by) = outcome else continue
+    expect plan(requests, 600, finish + short_by)[i] is :timed(_)
+    expect plan(requests, 600, finish + short_by - 1)[i] == :dropped(1)
+  }
+}
