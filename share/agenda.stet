@@ -2,7 +2,7 @@
 import fields
 import time
 import ./details { MeetingDetails, Pin, TopicDetails }
-import ./moves { moved }
+import ./moves { is_move, moved }
 import ./timetable { Outcome, Request, Slot }
 
 pub data Attendee { key id: Text, name: Text, is_chair: Bool, is_me: Bool }
@@ -53,6 +53,11 @@ pub fn Agenda.minute_at(self, now: Moment) -> Int {
 
 // Returns none for a move that the server would refuse.
 pub fn Agenda.after_move(self, topic_id: Str, before: Text?) -> Agenda? {
+  claim if result is some(next) {
+    is_move(@topics, next.topics, topic_id, before, topic => topic.id)
+      and next == Agenda { ..self, topics: next.topics }
+  }
+
   topics = try moved(@topics, topic_id, before, topic => topic.id)
   pins = topics.map(topic => topic.pin?.minute())
   if not timetable.are_in_order(pins, @details.start_minute(), @details.finish_minute()) {
