@@ -90,9 +90,30 @@ pub fn Agenda.plan(self, requests: [Request]) -> List<Outcome> {
 }
 
 pub fn Agenda.lines(self) -> List<Line> {
+  spec start = @details.start_minute()
+  spec finish = @details.finish_minute()
+  claim result.map(line => line.topic) == @topics
+
+  // The times come from each topic's own minutes and pin, and from the meeting's hours.
+  spec asked = @topics.map(topic => Request { need: topic.details.need, pin: topic.pin?.minute() })
+  claim timetable.is_timetable(asked, result.map(line => line.outcome), start, finish)
+  claim runs_on(result, start) and start + result.sum(span_of) <= finish
+
   outcomes = @plan(@requests())
   var lines = List<Line>(), clock = @details.start_minute()
   for i, topic in @topics {
+    invariant lines.size == i and every j in 0..i {
+      lines[j].topic == @topics[j] and lines[j].outcome == outcomes[j]
+    }
+
+    invariant clock == start + lines.sum(span_of) and clock <= finish
+    invariant runs_on(lines, start)
+    invariant every j in i..@topics.size {
+      if @topics[j].pin is some(pin) { clock <= pin.minute() }
+    }
+
+    invariant if i > 0 and outcomes[i - 1] is :timed(ahead) { clock == ahead.start + ahead.minutes }
+
     opens = topic.pin?.minute() else clock
     line = Line { topic, outcome: outcomes[i], free_before: opens - clock }
     clock = line.slot()?.end() else opens
@@ -102,10 +123,84 @@ pub fn Agenda.lines(self) -> List<Line> {
   lines
 }
 
+// Reading down from the start, the topics' minutes and the free ones add up to each time that's
+// shown. Only a pin has free minutes before it.
+spec fn runs_on(lines: [Line], start: Int) -> Bool {
+  every i in 0..lines.size {
+    line = lines[i]
+    reached = start + lines[..i].sum(span_of) + line.free_before
+    waits_for_pin = match line.topic.pin {
+      some(pin) => line.free_before >= 0 and reached == pin.minute()
+      none => line.free_before == 0
+    }
+
+    waits_for_pin and if line.outcome is :timed(slot) { slot.start == reached and slot.minutes > 0 }
+  }
+}
+
+spec fn minutes_of(line: Line) -> Int {
+  if line.outcome is :timed(slot) { slot.minutes } else { 0 }
+}
+
+spec fn span_of(line: Line) -> Int { line.free_before + minutes_of(line) }
+
+// What the last stretch leaves unused.
+pub fn Agenda.free_at_end(self) -> Int {
+  claim result >= 0
+  claim @details.start_minute() + @lines().sum(span_of) + result == @details.finish_minute()
+
+  @details.minutes() - @lines().sum(line => line.free_before + (line.slot()?.minutes else 0))
+}
+
 pub fn Agenda.free_minutes(self) -> Int {
+  // The total agrees with the gaps that are listed.
+  claim if @free_at_end() returns at_end {
+    result == @lines().sum(line => line.free_before) + at_end
+  }
+
   @details.minutes() - @lines().sum(line => line.slot()?.minutes else 0)
 }
 
 pub fn Agenda.dropped(self) -> List<AgendaTopic> {
+  claim result == @lines().filter(line => line.outcome is :dropped(_)).map(line => line.topic)
+
   @lines().filter(line => line.slot() is none).map(line => line.topic)
+}
+
+// Nobody is told that they're free while a topic is on, and no unused minute goes unlisted.
+pub proof fn is_free_just_if_nothing_is_on(agenda: Agenda, minute: Int) {
+  spec finish = agenda.details.finish_minute()
+
+  require agenda.details.start_minute() <= minute < finish
+
+  claim if agenda.lines() returns lines and agenda.free_at_end() returns at_end {
+    (is_free_before_a_pin(lines, minute) or minute >= finish - at_end) != is_taken(lines, minute)
+  }
+
+  if agenda.lines() returns lines {
+    covers_each_minute_once(lines, agenda.details.start_minute(), minute)
+  }
+}
+
+spec fn is_free_before_a_pin(lines: [Line], minute: Int) -> Bool {
+  any line in lines {
+    line.topic.pin is some(pin) and pin.minute() - line.free_before <= minute < pin.minute()
+  }
+}
+
+spec fn is_taken(lines: [Line], minute: Int) -> Bool {
+  any line in lines {
+    line.outcome is :timed(slot) and slot.start <= minute < slot.start + slot.minutes
+  }
+}
+
+proof fn covers_each_minute_once(lines: [Line], start: Int, minute: Int) {
+  require runs_on(lines, start) and start <= minute
+  claim not (is_free_before_a_pin(lines, minute) and is_taken(lines, minute))
+  claim (is_free_before_a_pin(lines, minute) or is_taken(lines, minute))
+    == (minute < start + lines.sum(span_of))
+
+  if lines.size > 0 {
+    covers_each_minute_once(lines[..lines.size - 1], start, minute)
+  }
 }

@@ -46,6 +46,7 @@ pub fn plan(requests: [Request], start: Int, finish: Int) -> List<Outcome> {
   require are_in_order(requests.map(request => request.pin), start, finish)
   claim result.size == requests.size
   claim keeps_promises(requests, result, start, finish)
+  claim yields_to_pins(requests, result)
   claim keeps_what_fits(requests, result, start, finish)
   claim shares_out_each_stretch(requests, result, start, finish)
 
@@ -54,6 +55,7 @@ pub fn plan(requests: [Request], start: Int, finish: Int) -> List<Outcome> {
     invariant outcomes.size == from and 0 <= from <= requests.size
     invariant from == 0 or from == requests.size or requests[from].pin is not none
     invariant keeps_promises(requests, outcomes, start, closing_time(requests, from, finish))
+    invariant yields_to_pins(requests, outcomes)
     invariant keeps_what_fits(requests, outcomes, start, finish)
     invariant shares_out_each_stretch(requests, outcomes, start, finish)
 
@@ -64,6 +66,20 @@ pub fn plan(requests: [Request], start: Int, finish: Int) -> List<Outcome> {
   }
 
   outcomes
+}
+
+// All that `plan` claims, for the code that passes its outcomes on.
+pub spec fn is_timetable(
+  requests: [Request],
+  outcomes: [Outcome],
+  start: Int,
+  finish: Int,
+) -> Bool {
+  outcomes.size == requests.size
+    and keeps_promises(requests, outcomes, start, finish)
+    and yields_to_pins(requests, outcomes)
+    and keeps_what_fits(requests, outcomes, start, finish)
+    and shares_out_each_stretch(requests, outcomes, start, finish)
 }
 
 // What people rely on when they read these outcomes.
@@ -91,6 +107,17 @@ spec fn keeps_promises(requests: [Request], outcomes: [Outcome], start: Int, fin
       has_its_time and is_inside_hours and is_after_the_others and starts_on_time
     } else {
       true
+    }
+  }
+}
+
+// No topic runs past a later pin, even if the pinned topic has dropped off.
+spec fn yields_to_pins(requests: [Request], outcomes: [Outcome]) -> Bool {
+  every i in 0..outcomes.size {
+    every j in i + 1..requests.size {
+      if outcomes[i] is :timed(slot) and requests[j].pin is some(pin) {
+        slot.start + slot.minutes <= pin
+      }
     }
   }
 }
@@ -158,7 +185,7 @@ spec fn says_how_short(stretch: [Request], outcomes: [Outcome], length: Int) -> 
   }
 }
 
-pub spec fn minutes_of(outcome: Outcome) -> Int {
+spec fn minutes_of(outcome: Outcome) -> Int {
   if outcome is :timed(slot) { slot.minutes } else { 0 }
 }
 

@@ -36,12 +36,14 @@ test "pins have to go up, from the start to just before the finish" {
 
 // ## Against a plain model
 
-type Few = Int where 0 <= it <= 25
-data Drawn { extra_minimum: Few, extra_ideal: Few, pin_gap: Few? }
+pub type Few = Int where 0 <= it <= 25
+pub data Drawn { extra_minimum: Few, extra_ideal: Few, pin_gap: Few? }
+
+pub fn Drawn.need(self) -> Need { need(1 + @extra_minimum, 1 + @extra_minimum + @extra_ideal) }
 
 // Follows the brief word for word: it drops from the end, and then hands each minute to whoever
 // has had the fewest.
-fn model_stretch(needs: [Need], opens: Int, closes: Int) -> List<Slot?> {
+pub fn model_stretch(needs: [Need], opens: Int, closes: Int) -> List<Slot?> {
   var minutes: List<Int> = needs.map(it => Int(it.minimum))
   while minutes.sum() > closes - opens { _ = minutes.pop() }
   while minutes.sum() < closes - opens {
@@ -63,7 +65,7 @@ fn model_stretch(needs: [Need], opens: Int, closes: Int) -> List<Slot?> {
 test "any agenda gets the times that a plain model gives it" (topics: List<Drawn>, tail: Few) {
   var requests = List<Request>(), expected = List<Slot?>(), stretch = List<Need>(), opens = 600
   for topic in topics {
-    var request = free(1 + topic.extra_minimum, 1 + topic.extra_minimum + topic.extra_ideal)
+    var request = Request { need: topic.need() }
     if topic.pin_gap is some(gap) {
       pin = opens + 1 + gap * 3
       expected.append(model_stretch(stretch, opens, pin))
@@ -86,7 +88,7 @@ test "a dropped topic fits once the finish is as much later as it was short, and
   topics: List<Drawn>,
   tail: Few,
 ) {
-  requests = topics.map(it => free(1 + it.extra_minimum, 1 + it.extra_minimum + it.extra_ideal))
+  requests = topics.map(it => Request { need: it.need() })
   finish = 601 + tail
   for i, outcome in plan(requests, 600, finish) {
     :dropped(short_by) = outcome else continue

@@ -1,6 +1,8 @@
 // These read back what the agenda's screen shows.
 import test_tabs { BrowserTab, css }
 import server/scenarios { becomes_true, wait }
+import ../share/sharing { Need }
+import ../share/timetable { Drawn, model_stretch }
 import ./main { play }
 import ./meetings { on_day }
 import ./scenes { Team, gather, pinning, topic }
@@ -210,5 +212,69 @@ test "a meeting on the last day of the calendar, with the longest words, still f
     expect not tab.overflows_horizontally(css("html, .topic, .marker"))
     tab.click("New topic")
     expect tab.is_focused("Topic")
+  })
+}
+
+// ## Against a plain model
+// Minutes here count from the meeting's start at 10:00.
+
+type DrawnAgenda = List<Drawn> where 1 <= it.size <= 7
+
+// Returns the rows of a stretch of Bo's topics, and how many of its minutes are free.
+fn model_rows(needs: [Need], opens: Int, closes: Int) -> (List<Text>, Int) {
+  var expected = List<Text>(), free_from = opens
+  for i, slot in model_stretch(needs, opens, closes) {
+    Need { minimum, ideal } = needs[i]
+    asked = if minimum == ideal { "asked for {ideal}" } else { "asked for {minimum}–{ideal}" }
+    if slot is some(given) {
+      expected.push("10:{given.start.zero_pad(2)} AM Item bo {given.minutes} min {asked}")
+      free_from += given.minutes
+    } else {
+      short_by = opens + needs[..i + 1].sum(it => it.minimum) - closes
+      expected.push("Dropped Item bo {short_by} min short {asked}")
+    }
+  }
+
+  free = closes - free_from
+  if free > 0 {
+    expected.push("10:{free_from.zero_pad(2)} AM {free} min free")
+  }
+
+  (expected, free)
+}
+
+test "the page shows any agenda's times and free minutes as a plain model does" (drawn: DrawnAgenda)
+    with scenarios, test_tabs {
+  set_time_limit(5m)
+  play(() => {
+    team = gather()
+    var stretches: List<List<Need>> = [[]], bounds: List<Int> = [0], earliest_pin = 0
+    for item in drawn {
+      topic_id = team.add(team.bo, "Item", item.need().minimum, item.need().ideal)
+      if item.pin_gap is some(gap) and earliest_pin + gap < 60 {
+        pin = earliest_pin + gap
+        team.pin(topic_id, "10:{pin.zero_pad(2)}")
+        stretches.push([])
+        bounds.push(pin)
+        earliest_pin = pin + 1
+      }
+
+      stretches[stretches.size - 1].push(item.need())
+    }
+
+    bounds.push(60)
+    var expected = List<Text>(), total_free = 0
+    for i, needs in stretches {
+      if i > 0 { expected.push("10:{bounds[i].zero_pad(2)} AM Pinned") }
+      (stretch_rows, free) = model_rows(needs, bounds[i], bounds[i + 1])
+      expected.append(stretch_rows)
+      total_free += free
+    }
+
+    expected.push("11:00 AM Finish")
+    tab = team.open(team.cy)
+    expect rows(tab) == expected
+    summary = if total_free == 0 { "scheduled" } else { "scheduled, {total_free} min free" }
+    expect tab.texts(css(".fit"))[0].ends_with(summary)
   })
 }

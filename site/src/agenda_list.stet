@@ -35,10 +35,7 @@ pub view AgendaList(agenda: Agenda) {
             for line in @lines key line.topic.id { <li><Entry agenda={agenda} line={line}/></li> }
           </ul>
         }
-        <FreeTime
-          minutes={agenda.free_minutes() - @lines.sum(line => line.free_before)}
-          until={agenda.details.finish_minute()}
-        />
+        <FreeTime minutes={agenda.free_at_end()} until={agenda.details.finish_minute()}/>
         <p class="marker finish">
           <span class="when">{clock_text(agenda.details.finish_minute())}</span>
           <span><Icon name={icons.flag}/>"Finish"</span>
