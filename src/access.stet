@@ -4,7 +4,7 @@ import calls
 import server/backend { User }
 import server/private_rows { Reader }
 import ../share/details { MeetingDetails }
-import ./state { Meeting, State, Topic }
+import ./state { Meeting, State, Topic, go_up }
 
 // A stranger gets the same answer as for a meeting that doesn't exist.
 const no_such_meeting = "That meeting has been deleted, or you aren't in it."
@@ -116,11 +116,25 @@ pub fn topic(
 
 // A meeting's topics by their ids, in the order that they were added.
 pub fn topics(db: State, user: User, id: Str) -> Map<Text, Topic> {
+  claim if succeeds { go_up(result.keys()) }
+  claim if succeeds {
+    every topic_id: Text { result.get(topic_id) == db.topic(id, topic_id) }
+  }
+
   attendee = reader(db, user, id)
+  rows = db.topics.all().under(id).to_list()
+  prove every row in rows { row.0.0 == id }
+  prove every topic_id: Text {
+    db.topics.row((id, topic_id)) is none or any row in rows { row.0.1 == topic_id }
+  }
+
+  prove go_up(rows.map(row => row.0.1))
   var found = Map<Text, Topic>()
-  for row in db.topics.all().under(id) {
-    stored = row.value()
-    found[row.key().1] = stored.read(attendee) else panic("a meeting owns its topics")
+  for at, (key, stored) in rows {
+    invariant found.keys() == rows[..at].map(row => row.0.1)
+    invariant every topic_id, saved in found { db.topic(id, topic_id) == saved }
+
+    found[key.1] = stored.read(attendee) else panic("a meeting owns its topics")
   }
 
   found

@@ -4,12 +4,25 @@ import server/backend { Now, User }
 import ../share/agenda { Agenda, AgendaTopic, Attendee, PastMeeting }
 import ./access
 import ./account { name_of }
-import ./state { Meeting, State }
+import ./state { Meeting, Place, State, has_pins_in_order }
 
-export query get(user: User, db: State, id: Text) -> Agenda { agenda_for(db, user, id) }
+export query get(user: User, db: State, id: Text) -> Agenda {
+  claim if succeeds { is_true_to(result, db, id) }
+  claim if succeeds {
+    has_pins_in_order(result.topics.map(place_of), result.details)
+  }
+
+  claim if succeeds and result.invitation_code is not none { db.meeting(id)?.chair_id == user.id }
+
+  agenda_for(db, user, id)
+}
 
 // The user's meetings that aren't over, with the soonest first.
 export query coming(user: User, db: State, now: Now) -> List<Agenda> {
+  claim if succeeds {
+    every shown in result { is_true_to(shown, db, shown.id) }
+  }
+
   agendas_where(db, user, meeting => not meeting.is_over(now))
 }
 
@@ -27,7 +40,7 @@ export query past(user: User, db: State, now: Now) -> List<PastMeeting> {
 
 fn agendas_where(db: State, user: User, is_wanted: fn(Meeting) -> Bool) -> List<Agenda> {
   ids = access.meeting_ids(db, user).filter(id => is_wanted(access.meeting(db, user, id)))
-  ids.map(id => agenda_for(db, user, id)).sorted_by(it => it.starts_at)
+  ids.map(id => get(user, db, id)).sorted_by(it => it.starts_at)
 }
 
 pub fn agenda_for(db: State, user: User, id: Str) -> Agenda {
@@ -43,6 +56,40 @@ pub fn agenda_for(db: State, user: User, id: Str) -> Agenda {
     invitation_code: if is_chair { some(meeting.invitation_code) } else { none },
     attendees: attendees_of(db, user, id, meeting),
     topics: topics_of(db, user, id, meeting),
+  }
+}
+
+// The agenda has the meeting's hours, and its topics in their running order with their own minutes.
+pub spec fn is_true_to(shown: Agenda, db: State, id: Str) -> Bool {
+  shown.id == id
+    and db.meeting(id)?.details == shown.details
+    and db.is_running_order(id, shown.topics.map(place_of))
+    and every topic in shown.topics { db.topic(id, topic.id)?.details == topic.details }
+}
+
+pub fn place_of(topic: AgendaTopic) -> Place { Place { topic_id: topic.id, pin: topic.pin } }
+
+// Only the chair can change a meeting's row (`State.rules`). So whatever anyone else adds, edits or
+// removes, the topics that are there before and after keep their order and their pins.
+pub proof fn topics_stay_put(before: State, after: State, id: Str, was: Agenda, now: Agenda) {
+  require is_true_to(was, before, id) and is_true_to(now, after, id)
+  require before.meetings.row(id) == after.meetings.row(id)
+  claim every earlier in was.topics {
+    every later in now.topics {
+      if earlier.id == later.id { earlier.pin == later.pin }
+    }
+  }
+
+  claim every first: Text {
+    every second: Text {
+      not (lists_ahead(was, first, second) and lists_ahead(now, second, first))
+    }
+  }
+}
+
+spec fn lists_ahead(shown: Agenda, first: Str, second: Str) -> Bool {
+  any j in 0..shown.topics.size {
+    any i in 0..j { shown.topics[i].id == first and shown.topics[j].id == second }
   }
 }
 

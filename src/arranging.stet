@@ -6,8 +6,8 @@ import ../share/agenda { Agenda }
 import ../share/details { Pin }
 import ../share/moves { moved }
 import ./access
-import ./agendas { agenda_for }
-import ./state { Meeting, Place, State, has_pins_in_order }
+import ./agendas { agenda_for, place_of }
+import ./state { Meeting, State, has_pins_in_order }
 
 // This names a neighbor, and doesn't send the whole order, so that it can't lose a topic that was
 // added meanwhile.
@@ -49,7 +49,7 @@ export mutation set_pin(
     fail calls.invalid(problem)
   }
 
-  var order = current.topics.map(topic => Place { topic_id: topic.id, pin: topic.pin })
+  var order = current.topics.map(place_of)
   order[position].pin = pin
   db.meetings.put(id, Private(id, Meeting { ..meeting, order }))
   pin

@@ -5,8 +5,8 @@ import server/private_rows { Private }
 import ../share/agenda { AgendaTopic }
 import ../share/details { MeetingDetails }
 import ./access
-import ./agendas { agenda_for }
-import ./state { Meeting, Place, Seat, State }
+import ./agendas { agenda_for, place_of }
+import ./state { Meeting, Seat, State }
 import ./zones
 
 // Returns the new meeting's id. Whoever sets it up is its chair.
@@ -40,7 +40,7 @@ export mutation update(
   topics = agenda_for(db, user, id).topics
   check_covers_pins(details, topics)
 
-  order = topics.map(topic => Place { topic_id: topic.id, pin: topic.pin })
+  order = topics.map(place_of)
   meeting = Meeting { ..saved, details, order, starts_at: zones.start_of(details, saved.zone) }
   check_still_to_finish(meeting, tx.now)
   db.meetings.put(id, Private(id, meeting))

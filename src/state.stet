@@ -40,9 +40,87 @@ pub fn Meeting.is_over(self, now: Moment) -> Bool { now >= @starts_at + 1m * @de
 
 // Gives each of the meeting's topics its place. `topic_ids` is in the order that they were added.
 pub fn Meeting.places(self, topic_ids: [Text]) -> List<Place> {
-  placed = @order.filter(place => topic_ids.has(place.topic_id))
-  added = topic_ids.filter(id => not placed.any(place => place.topic_id == id))
-  placed + added.map(topic_id => Place { topic_id })
+  proved require go_up(topic_ids)
+
+  // Each topic is there once, with its own pin, and nothing else is.
+  claim result.all_distinct(place => place.topic_id)
+  claim every id in topic_ids {
+    any place in result { place.topic_id == id }
+  }
+
+  claim every place in result {
+    topic_ids.has(place.topic_id) and place.pin == @pin_of(place.topic_id)
+  }
+
+  claim every j in 0..result.size {
+    every i in 0..j { @is_ahead(result[i].topic_id, result[j].topic_id) }
+  }
+
+  // So whatever has been added or removed, the times can still be worked out.
+  claim has_pins_in_order(result, @details)
+
+  var places = List<Place>(), waiting = Set.of(topic_ids)
+  for at, place in @order {
+    invariant every id: Text {
+      waiting.has(id) == (topic_ids.has(id) and @rank_of(id) >= at)
+    }
+
+    invariant every id in topic_ids {
+      waiting.has(id) or any it in places { it.topic_id == id }
+    }
+
+    invariant every it in places {
+      topic_ids.has(it.topic_id) and @rank_of(it.topic_id) < at and it.pin == @pin_of(it.topic_id)
+    }
+
+    invariant every j in 0..places.size {
+      every i in 0..j { @rank_of(places[i].topic_id) < @rank_of(places[j].topic_id) }
+    }
+
+    if waiting.swap_remove(place.topic_id) { places.push(place) }
+  }
+
+  for at, topic_id in topic_ids {
+    invariant every k in 0..topic_ids.size {
+      (k >= at and waiting.has(topic_ids[k])) or any it in places { it.topic_id == topic_ids[k] }
+    }
+
+    invariant every it in places {
+      topic_ids.has(it.topic_id) and it.pin == @pin_of(it.topic_id)
+    }
+
+    invariant every it in places {
+      every k in at..topic_ids.size {
+        @rank_of(it.topic_id) < @order.size or it.topic_id < topic_ids[k]
+      }
+    }
+
+    invariant every j in 0..places.size {
+      every i in 0..j { @is_ahead(places[i].topic_id, places[j].topic_id) }
+    }
+
+    if waiting.has(topic_id) { places.push(Place { topic_id }) }
+  }
+
+  places
+}
+
+pub spec fn go_up(ids: [Text]) -> Bool {
+  every j in 0..ids.size {
+    every i in 0..j { ids[i] < ids[j] }
+  }
+}
+
+pub spec fn Meeting.pin_of(self, topic_id: Str) -> Pin? { @order.get(@rank_of(topic_id))?.pin }
+
+// The topics that the chair has placed come first, and then the others by their ids. So which of
+// two topics is ahead doesn't depend on what others there are.
+pub spec fn Meeting.is_ahead(self, first: Str, second: Str) -> Bool {
+  @rank_of(first) < @rank_of(second) or (@rank_of(first) == @rank_of(second) and first < second)
+}
+
+spec fn Meeting.rank_of(self, topic_id: Str) -> Int {
+  @order.find_where(place => place.topic_id == topic_id) else @order.size
 }
 
 // A person has a seat in each meeting that they're in.
@@ -68,6 +146,33 @@ pub type State {
 }
 
 pub State is store.Tables
+
+// Claims read the private rows with these.
+pub spec fn State.meeting(self, id: Str) -> Meeting? {
+  (try @meetings.row(id)).read(private_rows.read_as(id))
+}
+
+pub spec fn State.topic(self, id: Str, topic_id: Str) -> Topic? {
+  (try @topics.row((id, topic_id))).read(private_rows.read_as(id))
+}
+
+// Whether these places are a meeting's topics, each once, in its order and with their own pins.
+pub spec fn State.is_running_order(self, id: Str, places: [Place]) -> Bool {
+  meeting = @meeting(id) else return false
+  has_each_topic = every topic_id: Text {
+    @topic(id, topic_id) is none or any place in places { place.topic_id == topic_id }
+  }
+
+  has_own_pins = every place in places {
+    @topic(id, place.topic_id) is not none and place.pin == meeting.pin_of(place.topic_id)
+  }
+
+  is_in_order = every j in 0..places.size {
+    every i in 0..j { meeting.is_ahead(places[i].topic_id, places[j].topic_id) }
+  }
+
+  has_each_topic and places.all_distinct(place => place.topic_id) and has_own_pins and is_in_order
+}
 
 pub const database = saved_state.Database<State>.new()
 

@@ -1,7 +1,7 @@
 // These tests break each rule in `State.rules` on purpose. The mutations never do, so nothing else
 // would notice if a rule were weakened or removed.
 import ../share/sharing { need }
-import ./meetings { tomorrow }
+import ./meetings { clock, tomorrow }
 
 // Ann chairs meeting "m", which lasts the first hour of 1970. Bo and Cy are in it, and Bo has a
 // topic.
@@ -115,4 +115,15 @@ test "the chair is always in the meeting" {
 test "every topic and seat belongs to a meeting" {
   expect not is_allowed("ann", db => db.meetings.remove("m"))
   expect not is_allowed("ann", db => seat(edit db, "other", "ann"))
+}
+
+// ## The running order
+
+test "the running order passes over a removed topic and a repeat, and puts new topics last" {
+  audit = Place { topic_id: "c", pin: Pin { at: clock("10:30"), visitor: "Dana" } }
+  removed = Place { topic_id: "x", pin: Pin { at: clock("10:40"), visitor: "" } }
+  [a, b, c, d] = ["a", "b", "c", "d"].map(topic_id => Place { topic_id }) else never
+  meeting = Meeting { ..chaired_by("ann"), order: [audit, removed, b, c] }
+  expect meeting.places(["a", "b", "c", "d"]) == [audit, b, a, d]
+  expect meeting.places([]).is_empty()
 }
