@@ -4,10 +4,10 @@ import server/backend { Now, User }
 import server/private_rows { Private }
 import ../share/agenda { Agenda }
 import ../share/details { Pin }
-import ../share/moves { moved }
+import ../share/moves { is_move, moved }
 import ./access
-import ./agendas { agenda_for, place_of }
-import ./state { Meeting, State, has_pins_in_order }
+import ./agendas { place_of }
+import ./state { Meeting, Place, State, has_pins_in_order }
 
 // This names a neighbor, and doesn't send the whole order, so that it can't lose a topic that was
 // added meanwhile.
@@ -19,8 +19,18 @@ export mutation move(
   topic_id: Text,
   before: Text?,
 ) {
+  claim if succeeds {
+    db.meeting(id) is some(saved)
+      and db.is_running_order(id, saved.order)
+      and any was: List<Place> {
+        (old db).is_running_order(id, was)
+          and is_move(was, saved.order, topic_id, before, place => place.topic_id)
+      }
+  }
+
   meeting = access.meeting_to_arrange(db, user, id, now)
   places = meeting.places(access.topics(db, user, id).keys())
+  prove db.is_running_order(id, places)
   order = moved(places, topic_id, before, place => place.topic_id) else fail calls.invalid(
     "A topic has just been removed, so that move wasn't made. Try it again."
   )
@@ -28,7 +38,10 @@ export mutation move(
     fail calls.invalid("Pinned topics stay in the order of their times. Unpin one of them first.")
   }
 
+  spec arranged = order
   db.meetings.put(id, Private(id, Meeting { ..meeting, order }))
+  proof permutation_map(arranged, places, place => place.topic_id)
+  proof saved_order_is_shown(old db, db, id, places, arranged)
 }
 
 // Pins a topic, changes its pin, or takes that out.
@@ -40,8 +53,18 @@ export mutation set_pin(
   topic_id: Text,
   change: Edit<Pin?>,
 ) -> Pin? {
+  // Nothing moves, and no other pin changes.
+  claim if succeeds {
+    any was: List<Place> {
+      (old db).is_running_order(id, was) and any at in 0..was.size {
+        was[at].topic_id == topic_id
+          and db.is_running_order(id, was.with_item_at(at, Place { topic_id, pin: result }))
+      }
+    }
+  }
+
   meeting = access.meeting_to_arrange(db, user, id, now)
-  current = agenda_for(db, user, id)
+  current = agendas.get(user, db, id)
   position = current.topics.find_where(topic => topic.id == topic_id)
     else fail calls.not_found("That topic has been removed.")
   pin = change.over(current.topics[position].pin)
@@ -50,8 +73,14 @@ export mutation set_pin(
   }
 
   var order = current.topics.map(place_of)
+  spec places = order
+  prove db.is_running_order(id, places)
   order[position].pin = pin
+  spec arranged = order
   db.meetings.put(id, Private(id, Meeting { ..meeting, order }))
+  prove identical(arranged, places.with_item_at(position, Place { topic_id, pin }))
+  prove identical(arranged.map(place => place.topic_id), places.map(place => place.topic_id))
+  proof saved_order_is_shown(old db, db, id, places, arranged)
   pin
 }
 
@@ -72,4 +101,21 @@ fn pin_problem(current: Agenda, position: Int, minute: Int) -> Text? {
   }
 
   none
+}
+
+// If the chair saves an order that has each topic once, that's just what people then see.
+proof fn saved_order_is_shown(before: State, after: State, id: Str, was: [Place], order: [Place]) {
+  require before.is_running_order(id, was) and identical(after.topics, before.topics)
+  require after.meeting(id) is some(saved) and identical(saved.order, order)
+  require is_permutation(order.map(place => place.topic_id), was.map(place => place.topic_id))
+  claim after.is_running_order(id, order)
+
+  permutation_distinct(
+    order.map(place => place.topic_id),
+    was.map(place => place.topic_id),
+    it => it,
+  )
+  prove order.all_distinct(place => place.topic_id)
+  prove every place in order { was.map(it => it.topic_id).has(place.topic_id) }
+  prove every place in was { order.map(it => it.topic_id).has(place.topic_id) }
 }

@@ -17,6 +17,12 @@ export mutation add(
   id: Text,
   details: TopicDetails,
 ) -> Text {
+  claim if succeeds {
+    changes_only(old db, db, id, result) and (old db).topic(id, result) is none
+  }
+
+  claim if succeeds { db.topic(id, result)?.details == details }
+
   access.check_open(access.meeting(db, user, id), tx.now)
   if db.topics.count_under(id) >= max_topics {
     fail calls.invalid(
@@ -37,6 +43,9 @@ export mutation update(
   topic_id: Text,
   change: Edit<TopicDetails>,
 ) -> TopicDetails {
+  claim if succeeds { changes_only(old db, db, id, topic_id) }
+  claim if succeeds { db.topic(id, topic_id)?.details == result }
+
   topic = access.topic(db, user, id, topic_id, :update, now)
   details = change.over(topic.details)
   db.topics.put((id, topic_id), Private(id, Topic { ..topic, details }))
@@ -51,6 +60,17 @@ export mutation remove(
   topic_id: Text,
   seen: Seen<TopicDetails>,
 ) {
+  claim if succeeds {
+    changes_only(old db, db, id, topic_id) and db.topic(id, topic_id) is none
+  }
+
   seen.check_unchanged(access.topic(db, user, id, topic_id, :remove, now).details)
   db.topics.remove((id, topic_id))
+}
+
+// No other topic changes, and nor does the meeting's row, even if the caller is the chair. So by
+// `agendas.topics_stay_put`, the others keep their order and their pins.
+spec fn changes_only(before: State, after: State, id: Str, topic_id: Str) -> Bool {
+  after.topics.differs_only_at(before.topics, (id, topic_id))
+    and identical(after.meetings, before.meetings)
 }
