@@ -27,7 +27,7 @@ The brief leaves these open. Each says what the app does today.
 - Only a topic's owner changes its minutes or its words.
 - Only its owner or the chair removes a topic.
 - Only the chair changes the order, the pins or the meeting's hours, hands over the chair, or deletes the meeting.
-- Nobody gets into a meeting without its current link, unless the chair adds them. Only the chair removes someone else.
+- Nobody gets into a meeting without its current link, unless the chair adds them. Only the chair removes someone else, and that replaces the link.
 - The chair is always in the meeting.
 - Once a meeting is over, its topics, order and pins stay as they were, unless the chair deletes it or reopens it with a finish that's still to come.
 
@@ -40,7 +40,7 @@ The brief leaves these open. Each says what the app does today.
 - An agenda holds 100 topics, of 1 to 1,440 minutes each. A title, a place or a visitor's name has up to 100 characters, and a note up to 500.
 - Only the chair sees the invitation link. Before someone joins, it shows them the meeting's title, time and chair.
 - The chair can add by name only those who are in another meeting with them. There's no directory of accounts.
-- Removing someone replaces the link. Someone who leaves by themselves can come back by it.
+- Someone who leaves by themselves can come back by the link.
 - The topics of someone who leaves or is removed stay until the chair removes them.
 - The chair has to hand over before leaving.
 - Copying a topic to another meeting leaves the original where it is, and doesn't copy its pin.

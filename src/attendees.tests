@@ -1,3 +1,4 @@
+import tasks
 import test_tabs { css, role }
 import server/scenarios { becomes_true }
 import ./arranging
@@ -34,6 +35,38 @@ test "the chair can't find, add or hand over to a stranger" with scenarios {
     expect team.ann.send(Server.attendees.add(team.id, [stranger])) fails e and e.kind is :invalid
     expect team.ann.send(Server.attendees.hand_over(team.id, stranger)) fails e
       and e.kind is :not_found
+  })
+}
+
+test "someone who leaves can come back by the link, but only while it's the current one"
+    with scenarios {
+  play(() => {
+    team = gather()
+    coming_back = Server.invitations.accept(team.id, team.code())
+    team.bo.send(Server.attendees.leave(team.id))
+    team.bo.send(coming_back)
+    expect team.bo.send(Server.agendas.coming()).size == 1
+
+    team.bo.send(Server.attendees.leave(team.id))
+    team.ann.send(Server.invitations.renew(team.id))
+    expect team.bo.send(coming_back) fails e and e.kind is :not_found
+  })
+}
+
+test "someone who opens the link just as they're removed ends up outside" with scenarios {
+  play(() => {
+    team = gather()
+    removing = Server.attendees.remove(team.id, id_of(team, "bo"))
+    joining = Server.invitations.accept(team.id, team.code())
+    simulate(only: [], () => {
+      _ = tasks.map_index(2, i => if i == 0 {
+        team.ann.send(removing)
+      } else {
+        _ = team.bo.post_call(joining)
+      })
+    })
+
+    expect team.agenda().attendees.map(person => person.name) == ["ann", "cy"]
   })
 }
 

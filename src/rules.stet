@@ -1,7 +1,7 @@
 // The questions that `State.rules` asks about a change. They can look inside anyone's rows, so the
 // claim in main.stet keeps queries and mutations from calling them.
 import server/private_rows { Private }
-import ./state { Meeting, State, Topic }
+import ./state { Meeting, Seat, State, Topic }
 
 pub fn is_owner(topic: Private<Topic>?, user_id: Str) -> Bool { opened(topic)?.owner_id == user_id }
 
@@ -12,6 +12,16 @@ pub fn is_written_by_owner(was: Private<Topic>?, saved: Private<Topic>?, user_id
 
 pub fn is_chair(db: State, meeting_id: Str, user_id: Str) -> Bool {
   opened(db.meetings.get(meeting_id))?.chair_id == user_id
+}
+
+pub fn gave_current_code(db: State, meeting_id: Str, person_id: Str, seat: Seat) -> Bool {
+  meeting = opened(db.meetings.get(meeting_id)) else return false
+  seat.code_given?.owner == person_id and opened(seat.code_given) == meeting.invitation_code
+}
+
+pub fn has_same_link(before: State, after: State, meeting_id: Str) -> Bool {
+  meeting = opened(after.meetings.get(meeting_id)) else return false
+  opened(before.meetings.get(meeting_id))?.invitation_code == meeting.invitation_code
 }
 
 pub fn is_over(row: Private<Meeting>?, now: Moment) -> Bool {

@@ -124,7 +124,13 @@ spec fn Meeting.rank_of(self, topic_id: Str) -> Int {
 }
 
 // A person has a seat in each meeting that they're in.
-pub data Seat { since: Moment }
+pub data Seat {
+  since: Moment,
+
+  // The code that they gave, if they came by a link. `State.rules` can't see a request, so it looks
+  // here. Any query can read a seat, so this is private, and its owner is the person.
+  code_given: Private<Text>? = none,
+}
 
 pub data SeatIndexes { person: store.Index<Text> }
 
@@ -243,6 +249,24 @@ pub State is saved_state.Stored {
 
     kept_seats = tx.keeps_rule("only the chair adds or removes someone else", own_seats)
     proved require kept_seats
+
+    only_invited = seats.all_changes(before.seats, (key, was, saved) => {
+      (none, some(seat)) = (was, saved) else return true
+      is_new_meeting = not before.meetings.has(key.0)
+      rules.is_chair(before, key.0, tx.user_id)
+        or (is_new_meeting and rules.is_chair(after, key.0, tx.user_id))
+        or rules.gave_current_code(before, key.0, key.1, seat)
+    })
+
+    kept_invited =
+      tx.keeps_rule("nobody gets in without the current link or the chair", only_invited)
+    proved require kept_invited
+
+    links_replaced = seats.all_changes(before.seats, (key, _, saved) => {
+      saved is not none or key.1 == tx.user_id or not rules.has_same_link(before, after, key.0)
+    })
+
+    tx.guard_rule("removing someone replaces the link", links_replaced)
 
     no_late_topics = topics.all_changes(before.topics, (key, _, _) => {
       not rules.is_over(meetings.get(key.0), tx.now)

@@ -31,6 +31,20 @@ fn seat(edit db: State, meeting_id: Str, person: Str) {
   db.seats.put((meeting_id, person), Seat { since: Moment.epoch() })
 }
 
+// Seats Di with a code that `giver` gave.
+fn seat_by_link(edit db: State, code: Str, giver: Str = "di") {
+  db.seats.put(("m", "di"), Seat { since: Moment.epoch(), code_given: Private<Text>(giver, code) })
+}
+
+fn replace_link(edit db: State) {
+  put_meeting(edit db, "m", Meeting { ..chaired_by("ann"), invitation_code: "new code" })
+}
+
+fn remove_cy(edit db: State) {
+  db.seats.remove(("m", "cy"))
+  replace_link(edit db)
+}
+
 fn put_topic(edit db: State, id: Str, owner_id: Str, ideal: Int = 10) {
   details = TopicDetails { title: "A topic", note: "", need: need(5, ideal) }
   db.topics.put(("m", id), Private("m", Topic { owner_id, details }))
@@ -93,10 +107,37 @@ test "only the chair changes the order or the hours, or hands over the chair" {
 }
 
 test "only the chair adds or removes someone else" {
-  expect is_allowed(each("ann", "di"), db => seat(edit db, "m", "di"))
+  expect is_allowed("ann", db => seat(edit db, "m", "di"))
   expect not is_allowed("bo", db => seat(edit db, "m", "di"))
-  expect is_allowed(each("ann", "cy"), db => db.seats.remove(("m", "cy")))
+  expect not is_allowed("bo", db => seat_by_link(edit db, "code"))
+  expect is_allowed("ann", remove_cy) and not is_allowed("bo", remove_cy)
+  expect is_allowed("cy", db => db.seats.remove(("m", "cy")))
   expect not is_allowed("bo", db => db.seats.remove(("m", "cy")))
+}
+
+test "nobody seats themselves without the current link, not even an admin" {
+  role = each(0, Role.admin.rank())
+  expect is_allowed("di", role: role, db => seat_by_link(edit db, "code"))
+  expect not is_allowed("di", role: role, db => seat(edit db, "m", "di"))
+  expect not is_allowed("di", role: role, db => seat_by_link(edit db, "code", giver: "bo"))
+  for wrong in ["old code", "", "m"] {
+    expect not is_allowed("di", role: role, db => seat_by_link(edit db, wrong))
+  }
+}
+
+test "whoever sets up a meeting needs no link to it, and that gets them into no other" {
+  joins_other = each(false, true)
+  is_saved = is_allowed("di", db => {
+    put_meeting(edit db, "new", chaired_by("di"))
+    seat(edit db, "new", "di")
+    if joins_other { seat(edit db, "m", "di") }
+  })
+
+  expect is_saved != joins_other
+}
+
+test "removing someone replaces the link" {
+  expect not is_allowed("ann", db => db.seats.remove(("m", "cy")))
 }
 
 test "the agenda of a meeting that's over stays as it was" {
@@ -115,6 +156,17 @@ test "the chair is always in the meeting" {
 test "every topic and seat belongs to a meeting" {
   expect not is_allowed("ann", db => db.meetings.remove("m"))
   expect not is_allowed("ann", db => seat(edit db, "other", "ann"))
+}
+
+test "a deleted meeting leaves neither topics nor seats behind" {
+  (drops_topics, drops_seats) = (each(false, true), each(false, true))
+  is_saved = is_allowed("ann", db => {
+    db.meetings.remove("m")
+    if drops_topics { _ = db.topics.remove_range(:under("m")) }
+    if drops_seats { _ = db.seats.remove_range(:under("m")) }
+  })
+
+  expect is_saved == (drops_topics and drops_seats)
 }
 
 // ## The running order
