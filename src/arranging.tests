@@ -1,9 +1,12 @@
-import calls { Seen }
+import calls { ExportCall, Seen }
 import test_tabs { css }
-import server/scenarios { wait }
+import server/scenarios { TestClient, wait }
+import ../share/clock { time_at }
+import ../share/details { TopicDetails }
 import ./agendas { rows }
 import ./main { play }
-import ./scenes { gather, pinning, topic }
+import ./meetings { tomorrow }
+import ./scenes { Team, gather, pinning, topic }
 import ./topics
 
 test "the chair saves a dropped topic by moving it up, and a new one still goes last"
@@ -133,5 +136,109 @@ test "the chair pins a topic for a visitor, changes the time, and unpins it"
     chair.click("Options for Audit")
     chair.click("Unpin")
     expect team.times() == ["10:00 Roadmap 30", "10:30 Audit 15"]
+  })
+}
+
+// ## Against a plain list
+// The proofs say what a change does if it's accepted. This also says which ones are.
+
+type Person = ann | bo | cy
+type Position = Int where 0 <= it <= 5
+type QuarterHour = Int where 0 <= it <= 4  // From 10:00, so the last is the finish.
+
+type Step =
+  | add(Person)
+  | lengthen(Person, Position)
+  | remove(Person, Position)
+  | move(Position, before: Position)
+  | pin(Position, QuarterHour?)
+  | save_hours
+
+type Steps = List<Step> where 6 <= it.size <= 24
+data Listed { id: Text, owner: Person, details: TopicDetails, pin: Pin? = none }
+
+fn client(team: Team, person: Person) -> TestClient { [team.ann, team.bo, team.cy][Int(person)] }
+
+fn status<T: Owned>(team: Team, person: Person, call: ExportCall<T>) -> Int {
+  client(team, person).post_call(call).status()
+}
+
+fn have_valid_pins(model: [Listed]) -> Bool {
+  times = model.filter_map(it => it.pin?.at) + [time_at(660)]
+  every i in 1..times.size { times[i - 1] < times[i] }
+}
+
+// Takes a step on the server and in the model, unless it names a position past the agenda's end.
+fn take_step(team: Team, edit model: List<Listed>, step: Step) {
+  match step {
+    :add(owner) => {
+      id = team.add(client(team, owner), "Item", 5, 5)
+      model.push(Listed { id, owner, details: topic("Item", 5, 5) })
+    }
+    :lengthen(person, at) => {
+      item = model.get(at) else return
+      longer = topic("Item", 5, item.details.need.ideal + 1)
+      call = Server.topics.update(team.id, item.id, Edit.of(item.details, longer))
+      expect status(team, person, call) == if person == item.owner { 200 } else { 403 }
+      if person == item.owner { model[at].details = longer }
+    }
+    :remove(person, at) => {
+      item = model.get(at) else return
+      is_allowed = person == item.owner or person == :ann
+      call = Server.topics.remove(team.id, item.id, Seen.of(item.details))
+      expect status(team, person, call) == if is_allowed { 200 } else { 403 }
+      if is_allowed { model.remove(at) }
+    }
+    :move(at, before) => {
+      item = model.get(at) else return
+      if at == before { return }
+      next = model.get(before)?.id
+      var wanted = model.filter(it => it.id != item.id)
+      wanted.insert(wanted.find_where(it => it.id == next) else wanted.size, item)
+      arrange(team, edit model, wanted, Server.arranging.move(team.id, item.id, next))
+    }
+    :pin(at, quarter) => {
+      item = model.get(at) else return
+      pin = quarter.map(count => Pin { at: time_at(600 + 15 * count), visitor: "Guest {at}" })
+      var wanted = copy model
+      wanted[at].pin = pin
+      arrange(
+        team,
+        edit model,
+        wanted,
+        Server.arranging.set_pin(team.id, item.id, Edit.of(item.pin, pin)),
+      )
+    }
+    :save_hours => {
+      unchanged = Edit.of(tomorrow("Review"), tomorrow("Review"))
+      arrange(team, edit model, copy model, Server.meetings.update(team.id, unchanged))
+    }
+  }
+}
+
+// A colleague tries the call first, and then the chair does.
+fn arrange<T: Owned>(
+  team: Team,
+  edit model: List<Listed>,
+  take wanted: List<Listed>,
+  call: ExportCall<T>,
+) {
+  expect status(team, :bo, call) == 403
+  expect status(team, :ann, call) == if have_valid_pins(wanted) { 200 } else { 400 }
+  if have_valid_pins(wanted) { model = wanted }
+}
+
+test "after any changes, a colleague sees the topics and pins that a plain list has" (steps: Steps)
+    with scenarios {
+  set_time_limit(5m)
+  play(() => {
+    team = gather()
+    var model = List<Listed>()
+    for step in Person.all.map(owner => Step.add(owner)) + steps {
+      take_step(team, edit model, step)
+      shown = team.cy.send(Server.agendas.get(team.id)).topics
+      expect shown.map(it => (it.id, it.details, it.pin))
+        == model.map(it => (it.id, it.details, it.pin))
+    }
   })
 }
