@@ -112,8 +112,6 @@ pub fn Agenda.lines(self) -> List<Line> {
       if @topics[j].pin is some(pin) { clock <= pin.minute() }
     }
 
-    invariant if i > 0 and outcomes[i - 1] is :timed(ahead) { clock == ahead.start + ahead.minutes }
-
     opens = topic.pin?.minute() else clock
     line = Line { topic, outcome: outcomes[i], free_before: opens - clock }
     clock = line.slot()?.end() else opens

@@ -123,12 +123,15 @@ pub fn topics(db: State, user: User, id: Str) -> Map<Text, Topic> {
 
   attendee = reader(db, user, id)
   rows = db.topics.all().under(id).to_list()
+
+  // The walk has just this meeting's rows, so the order of their keys is that of the topics' ids.
   prove every row in rows { row.0.0 == id }
   prove every topic_id: Text {
     db.topics.row((id, topic_id)) is none or any row in rows { row.0.1 == topic_id }
   }
 
   prove go_up(rows.map(row => row.0.1))
+
   var found = Map<Text, Topic>()
   for at, (key, stored) in rows {
     invariant found.keys() == rows[..at].map(row => row.0.1)

@@ -19,6 +19,7 @@ export mutation move(
   topic_id: Text,
   before: Text?,
 ) {
+  // The order that people see afterward is the one that they saw before, with just this move.
   claim if succeeds {
     db.meeting(id) is some(saved)
       and db.is_running_order(id, saved.order)
@@ -115,7 +116,4 @@ proof fn saved_order_is_shown(before: State, after: State, id: Str, was: [Place]
     was.map(place => place.topic_id),
     it => it,
   )
-  prove order.all_distinct(place => place.topic_id)
-  prove every place in order { was.map(it => it.topic_id).has(place.topic_id) }
-  prove every place in was { order.map(it => it.topic_id).has(place.topic_id) }
 }

@@ -59,6 +59,7 @@ pub fn Meeting.places(self, topic_ids: [Text]) -> List<Place> {
   // So whatever has been added or removed, the times can still be worked out.
   claim has_pins_in_order(result, @details)
 
+  // First come the topics that the chair has placed, and that are still there.
   var places = List<Place>(), waiting = Set.of(topic_ids)
   for at, place in @order {
     invariant every id: Text {
@@ -80,6 +81,7 @@ pub fn Meeting.places(self, topic_ids: [Text]) -> List<Place> {
     if waiting.swap_remove(place.topic_id) { places.push(place) }
   }
 
+  // Then come those that were added since.
   for at, topic_id in topic_ids {
     invariant every k in 0..topic_ids.size {
       (k >= at and waiting.has(topic_ids[k])) or any it in places { it.topic_id == topic_ids[k] }
