@@ -12,29 +12,42 @@ Whoever sets up a meeting chairs it, and invites the others by a link. A topic's
 It needs no settings or data to start. The tests and `--watch` need Node 22.15 or later. Some tests need Chromium, and `stet test --scripts` needs Python 3.
 
 ## What's proved
+The proofs say what a call gives if it returns, and not that it never panics. Those about saved rows take the store's word for how its tables work.
+
 **The times,** for any topics whose pins are in order (share/timetable.stet):
-- A topic that stays gets from its minimum to its ideal, inside the meeting's hours, and overlaps no other.
+- A topic that stays gets from its minimum to its ideal, inside the meeting's hours, and overlaps no other. It never runs past a later pin, even if the pinned topic has dropped off.
 - If it's pinned, it starts exactly at its pin. Otherwise it follows straight on from the topic ahead, or opens the meeting.
 - A topic stays just if its minimum, and those ahead of it in its stretch, fit in that stretch. So the last ones drop first, and none drops needlessly.
+- No minute of a stretch is left free while a topic that stays in it wants more. Such a topic has as many spare minutes as any later one in its stretch, and at most one fewer than any earlier one.
+- A dropped topic is said to be short by just the minutes that its stretch would need to hold it.
 
-**The dealing,** for the function that shares out one stretch (share/sharing.stet). No minute is left free while a topic that stays wants it. A topic that wants more has as many spare minutes as any later one, and at most one fewer than any earlier one. That the timetable uses those shares unchanged is only tested, against a plain model.
+**The order that people see,** from the saved rows to what `agendas.get` and `coming` return (src/agendas.stet):
+- An agenda has its meeting's hours, and each of its topics once, with that topic's own words, minutes and pin. Those that the chair has placed come first, in the chair's order, and then the rest by their ids.
+- Whatever anyone but the chair does, by any mutation, the topics that remain keep their order and their pins. Adding, editing or removing a topic changes no other, even if the chair does it (src/topics.stet).
+- A move that's accepted puts its topic just where it was sent, and leaves the rest in order, with every pin as it was. So does the page's preview of a drag. Pinning moves nothing, and changes no other pin (src/arranging.stet).
 
-**Who changes what,** for every mutation (src/state.stet):
+**The figures that the page is given** (share/agenda.stet):
+- It gets a line for each topic, in order. Their times keep all the rules above, for the topics' own minutes and pins.
+- A minute of the meeting is in a free gap just if no topic is on then. The total of free minutes is the sum of those gaps, and the list of dropped topics has just those that got no time.
+
+**Who changes what,** for every mutation, including one that's added later (src/state.stet):
 - Only its owner adds or edits a topic, and only they or the chair remove it. They have to be in the meeting.
 - Only the chair changes the saved order, the pins or the hours, hands over, deletes the meeting, or adds or removes someone else.
+- Someone only gets a seat by setting up the meeting, by being added by its chair, or with its link's current code, which is saved in the seat. A rule can't see where a mutation got that code, so one that seated someone first and then read the code for them would pass. `invitations.accept`, which is the only one that saves a code today, is proved to succeed just if the caller sent the current one.
 - Once a meeting's saved end has passed, its topics, order and pins don't change, unless the chair deletes it or gives it a later end. Working out that end from the clock times and the zone is only tested.
 
-**Who can look.** A query or a mutation can only open a meeting and its topics for someone who is in it. The exception is the function behind invitations, which is proved to need the link's current code.
+**Who can look.** A query or a mutation can only open a meeting and its topics for someone who is in it. The exception is the function behind invitations, which is proved to need the link's current code. `agendas.get` gives that code only to the chair.
 
 ## What's only checked or tested
-These are checked on every save: that pins are in order and inside the hours, that the chair is in the meeting, and that a deleted meeting leaves nothing behind.
+These are checked on every save: that pins are in order and inside the hours, that the chair is in the meeting, that removing someone replaces the link, and that a deleted meeting leaves nothing behind.
 
 These are only tested:
-- That joining takes the link, and that a link shows no topics. That an outsider can't tell what's on an agenda from any reply.
-- That saved topics reach the timetable in the chair's order, with new ones last, and with their own minutes and pins.
+- That a new topic comes last, which rests on its id sorting after the earlier ones. That saving a meeting's hours leaves its order and pins alone, and that an edit or a pin saves what was sent. Generated changes are compared with a plain list for these.
 - That what's allowed is accepted, and what each refusal says.
+- Turning clock times into minutes and back, for every minute of the day.
+- That the page draws the figures that it's given. Its rows and free minutes are compared with a plain model on generated agendas. The timeline, the now/next banner, a form's forecast and the copied text are read back on fixed ones.
+- That a link shows no topics, and that an outsider can't tell what's on an agenda from any reply.
 - Stale screens, races, lost replies and crashes.
-- All that the page shows, including the free minutes and how short a dropped topic is.
 
 ## Finding your way
 - share/ works out the times. The server and the page both use it.
