@@ -3,8 +3,9 @@ import test_tabs { BrowserTab, css }
 import server/scenarios { becomes_true, wait }
 import ../share/sharing { Need }
 import ../share/timetable { Drawn, model_stretch }
+import ./attendees
 import ./main { play }
-import ./meetings { on_day }
+import ./meetings { on_day, tomorrow }
 import ./scenes { Team, gather, pinning, topic }
 import ./topics
 import ./account { joined }
@@ -212,6 +213,27 @@ test "a meeting on the last day of the calendar, with the longest words, still f
     expect not tab.overflows_horizontally(css("html, .topic, .marker"))
     tab.click("New topic")
     expect tab.is_focused("Topic")
+  })
+}
+
+// ## With many meetings
+
+test "a colleague can't swell someone's first screen by adding them to ever more meetings"
+    with scenarios {
+  play(() => {
+    team = gather()
+    ann_id = team.agenda().attendees[0].id
+    var sizes = List<Int>()
+    for _ in 0..2 {
+      for _ in 0..20 {
+        id = team.bo.send(Server.meetings.create("UTC", tomorrow("Filler")))
+        team.bo.send(Server.attendees.add(id, [ann_id]))
+      }
+
+      sizes.push(team.ann.post_call(Server.agendas.coming()).bytes().size)
+    }
+
+    expect sizes[0] > 1_000 and sizes[1] == sizes[0]
   })
 }
 
