@@ -6,6 +6,10 @@ import ./access
 import ./account { name_of }
 import ./state { Meeting, Place, State, has_pins_in_order }
 
+// Any colleague can add someone to any number of meetings, so a list of them comes in pages.
+const coming_per_page = 12
+const past_per_page = 500  // These are small, and their table searches one page at a time.
+
 export query get(user: User, db: State, id: Text) -> Agenda {
   claim if succeeds { is_true_to(result, db, id) }
   claim if succeeds {
@@ -23,11 +27,15 @@ export query coming(user: User, db: State, now: Now) -> List<Agenda> {
     every shown in result { is_true_to(shown, db, shown.id) }
   }
 
+  claim if succeeds { result.size <= coming_per_page }
+
   agendas_where(db, user, meeting => not meeting.is_over(now))
 }
 
 // The rest of them, with the latest first.
 export query past(user: User, db: State, now: Now) -> List<PastMeeting> {
+  claim if succeeds { result.size <= past_per_page }
+
   agendas_where(db, user, meeting => meeting.is_over(now)).reversed().map(held => PastMeeting {
     id: held.id,
     title: held.details.title,
