@@ -2,6 +2,7 @@
 import unicode
 import server/backend { Now, User }
 import ../share/agenda { Agenda, AgendaTopic, Attendee, PastMeeting }
+import ../share/paging { Paged, page_of }
 import ./access
 import ./account { name_of }
 import ./state { Meeting, Place, State, has_pins_in_order }
@@ -22,33 +23,45 @@ export query get(user: User, db: State, id: Text) -> Agenda {
 }
 
 // The user's meetings that aren't over, with the soonest first.
-export query coming(user: User, db: State, now: Now) -> List<Agenda> {
+export query coming(user: User, db: State, now: Now, page: Int) -> Paged<Agenda> {
   claim if succeeds {
-    every shown in result { is_true_to(shown, db, shown.id) }
+    every shown in result.items { is_true_to(shown, db, shown.id) }
   }
 
-  claim if succeeds { result.size <= coming_per_page }
+  claim if succeeds { result.items.size <= coming_per_page }
 
-  agendas_where(db, user, meeting => not meeting.is_over(now))
+  ids = page_of(ids_by_start(db, user, meeting => not meeting.is_over(now)), page, coming_per_page)
+  Paged { items: ids.items.map(id => get(user, db, id)), page: ids.page, last_page: ids.last_page }
 }
 
 // The rest of them, with the latest first.
-export query past(user: User, db: State, now: Now) -> List<PastMeeting> {
-  claim if succeeds { result.size <= past_per_page }
+export query past(user: User, db: State, now: Now, page: Int) -> Paged<PastMeeting> {
+  claim if succeeds { result.items.size <= past_per_page }
 
-  agendas_where(db, user, meeting => meeting.is_over(now)).reversed().map(held => PastMeeting {
+  latest_first = ids_by_start(db, user, meeting => meeting.is_over(now)).reversed()
+  ids = page_of(latest_first, page, past_per_page)
+  items = ids.items.map(id => summary_of(get(user, db, id)))
+  Paged { items, page: ids.page, last_page: ids.last_page }
+}
+
+fn ids_by_start(db: State, user: User, is_wanted: fn(Meeting) -> Bool) -> List<Text> {
+  starts = access.meeting_ids(db, user).filter_map(id => {
+    meeting = access.meeting(db, user, id)
+    if is_wanted(meeting) { some((meeting.starts_at, id)) } else { none }
+  })
+
+  starts.sorted().map(((_, id)) => id)
+}
+
+fn summary_of(held: Agenda) -> PastMeeting {
+  PastMeeting {
     id: held.id,
     title: held.details.title,
     date: held.details.date,
     chair: held.chair,
     topics: held.topics.size,
     dropped: held.dropped().size,
-  })
-}
-
-fn agendas_where(db: State, user: User, is_wanted: fn(Meeting) -> Bool) -> List<Agenda> {
-  ids = access.meeting_ids(db, user).filter(id => is_wanted(access.meeting(db, user, id)))
-  ids.map(id => get(user, db, id)).sorted_by(it => it.starts_at)
+  }
 }
 
 pub fn agenda_for(db: State, user: User, id: Str) -> Agenda {

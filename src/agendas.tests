@@ -230,10 +230,51 @@ test "a colleague can't swell someone's first screen by adding them to ever more
         team.bo.send(Server.attendees.add(id, [ann_id]))
       }
 
-      sizes.push(team.ann.post_call(Server.agendas.coming()).bytes().size)
+      sizes.push(team.ann.post_call(Server.agendas.coming(1)).bytes().size)
     }
 
     expect sizes[0] > 1_000 and sizes[1] == sizes[0]
+  })
+}
+
+test "a thirteenth meeting is on the next page, and a topic can be copied to it"
+    with scenarios, test_tabs {
+  play(() => {
+    team = gather()
+    team.add(team.bo, "Budget", 5, 5)
+    for day in reverse 10..22 {
+      _ = team.bo.send(Server.meetings.create("UTC", on_day("2027-03-{day}", "Day {day}")))
+    }
+
+    tab = team.bo.open_tab("/")
+    expect tab.texts(css(".meeting h2")) == ["Review"] + List.filled_by(11, i => "Day {10 + i}")
+    tab.click("Next coming meetings")
+    expect tab.texts(css(".meeting h2")) == ["Day 21"] and tab.is_visible("Page 2 of 2")
+    tab.click("Previous coming meetings")
+
+    tab.click("Review")
+    tab.click("Options for Budget")
+    tab.click("Copy to another meeting")
+    tab.click("Next meetings")
+    tab.click("Add to Day 21, Mar 21")
+    expect tab.texts(css("h1, .topic h3")) == ["Day 21", "Budget"]
+  })
+}
+
+test "the oldest of 501 past meetings is on the next page" with scenarios, test_tabs {
+  set_time_limit(5m)
+  play(() => {
+    ann = joined("ann")
+    for _ in 0..500 {
+      _ = ann.send(Server.meetings.create("UTC", tomorrow("Stand-up")))
+    }
+
+    _ = ann.send(Server.meetings.create("UTC", on_day("2027-03-01", "Kick-off")))
+    wait(27h)
+    tab = ann.open_tab("/")
+    expect not tab.is_visible("Kick-off")
+    tab.click("Next past meetings")
+    expect tab.texts(css("tbody tr")) == ["Kick-off Mar 1, 2027 ann 0 0"]
   })
 }
 

@@ -45,7 +45,7 @@ test "someone who leaves can come back by the link, but only while it's the curr
     coming_back = Server.invitations.accept(team.id, team.code())
     team.bo.send(Server.attendees.leave(team.id))
     team.bo.send(coming_back)
-    expect team.bo.send(Server.agendas.coming()).size == 1
+    expect team.bo.send(Server.agendas.coming(1)).items.size == 1
 
     team.bo.send(Server.attendees.leave(team.id))
     team.ann.send(Server.invitations.renew(team.id))
@@ -121,6 +121,6 @@ test "the chair has to hand over before leaving, and the order is then the new c
     tab.click("More")
     tab.click("Leave meeting")
     tab.click("Leave")
-    expect tab.address() == "/" and team.ann.send(Server.agendas.coming()).is_empty()
+    expect tab.address() == "/" and team.ann.send(Server.agendas.coming(1)).items.is_empty()
   })
 }

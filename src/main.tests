@@ -78,7 +78,7 @@ test "a topic that's added as its meeting is deleted either saves the meeting or
     })
 
     expect replies.count(reply => reply.status() == 200) == 1
-    expect team.bo.send(Server.agendas.coming()).is_empty() == (replies[1].status() == 200)
+    expect team.bo.send(Server.agendas.coming(1)).items.is_empty() == (replies[1].status() == 200)
   })
 }
 

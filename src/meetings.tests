@@ -24,9 +24,10 @@ test "someone's meetings are listed by when they start, and nobody else's are" w
     (ann, bo) = (joined("ann"), joined("bo"))
     _ = ann.send(Server.meetings.create("America/New_York", tomorrow("Later", start: "09:00")))
     _ = ann.send(Server.meetings.create("Europe/Berlin", tomorrow("Sooner")))
-    expect ann.send(Server.agendas.coming()).map(it => it.details.title) == ["Sooner", "Later"]
-    expect bo.send(Server.agendas.coming()).is_empty()
-    expect anonymous().send(Server.agendas.coming()) fails e and e.kind is :signed_out
+    expect ann.send(Server.agendas.coming(1)).items.map(it => it.details.title)
+      == ["Sooner", "Later"]
+    expect bo.send(Server.agendas.coming(1)).items.is_empty()
+    expect anonymous().send(Server.agendas.coming(1)) fails e and e.kind is :signed_out
   })
 }
 
@@ -165,7 +166,7 @@ test "the chair deletes a meeting, and someone who has it open is told" with sce
     chair.click("More")
     chair.click("Delete meeting")
     chair.click("Delete for everyone")
-    expect chair.address() == "/" and team.bo.send(Server.agendas.coming()).is_empty()
+    expect chair.address() == "/" and team.bo.send(Server.agendas.coming(1)).items.is_empty()
     expect becomes_true(
       15s,
       () => bo.is_visible("That meeting has been deleted, or you aren't in it."),

@@ -1,5 +1,5 @@
 #!/usr/bin/env python3
-"""Gives the built server the longest meeting and the fullest agenda, kills it, and reads them back."""
+"""Gives the built server over a page of the longest, fullest meetings, kills it, and reads them back."""
 import json
 import os
 import subprocess
@@ -47,10 +47,13 @@ topics = [
 
 with server():
     call("account/sign_in", email=ADMIN["ADMIN_EMAIL"], password=ADMIN["ADMIN_PASSWORD"])
-    meeting_id = call("meetings/create", zone="Pacific/Honolulu", details=meeting)
-    topic_ids = [call("topics/add", id=meeting_id, details=topic) for topic in topics]
-    call("arranging/move", id=meeting_id, topic_id=topic_ids[-1], before=topic_ids[0])
+    for _ in range(13):
+        meeting_id = call("meetings/create", zone="Pacific/Honolulu", details=meeting)
+        topic_ids = [call("topics/add", id=meeting_id, details=topic) for topic in topics]
+        call("arranging/move", id=meeting_id, topic_id=topic_ids[-1], before=topic_ids[0])
 
 with server():
-    [agenda] = call("agendas/coming")
-    assert [topic["details"] for topic in agenda["topics"]] == topics[-1:] + topics[:-1]
+    first, second = (call("agendas/coming", page=page)["items"] for page in (1, 2))
+    assert (len(first), len(second)) == (12, 1)
+    for agenda in first + second:
+        assert [topic["details"] for topic in agenda["topics"]] == topics[-1:] + topics[:-1]

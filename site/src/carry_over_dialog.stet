@@ -7,21 +7,29 @@ import ../../share/details { TopicDetails }
 import ../../src/agendas
 import ../../src/topics
 import ./forecast { forecast_text }
+import ./pager { Pager }
 
 pub view CarryOverDialog(from_id: Str, topic: TopicDetails, on.close) {
-  live coming = Server.agendas.coming()
+  var page = 1
+  live coming = Server.agendas.coming(@page)
 
   <dialog.Dialog aria-label="Copy to another meeting" on.close={on.close()}>
     <div class="stack">
       <h2>"Copy “{topic.title}”"</h2>
       if @coming is some(meetings) {
-        others = meetings.filter(meeting => meeting.id != from_id)
-        if others.is_empty() {
+        others = meetings.items.filter(meeting => meeting.id != from_id)
+        if others.is_empty() and meetings.last_page == 1 {
           <p class="empty">"You have no other meetings coming up."</p>
         } else {
           <ul class="list">
             for other in others { <Destination agenda={other} topic={topic}/> }
           </ul>
+          <Pager
+            label="meetings"
+            page={meetings.page}
+            last_page={meetings.last_page}
+            on.turn={@page = value}
+          />
         }
       }
       <div class="row"><button class="end" on.click={on.close()}>"Cancel"</button></div>

@@ -5,13 +5,14 @@ import ../../share/agenda { Agenda, Line }
 import ../../src/agendas
 import ./layout { Shell }
 import ./overview { fit_text }
+import ./pager { Pager }
 import ./past_meetings { PastMeetings }
 import ./timeline { Timeline }
 import ./times { clock_text, span_text }
 
-view HomeScreen() at "/" in Shell {
-  live coming = await Server.agendas.coming()
-  live past = await Server.agendas.past()
+view HomeScreen(edit page: Int = 1, edit past_page: Int = 1) at "/" in Shell {
+  live coming = await Server.agendas.coming(@page)
+  live past = await Server.agendas.past(@past_page)
 
   <title>"Your meetings"</title>
   <main class="flow">
@@ -19,16 +20,30 @@ view HomeScreen() at "/" in Shell {
       <h1>"Your meetings"</h1>
       <a class="button primary" href="/new"><Icon name={icons.plus}/>"New meeting"</a>
     </header>
-    if @coming.is_empty() {
+    if @coming.items.is_empty() {
       <p class="empty">
         "Nothing is coming up. Set up a meeting, or open the invitation link that a chair has sent you."
       </p>
     } else {
       <div class="meetings">
-        for agenda in @coming { <MeetingCard agenda={agenda}/> }
+        for agenda in @coming.items { <MeetingCard agenda={agenda}/> }
       </div>
+      <Pager
+        label="coming meetings"
+        page={@coming.page}
+        last_page={@coming.last_page}
+        on.turn={@page = value}
+      />
     }
-    if not @past.is_empty() { <PastMeetings meetings={@past}/> }
+    if not @past.items.is_empty() {
+      <PastMeetings meetings={@past.items}/>
+      <Pager
+        label="past meetings"
+        page={@past.page}
+        last_page={@past.last_page}
+        on.turn={@past_page = value}
+      />
+    }
   </main>
 }
 
