@@ -147,6 +147,19 @@ test "a topic is added once, whatever the network does" with scenarios, test_tab
   })
 }
 
+test "a topic that's being typed as the meeting ends can still be read" with scenarios, test_tabs {
+  play(() => {
+    team = gather()
+    wait(25h + 58m)
+    tab = team.open(team.bo)
+    fill_topic(tab, "Parking", 5, 10)
+    tab.type("Note (optional)", "Who gets the new spaces?")
+    wait(3m)
+    expect not tab.is_visible("Add topic")
+    expect tab.screen().contains("Parking") and tab.screen().contains("Who gets the new spaces?")
+  })
+}
+
 test "the form says what a new topic would get, before it's added" with scenarios, test_tabs {
   play(() => {
     team = gather()
