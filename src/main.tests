@@ -1,10 +1,12 @@
 // Scenes run the real main on a simulated network, disk and clock.
 import calls { Edit, Seen }
 import tasks
-import server/scenarios { kill, start }
+import test_tabs { BrowserTab }
+import server/scenarios { kill, start, wait }
 import ./account { joined }  // so that stet eval has it
 import ./agendas
 import ./arranging
+import ./attendees
 import ./meetings { tomorrow }
 import ./scenes { gather, pinning, topic }
 import ./topics
@@ -105,4 +107,54 @@ test "a topic is saved once, even if the server crashes or its disk fails" with 
     _ = same_call.send(adding)
     expect team.times() == ["10:00 Budget 5"]
   })
+}
+
+// ## What happens while someone types
+
+type Form = new_topic | topic_editor | pin | meeting_editor
+type Upset = meeting_ends | chair_changes | topic_removed | meeting_deleted
+
+test "what's typed in any form can still be read, whatever takes the form away"
+    with scenarios, test_tabs {
+  set_time_limit(5m)
+  (form, upset) = (Form.all[each(0..4)], Upset.all[each(0..4)])
+  play(() => {
+    team = gather()
+    budget = team.add(team.ann, "Budget", 5, 5)
+    wait(25h + 58m)
+    tab = team.open(team.ann)
+    start_typing(tab, form, "Unsaved words")
+    match upset {
+      :meeting_ends => wait(2m)
+      :chair_changes =>
+        team.ann.send(Server.attendees.hand_over(team.id, team.agenda().attendees[1].id))
+      :topic_removed =>
+        team.ann.send(Server.topics.remove(team.id, budget, Seen.of(topic("Budget", 5, 5))))
+      :meeting_deleted =>
+        team.ann.send(Server.meetings.delete(team.id, Seen<List<Text>>.of([budget])))
+    }
+
+    wait(15s)
+    expect tab.screen().contains("Unsaved words")
+  })
+}
+
+fn start_typing(tab: BrowserTab, form: Form, text: Str) {
+  match form {
+    :new_topic => tab.type("Note (optional)", text)
+    :topic_editor => {
+      tab.click("Options for Budget")
+      tab.click("Edit")
+      tab.type("Note (optional)", text)
+    }
+    :pin => {
+      tab.click("Options for Budget")
+      tab.click("Pin to a time")
+      tab.type("Visitor (optional)", text)
+    }
+    :meeting_editor => {
+      tab.click("Edit meeting")
+      tab.type("Title", text)
+    }
+  }
 }
