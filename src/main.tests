@@ -139,6 +139,20 @@ test "what's typed in any form can still be read, whatever takes the form away"
   })
 }
 
+test "Cancel throws away what was typed" with scenarios, test_tabs {
+  set_time_limit(2m)
+  form = each(Form.topic_editor, Form.pin, Form.meeting_editor)
+  play(() => {
+    team = gather()
+    team.add(team.ann, "Budget", 5, 5)
+    tab = team.open(team.ann)
+    start_typing(tab, form, "Unsaved words")
+    tab.click("Cancel")
+    wait(15s)
+    expect not tab.screen().contains("Unsaved words")
+  })
+}
+
 fn start_typing(tab: BrowserTab, form: Form, text: Str) {
   match form {
     :new_topic => tab.type("Note (optional)", text)

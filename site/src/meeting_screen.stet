@@ -1,4 +1,5 @@
 // One meeting, with its agenda.
+import drafts
 import ../../share/agenda { Agenda }
 import ../../src/agendas
 import ../../src/arranging
@@ -22,6 +23,7 @@ view MeetingScreen(id: Text) at "/meetings/{id}" in Shell {
     <div class="board">
       <AgendaList agenda={@agenda}/>
       <aside class="stack">
+        <div class="unsaved screen-only"><drafts.UnsavedDrafts/></div>
         if @is_open { <NewTopicForm agenda={@agenda}/> }
         <AttendeeList agenda={@agenda}/>
       </aside>

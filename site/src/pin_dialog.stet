@@ -1,4 +1,5 @@
 // Where the chair fixes a topic's start.
+import drafts
 import editing { Draft }
 import widgets/dialog
 import ../../share/agenda { Agenda, AgendaTopic }
@@ -25,8 +26,17 @@ pub view PinDialog(agenda: Agenda, topic: AgendaTopic, on.close) {
       </p>
       <Field label="Starts at" type="time" value={edit @draft.at} required autofocus/>
       <Field label="Visitor (optional)" value={edit @draft.visitor} autocomplete="off"/>
+      <drafts.Autosave name="pin {topic.id}"/>
       <footer>
-        <button type="button" on.click={on.close()}>"Cancel"</button>
+        <button
+          type="button"
+          on.click={
+            form.reset()
+            on.close()
+          }
+        >
+          "Cancel"
+        </button>
         <button class="primary">"Save pin"</button>
       </footer>
     </form>

@@ -1,4 +1,5 @@
 // The forms that add a topic and edit one.
+import drafts
 import editing { Draft }
 import widgets/dialog
 import widgets/toasts
@@ -25,6 +26,7 @@ pub view NewTopicForm(agenda: Agenda) {
     <h2>"Add a topic"</h2>
     <TopicFields topic={edit @draft} title_id="new-topic"/>
     <Forecast agenda={agenda} topic_id={none} need={@draft.need.value()}/>
+    <drafts.Autosave name="new topic"/>
     <button class="primary">"Add topic"</button>
   </form>
 }
@@ -44,8 +46,17 @@ pub view TopicEditor(agenda: Agenda, topic: AgendaTopic, on.close) {
       <h2>"Edit your topic"</h2>
       <TopicFields topic={edit @draft}/>
       <Forecast agenda={agenda} topic_id={topic.id} need={@draft.need.value()}/>
+      <drafts.Autosave name="topic {topic.id}"/>
       <footer>
-        <button type="button" on.click={on.close()}>"Cancel"</button>
+        <button
+          type="button"
+          on.click={
+            form.reset()
+            on.close()
+          }
+        >
+          "Cancel"
+        </button>
         <button class="primary">"Save"</button>
       </footer>
     </form>
