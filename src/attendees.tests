@@ -1,6 +1,7 @@
 import tasks
 import test_tabs { css, role }
 import server/scenarios { becomes_true }
+import ./account { signed_in }
 import ./arranging
 import ./invitations
 import ./main { play }
@@ -35,6 +36,20 @@ test "the chair can't find, add or hand over to a stranger" with scenarios {
     expect team.ann.send(Server.attendees.add(team.id, [stranger])) fails e and e.kind is :invalid
     expect team.ann.send(Server.attendees.hand_over(team.id, stranger)) fails e
       and e.kind is :not_found
+  })
+}
+
+test "the chair can't hand over to someone whose account is disabled" with scenarios {
+  play(() => {
+    (team, admin) = (gather(), signed_in("admin"))
+    bo = id_of(team, "bo")
+    admin.send(Server.people.set_disabled(bo, true))
+    expect team.ann.send(Server.attendees.hand_over(team.id, bo)) fails e
+      and e.message == "Their account is disabled, so they can't chair. Choose someone else."
+
+    admin.send(Server.people.set_disabled(bo, false))
+    team.ann.send(Server.attendees.hand_over(team.id, bo))
+    expect team.agenda().chair == "bo"
   })
 }
 
