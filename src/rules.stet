@@ -14,6 +14,12 @@ pub fn is_chair(db: State, meeting_id: Str, user_id: Str) -> Bool {
   opened(db.meetings.get(meeting_id))?.chair_id == user_id
 }
 
+// Returns none unless the meeting has been handed over.
+pub fn new_chair_id(was: Private<Meeting>?, saved: Private<Meeting>?) -> Text? {
+  (earlier, later) = (try opened(was), try opened(saved))
+  if later.chair_id == earlier.chair_id { none } else { later.chair_id }
+}
+
 pub fn gave_current_code(db: State, meeting_id: Str, person_id: Str, seat: Seat) -> Bool {
   meeting = opened(db.meetings.get(meeting_id)) else return false
   seat.code_given?.owner == person_id and opened(seat.code_given) == meeting.invitation_code

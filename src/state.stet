@@ -245,6 +245,14 @@ pub State is saved_state.Stored {
       tx.keeps_rule("only the chair changes the order, the pins or the hours", only_chairs)
     proved require kept_chairs
 
+    able_chairs = meetings.all_changes(before.meetings, (_, was, saved) => {
+      chair_id = rules.new_chair_id(was, saved) else return true
+      tx.members.get(chair_id)?.disabled != true
+    })
+
+    kept_able_chairs = tx.keeps_rule("the chair isn't handed to a disabled account", able_chairs)
+    proved require kept_able_chairs
+
     own_seats = seats.all_changes(before.seats, (key, _, _) => {
       key.1 == tx.user_id or rules.is_chair(before, key.0, tx.user_id)
     })
