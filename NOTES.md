@@ -28,7 +28,7 @@ The brief leaves these open. Each says what the app does today.
 - Only its owner or the chair removes a topic.
 - Only the chair changes the order, the pins or the meeting's hours, hands over the chair, or deletes the meeting.
 - Nobody gets into a meeting without its current link, unless the chair adds them. Only the chair removes someone else, and that replaces the link.
-- The chair is always in the meeting.
+- The chair is always in the meeting, and never hands over to a disabled account.
 - Once a meeting is over, its topics, order and pins stay as they were, unless the chair deletes it or reopens it with a finish that's still to come.
 
 ## Other rules

@@ -39,9 +39,13 @@ export mutation leave(user: User, edit db: State, id: Text) {
   unseat(edit db, id, meeting, user.id)
 }
 
-export mutation hand_over(user: User, edit db: State, id: Text, person_id: Text) {
+export mutation hand_over(user: User, edit db: State, edit tx: Tx, id: Text, person_id: Text) {
   meeting = access.chaired_meeting(db, user, id)
   check_seated(db, id, person_id)
+  if tx.members.get(person_id)?.disabled == true {
+    fail calls.invalid("Their account is disabled, so they can't chair. Choose someone else.")
+  }
+
   db.meetings.put(id, Private(id, Meeting { ..meeting, chair_id: person_id }))
 }
 
