@@ -122,6 +122,19 @@ test "its owner trims a topic so that it fits, and then removes it" with scenari
   })
 }
 
+test "a topic isn't removed with a pin that its owner hasn't seen" with scenarios, test_tabs {
+  play(() => {
+    team = gather()
+    audit = team.add(team.bo, "Audit", 5, 5)
+    tab = team.open(team.bo)
+    tab.click("Options for Audit")
+    tab.click("Remove")
+    team.pin(audit, "10:30", "Dana")
+    tab.click("Remove topic")
+    expect team.times() == ["10:30 Audit 5"]
+  })
+}
+
 test "the chair may remove someone's topic but not edit it, and a colleague neither"
     with scenarios, test_tabs {
   play(() => {
