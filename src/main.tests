@@ -172,3 +172,36 @@ fn start_typing(tab: BrowserTab, form: Form, text: Str) {
     }
   }
 }
+
+// ## What happens while someone decides
+
+type News = reworded | lengthened | pinned
+
+test "a topic that changes during the question is only removed or deleted at the second asking"
+    with scenarios, test_tabs {
+  set_time_limit(5m)
+  news = each(News.reworded, News.lengthened, News.pinned)
+  clicks = each(
+    ["Options for Budget", "Remove", "Remove topic"],
+    ["More", "Delete meeting", "Delete for everyone"],
+  )
+  play(() => {
+    (team, details) = (gather(), topic("Budget", 5, 5))
+    budget = team.add(team.bo, "Budget", 5, 5)
+    tab = team.open(team.ann)
+    for label in clicks[..2] { tab.click(label) }
+
+    var changed = copy details
+    match news {
+      :reworded => changed.note = "This is urgent now."
+      :lengthened => changed.need.ideal = 9
+      :pinned => team.pin(budget, "10:30")
+    }
+
+    _ = team.bo.send(Server.topics.update(team.id, budget, Edit.of(details, changed)))
+    tab.click(clicks[2])
+    expect team.bo.send(Server.agendas.coming(1)).items.sum(it => it.topics.size) == 1
+    for label in clicks { tab.click(label) }
+    expect team.bo.send(Server.agendas.coming(1)).items.sum(it => it.topics.size) == 0
+  })
+}
