@@ -37,6 +37,7 @@ The brief leaves these open. Each says what the app does today.
 - Hours are refused if they're already over, if the clocks change during them, or if they'd leave a pin outside the meeting.
 - A pin or a move that would put two pins out of order is refused. Pinning never moves a topic.
 - Removing a pinned topic removes its pin, even if its owner does that.
+- If a topic's words, minutes or pin have changed since someone saw them, removing it or deleting its meeting is stopped once, so that they can look.
 - An agenda holds 100 topics, of 1 to 1,440 minutes each. A title, a place or a visitor's name has up to 100 characters, and a note up to 500.
 - What's typed for a topic or a pin stays on the device until it's saved, canceled or discarded, or the person signs out. If its form goes, as when the meeting ends, it's shown there to copy.
 - Coming meetings are listed 12 to a page, and past ones 500. The table of past meetings searches and sorts one page at a time.

@@ -16,6 +16,11 @@ pub data AgendaTopic {
   may_remove: Bool,
 }
 
+// What would be lost with a topic. Whoever removes it, or its meeting, has to have seen this.
+pub data Stake { topic_id: Text, details: TopicDetails, pin: Pin? }
+
+pub fn AgendaTopic.stake(self) -> Stake { Stake { topic_id: @id, details: @details, pin: @pin } }
+
 pub data Agenda {
   key id: Text,
   details: MeetingDetails,

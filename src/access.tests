@@ -1,4 +1,4 @@
-import calls { Edit, Seen }
+import calls { Edit }
 import time
 import server/access_test { Customer }
 import server/scenarios { TestClient, anonymous, wait }
@@ -111,7 +111,7 @@ fn hold_meeting(name: Str, chair: TestClient, colleagues: [TestClient]) {
   }
 
   called_off = chair.send(Server.meetings.create("UTC", tomorrow("Lunch with {name}")))
-  chair.send(Server.meetings.delete(called_off, Seen.of(List<Text>())))
+  chair.send(scenes.deleting_empty(called_off))
 
   details = scenes.topic("Budget of {name}", 10, 20)
   (kept, spare) =
@@ -121,7 +121,7 @@ fn hold_meeting(name: Str, chair: TestClient, colleagues: [TestClient]) {
   )
   chair.send(Server.arranging.move(id, spare, kept))
   _ = chair.send(scenes.pinning(id, kept, "10:30", "Guest of {name}"))
-  chair.send(Server.topics.remove(id, spare, Seen.of(details)))
+  chair.send(scenes.removing(id, spare, details))
 }
 
 // Sets up a meeting that's in its last minute, and waits until it's over.

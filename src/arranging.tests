@@ -1,4 +1,4 @@
-import calls { ExportCall, Seen }
+import calls { ExportCall }
 import test_tabs { css }
 import server/scenarios { TestClient, wait }
 import ../share/clock { time_at }
@@ -6,7 +6,7 @@ import ../share/details { TopicDetails }
 import ./agendas { rows }
 import ./main { play }
 import ./meetings { tomorrow }
-import ./scenes { Team, gather, pinning, topic }
+import ./scenes { Team, gather, pinning, removing, topic }
 import ./topics
 
 test "the chair saves a dropped topic by moving it up, and a new one still goes last"
@@ -39,7 +39,7 @@ test "a removed topic leaves no gap, and a move that names it is refused" with s
     team = gather()
     (roadmap, budget) = (team.add(team.cy, "Roadmap", 5, 5), team.add(team.bo, "Budget", 5, 5))
     team.ann.send(Server.arranging.move(team.id, roadmap, none))
-    team.bo.send(Server.topics.remove(team.id, budget, Seen.of(topic("Budget", 5, 5))))
+    team.bo.send(removing(team.id, budget, topic("Budget", 5, 5)))
     expect team.times() == ["10:00 Roadmap 5"]
     expect team.ann.send(Server.arranging.move(team.id, roadmap, budget)) fails e
       and e.message.starts_with("A topic has just been removed")
@@ -185,7 +185,7 @@ fn take_step(team: Team, edit model: List<Listed>, step: Step) {
     :remove(person, at) => {
       item = model.get(at) else return
       is_allowed = person == item.owner or person == :ann
-      call = Server.topics.remove(team.id, item.id, Seen.of(item.details))
+      call = removing(team.id, item.id, item.details, item.pin)
       expect status(team, person, call) == if is_allowed { 200 } else { 403 }
       if is_allowed { model.remove(at) }
     }

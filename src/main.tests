@@ -8,7 +8,7 @@ import ./agendas
 import ./arranging
 import ./attendees
 import ./meetings { tomorrow }
-import ./scenes { gather, pinning, topic }
+import ./scenes { deleting_empty, gather, pinning, removing, topic }
 import ./topics
 
 // Starts the server and runs a scene. Put any settings that the server needs here, as in "LIMIT=5".
@@ -70,7 +70,7 @@ test "a topic that's added as its meeting is deleted either saves the meeting or
   play(() => {
     team = gather()
     adding = Server.topics.add(team.id, topic("Budget", 5, 5))
-    deleting = Server.meetings.delete(team.id, Seen.of(List<Text>()))
+    deleting = deleting_empty(team.id)
     replies = simulate(only: [], () => {
       tasks.map_index(2, i => if i == 0 {
         team.bo.post_call(adding)
@@ -128,10 +128,10 @@ test "what's typed in any form can still be read, whatever takes the form away"
       :meeting_ends => wait(2m)
       :chair_changes =>
         team.ann.send(Server.attendees.hand_over(team.id, team.agenda().attendees[1].id))
-      :topic_removed =>
-        team.ann.send(Server.topics.remove(team.id, budget, Seen.of(topic("Budget", 5, 5))))
-      :meeting_deleted =>
-        team.ann.send(Server.meetings.delete(team.id, Seen<List<Text>>.of([budget])))
+      :topic_removed => team.ann.send(removing(team.id, budget, topic("Budget", 5, 5)))
+      :meeting_deleted => team.ann.send(
+        Server.meetings.delete(team.id, Seen.of(team.agenda().topics.map(it => it.stake())))
+      )
     }
 
     wait(15s)

@@ -2,7 +2,7 @@
 import calls { Edit, Seen }
 import server/backend { Tx, User }
 import server/private_rows { Private }
-import ../share/agenda { AgendaTopic }
+import ../share/agenda { AgendaTopic, Stake }
 import ../share/details { MeetingDetails }
 import ./access
 import ./agendas { agenda_for, place_of }
@@ -47,10 +47,10 @@ export mutation update(
   details
 }
 
-// `seen` has the ids of the topics that the chair was shown, so that a new one isn't lost unread.
-export mutation delete(user: User, edit db: State, id: Text, seen: Seen<List<Text>>) {
+// `seen` has the topics that the chair was shown, so that a new or changed one isn't lost unread.
+export mutation delete(user: User, edit db: State, id: Text, seen: Seen<List<Stake>>) {
   _ = access.chaired_meeting(db, user, id)
-  seen.check_unchanged(agenda_for(db, user, id).topics.map(topic => topic.id))
+  seen.check_unchanged(agenda_for(db, user, id).topics.map(topic => topic.stake()))
   _ = db.topics.remove_range(:under(id))
   _ = db.seats.remove_range(:under(id))
   db.meetings.remove(id)

@@ -5,8 +5,7 @@ import server/scenarios { anonymous, becomes_true, wait }
 import ../share/clock { ClockTime }
 import ./account { join_by_form, joined, sign_in_by_form }
 import ./main { play }
-import ./scenes { gather, topic }
-import ./topics
+import ./scenes { deleting_empty, gather, removing, topic }
 
 pub fn clock(text: Str) -> ClockTime { time.TimeOfDay.parse(text) else panic("that isn't a time") }
 
@@ -63,8 +62,7 @@ test "only the chair changes the hours or deletes the meeting" with scenarios {
     team = gather()
     longer = Edit.of(tomorrow("Review"), tomorrow("Review", finish: "12:00"))
     expect team.bo.send(Server.meetings.update(team.id, longer)) fails e and e.kind is :forbidden
-    expect team.bo.send(Server.meetings.delete(team.id, Seen.of(List<Text>()))) fails e
-      and e.kind is :forbidden
+    expect team.bo.send(deleting_empty(team.id)) fails e and e.kind is :forbidden
   })
 }
 
@@ -78,7 +76,7 @@ test "new hours can't leave a pin outside them, unless its topic has been remove
     expect team.ann.send(change) fails e
       and e.message == "“Audit” is pinned outside those hours. Unpin it first."
 
-    team.bo.send(Server.topics.remove(team.id, audit, Seen.of(topic("Audit", 5, 5))))
+    team.bo.send(removing(team.id, audit, topic("Audit", 5, 5), team.agenda().topics[0].pin))
     expect team.ann.send(change) == hours
   })
 }
@@ -100,8 +98,7 @@ test "a meeting isn't deleted with a topic that the chair hasn't seen" with scen
   play(() => {
     team = gather()
     team.add(team.bo, "Budget", 5, 5)
-    expect team.ann.send(Server.meetings.delete(team.id, Seen.of(List<Text>()))) fails e
-      and e.code == "changed_elsewhere"
+    expect team.ann.send(deleting_empty(team.id)) fails e and e.code == "changed_elsewhere"
   })
 }
 

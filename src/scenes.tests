@@ -1,8 +1,8 @@
 // The meeting that most scenes begin with, and the steps that they share.
-import calls { Edit, ExportCall }
+import calls { Edit, ExportCall, Seen }
 import test_tabs { BrowserTab }
 import server/scenarios { TestClient }
-import ../share/agenda { Agenda }
+import ../share/agenda { Agenda, Stake }
 import ../share/details { Pin, TopicDetails }
 import ../share/sharing { need }
 import ./account { joined }
@@ -56,4 +56,14 @@ pub fn pinning(id: Str, topic_id: Str, at: Str, visitor: Str = "") -> ExportCall
 
 pub fn Team.pin(self, topic_id: Str, at: Str, visitor: Str = "") {
   _ = @ann.send(pinning(@id, topic_id, at, visitor))
+}
+
+// The call that removes a topic, from someone who saw it with these details and this pin.
+pub fn removing(id: Str, topic_id: Str, details: TopicDetails, pin: Pin? = none) -> ExportCall<()> {
+  Server.topics.remove(id, Seen.of(Stake { topic_id, details, pin }))
+}
+
+// The call that deletes a meeting, from someone who saw no topics in it.
+pub fn deleting_empty(id: Str) -> ExportCall<()> {
+  Server.meetings.delete(id, Seen.of(List<Stake>()))
 }

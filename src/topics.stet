@@ -2,8 +2,10 @@
 import calls { Edit, Seen }
 import server/backend { Now, Tx, User }
 import server/private_rows { Private }
+import ../share/agenda { Stake }
 import ../share/details { TopicDetails }
 import ./access
+import ./agendas
 import ./state { State, Topic }
 
 // This keeps one person from making an agenda too long for anyone else to open.
@@ -52,19 +54,16 @@ export mutation update(
   details
 }
 
-export mutation remove(
-  user: User,
-  edit db: State,
-  now: Now,
-  id: Text,
-  topic_id: Text,
-  seen: Seen<TopicDetails>,
-) {
+export mutation remove(user: User, edit db: State, now: Now, id: Text, seen: Seen<Stake>) {
   claim if succeeds {
-    changes_only(old db, db, id, topic_id) and db.topic(id, topic_id) is none
+    changes_only(old db, db, id, seen.value.topic_id) and db.topic(id, seen.value.topic_id) is none
   }
 
-  seen.check_unchanged(access.topic(db, user, id, topic_id, :remove, now).details)
+  topic_id = seen.value.topic_id
+  _ = access.topic(db, user, id, topic_id, :remove, now)
+  current = agendas.get(user, db, id).topics.first_where(topic => topic.id == topic_id)
+    else panic("an agenda has each of its topics")
+  seen.check_unchanged(current.stake())
   db.topics.remove((id, topic_id))
 }
 

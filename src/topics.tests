@@ -4,7 +4,7 @@ import ./account { joined }
 import ./agendas { fill_topic }
 import ./main { play }
 import ./meetings { on_day }
-import ./scenes { gather, topic }
+import ./scenes { gather, removing, topic }
 
 test "topics line up as they're added, and the last drops off when they don't fit" with scenarios {
   play(() => {
@@ -40,10 +40,10 @@ test "its owner or the chair removes a topic, if it's as they saw it" with scena
     team = gather()
     for remover in [copy team.ann, copy team.bo] {
       budget = team.add(team.bo, "Budget", 10, 20)
-      stale = Server.topics.remove(team.id, budget, Seen.of(topic("Budget", 15, 20)))
+      stale = removing(team.id, budget, topic("Budget", 15, 20))
       expect remover.send(stale) fails e and e.code == "changed_elsewhere"
 
-      removal = Server.topics.remove(team.id, budget, Seen.of(topic("Budget", 10, 20)))
+      removal = removing(team.id, budget, topic("Budget", 10, 20))
       expect team.cy.send(removal) fails e and e.kind is :forbidden
       remover.send(removal)
       expect team.times().is_empty()
@@ -59,8 +59,7 @@ test "a stranger can't add, change or remove a topic" with scenarios {
     expect mal.send(Server.topics.add(team.id, details)) fails e and e.kind is :not_found
     expect mal.send(Server.topics.update(team.id, budget, Edit.of(details, details))) fails e
       and e.kind is :not_found
-    expect mal.send(Server.topics.remove(team.id, budget, Seen.of(details))) fails e
-      and e.kind is :not_found
+    expect mal.send(removing(team.id, budget, details)) fails e and e.kind is :not_found
   })
 }
 
@@ -87,8 +86,7 @@ test "topics can change while a meeting is on, but not once it's over" with scen
     expect team.bo.send(Server.topics.add(team.id, details)) fails e and e.message == over
     expect team.bo.send(Server.topics.update(team.id, budget, Edit.of(details, details))) fails e
       and e.message == over
-    expect team.ann.send(Server.topics.remove(team.id, budget, Seen.of(details))) fails e
-      and e.message == over
+    expect team.ann.send(removing(team.id, budget, details)) fails e and e.message == over
   })
 }
 

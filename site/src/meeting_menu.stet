@@ -15,7 +15,7 @@ import ./plain_text { agenda_text }
 import ./times
 
 pub view MeetingMenu(agenda: Agenda) {
-  live decision = calls.deciding_on(agenda.topics.map(topic => topic.id))
+  live decision = calls.deciding_on(agenda.topics.map(topic => topic.stake()))
   var is_editing = false
   var is_inviting = false
 

@@ -16,7 +16,7 @@ type Showing = no_dialog | editor | pin_dialog | carry_over_dialog
 
 pub view TopicMenu(agenda: Agenda, topic: AgendaTopic) {
   live is_open = agenda.stage(times.now) is not :over
-  live decision = calls.deciding_on(topic.details)
+  live decision = calls.deciding_on(topic.stake())
   var showing = Showing.no_dialog
 
   action remove() {
@@ -29,7 +29,7 @@ pub view TopicMenu(agenda: Agenda, topic: AgendaTopic) {
       accept: "Remove topic",
       is_destructive: true,
     ) {
-      await Server.topics.remove(agenda.id, topic.id, @decision.seen)
+      await Server.topics.remove(agenda.id, @decision.seen)
     }
   }
 
