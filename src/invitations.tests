@@ -31,6 +31,16 @@ test "a newcomer follows the chair's link, creates an account and joins" with sc
   })
 }
 
+test "the address that a link asks the server for doesn't have its code" with scenarios, test_tabs {
+  play(() => {
+    team = gather()
+    chair = team.open(team.ann)
+    chair.click("Invite")
+    link = chair.value("Invitation link")
+    expect link.contains(team.code()) and not link.cut('#').0.contains(team.code())
+  })
+}
+
 test "without the link, nobody sees a meeting or gets in, not even an admin" with scenarios {
   play(() => {
     team = gather()
