@@ -12,7 +12,7 @@ test "a newcomer follows the chair's link, creates an account and joins" with sc
     chair = team.open(team.ann)
     chair.click("Invite")
     chair.click("Copy link")
-    path = "/join/{team.id}/{team.code()}"
+    path = "/join/{team.id}#{team.code()}"
     expect chair.copied() is some(link) and link.starts_with("http") and link.ends_with(path)
     chair.click("Done")
 
@@ -38,6 +38,21 @@ test "the address that a link asks the server for doesn't have its code" with sc
     chair.click("Invite")
     link = chair.value("Invitation link")
     expect link.contains(team.code()) and not link.cut('#').0.contains(team.code())
+  })
+}
+
+test "a link of either form works until it's replaced, and then says so" with scenarios, test_tabs {
+  separator = each("#", "/")
+  play(() => {
+    (team, di) = (gather(), joined("di"))
+    path = "/join/{team.id}{separator}{team.code()}"
+    tab = di.open_tab(path)
+    tab.click("Join the meeting")
+    expect tab.address() == "/meetings/{team.id}"
+
+    team.ann.send(Server.invitations.renew(team.id))
+    tab.visit(path)
+    expect tab.texts(css("h1")) == ["That link no longer works. Ask the chair for a new one."]
   })
 }
 

@@ -12,7 +12,7 @@ import ./layout { Field }
 
 pub view InviteDialog(agenda: Agenda, code: Str, on.close) {
   var origin = browser.window.location.origin
-  live link = "{@origin}/join/{agenda.id}/{code}"
+  live link = "{@origin}/join/{agenda.id}#{code}"
 
   <dialog.Dialog aria-label="Invite colleagues" on.close={on.close()}>
     <div class="stack">

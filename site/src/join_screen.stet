@@ -1,34 +1,51 @@
 // What an invitation link opens. A visitor is asked to sign in or create an account first.
 import locale
 import router
-import ../../src/invitations
+import ../../src/invitations { Invitation }
 import ./layout { Shell }
 import ./times { span_text }
 
-view JoinScreen(id: Text, code: Text) at "/join/{id}/{code}" in Shell {
-  live invitation = await Server.invitations.show(id, code)
-  live details = @invitation.details
+// The link is /join/ID#CODE. A browser doesn't send what follows the #, so no access log has it.
+view JoinScreen(id: Text) at "/join/{id}" in Shell {
+  live code = router.fragment()
+  live invitation = Server.invitations.show(id, @code)
 
   <title>"You're invited"</title>
   <main class="flow narrow">
-    <div class="card stack">
-      <p class="muted">"{@invitation.chair} invites you to"</p>
-      <h1>{@details.title}</h1>
-      hours = span_text(@details.start_minute(), @details.finish_minute())
-      <p>"{locale.date(@details.date, :full)}, {hours} ({@invitation.zone})"</p>
-      if @invitation.has_joined {
-        <a class="button primary" href="/meetings/{id}">"Open the agenda"</a>
-      } else {
-        <button
-          class="primary"
-          on.click={
-            await Server.invitations.accept(id, code)
-            router.replace("/meetings/{id}")
-          }
-        >
-          "Join the meeting"
-        </button>
-      }
-    </div>
+    if @invitation.failure is some(error) {
+      <h1>{error.message}</h1>
+      <a href="/">"Go to your meetings"</a>
+    } else if @invitation is some(invitation) {
+      <InvitationCard id={id} code={@code} invitation={invitation}/>
+    }
   </main>
+}
+
+// Links that have the code in their path are still in people's mail.
+view PathLink(id: Text, code: Text) at "/join/{id}/{code}" {
+  task redirect { router.replace("/join/{id}#{code}") }
+}
+
+view InvitationCard(id: Str, code: Str, invitation: Invitation) {
+  live details = invitation.details
+
+  <div class="card stack">
+    <p class="muted">"{invitation.chair} invites you to"</p>
+    <h1>{@details.title}</h1>
+    hours = span_text(@details.start_minute(), @details.finish_minute())
+    <p>"{locale.date(@details.date, :full)}, {hours} ({invitation.zone})"</p>
+    if invitation.has_joined {
+      <a class="button primary" href="/meetings/{id}">"Open the agenda"</a>
+    } else {
+      <button
+        class="primary"
+        on.click={
+          await Server.invitations.accept(id, code)
+          router.replace("/meetings/{id}")
+        }
+      >
+        "Join the meeting"
+      </button>
+    }
+  </div>
 }
