@@ -14,6 +14,8 @@ export query colleagues(user: User, db: State) -> List<Colleague> {
 }
 
 export mutation add(user: User, edit db: State, now: Now, id: Text, person_ids: List<Text>) {
+  claim (old db).meeting(id)?.chair_id == user.id or identical(db.seats, (old db).seats)
+
   _ = access.chaired_meeting(db, user, id)
   known = access.colleague_ids(db, user)
   for person_id in person_ids {
@@ -23,7 +25,7 @@ export mutation add(user: User, edit db: State, now: Now, id: Text, person_ids: 
       )
     }
 
-    if not db.seats.has((id, person_id)) { db.seats.put((id, person_id), Seat { since: now }) }
+    if not db.seats.has((id, person_id)) { db.add_seat(id, person_id, Seat { since: now }) }
   }
 }
 
@@ -55,7 +57,7 @@ fn unseat(edit db: State, id: Str, meeting: Meeting, person_id: Str) {
   }
 
   check_seated(db, id, person_id)
-  db.seats.remove((id, person_id))
+  db.remove_seat(id, person_id)
 }
 
 fn check_seated(db: State, id: Str, person_id: Str) {

@@ -17,10 +17,11 @@ export query show(user: User, db: State, id: Text, code: Text) -> Invitation {
 export mutation accept(user: User, edit db: State, now: Now, id: Text, code: Text) {
   claim succeeds == ((old db).meeting(id)?.invitation_code == code)
   claim if succeeds { db.seats.has((id, user.id)) }
+  claim if fails { identical(db.seats, (old db).seats) }
 
   _ = access.invitation(db, id, code)
   if not access.is_in(db, user, id) {
-    db.seats.put((id, user.id), Seat { since: now, code_given: Private(user.id, code) })
+    db.add_seat(id, user.id, Seat { since: now, code_given: Private(user.id, code) })
   }
 }
 

@@ -13,6 +13,9 @@ import server/http
 import server/private_rows
 import server/saved_state
 import ./access
+import ./attendees
+import ./invitations
+import ./meetings
 import ./people
 import ./routes
 import ./state { database }
@@ -24,6 +27,9 @@ claim never uses private_rows.read_as except [
   state.State.rules,
   state.State.invariants,
 ]
+
+// Only these can seat someone, even for a moment. Each has a claim about whom it seats.
+claim never uses state.State.add_seat except [meetings.create, attendees.add, invitations.accept]
 
 fn main() {
   system.private_file_modes()  // so that this machine's other users can't read what it saves

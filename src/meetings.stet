@@ -17,13 +17,18 @@ export mutation create(
   zone: Text,
   details: MeetingDetails,
 ) -> Text {
+  claim if succeeds {
+    not (old db).meetings.has(result)
+      and db.seats.differs_only_at((old db).seats, (result, user.id))
+  }
+
   starts_at = zones.start_of(details, zone)
   meeting = Meeting { chair_id: user.id, details, zone, starts_at, invitation_code: tx.new_id() }
   check_still_to_finish(meeting, tx.now)
 
   id = tx.new_id()
   db.meetings.insert(id, Private(id, meeting))
-  db.seats.put((id, user.id), Seat { since: tx.now })
+  db.add_seat(id, user.id, Seat { since: tx.now })
   id
 }
 
@@ -52,7 +57,7 @@ export mutation delete(user: User, edit db: State, id: Text, seen: Seen<List<Sta
   _ = access.chaired_meeting(db, user, id)
   seen.check_unchanged(agenda_for(db, user, id).topics.map(topic => topic.stake()))
   _ = db.topics.remove_range(:under(id))
-  _ = db.seats.remove_range(:under(id))
+  db.remove_seats(id)
   db.meetings.remove(id)
 }
 

@@ -150,10 +150,20 @@ pub type State {
   pub topics: store.Table<(Text, Text), Private<Topic>> = store.Table(),
 
   // By meeting id and user id.
-  pub seats: store.Table<(Text, Text), Seat, store.InMemory, SeatIndexes> = store.Table(),
+  pub readonly seats: store.Table<(Text, Text), Seat, store.InMemory, SeatIndexes> = store.Table(),
 }
 
 pub State is store.Tables
+
+// A seat opens its meeting's rows at once, before `State.rules` has seen it. So the claim in
+// main.stet limits who calls this.
+pub fn State.add_seat(edit self, id: Str, person_id: Str, take seat: Seat) {
+  @seats.put((id, person_id), seat)
+}
+
+pub fn State.remove_seat(edit self, id: Str, person_id: Str) { @seats.remove((id, person_id)) }
+
+pub fn State.remove_seats(edit self, id: Str) { _ = @seats.remove_range(:under(id)) }
 
 // Claims read the private rows with these.
 pub spec fn State.meeting(self, id: Str) -> Meeting? {
