@@ -34,9 +34,10 @@ pub fn is_over(row: Private<Meeting>?, now: Moment) -> Bool {
   opened(row) is some(meeting) and meeting.is_over(now)
 }
 
+// Only the chair and the link may differ.
 pub fn has_same_plan(was: Private<Meeting>?, saved: Private<Meeting>?) -> Bool {
   (some(earlier), some(later)) = (opened(was), opened(saved)) else return false
-  earlier.order == later.order and earlier.details == later.details
+  later == Meeting { ..earlier, chair_id: later.chair_id, invitation_code: later.invitation_code }
 }
 
 pub fn is_chair_seated(db: State, meeting_id: Str) -> Bool {

@@ -222,6 +222,18 @@ pub State is saved_state.Stored {
       only_own_name or tx.role >= Role.staff.rank(),
     )
 
+    // A row with any other owner would be shut to its meeting's people, and perhaps open to others.
+    well_filed = meetings.all_changes(
+      before.meetings,
+      (id, _, saved) => saved is none or saved?.owner == id,
+    )
+      and topics.all_changes(
+        before.topics,
+        (key, _, saved) => saved is none or saved?.owner == key.0,
+      )
+    kept_filing = tx.keeps_rule("a meeting owns its row and its topics", well_filed)
+    proved require kept_filing
+
     only_owners = topics.all_changes(
       before.topics,
       (_, was, saved) => rules.is_written_by_owner(was, saved, tx.user_id),

@@ -148,6 +148,24 @@ test "the agenda of a meeting that's over stays as it was" {
   }
 }
 
+test "a meeting that's over keeps its time and its zone, but its chair and link may change" {
+  held = chaired_by("ann")
+  for (changed, is_fair) in [
+    (Meeting { ..held, zone: "Europe/Berlin" }, false),
+    (Meeting { ..held, starts_at: held.starts_at + 1h }, false),
+    (Meeting { ..held, chair_id: "bo", invitation_code: "new code" }, true),
+  ] {
+    expect is_allowed("ann", elapsed: 5h, db => put_meeting(edit db, "m", changed)) == is_fair
+  }
+}
+
+test "a meeting owns its row and its topics" {
+  expect not is_allowed("ann", db => db.meetings.put("m", Private("ann", chaired_by("ann"))))
+  details = TopicDetails { title: "A topic", note: "", need: need(5, 5) }
+  misfiled = Private("other", Topic { owner_id: "bo", details })
+  expect not is_allowed("bo", db => db.topics.put(("m", "new"), misfiled))
+}
+
 test "the chair is always in the meeting" {
   expect not is_allowed("ann", db => db.seats.remove(("m", "ann")))
   expect not is_allowed("ann", db => put_meeting(edit db, "m", chaired_by("di")))
