@@ -50,7 +50,7 @@ test "an outsider can't tell what's on an agenda, before the meeting or after it
   set_time_limit(5m)
   elapsed = each(0h, 27h)
   two_worlds.run(play, worlds => {
-    (team, mal, admin) = (scenes.gather(), joined("mal"), signed_in("admin"))
+    (team, mal, admin) = (scenes.gather(), invited("mal").0, signed_in("admin"))
     _ = worlds.secretly_either(
       owner: team.bo,
       outsiders: [copy mal, copy admin, anonymous()],

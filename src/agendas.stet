@@ -29,6 +29,11 @@ export query coming(user: User, db: State, now: Now, page: Int) -> Paged<Agenda>
   }
 
   claim if succeeds { result.items.size <= coming_per_page }
+  claim if succeeds {
+    every shown in result.items {
+      shown.invitation_code is none or db.meeting(shown.id)?.chair_id == user.id
+    }
+  }
 
   ids = page_of(ids_by_start(db, user, meeting => not meeting.is_over(now)), page, coming_per_page)
   Paged { items: ids.items.map(id => get(user, db, id)), page: ids.page, last_page: ids.last_page }

@@ -53,6 +53,15 @@ test "the chair can't hand over to someone whose account is disabled" with scena
   })
 }
 
+test "a chair whose account is disabled can't hand over" with scenarios {
+  play(() => {
+    team = gather()
+    handing_over = Server.attendees.hand_over(team.id, id_of(team, "bo"))
+    signed_in("admin").send(Server.people.set_disabled(id_of(team, "ann"), true))
+    expect team.ann.send(handing_over) fails e and e.kind is :signed_out
+  })
+}
+
 test "someone who leaves can come back by the link, but only while it's the current one"
     with scenarios {
   play(() => {

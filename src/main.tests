@@ -2,7 +2,7 @@
 import calls { Edit, Seen }
 import tasks
 import test_tabs { BrowserTab }
-import server/scenarios { kill, start, wait }
+import server/scenarios { kill, move_clock, start, wait }
 import ./account { joined }  // so that stet eval has it
 import ./agendas
 import ./arranging
@@ -95,6 +95,19 @@ test "an agenda comes back after a crash, with its order and its pins" with scen
     start([])
     team.add(team.cy, "Party", 5, 5)
     expect team.times() == ["10:00 Roadmap 20", "10:20 Audit 10", "10:30 Party 5"]
+  })
+}
+
+test "a new topic comes last, even after a crash that sets the clock back" with scenarios {
+  play(() => {
+    team = gather()
+    wait(2h)
+    team.add(team.bo, "First", 5, 5)
+    kill()
+    move_clock(-1h)
+    start([])
+    team.add(team.cy, "Second", 5, 5)
+    expect team.times() == ["10:00 First 5", "10:05 Second 5"]
   })
 }
 
