@@ -4,12 +4,16 @@
 The brief leaves these open. Each says what the app does today.
 
 1. **May a short topic take the place of a long one that dropped off ahead of it?** No. A stretch drops its last topics first, so everything behind a dropped topic in that stretch drops too, even if minutes are left free. The chair can move the short one up.
-2. **What if a pinned topic's own minimum doesn't fit before the next pin or the finish?** It drops off, with the rest of its stretch, since no topic gets less than its minimum. Its pin still ends the stretch before it.
+2. **What if a pinned topic's own minimum doesn't fit before the next pin or the finish?** It drops off, with the rest of its stretch, since no topic gets less than its minimum. Its pin still ends the stretch before it. So an owner who raises their minimum can cost a visitor their slot, and one who removes their topic removes the chair's pin.
 3. **Who gets the odd spare minute?** They're dealt from the top of the stretch, so the earlier topic does.
 4. **Who is the chair, and who are the colleagues?** Whoever sets up a meeting chairs it. Its colleagues are those who open its invitation link, or whom the chair adds.
 5. **May the chair remove someone's topic?** Yes, but never edit it.
-6. **What if something changes while the meeting is on?** The whole agenda is worked out again, including the topics that have had their turn. The app doesn't record how long they really took.
+6. **What if something changes while the meeting is on?** The whole agenda is worked out again, including the topics that have had their turn. The app doesn't record how long they really took. So if a 20-minute topic is removed once it's done, the next can move wholly into the past, and never be shown as on or as dropped. The alternative is to fix the times of topics that have started.
 7. **Who takes over if the chair's account is disabled?** Nobody, since only the chair changes the order. The others can still edit their topics, or copy them to a new meeting.
+8. **Should someone have to accept being added to a meeting, or being made its chair?** They don't today. So a colleague can fill their list with meetings, which they leave one at a time. A colleague can also hand one over and send out its link, which then says that the new chair invites the reader.
+9. **How does a chair tell two people with one name apart?** They can't, since names are self-chosen and addresses are hidden. A colleague could bring in a namesake for the chair to add by mistake. The alternative is to show chairs the addresses.
+10. **Should a link stop working by itself?** It doesn't, even once the meeting is over or the chair has changed. Someone who leaves just before they're removed can still come back by it, until the chair presses Replace link.
+11. **Should one account have a quota?** It has none. One person can take all of an agenda's 100 places, or set up meetings until the server slows and its memory is full. A quota would do little while anyone can create accounts.
 
 ## Rules that always hold
 ### Sharing out the time

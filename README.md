@@ -25,6 +25,7 @@ The proofs say what a call gives if it returns, and not that it never panics. Th
 - An agenda has its meeting's hours, and each of its topics once, with that topic's own words, minutes and pin. Those that the chair has placed come first, in the chair's order, and then the rest by their ids.
 - Whatever anyone but the chair does, by any mutation, the topics that remain keep their order and their pins. Adding, editing or removing a topic changes no other, even if the chair does it (src/topics.stet).
 - A move that's accepted puts its topic just where it was sent, and leaves the rest in order, with every pin as it was. So does the page's preview of a drag. Pinning moves nothing, and changes no other pin (src/arranging.stet).
+- A list of meetings gives at most 12 coming ones, or 500 past ones, at a time.
 
 **The figures that the page is given** (share/agenda.stet):
 - It gets a line for each topic, in order. Their times keep all the rules above, for the topics' own minutes and pins.
@@ -33,20 +34,27 @@ The proofs say what a call gives if it returns, and not that it never panics. Th
 **Who changes what,** for every mutation, including one that's added later (src/state.stet):
 - Only its owner adds or edits a topic, and only they or the chair remove it. They have to be in the meeting.
 - Only the chair changes the saved order, the pins or the hours, hands over, deletes the meeting, or adds or removes someone else.
-- Someone only gets a seat by setting up the meeting, by being added by its chair, or with its link's current code, which is saved in the seat. A rule can't see where a mutation got that code, so one that seated someone first and then read the code for them would pass. `invitations.accept`, which is the only one that saves a code today, is proved to succeed just if the caller sent the current one.
-- Once a meeting's saved end has passed, its topics, order and pins don't change, unless the chair deletes it or gives it a later end. Working out that end from the clock times and the zone is only tested.
+- Someone only gets a seat by setting up the meeting, by being added by its chair, or with its link's current code, which is saved in the seat. `invitations.accept` succeeds just if the caller sent that code.
+- The chair isn't handed to an account that's disabled at the time.
+- A meeting's row and its topics are always saved as that meeting's private rows.
+- Once a meeting's saved end has passed, its topics, order, pins, hours and zone don't change, unless the chair deletes it or gives it a later end. Working out that end from the clock times and the zone is only tested.
 
-**Who can look.** A query or a mutation can only open a meeting and its topics for someone who is in it. The exception is the function behind invitations, which is proved to need the link's current code. `agendas.get` gives that code only to the chair.
+**Who can look.** A query or a mutation can only open a meeting and its topics for someone who is in it. The exception is the function behind invitations, which is proved to need the link's current code. `agendas.get` and `coming` give that code only to the chair. Only `meetings.create`, `attendees.add` and `invitations.accept` can seat anyone, even for a moment.
+
+That stops a slip in a later export, but not one that's written to cheat, as by forging a meeting's row and calling `accept` on it. Nor would a proof stop one from showing who is in a meeting, since seats aren't private, or from showing the code to someone who is in it.
 
 ## What's only checked or tested
 These are checked on every save: that pins are in order and inside the hours, that the chair is in the meeting, that removing someone replaces the link, and that a deleted meeting leaves nothing behind.
 
 These are only tested:
 - That a new topic comes last, which rests on its id sorting after the earlier ones. That saving a meeting's hours leaves its order and pins alone, and that an edit or a pin saves what was sent. Generated changes are compared with a plain list for these.
+- That the lists have each of someone's meetings, in order, on one of their pages. Whose name is beside each topic.
 - That what's allowed is accepted, and what each refusal says.
 - Turning clock times into minutes and back, for every minute of the day.
 - That the page draws the figures that it's given. Its rows and free minutes are compared with a plain model on generated agendas. The timeline, the now/next banner, a form's forecast and the copied text are read back on fixed ones.
 - That a link shows no topics, and that an outsider can't tell what's on an agenda from any reply.
+- That a link's code stays out of the address that a server is asked for, and that a replaced link stops working.
+- That typing can still be read when its form goes away.
 - Stale screens, races, lost replies and crashes.
 
 ## Finding your way
