@@ -1,7 +1,7 @@
 // The meeting that most scenes begin with, and the steps that they share.
 import calls { Edit, ExportCall, Seen }
 import test_tabs { BrowserTab }
-import server/scenarios { TestClient }
+import server/scenarios { TestClient, wait }
 import ../share/agenda { Agenda, Stake }
 import ../share/details { Pin, TopicDetails }
 import ../share/sharing { need }
@@ -28,6 +28,11 @@ pub fn Team.agenda(self) -> Agenda { @ann.send(Server.agendas.get(@id)) }
 pub fn Team.code(self) -> Text { @agenda().invitation_code else panic("Ann isn't the chair") }
 
 pub fn Team.open(self, person: TestClient) -> BrowserTab { person.open_tab("/meetings/{@id}") }
+
+// Lets time pass until this long after the meeting's start.
+pub fn Team.wait_until(self, elapsed: Duration) {
+  wait(@agenda().starts_at + elapsed - Clock.now())
+}
 
 pub fn topic(title: Str, minimum: Int, ideal: Int) -> TopicDetails {
   TopicDetails { title, note: "", need: need(minimum, ideal) }

@@ -90,6 +90,21 @@ test "topics can change while a meeting is on, but not once it's over" with scen
   })
 }
 
+test "removing a finished topic in mid-meeting can't skip the one that's on" with scenarios {
+  play(() => {
+    team = gather()
+    finished = team.add(team.bo, "A", 20, 20)
+    team.add(team.cy, "B", 10, 10)
+    team.add(team.cy, "C", 20, 20)
+    team.wait_until(21m)
+    for remover in [copy team.bo, copy team.ann] {
+      reply = remover.post_call(removing(team.id, finished, topic("A", 20, 20)))
+      expect team.times() == ["10:00 A 20", "10:20 B 10", "10:30 C 20"]
+      expect reply.status() == 400
+    }
+  })
+}
+
 test "an agenda holds a hundred topics" with scenarios {
   play(() => {
     team = gather()
