@@ -115,13 +115,13 @@ pub fn topic(
 }
 
 // A meeting's topics by their ids, in the order that they were added.
-pub fn topics(db: State, user: User, id: Str) -> Map<Text, Topic> {
+pub fn topics(db: State, attendee: Reader) -> Map<Text, Topic> {
   claim if succeeds { go_up(result.keys()) }
   claim if succeeds {
-    every topic_id: Text { result.get(topic_id) == db.topic(id, topic_id) }
+    every topic_id: Text { result.get(topic_id) == db.topic(attendee.owner, topic_id) }
   }
 
-  attendee = reader(db, user, id)
+  id = attendee.owner
   rows = db.topics.all().under(id).to_list()
 
   // The walk has just this meeting's rows, so the order of their keys is that of the topics' ids.

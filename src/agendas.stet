@@ -132,7 +132,7 @@ fn attendees_of(db: State, user: User, id: Str, meeting: Meeting) -> List<Attend
 }
 
 fn topics_of(db: State, user: User, id: Str, meeting: Meeting) -> List<AgendaTopic> {
-  topics = access.topics(db, user, id)
+  topics = access.topics(db, access.reader(db, user, id))
   meeting.places(topics.keys()).map(place => {
     topic = topics.get(place.topic_id) else panic("only a topic has a place")
     AgendaTopic {

@@ -30,7 +30,7 @@ export mutation move(
   }
 
   meeting = access.meeting_to_arrange(db, user, id, now)
-  places = meeting.places(access.topics(db, user, id).keys())
+  places = meeting.places(access.topics(db, access.reader(db, user, id)).keys())
   prove db.is_running_order(id, places)
   order = moved(places, topic_id, before, place => place.topic_id) else fail calls.invalid(
     "A topic has just been removed, so that move wasn't made. Try it again."

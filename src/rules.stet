@@ -1,6 +1,7 @@
 // The questions that `State.rules` asks about a change. They can look inside anyone's rows, so the
 // claim in main.stet keeps queries and mutations from calling them.
 import server/private_rows { Private }
+import ./skipping
 import ./state { Meeting, Seat, State, Topic }
 
 pub fn is_owner(topic: Private<Topic>?, user_id: Str) -> Bool { opened(topic)?.owner_id == user_id }
@@ -38,6 +39,10 @@ pub fn is_over(row: Private<Meeting>?, now: Moment) -> Bool {
 pub fn has_same_plan(was: Private<Meeting>?, saved: Private<Meeting>?) -> Bool {
   (some(earlier), some(later)) = (opened(was), opened(saved)) else return false
   later == Meeting { ..earlier, chair_id: later.chair_id, invitation_code: later.invitation_code }
+}
+
+pub fn skips_nothing(before: State, after: State, meeting_id: Str, now: Moment) -> Bool {
+  skipping.skipped_topic(before, after, private_rows.read_as(meeting_id), now) is none
 }
 
 pub fn is_chair_seated(db: State, meeting_id: Str) -> Bool {

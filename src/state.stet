@@ -311,6 +311,20 @@ pub State is saved_state.Stored {
     past_is_fixed = no_late_topics and no_late_plans
     kept_past = tx.keeps_rule("the agenda of a meeting that's over stays as it was", past_is_fixed)
     proved require kept_past
+
+    // A misfiled row has been refused above, and the times can't be worked out with one.
+    if not well_filed { return }
+    topics_skip_nothing = topics.all_changes(before.topics, (key, _, _) => {
+      rules.skips_nothing(before, after, key.0, tx.now)
+    })
+
+    plans_skip_nothing = meetings.all_changes(before.meetings, (id, was, saved) => {
+      rules.has_same_plan(was, saved) or rules.skips_nothing(before, after, id, tx.now)
+    })
+
+    none_skipped = topics_skip_nothing and plans_skip_nothing
+    kept_turns = tx.keeps_rule("a topic that's owed time isn't put into the past", none_skipped)
+    proved require kept_turns
   }
 
   fn invariants(before: State, after: State, edit checks: saved_state.Checks) {

@@ -59,9 +59,9 @@ fn is_allowed(
   user_id: Str,
   role: Int = 0,
   elapsed: Duration = 0s,
+  before: State = sample(),
   make_edit: fn(edit State),
 ) -> Bool {
-  before = sample()
   var after = copy before, tx = saved_state.fake_tx(user_id, Moment.epoch() + elapsed, role)
   make_edit(edit after)
   saved_state.run_rules(before, after, edit tx)
@@ -156,6 +156,44 @@ test "a meeting that's over keeps its time and its zone, but its chair and link 
     (Meeting { ..held, chair_id: "bo", invitation_code: "new code" }, true),
   ] {
     expect is_allowed("ann", elapsed: 5h, db => put_meeting(edit db, "m", changed)) == is_fair
+  }
+}
+
+test "while a meeting is on, neither a topic's row nor the meeting's can skip a topic" {
+  // Budget has the first 10 minutes, and Hiring the next 10, of which it needs 5.
+  var before = sample()
+  put_topic(edit before, "hiring", "cy")
+  hiring_first = Meeting { ..chaired_by("ann"), order: [Place { topic_id: "hiring" }] }
+  for (elapsed, is_fair) in [(10m - 1ms, true), (10m, false), (15m - 1ms, false), (15m, true)] {
+    expect is_allowed(
+      "bo",
+      elapsed: elapsed,
+      before: before,
+      db => db.topics.remove(("m", "budget")),
+    ) == is_fair
+    expect is_allowed(
+      "ann",
+      elapsed: elapsed,
+      before: before,
+      db => put_meeting(edit db, "m", hiring_first),
+    ) == is_fair
+  }
+}
+
+test "a meeting is on from the very moment of its start, and until that of its finish" {
+  // These hours put Budget in the past. It's pinned too late to fit, so it's always owed time.
+  var before = sample()
+  late = Place { topic_id: "budget", pin: Pin { at: clock("10:59"), visitor: "" } }
+  put_meeting(edit before, "m", Meeting { ..chaired_by("ann"), order: [late] })
+  details = tomorrow("Review", "09:00", "12:00")
+  longer = Meeting { ..chaired_by("ann"), details, starts_at: Moment.epoch() - 1h }
+  for (elapsed, is_on) in [(-1ms, false), (0s, true), (1h - 1ms, true), (1h, false)] {
+    expect is_allowed(
+      "ann",
+      elapsed: elapsed,
+      before: before,
+      db => put_meeting(edit db, "m", longer),
+    ) != is_on
   }
 }
 
