@@ -1,9 +1,7 @@
 # Notes
 
 ## Open questions
-The brief leaves this open. It says what the app does today.
-
-6. **What if something changes while the meeting is on?** The whole agenda is worked out again, including the topics that have had their turn. The app doesn't record how long they really took. So if a 20-minute topic is removed once it's done, the next can move wholly into the past, and never be shown as on or as dropped. The alternative is to fix the times of topics that have started.
+None.
 
 ## Rules that always hold
 ### Sharing out the time
@@ -13,6 +11,11 @@ The brief leaves this open. It says what the app does today.
 - A pinned topic starts exactly at its time, or else drops off.
 - Topics never overlap, and none runs outside the meeting's hours.
 - Pins are inside the meeting's hours, and their times go up along the agenda.
+
+### While a meeting is on
+- From its start until its finish, no change puts a topic that's owed time wholly into the past, whoever makes it. One that would end at this very moment counts as past.
+- A topic is owed time if it has dropped off, or if its start before the change, plus its minimum after it, is still to come. The topic that's being added or removed isn't.
+- A change that's accepted gives the same times as it would before the meeting. It may drop a topic.
 
 ### Who may do what
 - A visitor who isn't signed in sees nothing. Anyone who is signed in may set up a meeting.
@@ -32,6 +35,7 @@ The brief leaves this open. It says what the app does today.
 - A meeting starts and finishes on one day, in the time zone of the device that set it up. Its times are always shown in that zone, and someone elsewhere is also told when it starts for them.
 - Hours are refused if they're already over, if the clocks change during them, or if they'd leave a pin outside the meeting.
 - A pin or a move that would put two pins out of order is refused. Pinning never moves a topic.
+- A change that would put topics in the past is refused where it was made, with the name of the first of them in the new order. What was typed stays. If something else is wrong with the change too, such as hours that are already over, the refusal says that instead.
 - Removing a pinned topic removes its pin, even if its owner does that.
 - If a topic's words, minutes or pin have changed since someone saw them, removing it or deleting its meeting is stopped once, so that they can look.
 - An agenda holds 100 topics, of 1 to 1,440 minutes each. A title, a place or a visitor's name has up to 100 characters, and a note up to 500.

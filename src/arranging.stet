@@ -7,6 +7,7 @@ import ../share/details { Pin }
 import ../share/moves { is_move, moved }
 import ./access
 import ./agendas { place_of }
+import ./skipping { check_none_skipped }
 import ./state { Meeting, Place, State, has_pins_in_order }
 
 // This names a neighbor, and doesn't send the whole order, so that it can't lose a topic that was
@@ -40,7 +41,9 @@ export mutation move(
   }
 
   spec arranged = order
+  unchanged = copy db
   db.meetings.put(id, Private(id, Meeting { ..meeting, order }))
+  check_none_skipped(unchanged, db, user, id, now)
   proof permutation_map(arranged, places, place => place.topic_id)
   proof saved_order_is_shown(old db, db, id, places, arranged)
 }
@@ -78,7 +81,9 @@ export mutation set_pin(
   prove db.is_running_order(id, places)
   order[position].pin = pin
   spec arranged = order
+  unchanged = copy db
   db.meetings.put(id, Private(id, Meeting { ..meeting, order }))
+  check_none_skipped(unchanged, db, user, id, now)
   prove identical(arranged, places.with_item_at(position, Place { topic_id, pin }))
   prove identical(arranged.map(place => place.topic_id), places.map(place => place.topic_id))
   proof saved_order_is_shown(old db, db, id, places, arranged)

@@ -6,6 +6,7 @@ import ../share/agenda { AgendaTopic, Stake }
 import ../share/details { MeetingDetails }
 import ./access
 import ./agendas { agenda_for, place_of }
+import ./skipping { check_none_skipped }
 import ./state { Meeting, Seat, State }
 import ./zones
 
@@ -48,7 +49,9 @@ export mutation update(
   order = topics.map(place_of)
   meeting = Meeting { ..saved, details, order, starts_at: zones.start_of(details, saved.zone) }
   check_still_to_finish(meeting, tx.now)
+  unchanged = copy db
   db.meetings.put(id, Private(id, meeting))
+  check_none_skipped(unchanged, db, user, id, tx.now)
   details
 }
 

@@ -1,8 +1,18 @@
 // While a meeting is on, no change may put a topic that's owed time wholly into the past.
+import calls
+import server/backend { User }
 import server/private_rows { Reader }
 import ../share/schedule { Entry, Schedule, first_skipped }
 import ./access
 import ./state { Meeting, State }
+
+// A mutation that can alter the times calls this after its edits, which a refusal undoes.
+pub fn check_none_skipped(before: State, after: State, user: User, id: Str, now: Moment) {
+  skipped = skipped_topic(before, after, access.reader(before, user, id), now) else return
+  fail calls.invalid(
+    "That change would put “{skipped.details.title}” in the past, and it's still owed time."
+  )
+}
 
 // Returns the first topic that this change skips, in the meeting that `reader` opens.
 pub fn skipped_topic(before: State, after: State, reader: Reader, now: Moment) -> Entry? {

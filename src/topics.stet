@@ -6,6 +6,7 @@ import ../share/agenda { Stake }
 import ../share/details { TopicDetails }
 import ./access
 import ./agendas
+import ./skipping { check_none_skipped }
 import ./state { State, Topic }
 
 // This keeps one person from making an agenda too long for anyone else to open.
@@ -33,7 +34,9 @@ export mutation add(
   }
 
   topic_id = tx.new_id()
+  unchanged = copy db
   db.topics.insert((id, topic_id), Private(id, Topic { owner_id: user.id, details }))
+  check_none_skipped(unchanged, db, user, id, tx.now)
   topic_id
 }
 
@@ -50,7 +53,9 @@ export mutation update(
 
   topic = access.topic(db, user, id, topic_id, :update, now)
   details = change.over(topic.details)
+  unchanged = copy db
   db.topics.put((id, topic_id), Private(id, Topic { ..topic, details }))
+  check_none_skipped(unchanged, db, user, id, now)
   details
 }
 
@@ -64,7 +69,9 @@ export mutation remove(user: User, edit db: State, now: Now, id: Text, seen: See
   current = agendas.get(user, db, id).topics.first_where(topic => topic.id == topic_id)
     else panic("an agenda has each of its topics")
   seen.check_unchanged(current.stake())
+  unchanged = copy db
   db.topics.remove((id, topic_id))
+  check_none_skipped(unchanged, db, user, id, now)
 }
 
 // No other topic changes, and nor does the meeting's row, even if the caller is the chair. So by

@@ -1,0 +1,199 @@
+import calls { Edit, ExportCall, Seen }
+import server/scenarios { TestClient }
+import ../share/agenda { AgendaTopic }
+import ../share/details { MeetingDetails, Pin, TopicDetails }
+import ./arranging
+import ./main { play }
+import ./meetings { on_day, tomorrow }
+import ./scenes { Team, gather, pinning, removing, topic }
+import ./topics
+
+// Bo's topics are A from 10:00, B from 10:20, and C from 10:30 to 10:50.
+fn three_topics(elapsed: Duration) -> Team {
+  team = gather()
+  for (title, minutes) in [("A", 20), ("B", 10), ("C", 20)] {
+    team.add(team.bo, title, minutes, minutes)
+  }
+
+  team.wait_until(elapsed)
+  team
+}
+
+fn titled(team: Team, title: Str) -> AgendaTopic {
+  team.agenda().topics.first_where(it => it.details.title == title) else panic("no such topic")
+}
+
+fn removal(team: Team, title: Str) -> ExportCall<()> {
+  Server.topics.remove(team.id, Seen.of(titled(team, title).stake()))
+}
+
+fn resizing(team: Team, title: Str, minimum: Int, ideal: Int) -> ExportCall<TopicDetails> {
+  saved = titled(team, title)
+  Server.topics.update(team.id, saved.id, Edit.of(saved.details, topic(title, minimum, ideal)))
+}
+
+fn moving(team: Team, title: Str, above: Str) -> ExportCall<()> {
+  Server.arranging.move(team.id, titled(team, title).id, titled(team, above).id)
+}
+
+fn rescheduling(team: Team, details: MeetingDetails) -> ExportCall<MeetingDetails> {
+  Server.meetings.update(team.id, Edit.of(team.agenda().details, details))
+}
+
+fn refusal(title: Str) -> Text {
+  "That change would put “{title}” in the past, and it's still owed time."
+}
+
+fn expect_refused<T: Owned>(team: Team, person: TestClient, call: ExportCall<T>, naming: Str) {
+  was = team.agenda()
+  expect person.send(call) fails e and e.kind is :invalid and e.message == refusal(naming)
+  expect team.agenda() == was
+}
+
+test "a finished topic can't be removed until the next has had its minimum" with scenarios {
+  play(() => {
+    team = three_topics(21m)
+    for person in [copy team.bo, copy team.ann] {
+      expect_refused(team, person, removal(team, "A"), naming: "B")
+    }
+
+    team.wait_until(29m + 59s)
+    expect_refused(team, team.bo, removal(team, "A"), naming: "B")
+    team.wait_until(30m)
+    expect_refused(team, team.bo, removal(team, "A"), naming: "C")
+    team.wait_until(50m)
+    team.bo.send(removal(team, "A"))
+    expect team.times() == ["10:00 B 10", "10:10 C 20"]
+  })
+}
+
+test "just before the meeting, its first topic can be removed and its start brought forward"
+    with scenarios {
+  play(() => {
+    team = three_topics(-1m)
+    team.bo.send(removal(team, "A"))
+    expect team.times() == ["10:00 B 10", "10:10 C 20"]
+    _ = team.ann.send(rescheduling(team, tomorrow("Review", start: "09:45")))
+    expect team.times() == ["9:45 B 10", "9:55 C 20"]
+  })
+}
+
+test "an edit has to leave the topic that's on at least a minute" with scenarios {
+  play(() => {
+    team = three_topics(21m + each(0s, 59s))
+    expect_refused(team, team.bo, resizing(team, "A", 11, 11), naming: "B")
+    _ = team.bo.send(resizing(team, "A", 12, 12))
+    expect team.times() == ["10:00 A 12", "10:12 B 10", "10:22 C 20"]
+  })
+}
+
+test "a topic is owed its new minimum, so its owner can end it early" with scenarios {
+  play(() => {
+    team = three_topics(21m)
+    _ = team.bo.send(resizing(team, "B", 1, 1))
+    expect team.times() == ["10:00 A 20", "10:20 B 1", "10:21 C 20"]
+  })
+}
+
+test "the chair can't skip a topic by a move, a pin or an earlier start" with scenarios {
+  play(() => {
+    team = three_topics(21m)
+    expect_refused(team, team.ann, moving(team, "C", above: "A"), naming: "C")
+    expect_refused(team, team.ann, pinning(team.id, titled(team, "C").id, "10:00"), naming: "C")
+    earlier = rescheduling(team, tomorrow("Review", start: "09:45"))
+    expect_refused(team, team.ann, earlier, naming: "B")
+    team.ann.send(moving(team, "C", above: "B"))
+    expect team.times() == ["10:00 A 20", "10:20 C 20", "10:40 B 10"]
+  })
+}
+
+test "a pin holds a topic while the one ahead is removed, and then has to stay" with scenarios {
+  play(() => {
+    team = three_topics(21m)
+    team.pin(titled(team, "B").id, "10:20")
+    team.bo.send(removal(team, "A"))
+    expect team.times() == ["10:20 B 10", "10:30 C 20"]
+    held = titled(team, "B")
+    unpinning = Server.arranging.set_pin(team.id, held.id, Edit.of(held.pin, none))
+    expect_refused(team, team.ann, unpinning, naming: "B")
+  })
+}
+
+// It's 10:30. A is on, and has had its minimum, and B starts at 10:40.
+fn two_elastic_topics() -> Team {
+  team = gather()
+  team.add(team.bo, "A", 5, 40)
+  team.add(team.bo, "B", 5, 20)
+  team.wait_until(30m)
+  team
+}
+
+test "a new topic can't squeeze one that's still to come into the past" with scenarios {
+  play(() => {
+    team = two_elastic_topics()
+    expect_refused(team, team.cy, Server.topics.add(team.id, topic("C", 50, 50)), naming: "B")
+    team.add(team.cy, "C", 10, 10)
+    expect team.times() == ["10:00 A 30", "10:30 B 20", "10:50 C 10"]
+  })
+}
+
+test "a dropped topic can come back, but not into the past" with scenarios {
+  is_too_late = each(false, true)
+  play(() => {
+    team = gather()
+    team.add(team.bo, "A", 20, 20)
+    team.add(team.bo, "B", 15, 15)
+    team.pin(team.add(team.cy, "V", 30, 30), "10:30")
+    if is_too_late {
+      team.wait_until(40m)
+      expect_refused(team, team.bo, resizing(team, "B", 10, 10), naming: "B")
+      expect team.times() == ["10:00 A 20", "B is 5 short", "10:30 V 30"]
+    } else {
+      team.wait_until(15m)
+      _ = team.bo.send(resizing(team, "B", 10, 10))
+      expect team.times() == ["10:00 A 20", "10:20 B 10", "10:30 V 30"]
+    }
+  })
+}
+
+test "a new topic may land in the past" with scenarios {
+  play(() => {
+    team = gather()
+    team.add(team.bo, "A", 20, 20)
+    team.wait_until(40m)
+    team.add(team.cy, "D", 10, 10)
+    expect team.times() == ["10:00 A 20", "10:20 D 10"]
+  })
+}
+
+test "a topic that's owed time may be dropped or removed, or its meeting deleted" with scenarios {
+  play(() => {
+    team = three_topics(21m)
+    _ = team.ann.send(rescheduling(team, tomorrow("Review", finish: "10:25")))
+    expect team.times() == ["10:00 A 20", "B is 5 short", "C is 25 short"]
+    team.bo.send(removal(team, "B"))
+    team.ann.send(
+      Server.meetings.delete(team.id, Seen.of(team.agenda().topics.map(it => it.stake())))
+    )
+  })
+}
+
+test "a meeting that's on can be put off to an earlier hour of a later day" with scenarios {
+  play(() => {
+    team = three_topics(21m)
+    expect team.ann.send(rescheduling(team, tomorrow("Review", "08:00", "09:00"))) fails e
+      and e.message == "That meeting would already be over."
+    _ = team.ann.send(rescheduling(team, on_day("2027-03-03", "Review", "08:00", "09:00")))
+    expect team.times() == ["8:00 A 20", "8:20 B 10", "8:30 C 20"]
+  })
+}
+
+test "reopening a meeting that's over may put a dropped topic in the past" with scenarios {
+  play(() => {
+    team = three_topics(0m)
+    team.add(team.cy, "D", 15, 15)
+    team.wait_until(70m)
+    _ = team.ann.send(rescheduling(team, tomorrow("Review", finish: "11:30")))
+    expect team.times() == ["10:00 A 20", "10:20 B 10", "10:30 C 20", "10:50 D 15"]
+  })
+}
