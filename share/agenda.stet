@@ -3,6 +3,7 @@ import fields
 import time
 import ./details { MeetingDetails, Pin, TopicDetails }
 import ./moves { is_move, moved }
+import ./schedule { Entry, Schedule, first_skipped }
 import ./timetable { Outcome, Request, Slot }
 
 pub data Attendee { key id: Text, name: Text, is_chair: Bool, is_me: Bool }
@@ -57,7 +58,7 @@ pub fn Agenda.minute_at(self, now: Moment) -> Int {
 }
 
 // Returns none for a move that the server would refuse.
-pub fn Agenda.after_move(self, topic_id: Str, before: Text?) -> Agenda? {
+pub fn Agenda.after_move(self, topic_id: Str, before: Text?, now: Moment) -> Agenda? {
   claim if result is some(next) {
     is_move(@topics, next.topics, topic_id, before, topic => topic.id)
       and next == Agenda { ..self, topics: next.topics }
@@ -69,7 +70,17 @@ pub fn Agenda.after_move(self, topic_id: Str, before: Text?) -> Agenda? {
     return none
   }
 
-  Agenda { ..self, topics }
+  wanted = Agenda { ..self, topics }
+  if @stage(now) is :under_way and first_skipped(@schedule(), wanted.schedule(), now) is not none {
+    return none
+  }
+
+  wanted
+}
+
+pub fn Agenda.schedule(self) -> Schedule {
+  entries = @topics.map(it => Entry { topic_id: it.id, details: it.details, pin: it.pin })
+  Schedule { details: @details, starts_at: @starts_at, entries }
 }
 
 // ## Times

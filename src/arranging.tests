@@ -75,7 +75,7 @@ test "pins stay inside the meeting and in order, and a refusal says why" with sc
     team.pin(last, "10:59")
     expect team.ann.send(Server.arranging.move(team.id, last, audit)) fails e
       and e.message.starts_with("Pinned topics stay in the order of their times.")
-    expect team.agenda().after_move(last, audit) is none
+    expect team.agenda().after_move(last, audit, Clock.now()) is none
     expect team.times() == ["10:00 First 30", "10:30 Audit 29", "10:59 Last 1"]
   })
 }

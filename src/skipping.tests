@@ -1,11 +1,13 @@
 import calls { Edit, ExportCall, Seen }
-import server/scenarios { TestClient }
+import test_tabs { css }
+import server/scenarios { TestClient, wait }
 import ../share/agenda { AgendaTopic }
 import ../share/details { MeetingDetails, Pin, TopicDetails }
+import ./agendas { fill_topic }
 import ./arranging
 import ./main { play }
 import ./meetings { on_day, tomorrow }
-import ./scenes { Team, gather, pinning, removing, topic }
+import ./scenes { Team, gather, pinning, topic }
 import ./topics
 
 // Bo's topics are A from 10:00, B from 10:20, and C from 10:30 to 10:50.
@@ -195,5 +197,100 @@ test "reopening a meeting that's over may put a dropped topic in the past" with 
     team.wait_until(70m)
     _ = team.ann.send(rescheduling(team, tomorrow("Review", finish: "11:30")))
     expect team.times() == ["10:00 A 20", "10:20 B 10", "10:30 C 20", "10:50 D 15"]
+  })
+}
+
+// ## Through the page
+
+test "each dialog shows its refusal, and keeps what was typed" with scenarios, test_tabs {
+  set_time_limit(2m)
+  play(() => {
+    team = three_topics(21m)
+    owner = team.open(team.bo)
+    for label in ["Options for A", "Edit"] { owner.click(label) }
+    for label in ["Minimum minutes", "Ideal minutes"] { owner.type(label, "11") }
+    owner.click("Save")
+    expect owner.texts(css("dialog .form-error")) == [refusal("B")]
+    expect owner.value("Minimum minutes") == "11" and owner.value("Ideal minutes") == "11"
+
+    chair = team.open(team.ann)
+    for label in ["Options for C", "Pin to a time"] { chair.click(label) }
+    chair.type("Starts at", "10:00")
+    chair.click("Save pin")
+    expect chair.texts(css("dialog .form-error")) == [refusal("C")]
+    expect chair.value("Starts at") == "10:00"
+
+    for label in ["Cancel", "Edit meeting"] { chair.click(label) }
+    chair.type("Start", "09:45")
+    chair.click("Save")
+    expect chair.texts(css("dialog .form-error")) == [refusal("B")]
+    expect chair.value("Start") == "09:45"
+
+    for label in ["Minimum minutes", "Ideal minutes"] { owner.type(label, "12") }
+    owner.click("Save")
+    expect owner.texts(css(".progress p")) == ["Now: B · 1 min left", "Next: C at 10:22 AM"]
+  })
+}
+
+test "a refused topic stays in its form, and copying one in is refused too"
+    with scenarios, test_tabs {
+  play(() => {
+    team = two_elastic_topics()
+    tab = team.open(team.cy)
+    fill_topic(tab, "C", 50, 50)
+    tab.click("Add topic")
+    expect tab.texts(css("form .form-error")) == [refusal("B")]
+    expect tab.value("Topic") == "C" and tab.value("Minimum minutes") == "50"
+
+    other = team.bo.send(Server.meetings.create("UTC", on_day("2027-03-09", "Retro")))
+    _ = team.bo.send(Server.topics.add(other, topic("C", 50, 50)))
+    copier = team.bo.open_tab("/meetings/{other}")
+    for label in ["Options for C", "Copy to another meeting", "Add to Review, Mar 2"] {
+      copier.click(label)
+    }
+
+    expect copier.has_text(css("dialog #notices"), refusal("B"))
+    expect team.times() == ["10:00 A 40", "10:40 B 20"]
+  })
+}
+
+test "the page says why a topic wasn't removed or unpinned" with scenarios, test_tabs {
+  play(() => {
+    team = three_topics(21m)
+    chair = team.open(team.ann)
+    removing_a = ["Options for A", "Remove", "Remove topic"]
+    for label in removing_a { chair.click(label) }
+    expect chair.has_text(css("#notices"), refusal("B"))
+    expect chair.texts(css(".progress .now")) == ["Now: B · 9 min left"]
+
+    team.pin(titled(team, "B").id, "10:20")
+    wait(15s)
+    for label in removing_a { chair.click(label) }
+    expect not chair.screen().contains(refusal("B"))
+    for label in ["Options for B", "Unpin"] { chair.click(label) }
+    expect chair.has_text(css("#notices"), refusal("B"))
+    expect chair.texts(css(".topic :is(.when, h3)")) == ["10:20 AM", "B", "10:30 AM", "C"]
+  })
+}
+
+test "a move that would skip a topic isn't shown, even while the server's answer is awaited"
+    with scenarios, test_tabs {
+  set_time_limit(2m)
+  play(() => {
+    team = three_topics(21m)
+    chair = team.open(team.ann)
+    chair.set_network(:late_request(5s))
+    chair.press_in("Move C", "space")
+    for key in ["up", "up", "space"] { chair.press(key) }
+    expect chair.texts(css(".topic h3")) == ["A", "B", "C"]
+    wait(10s)
+    expect chair.has_text(css("#notices"), refusal("C"))
+
+    chair.set_network(:late_request(5s))
+    chair.press_in("Move C", "space")
+    for key in ["up", "space"] { chair.press(key) }
+    expect chair.texts(css(".topic h3")) == ["A", "C", "B"]
+    wait(10s)
+    expect team.times() == ["10:00 A 20", "10:20 C 20", "10:40 B 10"]
   })
 }
