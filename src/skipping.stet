@@ -29,10 +29,11 @@ fn meeting_in(db: State, reader: Reader) -> Meeting? {
 
 fn schedule_of(db: State, reader: Reader, meeting: Meeting) -> Schedule {
   topics = access.topics(db, reader)
-  entries = meeting.places(topics.keys()).map(place => {
+  var entries = List<Entry>()
+  for place in meeting.places(topics.keys()) {
     topic = topics.get(place.topic_id) else panic("only a topic has a place")
-    Entry { topic_id: place.topic_id, details: topic.details, pin: place.pin }
-  })
+    entries.push(Entry { topic_id: place.topic_id, details: topic.details, pin: place.pin })
+  }
 
   Schedule { details: meeting.details, starts_at: meeting.starts_at, entries }
 }

@@ -35,7 +35,9 @@ view MeetingScreen(id: Text) at "/meetings/{id}" in Shell {
 fn with_pending_moves(saved: Agenda) -> Agenda {
   var shown = copy saved
   for call in Server.arranging.move.pending {
-    if shown.after_move(call.args.topic_id, call.args.before, times.now) is some(next) { shown = next }
+    if shown.after_move(call.args.topic_id, call.args.before, times.now) is some(next) {
+      shown = next
+    }
   }
 
   shown
