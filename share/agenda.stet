@@ -115,6 +115,9 @@ pub fn Agenda.lines(self) -> List<Line> {
   claim timetable.is_timetable(asked, result.map(line => line.outcome), start, finish)
   claim runs_on(result, start) and start + result.sum(span_of) <= finish
 
+  // They're the times that a change in mid-meeting is judged by.
+  claim result.map(line => line.outcome) == @schedule().outcomes()
+
   outcomes = @plan(@requests())
   var lines = List<Line>(), clock = @details.start_minute()
   for i, topic in @topics {

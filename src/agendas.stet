@@ -89,6 +89,7 @@ pub fn agenda_for(db: State, user: User, id: Str) -> Agenda {
 pub spec fn is_true_to(shown: Agenda, db: State, id: Str) -> Bool {
   shown.id == id
     and db.meeting(id)?.details == shown.details
+    and db.meeting(id)?.starts_at == shown.starts_at
     and db.is_running_order(id, shown.topics.map(place_of))
     and every topic in shown.topics { db.topic(id, topic.id)?.details == topic.details }
 }

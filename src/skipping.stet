@@ -2,9 +2,11 @@
 import calls
 import server/backend { User }
 import server/private_rows { Reader }
-import ../share/schedule { Entry, Schedule, first_skipped }
+import ../share/agenda { Agenda }
+import ../share/schedule { Entry, Schedule, Timed, first_skipped, is_first_skipped }
 import ./access
-import ./state { Meeting, State }
+import ./agendas { is_true_to, place_of }
+import ./state { Meeting, Place, State }
 
 // A mutation that can alter the times calls this after its edits, which a refusal undoes.
 pub fn check_none_skipped(before: State, after: State, user: User, id: Str, now: Moment) {
@@ -16,6 +18,27 @@ pub fn check_none_skipped(before: State, after: State, user: User, id: Str, now:
 
 // Returns the first topic that this change skips, in the meeting that `reader` opens.
 pub fn skipped_topic(before: State, after: State, reader: Reader, now: Moment) -> Entry? {
+  // It goes by the agendas that people are shown before the change and after it.
+  claim every was: Agenda {
+    every next: Agenda {
+      if is_true_to(was, before, reader.owner)
+          and is_true_to(next, after, reader.owner)
+          and was.schedule().outcomes() returns had
+          and next.schedule().outcomes() returns has {
+        if was.stage(now) is :under_way {
+          is_first_skipped(
+            result,
+            Timed { schedule: was.schedule(), outcomes: had },
+            Timed { schedule: next.schedule(), outcomes: has },
+            now,
+          )
+        } else {
+          result is none
+        }
+      }
+    }
+  }
+
   earlier = try meeting_in(before, reader)
   if now < earlier.starts_at or earlier.is_over(now) { return none }
   later = try meeting_in(after, reader)
@@ -28,12 +51,34 @@ fn meeting_in(db: State, reader: Reader) -> Meeting? {
 }
 
 fn schedule_of(db: State, reader: Reader, meeting: Meeting) -> Schedule {
+  proved require db.meeting(reader.owner) == meeting
+  claim result.entries.all_distinct(entry => entry.topic_id)
+  claim every shown: Agenda {
+    if is_true_to(shown, db, reader.owner) { identical(result, shown.schedule()) }
+  }
+
   topics = access.topics(db, reader)
+  places = meeting.places(topics.keys())
+  prove db.is_running_order(reader.owner, places)
+  prove every shown: Agenda {
+    if is_true_to(shown, db, reader.owner) { shown.topics.map(place_of) == places }
+  } by {
+    one_running_order(db, reader.owner, shown.topics.map(place_of), places, places.size + 1)
+  }
+
   var entries = List<Entry>()
-  for place in meeting.places(topics.keys()) {
+  for place in places {
     topic = topics.get(place.topic_id) else panic("only a topic has a place")
     entries.push(Entry { topic_id: place.topic_id, details: topic.details, pin: place.pin })
   }
 
   Schedule { details: meeting.details, starts_at: meeting.starts_at, entries }
+}
+
+// The saved rows allow only one running order. This shows that of its first `count` places.
+proof fn one_running_order(db: State, id: Str, first: [Place], second: [Place], count: Int) {
+  require db.is_running_order(id, first) and db.is_running_order(id, second) and count >= 0
+  claim every i in 0..count { first.get(i) == second.get(i) }
+
+  if count > 0 { one_running_order(db, id, first, second, count - 1) }
 }
