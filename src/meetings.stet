@@ -41,6 +41,15 @@ export mutation update(
   id: Text,
   change: Edit<MeetingDetails>,
 ) -> MeetingDetails {
+  // The meeting keeps its chair and is still to finish, and no other meeting changes.
+  claim if succeeds {
+    db.meeting(id) is some(held)
+      and held.details == result
+      and held.chair_id == (old db).meeting(id)?.chair_id
+      and not held.is_over(tx.now)
+      and db.meetings.differs_only_at((old db).meetings, id)
+  }
+
   saved = access.chaired_meeting(db, user, id)
   details = change.over(saved.details)
   topics = agenda_for(db, user, id).topics
