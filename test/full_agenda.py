@@ -1,11 +1,14 @@
 #!/usr/bin/env python3
-"""Gives the built server over a page of the longest, fullest meetings, kills it, and reads them back."""
+"""Gives the built server over a page of the longest, fullest meetings, kills it, and reads them back.
+Then it makes each kind of change to one of them in mid-meeting."""
 import json
 import os
 import subprocess
 import time
+import urllib.error
 import urllib.request
 from contextlib import contextmanager
+from datetime import datetime, timezone
 
 URL = os.environ["URL"].rstrip("/")
 ADMIN = {"ADMIN_EMAIL": "admin@example.com", "ADMIN_PASSWORD": "a-long-test-password"}
@@ -17,6 +20,15 @@ def call(name, **arguments):
     request = urllib.request.Request(f"{URL}/_calls/{name}", json.dumps(arguments).encode(), headers)
     with client.open(request, timeout=30) as reply:
         return json.loads(reply.read() or "null")
+
+
+def refusal(name, **arguments):
+    try:
+        call(name, **arguments)
+    except urllib.error.HTTPError as error:
+        assert error.code == 400
+        return json.load(error)["message"]
+    raise SystemExit(f"{name} was accepted.")
 
 
 def wait_until_healthy():
@@ -57,3 +69,18 @@ with server():
     assert (len(first), len(second)) == (12, 1)
     for agenda in first + second:
         assert [topic["details"] for topic in agenda["topics"]] == topics[-1:] + topics[:-1]
+
+    # It's between noon and one in this zone, so about half of the topics have had their turn.
+    now = datetime.now(timezone.utc)
+    today = {**meeting, "date": str(now.date())}
+    meeting_id = call("meetings/create", zone=f"Etc/GMT{now.hour - 12:+d}", details=meeting)
+    topic_ids = [call("topics/add", id=meeting_id, details=topic) for topic in topics]
+    call("meetings/update", id=meeting_id, change={"was": meeting, "now": today})
+
+    last = {"id": meeting_id, "topic_id": topic_ids[-1]}
+    assert f"“{topics[-1]['title']}” in the past" in refusal("arranging/move", **last, before=topic_ids[0])
+    assert "in the past" in refusal("arranging/set_pin", **last, change={"now": {"at": "02:00", "visitor": ""}})
+    call("topics/update", **last, change={"was": topics[-1], "now": {**topics[-1], "title": "Last"}})
+    call("meetings/update", id=meeting_id, change={"was": today, "now": {**today, "finish": "23:58"}})
+    call("topics/remove", id=meeting_id, seen={"topic_id": topic_ids[0], "details": topics[0]})
+    call("topics/add", id=meeting_id, details=topics[0])
