@@ -36,6 +36,7 @@ None.
 - Hours are refused if they're already over, if the clocks change during them, or if they'd leave a pin outside the meeting.
 - A pin or a move that would put two pins out of order is refused. Pinning never moves a topic.
 - A change that would put topics in the past is refused where it was made, with the name of the first of them in the new order. What was typed stays. If something else is wrong with the change too, such as hours that are already over, the refusal says that instead.
+- A topic's form forecasts the times that it would give, even if saving it would be refused for putting a topic in the past.
 - Removing a pinned topic removes its pin, even if its owner does that.
 - If a topic's words, minutes or pin have changed since someone saw them, removing it or deleting its meeting is stopped once, so that they can look.
 - An agenda holds 100 topics, of 1 to 1,440 minutes each. A title, a place or a visitor's name has up to 100 characters, and a note up to 500.

@@ -2,7 +2,9 @@
 
 A meeting agenda that shares out its own minutes. Colleagues add topics, each with a minimum and an ideal. The chair drags them into order, sets the finish, and pins those that have to start at a fixed time for a visitor. Everyone sees the start times, and what has dropped off, as they change.
 
-Whoever sets up a meeting chairs it, and invites the others by a link. A topic's form says what it would get before it's saved. During the meeting the page shows what's on and how long is left. An agenda can be printed or copied as text, and a topic's owner can copy it to another meeting. NOTES.md has the rules, and the questions that the brief left open.
+Whoever sets up a meeting chairs it, and invites the others by a link. A topic's form says what it would get before it's saved. During the meeting the page shows what's on and how long is left. An agenda can be printed or copied as text, and a topic's owner can copy it to another meeting. NOTES.md has the rules.
+
+While a meeting is on, a change is refused if it would put a topic that's owed time wholly into the past. A topic is owed time if it has dropped off, is still to come, or has been on for less than its minimum. The app goes by the clock, and doesn't know what was really discussed. So a change can still move part of a topic into the past, and that part then counts as time that it has had. A new topic can land in the past too.
 
     stet run --watch    # serves it at http://127.0.0.1:8081, and prints the code for creating an account
     stet test           # checks the code and runs its tests
@@ -39,6 +41,11 @@ The proofs say what a call gives if it returns, and not that it never panics. Th
 - A meeting's row and its topics are always saved as that meeting's private rows.
 - Once a meeting's saved end has passed, its topics, order, pins, hours and zone don't change, unless the chair deletes it or gives it a later end. Working out that end from the clock times and the zone is only tested.
 
+**Changes in mid-meeting,** also for every mutation (src/state.stet and skipping.stet):
+- From a meeting's saved start until its finish, no change puts a topic that's owed time wholly into the past. This goes by the times that people are given before the change and after it.
+- So after a change, a topic that was still to come has some of its time ahead, or else has dropped off or been removed.
+- The check finds a topic just if the meeting is on and there is such a topic, and then it finds the first in the new order.
+
 **Who can look.** A query or a mutation can only open a meeting and its topics for someone who is in it. The exception is the function behind invitations, which is proved to need the link's current code. `agendas.get` and `coming` give that code only to the chair. Only `meetings.create`, `attendees.add` and `invitations.accept` can seat anyone, even for a moment.
 
 That stops a slip in a later export, but not one that's written to cheat, as by forging a meeting's row and calling `accept` on it. Nor would a proof stop one from showing who is in a meeting, since seats aren't private, or from showing the code to someone who is in it.
@@ -50,6 +57,7 @@ These are only tested:
 - That a new topic comes last, which rests on its id sorting after the earlier ones. That saving a meeting's hours leaves its order and pins alone, and that an edit or a pin saves what was sent. Generated changes are compared with a plain list for these.
 - That the lists have each of someone's meetings, in order, on one of their pages. Whose name is beside each topic.
 - That what's allowed is accepted, and what each refusal says.
+- That the refusal of a change in mid-meeting shows on the page and keeps what was typed, and that such a drag isn't previewed. Which changes are refused, and the times after the others, are compared with a plain model on generated meetings.
 - Turning clock times into minutes and back, for every minute of the day.
 - That the page draws the figures that it's given. Its rows and free minutes are compared with a plain model on generated agendas. The timeline, the now/next banner, a form's forecast and the copied text are read back on fixed ones.
 - That a link shows no topics, and that an outsider can't tell what's on an agenda from any reply.
