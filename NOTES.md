@@ -1,21 +1,36 @@
 # Notes
 
 ## Open questions
-None.
+- May a topic that wasn't reached be moved to another place that's still ahead of a started one? "Nothing moves ahead of it" is read as no, so it has to go behind the last started topic.
+- Should a visitor's topic that wasn't reached lose its pin when it's moved down? It keeps it. Pins stay in order, so the chair has to unpin it before it can go behind a later pin, even a started topic's.
 
 ## Rules that always hold
 ### Sharing out the time
-- No topic gets less than its minimum or more than its ideal.
+- No topic is given less than its minimum or more than its ideal. What a done topic really took may be anything, even 0.
 - A stretch that can't fit drops its last topics first, and no more of them than it has to.
 - Spare minutes are dealt one at a time, in the agenda's order, to the topics that are short of their ideal, so the earlier topic gets the odd one. A minute is only left free if no topic that fits in its stretch wants it.
-- A pinned topic starts exactly at its time, or else drops off.
-- Topics never overlap, and none runs outside the meeting's hours.
+- A pinned topic never starts early. It starts exactly at its time or else drops off, except that in a started meeting it may be late.
+- Topics never overlap, and none runs outside the meeting's hours. None is given minutes past a later pin.
 - Pins are inside the meeting's hours, and their times go up along the agenda.
 
-### While a meeting is on
-- From its start until its finish, no change puts a topic that's owed time wholly into the past, whoever makes it. One that would end at this very moment counts as past.
+### While a meeting is on, and nobody has started it
+- From its start until its finish, no change but a press puts a topic that's owed time wholly into the past, whoever makes it. One that would end at this very moment counts as past.
 - A topic is owed time if it has dropped off, or if its start before the change, plus its minimum after it, is still to come. The topic that's being added or removed isn't.
 - A change that's accepted gives the same times as it would before the meeting. It may drop a topic.
+
+### The presses
+- Only the chair's presses record a time or take one back, from the meeting's start until its finish. They go by the server's clock, rounded down to the minute.
+- Next ends the topic that's on, if any, shares out the time from now, and starts the first waiting topic that fits, unless its pin is still to come. Start is the first Next. A press with nothing to end or start is refused.
+- Undo takes back the latest press that still stands. Undoing Start leaves the meeting unstarted.
+- One press never moves on twice. One that arrives again, or comes from a screen that missed another press, changes nothing.
+
+### Once a meeting has been started
+- The topic that's on keeps the minutes that it was given, and stays on until a press or the finish ends it. Reopening the meeting puts it on again.
+- The topics behind the last started one are waiting. They share the time from now, or from the planned end of the one that's on if that's later. So none is given a minute that has gone, or one that belongs to the topic that's on.
+- Once a waiting topic's pin has come, its stretch opens now. An unstarted topic is "not reached" if it's ahead of such a pin or of a started topic, or if the meeting is over.
+- A started topic, on or done, isn't removed, moved, pinned, unpinned or given other minutes, and nothing moves ahead of it. Its words may change.
+- The meeting's date and start are fixed.
+- Nothing, not even Undo, leaves the finish or a waiting topic's pin before the planned end of the topic that's on.
 
 ### Who may do what
 - A visitor who isn't signed in sees nothing. Anyone who is signed in may set up a meeting.
@@ -26,7 +41,7 @@ None.
 - Only the chair changes the order, the pins or the meeting's hours, hands over the chair, or deletes the meeting.
 - Nobody gets into a meeting without its current link, unless the chair adds them. Only the chair removes someone else, and that replaces the link.
 - The chair is always in the meeting, and never hands over to a disabled account.
-- Once a meeting is over, its topics, order and pins stay as they were, unless the chair deletes it or reopens it with a finish that's still to come.
+- Once a meeting is over, its topics, order, pins and recorded times stay as they were, unless the chair deletes it or reopens it with a finish that's still to come.
 
 ## Other rules
 - A new topic goes at the end of the agenda.
@@ -36,6 +51,11 @@ None.
 - Hours are refused if they're already over, if the clocks change during them, or if they'd leave a pin outside the meeting.
 - A pin or a move that would put two pins out of order is refused. Pinning never moves a topic.
 - A change that would put topics in the past is refused where it was made, with the name of the first of them in the new order. What was typed stays. If something else is wrong with the change too, such as hours that are already over, the refusal says that instead.
+- A press that's out of date is refused with a notice, even if the presses that it missed were undone. The second click of a double click isn't a press.
+- A page follows its own device's clock. But a started meeting's time is never taken to be before its latest press, on a page or on the server.
+- In a started meeting, only minutes that are still to come count as free. Topics that weren't reached count as dropped off, in the list of past meetings too.
+- A topic is shown as late only while it's waiting. One whose minutes have just run out has "0 min left".
+- A started meeting can only be reopened on its own day, since its date is fixed.
 - A topic's form forecasts the times that it would give, even if saving it would be refused for putting a topic in the past.
 - Removing a pinned topic removes its pin, even if its owner does that.
 - If a topic's words, minutes or pin have changed since someone saw them, removing it or deleting its meeting is stopped once, so that they can look.
