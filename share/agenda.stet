@@ -3,6 +3,7 @@ import fields
 import time
 import ./details { MeetingDetails, Pin, TopicDetails }
 import ./moves { is_move, moved }
+import ./record { Press, Record, Turn }
 import ./schedule { Entry, Schedule, first_skipped }
 import ./timetable { Outcome, Request, Slot }
 
@@ -32,6 +33,7 @@ pub data Agenda {
   invitation_code: Text?,  // Only the chair gets this.
   attendees: List<Attendee>,
   topics: List<AgendaTopic>,
+  record: Record,
 }
 
 pub data PastMeeting {
@@ -48,13 +50,15 @@ pub PastMeeting is fields.Fields
 pub type Stage = upcoming | under_way | over
 
 pub fn Agenda.stage(self, now: Moment) -> Stage {
-  if now < @starts_at { return :upcoming }
+  if now < @starts_at and not @record.is_started() { return :upcoming }
   if now < @starts_at + 1m * @details.minutes() { :under_way } else { :over }
 }
 
 // The minute that the meeting's clocks show. On another day it's below 0, or past that day's end.
+// A clock that's slow, or has been set back, can't make it earlier than the latest press.
 pub fn Agenda.minute_at(self, now: Moment) -> Int {
-  @details.start_minute() + (now - @starts_at).ms().floor_div(60_000)
+  shown = @details.start_minute() + (now - @starts_at).ms().floor_div(60_000)
+  if @record.presses.last() is some(latest) { max(shown, latest.minute) } else { shown }
 }
 
 // Returns none for a move that the server would refuse.
@@ -81,6 +85,47 @@ pub fn Agenda.after_move(self, topic_id: Str, before: Text?, now: Moment) -> Age
 pub fn Agenda.schedule(self) -> Schedule {
   entries = @topics.map(it => Entry { topic_id: it.id, details: it.details, pin: it.pin })
   Schedule { details: @details, starts_at: @starts_at, entries }
+}
+
+// ## Presses
+
+// What Start or Next would record now.
+pub fn Agenda.next_press(self, now: Moment) -> Press {
+  minute = @minute_at(now)
+  if @first_to_fit(now) is some((topic, slot)) and slot.start == minute {
+    return Press { minute, turn: Turn { topic_id: topic.id, minutes: slot.minutes } }
+  }
+
+  Press { minute, turn: none }
+}
+
+// The first waiting topic that gets any time, if that's shared out from now.
+pub fn Agenda.first_to_fit(self, now: Moment) -> (AgendaTopic, Slot)? {
+  minute = @minute_at(now)
+  waiting = @topics[@first_in_reach(minute)..]
+  for i, outcome in timetable.plan(
+    requests_from(waiting, minute),
+    minute,
+    @details.finish_minute(),
+  ) {
+    if outcome is :timed(slot) { return (waiting[i], slot) }
+  }
+
+  none
+}
+
+// The position of the first waiting topic that isn't ahead of a pin which has come.
+fn Agenda.first_in_reach(self, minute: Int) -> Int {
+  due = @topics.find_last_where(topic => topic.pin is some(pin) and pin.minute() <= minute) else 0
+  max(due, @record.first_waiting(@topics.map(topic => topic.id)))
+}
+
+// A topic whose pin has passed is due as soon as the time opens.
+fn requests_from(topics: [AgendaTopic], opens: Int) -> List<Request> {
+  topics.map(topic => Request {
+    need: topic.details.need,
+    pin: topic.pin.map(pin => max(pin.minute(), opens)),
+  })
 }
 
 // ## Times

@@ -41,9 +41,10 @@ pub fn are_in_order(pins: [Int?], start: Int, finish: Int) -> Bool {
   start < finish
 }
 
-// Returns an outcome for each request.
+// Returns an outcome for each request. In a started meeting, there may be no time left to share.
 pub fn plan(requests: [Request], start: Int, finish: Int) -> List<Outcome> {
   require are_in_order(requests.map(request => request.pin), start, finish)
+    or (start == finish and requests.all(request => request.pin is none))
   claim result.size == requests.size
   claim keeps_promises(requests, result, start, finish)
   claim yields_to_pins(requests, result)

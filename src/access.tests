@@ -12,6 +12,7 @@ import ./invitations
 import ./main { play }
 import ./meetings { on_day, tomorrow }
 import ./people { invited }
+import ./presses
 import ./reset
 import ./scenes
 import ./topics
@@ -93,6 +94,7 @@ fn set_up_users(name: Str) -> Customer {
   colleague = joined("with-{name}")
   finish_meeting(name, user)
   hold_meeting(name, user, [copy colleague, copy leaver])
+  run_meeting(name, user)
   Customer {
     people: [user, colleague],
     staff: [copy admin, copy clerk],  // They may see every user's data.
@@ -122,6 +124,16 @@ fn hold_meeting(name: Str, chair: TestClient, colleagues: [TestClient]) {
   chair.send(Server.arranging.move(id, spare, kept))
   _ = chair.send(scenes.pinning(id, kept, "10:30", "Guest of {name}"))
   chair.send(scenes.removing(id, spare, details))
+}
+
+// Sets up a meeting that's on, and starts it.
+fn run_meeting(name: Str, chair: TestClient) {
+  today = on_day("2027-03-01", "Workshop by {name}", start: "09:00", finish: "17:00")
+  id = chair.send(Server.meetings.create("UTC", today))
+  _ = chair.send(Server.topics.add(id, scenes.topic("Plans of {name}", 10, 20)))
+  chair.send(Server.presses.next(id, 0))
+  chair.send(Server.presses.undo(id, 1))
+  chair.send(Server.presses.next(id, 2))
 }
 
 // Sets up a meeting that's in its last minute, and waits until it's over.

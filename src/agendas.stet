@@ -82,14 +82,17 @@ pub fn agenda_for(db: State, user: User, id: Str) -> Agenda {
     invitation_code: if is_chair { some(meeting.invitation_code) } else { none },
     attendees: attendees_of(db, user, id, meeting),
     topics: topics_of(db, user, id, meeting),
+    record: meeting.record,
   }
 }
 
-// The agenda has the meeting's hours, and its topics in their running order with their own minutes.
+// The agenda has the meeting's hours and record, and its topics in their running order with their
+// own minutes.
 pub spec fn is_true_to(shown: Agenda, db: State, id: Str) -> Bool {
   shown.id == id
     and db.meeting(id)?.details == shown.details
     and db.meeting(id)?.starts_at == shown.starts_at
+    and db.meeting(id)?.record == shown.record
     and db.is_running_order(id, shown.topics.map(place_of))
     and every topic in shown.topics { db.topic(id, topic.id)?.details == topic.details }
 }

@@ -9,6 +9,7 @@ import ./attendees
 import ./invitations
 import ./meetings
 import ./people
+import ./presses
 import ./reset
 import ./state { database }
 import ./topics
@@ -29,6 +30,7 @@ pub fn add(edit router: backend.Router) {
   invitations.add_routes(edit router)
   meetings.add_routes(edit router)
   people.add_routes(edit router)
+  presses.add_routes(edit router)
   reset.add_routes(edit router)
   topics.add_routes(edit router)
   backend.add_sign_out(edit router, database)

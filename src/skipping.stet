@@ -1,4 +1,5 @@
-// While a meeting is on, no change may put a topic that's owed time wholly into the past.
+// While a meeting is on, no change may put a topic that's owed time wholly into the past. That's
+// until the chair starts it, since its waiting topics then follow the clock.
 import calls
 import server/backend { User }
 import server/private_rows { Reader }
@@ -25,7 +26,9 @@ pub fn skipped_topic(before: State, after: State, reader: Reader, now: Moment) -
           and is_true_to(next, after, reader.owner)
           and was.schedule().outcomes() returns had
           and next.schedule().outcomes() returns has {
-        if was.stage(now) is :under_way {
+        if was.stage(now) is :under_way
+            and not was.record.is_started()
+            and not next.record.is_started() {
           is_first_skipped(
             result,
             Timed { schedule: was.schedule(), outcomes: had },
@@ -42,6 +45,7 @@ pub fn skipped_topic(before: State, after: State, reader: Reader, now: Moment) -
   earlier = try meeting_in(before, reader)
   if now < earlier.starts_at or earlier.is_over(now) { return none }
   later = try meeting_in(after, reader)
+  if earlier.record.is_started() or later.record.is_started() { return none }
   first_skipped(schedule_of(before, reader, earlier), schedule_of(after, reader, later), now)
 }
 

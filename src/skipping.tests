@@ -26,24 +26,24 @@ fn three_topics(elapsed: Duration) -> Team {
   team
 }
 
-fn titled(team: Team, title: Str) -> AgendaTopic {
+pub fn titled(team: Team, title: Str) -> AgendaTopic {
   team.agenda().topics.first_where(it => it.details.title == title) else panic("no such topic")
 }
 
-fn removal(team: Team, title: Str) -> ExportCall<()> {
+pub fn removal(team: Team, title: Str) -> ExportCall<()> {
   Server.topics.remove(team.id, Seen.of(titled(team, title).stake()))
 }
 
-fn resizing(team: Team, title: Str, minimum: Int, ideal: Int) -> ExportCall<TopicDetails> {
+pub fn resizing(team: Team, title: Str, minimum: Int, ideal: Int) -> ExportCall<TopicDetails> {
   saved = titled(team, title)
   Server.topics.update(team.id, saved.id, Edit.of(saved.details, topic(title, minimum, ideal)))
 }
 
-fn moving(team: Team, title: Str, above: Str) -> ExportCall<()> {
+pub fn moving(team: Team, title: Str, above: Str) -> ExportCall<()> {
   Server.arranging.move(team.id, titled(team, title).id, titled(team, above).id)
 }
 
-fn rescheduling(team: Team, details: MeetingDetails) -> ExportCall<MeetingDetails> {
+pub fn rescheduling(team: Team, details: MeetingDetails) -> ExportCall<MeetingDetails> {
   Server.meetings.update(team.id, Edit.of(team.agenda().details, details))
 }
 
@@ -405,7 +405,7 @@ fn try_change(team: Team, change: Change, edit wanted: Agenda, new_title: Str) -
   }
 }
 
-fn refusal_of<T: Owned>(person: TestClient, call: ExportCall<T>) -> Text? {
+pub fn refusal_of<T: Owned>(person: TestClient, call: ExportCall<T>) -> Text? {
   _ = person.send(call) catch e { return e.message }
   none
 }

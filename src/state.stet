@@ -5,6 +5,7 @@ import server/private_rows { Private }
 import server/saved_state
 import server/store
 import ../share/details { MeetingDetails, Pin, TopicDetails }
+import ../share/record { Record }
 import ../share/timetable
 import ./roles { Role }
 import ./rules
@@ -29,6 +30,7 @@ pub data Meeting {
   // The topics as the chair last arranged them. Those added since come after these, and one that
   // has been removed since is passed over.
   order: List<Place> = [],
+  record: Record = Record(),
 } where has_pins_in_order(order, details)
 
 pub fn has_pins_in_order(order: [Place], details: MeetingDetails) -> Bool {

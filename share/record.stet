@@ -1,0 +1,47 @@
+// What the chair has pressed in a meeting. Times here are minutes since midnight.
+
+import json { Json }
+import server/store
+import ./sharing { Minutes }
+
+// A topic that was started, and the minutes that it was given then.
+pub data Turn { topic_id: Text, minutes: Minutes }
+
+// A Start or a Next. It ends the turn of the press before it, if that has one.
+pub data Press { minute: Int, turn: Turn? }
+
+pub type Record {
+  pub readonly presses: List<Press> = [],  // Those that haven't been undone.
+
+  // This counts Undo too, so a screen that missed a Next and its Undo is still out of date.
+  pub readonly version: Int = 0,
+}
+
+pub Record is Json, store.Row
+
+pub fn Record.new() -> Record { Record {} }
+
+pub fn Record.after(self, press: Press) -> Record {
+  Record { presses: @presses + [press], version: @version + 1 }
+}
+
+// Returns none if there's no press to take back.
+pub fn Record.undone(self) -> Record? {
+  if @presses.is_empty() { return none }
+  Record { presses: @presses[..@presses.size - 1], version: @version + 1 }
+}
+
+pub fn Record.is_started(self) -> Bool { not @presses.is_empty() }
+
+pub fn Record.has_started(self, topic_id: Str) -> Bool {
+  @presses.any(press => press.turn is some(turn) and turn.topic_id == topic_id)
+}
+
+// The turn that no press has ended.
+pub fn Record.current(self) -> Turn? { @presses.last()?.turn }
+
+// The position of the first topic that's behind all the started ones.
+pub fn Record.first_waiting(self, topic_ids: [Text]) -> Int {
+  last = topic_ids.find_last_where(id => @has_started(id)) else return 0
+  last + 1
+}

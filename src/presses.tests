@@ -1,0 +1,200 @@
+import calls { ExportCall }
+import tasks
+import server/scenarios { TestClient, kill, move_clock, start, wait }
+import ./account { joined, signed_in }
+import ./attendees
+import ./main { play }
+import ./scenes { Team, gather }
+import ./skipping { titled }
+import ./arranging
+
+// Bo has A, B and D, and Cy has C and V, which is pinned at 10:30.
+pub fn five_topics() -> Team {
+  team = gather()
+  team.add(team.bo, "A", 5, 10)
+  team.add(team.bo, "B", 10, 20)
+  team.add(team.cy, "C", 5, 15)
+  team.pin(team.add(team.cy, "V", 10, 20), "10:30")
+  team.add(team.bo, "D", 5, 15)
+  team
+}
+
+// These two calls come from a screen that's up to date.
+pub fn pressing_next(team: Team) -> ExportCall<()> {
+  Server.presses.next(team.id, team.agenda().record.version)
+}
+
+pub fn pressing_undo(team: Team) -> ExportCall<()> {
+  Server.presses.undo(team.id, team.agenda().record.version)
+}
+
+// Ann presses Next at each of these minutes past ten.
+pub fn press_at(team: Team, minutes: [Int]) {
+  for minute in minutes {
+    if Clock.now() < team.agenda().starts_at + 1m * minute { team.wait_until(1m * minute) }
+    team.ann.send(pressing_next(team))
+  }
+}
+
+pub fn five_topics_pressed_at(minutes: [Int]) -> Team {
+  team = five_topics()
+  press_at(team, minutes)
+  team
+}
+
+pub fn expect_refusal<T: Owned>(team: Team, person: TestClient, call: ExportCall<T>, why: Str) {
+  was = team.agenda()
+  expect person.send(call) fails e and e.message == why
+  expect team.agenda() == was
+}
+
+// Each press, as in "10:04 A 7", or just "10:26" if it started nothing.
+fn recorded(team: Team) -> List<Text> {
+  shown = team.agenda()
+  shown.record.presses.map(press => {
+    time = "10:{(press.minute - 600).zero_pad(2)}"
+    turn = press.turn else return time
+    topic = shown.topics.first_where(it => it.id == turn.topic_id) else panic("it was removed")
+    "{time} {topic.details.title} {turn.minutes}"
+  })
+}
+
+const out_of_date = "Another press came first, so that one changed nothing."
+const too_early = "“V” is pinned, and can't start early. Press again once its time has come."
+const nothing_fits = "No waiting topic fits in the time that's left."
+
+test "only the chair presses, from the meeting's start until its finish" with scenarios {
+  play(() => {
+    team = five_topics()
+    team.wait_until(-1s)
+    expect_refusal(team, team.ann, pressing_next(team), "It isn't time for this meeting yet.")
+    expect_refusal(team, team.bo, pressing_next(team), "Only the chair can do that.")
+
+    team.wait_until(4m + 40s)
+    expect_refusal(team, team.bo, pressing_next(team), "Only the chair can do that.")
+    team.ann.send(pressing_next(team))
+    expect recorded(team) == ["10:04 A 7"]
+
+    presses = [pressing_next(team), pressing_undo(team)]
+    for press in presses {
+      expect_refusal(team, team.bo, press, "Only the chair can do that.")
+    }
+
+    for outsider in [joined("mal"), signed_in("admin")] {
+      for press in presses { expect outsider.send(press) fails e and e.kind is :not_found }
+    }
+
+    team.wait_until(1h)
+    for press in presses {
+      expect_refusal(team, team.ann, press, "This meeting is over, so its agenda can't be changed.")
+    }
+  })
+}
+
+test "Next only ends the topic that's on while the next one's pin is still to come" with scenarios {
+  play(() => {
+    team = five_topics_pressed_at([4, 8, 20, 26])
+    team.wait_until(29m + 59s)
+    expect_refusal(team, team.ann, pressing_next(team), too_early)
+    press_at(team, [30])
+    expect recorded(team) == ["10:04 A 7", "10:08 B 14", "10:20 C 10", "10:26", "10:30 V 18"]
+  })
+}
+
+test "a late Start goes to the pin that has come, or is refused if nothing can start"
+    with scenarios {
+  play(() => {
+    team = five_topics()
+    team.wait_until(26m)
+    expect_refusal(team, team.ann, pressing_next(team), too_early)
+    press_at(team, [33])
+    expect recorded(team) == ["10:33 V 16"]
+    team.ann.send(pressing_undo(team))
+    team.wait_until(51m)
+    expect_refusal(team, team.ann, pressing_next(team), nothing_fits)
+  })
+}
+
+test "an empty agenda can't be started, and the last topic is ended once" with scenarios {
+  play(() => {
+    team = gather()
+    team.wait_until(0s)
+    expect_refusal(team, team.ann, pressing_next(team), nothing_fits)
+    team.add(team.bo, "A", 5, 90)
+    press_at(team, [0, 0])
+    expect_refusal(team, team.ann, pressing_next(team), nothing_fits)
+    expect recorded(team) == ["10:00 A 60", "10:00"]
+  })
+}
+
+test "Undo takes back one press at a time, even two of the same minute" with scenarios {
+  play(() => {
+    team = five_topics_pressed_at([4, 8, 20, 26])
+    team.add(team.bo, "E", 1, 1)
+    team.ann.send(Server.arranging.move(team.id, titled(team, "E").id, titled(team, "V").id))
+    press_at(team, [26])
+    all: List<Text> = ["10:04 A 7", "10:08 B 14", "10:20 C 10", "10:26", "10:26 E 1"]
+    for count in reverse 1..=all.size {
+      expect recorded(team) == all[..count]
+      team.ann.send(pressing_undo(team))
+    }
+
+    expect not team.agenda().record.is_started()
+    expect_refusal(team, team.ann, pressing_undo(team), "There's no press to take back.")
+  })
+}
+
+test "a press that arrives again changes nothing, even once it has been undone" with scenarios {
+  play(() => {
+    team = five_topics_pressed_at([4])
+    next = pressing_next(team)
+    team.ann.send(next)
+    expect_refusal(team, team.ann, next, out_of_date)
+    undo = pressing_undo(team)
+    team.ann.send(undo)
+    for press in [next, undo] { expect_refusal(team, team.ann, press, out_of_date) }
+    expect recorded(team) == ["10:04 A 7"]
+  })
+}
+
+test "of three presses at once, just one counts" with scenarios {
+  play(() => {
+    team = five_topics_pressed_at([4, 8])
+    presses = [pressing_next(team), pressing_next(team), pressing_undo(team)]
+    replies = simulate(only: [], () => tasks.map_index(3, i => team.ann.post_call(presses[i])))
+    expect replies.map(reply => reply.status()).sorted() == [200, 400, 400]
+    expect recorded(team).size == if replies[2].status() == 200 { 1 } else { 3 }
+  })
+}
+
+test "a press is recorded once, even if the server crashes or its disk fails" with scenarios {
+  play(() => {
+    team = five_topics_pressed_at([4])
+    next = pressing_next(team)
+    _ = simulate(() => team.ann.post_call(next))
+    _ = team.ann.post_call(next)
+    expect team.agenda().record.presses.size == 2
+  })
+}
+
+test "the record survives a restart and a change of chair" with scenarios {
+  play(() => {
+    team = five_topics_pressed_at([4, 8])
+    team.ann.send(Server.attendees.hand_over(team.id, team.agenda().attendees[1].id))
+    kill()
+    start([])
+    expect recorded(team) == ["10:04 A 7", "10:08 B 14"]
+    expect_refusal(team, team.ann, pressing_undo(team), "Only the chair can do that.")
+    team.bo.send(pressing_undo(team))
+    expect recorded(team) == ["10:04 A 7"]
+  })
+}
+
+test "a clock that's set back doesn't end a topic before it started" with scenarios {
+  play(() => {
+    team = five_topics_pressed_at([4])
+    move_clock(-2m)
+    team.ann.send(pressing_next(team))
+    expect recorded(team) == ["10:04 A 7", "10:04 B 16"]
+  })
+}
