@@ -45,3 +45,30 @@ pub fn Record.first_waiting(self, topic_ids: [Text]) -> Int {
   last = topic_ids.find_last_where(id => @has_started(id)) else return 0
   last + 1
 }
+
+// When the current turn's minutes run out.
+pub fn Record.planned_end(self) -> Int? {
+  latest = try @presses.last()
+  latest.minute + (try latest.turn).minutes
+}
+
+// Given the order after a move, returns the started topic that was moved or has been passed.
+pub fn Record.in_the_way(self, topic_ids: [Text], moved_id: Str) -> Text? {
+  at = try topic_ids.find_where(id => id == moved_id)
+  topic_ids[at..].first_where(id => @has_started(id))
+}
+
+pub type Clash = finish | pin(topic_id: Text)
+
+// Returns what would cut into the current turn's minutes. `pins` has each topic's, in order.
+pub fn Record.clash(self, topic_ids: [Text], pins: [Int?], finish: Int) -> Clash? {
+  require topic_ids.size == pins.size
+
+  end = try @planned_end()
+  if finish < end { return :finish }
+  for at in @first_waiting(topic_ids)..pins.size {
+    if pins[at] is some(pin) and pin < end { return :pin(topic_ids[at]) }
+  }
+
+  none
+}

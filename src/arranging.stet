@@ -8,6 +8,7 @@ import ../share/moves { is_move, moved }
 import ./access
 import ./agendas { place_of }
 import ./skipping { check_none_skipped }
+import ./started
 import ./state { Meeting, Place, State, has_pins_in_order }
 
 // This names a neighbor, and doesn't send the whole order, so that it can't lose a topic that was
@@ -36,13 +37,16 @@ export mutation move(
   order = moved(places, topic_id, before, place => place.topic_id) else fail calls.invalid(
     "A topic has just been removed, so that move wasn't made. Try it again."
   )
+  started.check_move(db, user, id, order, topic_id)
   if not has_pins_in_order(order, meeting.details) {
     fail calls.invalid("Pinned topics stay in the order of their times. Unpin one of them first.")
   }
 
   spec arranged = order
+  rearranged = Meeting { ..meeting, order }
+  started.check_room(db, user, id, rearranged)
   unchanged = copy db
-  db.meetings.put(id, Private(id, Meeting { ..meeting, order }))
+  db.meetings.put(id, Private(id, rearranged))
   check_none_skipped(unchanged, db, user, id, now)
   proof permutation_map(arranged, places, place => place.topic_id)
   proof saved_order_is_shown(old db, db, id, places, arranged)
@@ -71,6 +75,7 @@ export mutation set_pin(
   current = agendas.get(user, db, id)
   position = current.topics.find_where(topic => topic.id == topic_id)
     else fail calls.not_found("That topic has been removed.")
+  started.check_unstarted(db, user, id, topic_id, "it can't be pinned or unpinned")
   pin = change.over(current.topics[position].pin)
   if pin is some(wanted) and pin_problem(current, position, wanted.minute()) is some(problem) {
     fail calls.invalid(problem)
@@ -81,8 +86,10 @@ export mutation set_pin(
   prove db.is_running_order(id, places)
   order[position].pin = pin
   spec arranged = order
+  rearranged = Meeting { ..meeting, order }
+  started.check_room(db, user, id, rearranged)
   unchanged = copy db
-  db.meetings.put(id, Private(id, Meeting { ..meeting, order }))
+  db.meetings.put(id, Private(id, rearranged))
   check_none_skipped(unchanged, db, user, id, now)
   prove identical(arranged, places.with_item_at(position, Place { topic_id, pin }))
   prove identical(arranged.map(place => place.topic_id), places.map(place => place.topic_id))

@@ -7,6 +7,7 @@ import ../share/details { MeetingDetails }
 import ./access
 import ./agendas { agenda_for, place_of }
 import ./skipping { check_none_skipped }
+import ./started
 import ./state { Meeting, Seat, State }
 import ./zones
 
@@ -52,12 +53,14 @@ export mutation update(
 
   saved = access.chaired_meeting(db, user, id)
   details = change.over(saved.details)
-  topics = agenda_for(db, user, id).topics
-  check_covers_pins(details, topics)
+  current = agenda_for(db, user, id)
+  started.check_hours(current, details, tx.now)
+  check_covers_pins(details, current.topics)
 
-  order = topics.map(place_of)
+  order = current.topics.map(place_of)
   meeting = Meeting { ..saved, details, order, starts_at: zones.start_of(details, saved.zone) }
   check_still_to_finish(meeting, tx.now)
+  started.check_room(db, user, id, meeting)
   unchanged = copy db
   db.meetings.put(id, Private(id, meeting))
   check_none_skipped(unchanged, db, user, id, tx.now)

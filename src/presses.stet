@@ -7,6 +7,7 @@ import ../share/agenda { Agenda }
 import ../share/record { Record }
 import ./access
 import ./agendas { place_of }
+import ./started
 import ./state { Meeting, State }
 
 // Start is the first of these.
@@ -18,13 +19,13 @@ export mutation next(user: User, edit db: State, now: Now, id: Text, version: In
     fail calls.invalid(why_nothing_starts(current, now))
   }
 
-  save(edit db, meeting, current, meeting.record.after(press))
+  save(edit db, user, meeting, current, meeting.record.after(press))
 }
 
 export mutation undo(user: User, edit db: State, now: Now, id: Text, version: Int) {
   meeting = meeting_to_run(db, user, id, now, version)
   undone = meeting.record.undone() else fail calls.invalid("There's no press to take back.")
-  save(edit db, meeting, agendas.get(user, db, id), undone)
+  save(edit db, user, meeting, agendas.get(user, db, id), undone)
 }
 
 fn meeting_to_run(db: State, user: User, id: Str, now: Moment, version: Int) -> Meeting {
@@ -38,8 +39,9 @@ fn meeting_to_run(db: State, user: User, id: Str, now: Moment, version: Int) -> 
 }
 
 // This saves the order too, so that every started topic has its place in that.
-fn save(edit db: State, meeting: Meeting, current: Agenda, take record: Record) {
+fn save(edit db: State, user: User, meeting: Meeting, current: Agenda, take record: Record) {
   saved = Meeting { ..meeting, order: current.topics.map(place_of), record }
+  started.check_room(db, user, current.id, saved)
   db.meetings.put(current.id, Private(current.id, saved))
 }
 

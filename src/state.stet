@@ -5,7 +5,7 @@ import server/private_rows { Private }
 import server/saved_state
 import server/store
 import ../share/details { MeetingDetails, Pin, TopicDetails }
-import ../share/record { Record }
+import ../share/record { Clash, Record }
 import ../share/timetable
 import ./roles { Role }
 import ./rules
@@ -39,6 +39,11 @@ pub fn has_pins_in_order(order: [Place], details: MeetingDetails) -> Bool {
 }
 
 pub fn Meeting.is_over(self, now: Moment) -> Bool { now >= @starts_at + 1m * @details.minutes() }
+
+pub fn Meeting.clash(self) -> Clash? {
+  pins = @order.map(place => place.pin?.minute())
+  @record.clash(@order.map(place => place.topic_id), pins, @details.finish_minute())
+}
 
 // Gives each of the meeting's topics its place. `topic_ids` is in the order that they were added.
 pub fn Meeting.places(self, topic_ids: [Text]) -> List<Place> {

@@ -7,6 +7,7 @@ import ../share/details { TopicDetails }
 import ./access
 import ./agendas
 import ./skipping { check_none_skipped }
+import ./started
 import ./state { State, Topic }
 
 // This keeps one person from making an agenda too long for anyone else to open.
@@ -53,6 +54,10 @@ export mutation update(
 
   topic = access.topic(db, user, id, topic_id, :update, now)
   details = change.over(topic.details)
+  if details.need != topic.details.need {
+    started.check_unstarted(db, user, id, topic_id, "only its words can change")
+  }
+
   unchanged = copy db
   db.topics.put((id, topic_id), Private(id, Topic { ..topic, details }))
   check_none_skipped(unchanged, db, user, id, now)
@@ -66,6 +71,7 @@ export mutation remove(user: User, edit db: State, now: Now, id: Text, seen: See
 
   topic_id = seen.value.topic_id
   _ = access.topic(db, user, id, topic_id, :remove, now)
+  started.check_unstarted(db, user, id, topic_id, "it can't be removed")
   current = agendas.get(user, db, id).topics.first_where(topic => topic.id == topic_id)
     else panic("an agenda has each of its topics")
   seen.check_unchanged(current.stake())

@@ -1,0 +1,174 @@
+import calls { Edit, ExportCall, Seen }
+import tasks
+import server/scenarios
+import ../share/details { Pin, TopicDetails }
+import ./arranging
+import ./main { play }
+import ./meetings { clock, on_day, tomorrow }
+import ./presses { expect_refusal, five_topics_pressed_at, press_at, pressing_next, pressing_undo }
+import ./scenes { Team, topic }
+import ./skipping { moving, removal, rescheduling, resizing, titled }
+import ./topics
+
+// With no time, this unpins the topic.
+pub fn repinning(team: Team, title: Str, at: Str?) -> ExportCall<Pin?> {
+  saved = titled(team, title)
+  pin = at.map(time => Pin { at: clock(time), visitor: "" })
+  Server.arranging.set_pin(team.id, saved.id, Edit.of(saved.pin, pin))
+}
+
+pub fn moving_last(team: Team, title: Str) -> ExportCall<()> {
+  Server.arranging.move(team.id, titled(team, title).id, none)
+}
+
+pub fn finishing(team: Team, finish: Str) -> ExportCall<MeetingDetails> {
+  rescheduling(team, tomorrow("Review", finish: finish))
+}
+
+// It's 10:12. A is done, and B is on from 10:08 until 10:22.
+pub fn with_b_on() -> Team {
+  team = five_topics_pressed_at([4, 8])
+  team.wait_until(12m)
+  team
+}
+
+fn before_b_ends(what: Str) -> Text {
+  "That would leave {what} before 10:22, when “B” is planned to end."
+}
+
+test "a started topic, on or done, keeps its place, its pin and its minutes" with scenarios {
+  title = each("A", "B")
+  play(() => {
+    (team, why) = (with_b_on(), "“{title}” has already started, so")
+    for person in [copy team.ann, copy team.bo] {
+      expect_refusal(team, person, removal(team, title), "{why} it can't be removed.")
+    }
+
+    need = titled(team, title).details.need
+    for (minimum, ideal) in [(need.minimum, 30), (1, need.ideal)] {
+      resize = resizing(team, title, minimum, ideal)
+      expect_refusal(team, team.bo, resize, "{why} only its words can change.")
+    }
+
+    expect_refusal(team, team.ann, moving_last(team, title), "{why} it can't be moved.")
+    expect_refusal(
+      team,
+      team.ann,
+      moving(team, "C", above: title),
+      "{why} nothing can move ahead of it.",
+    )
+    pin = repinning(team, title, "10:45")
+    expect_refusal(team, team.ann, pin, "{why} it can't be pinned or unpinned.")
+  })
+}
+
+test "a topic that wasn't reached only moves behind the started ones" with scenarios {
+  play(() => {
+    team = five_topics_pressed_at([4, 8, 33, 40])
+    expect_refusal(
+      team,
+      team.ann,
+      repinning(team, "V", none),
+      "“V” has already started, so it can't be pinned or unpinned.",
+    )
+
+    why = "“D” has already started, so nothing can move ahead of it."
+    expect_refusal(team, team.ann, moving(team, "C", above: "D"), why)
+    team.ann.send(moving_last(team, "C"))
+    expect team.agenda().topics.map(it => it.details.title) == ["A", "B", "V", "D", "C"]
+  })
+}
+
+test "a started topic can be reworded or copied, and its meeting renamed or deleted"
+    with scenarios {
+  play(() => {
+    team = with_b_on()
+    (a, was) = (titled(team, "A"), team.agenda().record)
+    reworded = TopicDetails { ..a.details, title: "Apologies", note: "None" }
+    _ = team.bo.send(Server.topics.update(team.id, a.id, Edit.of(a.details, reworded)))
+    other = team.bo.send(Server.meetings.create("UTC", on_day("2027-03-09", "Retro")))
+    _ = team.bo.send(Server.topics.add(other, reworded))
+    _ = team.ann.send(rescheduling(team, tomorrow("Renamed")))
+    expect team.agenda().topics[0].details == reworded and team.agenda().record == was
+    team.ann.send(
+      Server.meetings.delete(team.id, Seen.of(team.agenda().topics.map(it => it.stake())))
+    )
+  })
+}
+
+test "a started meeting's date and start are fixed, until Start is undone" with scenarios {
+  play(() => {
+    team = five_topics_pressed_at([4])
+    why = "This meeting has been started, so its date and start are fixed."
+    put_off = on_day("2027-03-09", "Review")
+    for details in [
+      tomorrow("Review", start: "09:55"),
+      tomorrow("Review", start: "10:35"),
+      copy put_off,
+    ] {
+      expect_refusal(team, team.ann, rescheduling(team, details), why)
+    }
+
+    team.ann.send(pressing_undo(team))
+    _ = team.ann.send(rescheduling(team, put_off))
+  })
+}
+
+test "no pin, and not the finish, may come before the planned end of what's on" with scenarios {
+  play(() => {
+    team = with_b_on()
+    expect_refusal(team, team.ann, repinning(team, "C", "10:21"), before_b_ends("“C” pinned"))
+    expect_refusal(team, team.ann, repinning(team, "V", "10:00"), before_b_ends("“V” pinned"))
+    _ = team.ann.send(repinning(team, "V", "10:22"))
+    _ = team.ann.send(repinning(team, "V", none))
+    expect_refusal(team, team.ann, finishing(team, "10:21"), before_b_ends("the finish"))
+    expect_refusal(team, team.ann, finishing(team, "10:12"), "That meeting would already be over.")
+    _ = team.ann.send(finishing(team, "10:22"))
+  })
+}
+
+test "Undo is refused while a pin or the finish is in the minutes that it would give back"
+    with scenarios {
+  play(() => {
+    team = with_b_on()
+    _ = team.cy.send(resizing(team, "C", 5, 5))
+    press_at(team, [12])
+    team.wait_until(13m)
+    _ = team.ann.send(repinning(team, "V", "10:18"))
+    expect_refusal(team, team.ann, pressing_undo(team), before_b_ends("“V” pinned"))
+
+    _ = team.ann.send(repinning(team, "V", none))
+    _ = team.ann.send(finishing(team, "10:21"))
+    expect_refusal(team, team.ann, pressing_undo(team), before_b_ends("the finish"))
+    _ = team.ann.send(finishing(team, "10:22"))
+    team.ann.send(pressing_undo(team))
+  })
+}
+
+test "a pin that was removed with its topic doesn't stop an Undo" with scenarios {
+  play(() => {
+    team = with_b_on()
+    _ = team.cy.send(resizing(team, "C", 5, 5))
+    press_at(team, [12])
+    _ = team.ann.send(repinning(team, "V", "10:18"))
+    team.cy.send(removal(team, "V"))
+    team.ann.send(pressing_undo(team))
+  })
+}
+
+test "a topic that's removed as Next is pressed is either gone or started" with scenarios {
+  play(() => {
+    team = with_b_on()
+    c = titled(team, "C").id
+    calls_made = [(copy team.ann, pressing_next(team)), (copy team.cy, removal(team, "C"))]
+    replies = simulate(only: [], () => {
+      tasks.map_index(2, i => calls_made[i].0.post_call(calls_made[i].1))
+    })
+
+    shown = team.agenda()
+    is_removed = replies[1].status() == 200
+    expect replies[0].status() == 200 and shown.record.presses.size == 3
+    expect shown.topics.any(it => it.id == c) != is_removed
+    expect shown.record.has_started(c) != is_removed
+  })
+}
