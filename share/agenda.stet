@@ -94,31 +94,41 @@ pub fn Agenda.schedule(self) -> Schedule {
   Schedule { details: @details, starts_at: @starts_at, entries }
 }
 
-// ## Presses
+// ## Times
+// Only the presses are saved. The server and the page both work the times out from those and the
+// clock, so they can't be out of date.
 
-// What Start or Next would record now.
-pub fn Agenda.next_press(self, now: Moment) -> Press {
-  minute = @minute_at(now)
-  if @first_to_fit(now) is some((topic, slot)) and slot.start == minute {
-    return Press { minute, turn: Turn { topic_id: topic.id, minutes: slot.minutes } }
+// `free_before` is what a pinned topic's previous stretch leaves unused, and 0 for any other topic.
+pub data Line { topic: AgendaTopic, outcome: Outcome, free_before: Int }
+
+// This is none for a topic that has dropped off, or wasn't reached.
+pub fn Line.slot(self) -> Slot? {
+  match @outcome {
+    :timed(slot) | :on(slot) | :done(slot) => slot
+    :dropped(_) | :not_reached => none
   }
-
-  Press { minute, turn: none }
 }
 
-// The first waiting topic that gets any time, if that's shared out from now.
-pub fn Agenda.first_to_fit(self, now: Moment) -> (AgendaTopic, Slot)? {
-  minute = @minute_at(now)
-  waiting = @topics[@first_in_reach(minute)..]
-  for i, outcome in timetable.plan(
-    requests_from(waiting, minute),
-    minute,
-    @details.finish_minute(),
-  ) {
-    if outcome is :timed(slot) { return (waiting[i], slot) }
-  }
+// How long after its pin a waiting topic is due.
+pub fn Line.minutes_late(self) -> Int {
+  if (@outcome, @topic.pin) is (:timed(slot), some(pin)) { slot.start - pin.minute() } else { 0 }
+}
 
-  none
+// Until the chair starts the meeting, this goes by the clock.
+pub fn Agenda.is_on(self, line: Line, now: Moment) -> Bool {
+  if @record.is_started() { return line.outcome is :on(_) }
+  line.slot() is some(slot) and slot.start <= @minute_at(now) < slot.end()
+}
+
+// The topics from this position on share the time from `opens` to the finish.
+data Remainder { from: Int, opens: Int }
+
+fn Agenda.remainder(self, now: Moment) -> Remainder {
+  if not @record.is_started() { return Remainder { from: 0, opens: @details.start_minute() } }
+  (minute, finish) = (@minute_at(now), @details.finish_minute())
+  if minute >= finish { return Remainder { from: @topics.size, opens: finish } }
+  opens = if @record.planned_end() is some(end) { max(minute, end) } else { minute }
+  Remainder { from: @first_in_reach(minute), opens }
 }
 
 // The position of the first waiting topic that isn't ahead of a pin which has come.
@@ -127,69 +137,68 @@ fn Agenda.first_in_reach(self, minute: Int) -> Int {
   max(due, @record.first_waiting(@topics.map(topic => topic.id)))
 }
 
-// A topic whose pin has passed is due as soon as the time opens.
-fn requests_from(topics: [AgendaTopic], opens: Int) -> List<Request> {
-  topics.map(topic => Request {
-    need: topic.details.need,
-    pin: topic.pin.map(pin => max(pin.minute(), opens)),
-  })
-}
-
-// ## Times
-// These are never saved. The server and the page both work them out, so they can't be out of date.
-
-// `free_before` is what a pinned topic's previous stretch leaves unused, and 0 for any other topic.
-pub data Line { topic: AgendaTopic, outcome: Outcome, free_before: Int }
-
-pub fn Line.slot(self) -> Slot? {
-  if @outcome is :timed(slot) { slot } else { none }
-}
-
-pub fn Line.is_on_at(self, minute: Int) -> Bool {
-  @slot() is some(slot) and slot.start <= minute < slot.end()
-}
-
-pub fn Agenda.requests(self) -> List<Request> {
-  @topics.map(topic => Request { need: topic.details.need, pin: topic.pin?.minute() })
-}
-
-pub fn Agenda.plan(self, requests: [Request]) -> List<Outcome> {
-  timetable.plan(requests, @details.start_minute(), @details.finish_minute())
-}
-
-pub fn Agenda.lines(self) -> List<Line> {
-  spec start = @details.start_minute()
-  spec finish = @details.finish_minute()
+pub fn Agenda.lines(self, now: Moment) -> List<Line> {
+  spec rest = @remainder(now)
   claim result.map(line => line.topic) == @topics
+  claim are_shared_out(result[rest.from..], rest.opens, @details.finish_minute())
+  claim rest.opens + result.sum(span_of) <= @details.finish_minute()
 
-  // The times come from each topic's own minutes and pin, and from the meeting's hours.
-  spec asked = @topics.map(topic => Request { need: topic.details.need, pin: topic.pin?.minute() })
-  claim timetable.is_timetable(asked, result.map(line => line.outcome), start, finish)
-  claim runs_on(result, start) and start + result.sum(span_of) <= finish
+  // Until Start, they're the times that a change in mid-meeting is judged by.
+  claim if not @record.is_started() {
+    rest == Remainder { from: 0, opens: @details.start_minute() }
+      and result.map(line => line.outcome) == @schedule().outcomes()
+  }
 
-  // They're the times that a change in mid-meeting is judged by.
-  claim result.map(line => line.outcome) == @schedule().outcomes()
+  (minute, finish) = (@minute_at(now), @details.finish_minute())
+  Remainder { from, opens } = @remainder(now)
+  settled = @topics[..from].map(topic => {
+    Line { topic, outcome: @record.outcome_of(topic.id, minute, finish), free_before: 0 }
+  })
 
-  outcomes = @plan(@requests())
-  var lines = List<Line>(), clock = @details.start_minute()
-  for i, topic in @topics {
+  settled + shared_lines(@topics[from..], opens, finish)
+}
+
+// A topic whose pin has passed is due as soon as the time opens.
+fn request_of(topic: AgendaTopic, opens: Int) -> Request {
+  Request { need: topic.details.need, pin: topic.pin.map(pin => max(pin.minute(), opens)) }
+}
+
+fn shared_lines(topics: [AgendaTopic], opens: Int, finish: Int) -> List<Line> {
+  claim result.map(line => line.topic) == topics
+  claim are_shared_out(result, opens, finish) and opens + result.sum(span_of) <= finish
+
+  requests = topics.map(topic => request_of(topic, opens))
+  outcomes = timetable.plan(requests, opens, finish)
+  var lines = List<Line>(), clock = opens
+  for i, topic in topics {
     invariant lines.size == i and every j in 0..i {
-      lines[j].topic == @topics[j] and lines[j].outcome == outcomes[j]
+      lines[j].topic == topics[j] and lines[j].outcome == outcomes[j]
     }
 
-    invariant clock == start + lines.sum(span_of) and clock <= finish
-    invariant runs_on(lines, start)
-    invariant every j in i..@topics.size {
-      if @topics[j].pin is some(pin) { clock <= pin.minute() }
+    invariant clock == opens + lines.sum(span_of) and clock <= finish
+    invariant runs_on(lines, opens)
+    invariant every j in i..topics.size {
+      if requests[j].pin is some(pin) { clock <= pin }
     }
 
-    opens = topic.pin?.minute() else clock
-    line = Line { topic, outcome: outcomes[i], free_before: opens - clock }
-    clock = line.slot()?.end() else opens
+    due = requests[i].pin else clock
+    line = Line { topic, outcome: outcomes[i], free_before: due - clock }
+    clock = due + minutes_of(line)
     lines.push(line)
   }
 
   lines
+}
+
+// The times come from each topic's own minutes and pin, and from the time that there is.
+spec fn are_shared_out(lines: [Line], opens: Int, finish: Int) -> Bool {
+  asked = lines.map(line => Request {
+    need: line.topic.details.need,
+    pin: line.topic.pin.map(pin => if pin.minute() < opens { opens } else { pin.minute() }),
+  })
+
+  timetable.is_timetable(asked, lines.map(line => line.outcome), opens, finish)
+    and runs_on(lines, opens)
 }
 
 // Reading down from the start, the topics' minutes and the free ones add up to each time that's
@@ -199,7 +208,7 @@ spec fn runs_on(lines: [Line], start: Int) -> Bool {
     line = lines[i]
     reached = start + lines[..i].sum(span_of) + line.free_before
     waits_for_pin = match line.topic.pin {
-      some(pin) => line.free_before >= 0 and reached == pin.minute()
+      some(pin) => line.free_before >= 0 and reached == max(pin.minute(), start)
       none => line.free_before == 0
     }
 
@@ -207,47 +216,52 @@ spec fn runs_on(lines: [Line], start: Int) -> Bool {
   }
 }
 
-spec fn minutes_of(line: Line) -> Int {
+// The minutes that a topic gets in the sharing out.
+fn minutes_of(line: Line) -> Int {
   if line.outcome is :timed(slot) { slot.minutes } else { 0 }
 }
 
 spec fn span_of(line: Line) -> Int { line.free_before + minutes_of(line) }
 
 // What the last stretch leaves unused.
-pub fn Agenda.free_at_end(self) -> Int {
+pub fn Agenda.free_at_end(self, now: Moment) -> Int {
   claim result >= 0
-  claim @details.start_minute() + @lines().sum(span_of) + result == @details.finish_minute()
+  claim @remainder(now).opens + @lines(now).sum(span_of) + result == @details.finish_minute()
 
-  @details.minutes() - @lines().sum(line => line.free_before + (line.slot()?.minutes else 0))
+  @minutes_to_share(now) - @lines(now).sum(line => line.free_before + minutes_of(line))
 }
 
-pub fn Agenda.free_minutes(self) -> Int {
+pub fn Agenda.free_minutes(self, now: Moment) -> Int {
   // The total agrees with the gaps that are listed.
-  claim if @free_at_end() returns at_end {
-    result == @lines().sum(line => line.free_before) + at_end
+  claim if @free_at_end(now) returns at_end {
+    result == @lines(now).sum(line => line.free_before) + at_end
   }
 
-  @details.minutes() - @lines().sum(line => line.slot()?.minutes else 0)
+  @minutes_to_share(now) - @lines(now).sum(minutes_of)
 }
 
-pub fn Agenda.dropped(self) -> List<AgendaTopic> {
-  claim result == @lines().filter(line => line.outcome is :dropped(_)).map(line => line.topic)
+fn Agenda.minutes_to_share(self, now: Moment) -> Int {
+  @details.finish_minute() - @remainder(now).opens
+}
 
-  @lines().filter(line => line.slot() is none).map(line => line.topic)
+pub fn Agenda.dropped(self, now: Moment) -> List<Line> {
+  claim result == @lines(now).filter(line => line.outcome is :dropped(_) | :not_reached)
+
+  @lines(now).filter(line => line.slot() is none)
 }
 
 // Nobody is told that they're free while a topic is on, and no unused minute goes unlisted.
-pub proof fn is_free_just_if_nothing_is_on(agenda: Agenda, minute: Int) {
+pub proof fn is_free_just_if_nothing_is_on(agenda: Agenda, now: Moment, minute: Int) {
   spec finish = agenda.details.finish_minute()
 
-  require agenda.details.start_minute() <= minute < finish
+  require agenda.remainder(now).opens <= minute < finish
 
-  claim if agenda.lines() returns lines and agenda.free_at_end() returns at_end {
+  claim if agenda.lines(now) returns lines and agenda.free_at_end(now) returns at_end {
     (is_free_before_a_pin(lines, minute) or minute >= finish - at_end) != is_taken(lines, minute)
   }
 
-  if agenda.lines() returns lines {
-    covers_each_minute_once(lines, agenda.details.start_minute(), minute)
+  if agenda.lines(now) returns lines {
+    covers_each_minute_once(lines, agenda.remainder(now).opens, minute)
   }
 }
 
@@ -272,4 +286,23 @@ proof fn covers_each_minute_once(lines: [Line], start: Int, minute: Int) {
   if lines.size > 0 {
     covers_each_minute_once(lines[..lines.size - 1], start, minute)
   }
+}
+
+// ## Presses
+
+// What Start or Next would record now.
+pub fn Agenda.next_press(self, now: Moment) -> Press {
+  minute = @minute_at(now)
+  if @first_to_fit(now) is some(line) and line.outcome is :timed(slot) and slot.start == minute {
+    return Press { minute, turn: Turn { topic_id: line.topic.id, minutes: slot.minutes } }
+  }
+
+  Press { minute, turn: none }
+}
+
+// The first waiting topic that gets any time, if that's shared out from now.
+pub fn Agenda.first_to_fit(self, now: Moment) -> Line? {
+  minute = @minute_at(now)
+  shared_lines(@topics[@first_in_reach(minute)..], minute, @details.finish_minute())
+    .first_where(line => line.outcome is :timed(_))
 }

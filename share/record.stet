@@ -3,6 +3,7 @@
 import json { Json }
 import server/store
 import ./sharing { Minutes }
+import ./timetable { Outcome, Slot }
 
 // A topic that was started, and the minutes that it was given then.
 pub data Turn { topic_id: Text, minutes: Minutes }
@@ -50,6 +51,24 @@ pub fn Record.first_waiting(self, topic_ids: [Text]) -> Int {
 pub fn Record.planned_end(self) -> Int? {
   latest = try @presses.last()
   latest.minute + (try latest.turn).minutes
+}
+
+// What has become of a topic that has no more minutes to get.
+pub fn Record.outcome_of(self, topic_id: Str, minute: Int, finish: Int) -> Outcome {
+  for at, press in @presses {
+    turn = press.turn else continue
+    if turn.topic_id != topic_id { continue }
+
+    start = press.minute
+    if @presses.get(at + 1) is some(next) {
+      return :done(Slot { start, minutes: next.minute - start })
+    }
+
+    if minute >= finish { return :done(Slot { start, minutes: finish - start }) }
+    return :on(Slot { start, minutes: turn.minutes })
+  }
+
+  :not_reached
 }
 
 // Given the order after a move, returns the started topic that was moved or has been passed.

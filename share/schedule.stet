@@ -61,8 +61,8 @@ spec fn is_skipped(before: Timed, after: Timed, to: Int, now: Moment) -> Bool {
   minute = minute_shown(before.schedule, now)
   is_owed_time = any from in 0..before.schedule.entries.size {
     before.schedule.entries[from].topic_id == entry.topic_id and match before.outcomes[from] {
-      :dropped(_) => true
       :timed(slot) => minute < slot.start or minute - slot.start < entry.details.need.minimum
+      else => true
     }
   }
 

@@ -7,8 +7,13 @@ pub data Slot { start: Int, minutes: Int }
 
 pub fn Slot.end(self) -> Int { @start + @minutes }
 
-// `short_by` is how much longer the stretch would have to be for the topic to fit.
-pub type Outcome = timed(Slot) | dropped(short_by: Int)
+// `plan` gives the first two. The others come from the record of a meeting that has been started.
+pub type Outcome =
+  | timed(Slot)
+  | dropped(short_by: Int)  // How much longer the stretch would have to be for the topic to fit.
+  | on(Slot)                // The minutes that it was given, which may have run out.
+  | done(Slot)              // The minutes that it really took.
+  | not_reached
 
 spec fn go_up_within(pins: [Int?], start: Int, finish: Int) -> Bool {
   every i in 0..pins.size {
@@ -182,7 +187,8 @@ spec fn deals_in_turn(stretch: [Request], outcomes: [Outcome]) -> Bool {
 // A dropped topic is short by just the minutes that its stretch would need to hold it.
 spec fn says_how_short(stretch: [Request], outcomes: [Outcome], length: Int) -> Bool {
   every i in 0..outcomes.size {
-    if outcomes[i] is :dropped(short_by) { length + short_by == minimums(stretch, i + 1) }
+    outcomes[i] is :timed(_)
+      or (outcomes[i] is :dropped(short_by) and length + short_by == minimums(stretch, i + 1))
   }
 }
 

@@ -45,7 +45,7 @@ export query past(user: User, db: State, now: Now, page: Int) -> Paged<PastMeeti
 
   latest_first = ids_by_start(db, user, meeting => meeting.is_over(now)).reversed()
   ids = page_of(latest_first, page, past_per_page)
-  items = ids.items.map(id => summary_of(get(user, db, id)))
+  items = ids.items.map(id => summary_of(get(user, db, id), now))
   Paged { items, page: ids.page, last_page: ids.last_page }
 }
 
@@ -58,14 +58,14 @@ fn ids_by_start(db: State, user: User, is_wanted: fn(Meeting) -> Bool) -> List<T
   starts.sorted().map(((_, id)) => id)
 }
 
-fn summary_of(held: Agenda) -> PastMeeting {
+fn summary_of(held: Agenda, now: Moment) -> PastMeeting {
   PastMeeting {
     id: held.id,
     title: held.details.title,
     date: held.details.date,
     chair: held.chair,
     topics: held.topics.size,
-    dropped: held.dropped().size,
+    dropped: held.dropped(now).size,
   }
 }
 

@@ -46,7 +46,6 @@ fn save(edit db: State, user: User, meeting: Meeting, current: Agenda, take reco
 }
 
 fn why_nothing_starts(current: Agenda, now: Moment) -> Text {
-  (topic, _) =
-    current.first_to_fit(now) else return "No waiting topic fits in the time that's left."
-  "“{topic.details.title}” is pinned, and can't start early. Press again once its time has come."
+  line = current.first_to_fit(now) else return "No waiting topic fits in the time that's left."
+  "“{line.topic.details.title}” is pinned, and can't start early. Press again once its time has come."
 }

@@ -43,13 +43,18 @@ pub fn Team.add(self, owner: TestClient, title: Str, minimum: Int, ideal: Int) -
   owner.send(Server.topics.add(@id, topic(title, minimum, ideal)))
 }
 
-// Each topic, as in "10:05 Budget 20" or "Hiring is 5 short".
+pub fn time_text(minute: Int) -> Text { "{minute / 60}:{(minute % 60).zero_pad(2)}" }
+
+// Each topic as it stands now, as in "10:05 Budget 20" or "Hiring is 5 short".
 pub fn Team.times(self) -> List<Text> {
-  @agenda().lines().map(line => {
+  @agenda().lines(Clock.now()).map(line => {
     title = line.topic.details.title
     match line.outcome {
-      :timed(slot) => "{slot.start / 60}:{(slot.start % 60).zero_pad(2)} {title} {slot.minutes}"
+      :timed(slot) => "{time_text(slot.start)} {title} {slot.minutes}"
       :dropped(short_by) => "{title} is {short_by} short"
+      :on(slot) => "{time_text(slot.start)} {title} {slot.minutes}, on"
+      :done(slot) => "{time_text(slot.start)} {title} took {slot.minutes}"
+      :not_reached => "{title} isn't reached"
     }
   })
 }

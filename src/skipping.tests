@@ -447,7 +447,7 @@ test "all through a meeting, a change is refused just if a plain model says so" 
       expect shown.details == expected.details
       expect shown.topics.map(it => (it.details, it.pin))
         == expected.topics.map(it => (it.details, it.pin))
-      expect shown.lines().map(line => line.slot()) == model_slots(expected)
+      expect shown.lines(Clock.now()).map(line => line.slot()) == model_slots(expected)
     }
   })
 }

@@ -8,7 +8,7 @@ import ./times { clock_text }
 import ./topic_row { TopicRow }
 
 pub view AgendaList(agenda: Agenda) {
-  live lines = agenda.lines()
+  live lines = agenda.lines(times.now)
   live is_open = agenda.stage(times.now) is not :over
 
   <section class="stack" aria-label="Agenda">
@@ -35,7 +35,7 @@ pub view AgendaList(agenda: Agenda) {
             for line in @lines key line.topic.id { <li><Entry agenda={agenda} line={line}/></li> }
           </ul>
         }
-        <FreeTime minutes={agenda.free_at_end()} until={agenda.details.finish_minute()}/>
+        <FreeTime minutes={agenda.free_at_end(times.now)} until={agenda.details.finish_minute()}/>
         <p class="marker finish">
           <span class="when">{clock_text(agenda.details.finish_minute())}</span>
           <span><Icon name={icons.flag}/>"Finish"</span>

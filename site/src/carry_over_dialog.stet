@@ -8,6 +8,7 @@ import ../../src/agendas
 import ../../src/topics
 import ./forecast { forecast_text }
 import ./pager { Pager }
+import ./times
 
 pub view CarryOverDialog(from_id: Str, topic: TopicDetails, on.close) {
   var page = 1
@@ -41,7 +42,7 @@ view Destination(agenda: Agenda, topic: TopicDetails) {
   live name = "{agenda.details.title}, {locale.date(agenda.details.date, :month_and_day)}"
 
   <li>
-    <div>{@name}<small>{forecast_text(agenda, none, topic.need)}</small></div>
+    <div>{@name}<small>{forecast_text(agenda, none, topic.need, times.now)}</small></div>
     <button
       aria-label="Add to {@name}"
       on.click={

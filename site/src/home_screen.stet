@@ -49,7 +49,7 @@ view HomeScreen(edit page: Int = 1, edit past_page: Int = 1) at "/" in Shell {
 
 view MeetingCard(agenda: Agenda) {
   live details = agenda.details
-  live mine = agenda.lines().filter(line => line.topic.is_mine)
+  live mine = agenda.lines(times.now).filter(line => line.topic.is_mine)
 
   <article class="card stack meeting">
     <div class="row">
@@ -74,7 +74,7 @@ view MeetingCard(agenda: Agenda) {
       </span>
     </p>
     <Timeline agenda={agenda} is_compact={true}/>
-    <p class="muted">{fit_text(agenda)}</p>
+    <p class="muted">{fit_text(agenda, times.now)}</p>
     if not @mine.is_empty() {
       <ul class="mine" aria-label="Your topics">
         for line in @mine key line.topic.id { <OwnTopic line={line}/> }

@@ -22,7 +22,7 @@ pub view MeetingMenu(agenda: Agenda) {
   action copy_agenda() {
     skip if running
 
-    await copy_text(agenda_text(agenda), "The agenda")
+    await copy_text(agenda_text(agenda, times.now), "The agenda")
   }
 
   action delete() {

@@ -6,14 +6,14 @@ import ./timeline { Timeline }
 import ./times { clock_text }
 
 pub view Overview(agenda: Agenda) {
-  live dropped = agenda.dropped().map(topic_text)
+  live dropped = agenda.dropped(times.now).map(line => topic_text(line.topic))
 
   <div class="stack">
     <div>
       <Timeline agenda={agenda}/>
       <div class="scale">
         <span>{clock_text(agenda.details.start_minute())}</span>
-        <span class="fit">{fit_text(agenda)}</span>
+        <span class="fit">{fit_text(agenda, times.now)}</span>
         <span>{clock_text(agenda.details.finish_minute())}</span>
       </div>
     </div>
@@ -30,8 +30,8 @@ pub view Overview(agenda: Agenda) {
   </div>
 }
 
-pub fn fit_text(agenda: Agenda) -> Text {
-  (total, dropped, free) = (agenda.topics.size, agenda.dropped().size, agenda.free_minutes())
+pub fn fit_text(agenda: Agenda, now: Moment) -> Text {
+  (total, dropped, free) = (agenda.topics.size, agenda.dropped(now).size, agenda.free_minutes(now))
   if total == 0 { return "No topics yet" }
   topics = total.with_noun("topic", "topics")
   fitting = if dropped == 0 { topics } else { "{total - dropped} of {topics}" }
@@ -39,8 +39,8 @@ pub fn fit_text(agenda: Agenda) -> Text {
 }
 
 view Progress(agenda: Agenda, minute: Int) {
-  live lines = agenda.lines()
-  live current = @lines.first_where(line => line.is_on_at(minute))
+  live lines = agenda.lines(times.now)
+  live current = @lines.first_where(line => agenda.is_on(line, times.now))
   live next = @lines.first_where(line => line.slot() is some(slot) and slot.start > minute)
 
   <div class="progress">

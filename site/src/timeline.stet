@@ -6,7 +6,7 @@ import ./topic_row { hue_of }
 
 pub view Timeline(agenda: Agenda, is_compact: Bool = false) {
   live start = agenda.details.start_minute()
-  live lines = agenda.lines()
+  live lines = agenda.lines(times.now)
 
   fn percent(minutes: Int) -> F64 { 100.0 * F64(minutes) / F64(agenda.details.minutes()) }
 

@@ -14,7 +14,7 @@ pub view TopicRow(agenda: Agenda, line: Line) {
 
   <div
     class="topic"
-    aria-current={if line.is_on_at(agenda.minute_at(times.now)) { "time" }}
+    aria-current={if agenda.is_on(line, times.now) { "time" }}
     class.dropped={line.slot() is none}
     style.--hue={hue_of(agenda, @topic.id)}
   >
@@ -30,11 +30,13 @@ pub view TopicRow(agenda: Agenda, line: Line) {
     </div>
     <div class="share">
       match line.outcome {
-        :timed(slot) => {
+        :timed(slot) | :on(slot) => {
           <p class="minutes">"{slot.minutes} min"</p>
           <Gauge need={@topic.details.need} minutes={slot.minutes}/>
         }
         :dropped(short_by) => <p class="minutes">"{short_by} min short"</p>
+        :done(slot) => <p class="minutes">"took {slot.minutes} min"</p>
+        :not_reached => <p class="minutes">"not reached"</p>
       }
       <p class="asked">{asked_text(@topic.details.need)}</p>
     </div>
