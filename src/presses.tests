@@ -1,6 +1,7 @@
 import calls { ExportCall }
 import tasks
-import server/scenarios { TestClient, kill, move_clock, start, wait }
+import test_tabs { BrowserTab, css }
+import server/scenarios { TestClient, becomes_true, kill, move_clock, start, wait }
 import ./account { joined, signed_in }
 import ./attendees
 import ./main { play }
@@ -196,5 +197,107 @@ test "a clock that's set back doesn't end a topic before it started" with scenar
     move_clock(-2m)
     team.ann.send(pressing_next(team))
     expect recorded(team) == ["10:04 A 7", "10:04 B 16"]
+  })
+}
+
+// ## Through the page
+
+pub fn banner(tab: BrowserTab) -> List<Text> { tab.texts(css(".progress p")) }
+
+fn buttons(tab: BrowserTab) -> List<Text> { tab.texts(css(".presses button")) }
+
+test "the chair has the buttons while the meeting is on, and everyone's banner follows them"
+    with scenarios, test_tabs {
+  set_time_limit(2m)
+  play(() => {
+    team = five_topics()
+    team.wait_until(-1m)
+    (chair, bo) = (team.open(team.ann), team.open(team.bo))
+    expect buttons(chair).is_empty()
+    team.wait_until(4m + 40s)
+    expect buttons(chair) == ["Start"] and buttons(bo).is_empty()
+    expect banner(bo) == ["Now: A · 5 min left", "Next: B at 10:09 AM"]
+
+    chair.click("Start")
+    wait(2s)
+    expect buttons(chair) == ["Undo", "Next"] and buttons(bo).is_empty()
+    expect banner(bo) == ["Now: A · 7 min left", "Next: B at 10:11 AM"]
+    team.wait_until(11m + 1s)
+    expect banner(bo) == ["Now: A · 0 min left", "Next: B at 10:11 AM"]
+    team.wait_until(14m + 1s)
+    expect banner(bo) == ["Now: A · 3 min over", "Next: B at 10:14 AM"]
+
+    chair.click("Next")
+    expect banner(chair) == ["Now: B · 11 min left", "Next: C at 10:25 AM"]
+    for _ in 0..2 { chair.click("Undo") }
+    wait(2s)
+    expect buttons(chair) == ["Start"]
+    expect banner(bo) == ["Now: B · 8 min left", "Next: C at 10:22 AM"]
+
+    team.wait_until(1h + 1s)
+    expect buttons(chair).is_empty()
+  })
+}
+
+test "the banner counts down to a pin and then says it's late, and Next says why it has to wait"
+    with scenarios, test_tabs {
+  play(() => {
+    team = five_topics_pressed_at([4, 8, 20, 26])
+    chair = team.open(team.ann)
+    expect banner(chair) == ["Nothing is on · 4 min free", "Next: V at 10:30 AM"]
+    chair.click("Next")
+    expect chair.has_text(css("#notices"), too_early)
+    team.wait_until(33m + 1s)
+    expect banner(chair) == ["Nothing is on", "Next: V at 10:33 AM, 3 min late"]
+    for _ in 0..3 { chair.click("Next") }
+    expect banner(chair) == ["Nothing is on · 27 min free", "Finish at 11:00 AM"]
+  })
+}
+
+test "a double click, or a press whose reply is lost, moves on once" with scenarios, test_tabs {
+  play(() => {
+    team = five_topics_pressed_at([4])
+    chair = team.open(team.ann)
+    chair.double_click("Next")
+    expect recorded(team).size == 2
+    chair.set_network(:lost_reply(1))
+    chair.click("Next")
+    wait(20s)
+    expect recorded(team).size == 3
+    chair.double_click("Undo")
+    expect recorded(team).size == 2
+  })
+}
+
+test "a press from a screen that missed another changes nothing, and says so"
+    with scenarios, test_tabs {
+  play(() => {
+    team = five_topics_pressed_at([4])
+    chair = team.open(team.ann)
+    chair.set_network(:late_request(5s))
+    chair.click("Next")
+    team.ann.send(pressing_next(team))
+    wait(10s)
+    expect chair.has_text(css("#notices"), out_of_date) and recorded(team).size == 2
+    chair.set_network(:ok)
+    chair.click("Next")
+    expect recorded(team).size == 3
+  })
+}
+
+test "on a phone, the buttons are on the first screen, and big enough for a finger"
+    with scenarios, test_tabs {
+  play(() => {
+    team = five_topics_pressed_at([4])
+    phone = team.open(team.ann)
+    phone.resize(360, 700)
+    for label in ["Undo", "Next"] {
+      box = phone.bounding_box(label)
+      expect box.height >= 40.0 and box.width >= 100.0 and box.y + box.height < 640.0
+    }
+
+    expect not phone.overflows_horizontally(css("html"))
+    phone.tap("Next")
+    expect becomes_true(5s, () => recorded(team).size == 2)
   })
 }
