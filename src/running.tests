@@ -1,6 +1,7 @@
 // The times of a meeting that has been started.
-import server/scenarios { kill, start }
-import ./agendas
+import test_tabs { BrowserTab, css }
+import server/scenarios { kill, start, wait }
+import ./agendas { fill_topic, rows }
 import ./main { play }
 import ./presses {
   expect_refusal, five_topics, five_topics_pressed_at, press_at, pressing_next, pressing_undo,
@@ -160,5 +161,127 @@ test "a change isn't refused for putting a topic in the past, until Start is und
     team.ann.send(pressing_undo(team))
     why = "That change would put “D” in the past, and it's still owed time."
     expect_refusal(team, team.ann, moving(team, "D", above: "A"), why)
+  })
+}
+
+// ## Through the page
+
+test "a colleague's open page follows the clock and the presses" with scenarios, test_tabs {
+  set_time_limit(2m)
+  play(() => {
+    team = five_topics_pressed_at([4])
+    tab = team.open(team.cy)
+    team.wait_until(14m + 1s)
+    expect rows(tab)[..3] == [
+      "10:04 AM A bo On now, 3 min over 7 min asked for 5–10",
+      "10:14 AM B bo 11 min asked for 10–20",
+      "10:25 AM C cy (you) 5 min asked for 5–15",
+    ]
+
+    team.wait_until(16m + 1s)
+    expect rows(tab)[1..3]
+      == ["10:16 AM B bo 14 min asked for 10–20", "Dropped C cy (you) 1 min short asked for 5–15"]
+    expect tab.texts(css("#dropped")) == ["Dropped off: C (cy)."]
+
+    press_at(team, [16, 16, 26])
+    wait(2s)
+    expect rows(tab) == [
+      "10:04 AM A bo Done took 12 min asked for 5–10",
+      "10:16 AM B bo Done took 0 min asked for 10–20",
+      "10:16 AM C cy (you) Done took 10 min asked for 5–15",
+      "10:26 AM 4 min free",
+      "10:30 AM Pinned",
+      "10:30 AM V cy (you) 18 min asked for 10–20",
+      "10:48 AM D bo 12 min asked for 5–15",
+      "11:00 AM Finish",
+    ]
+    expect tab.texts(css(".fit")) == ["5 topics scheduled, 4 min free"]
+    expect tab.count(css("#dropped, .topic[aria-current]")) == 0
+  })
+}
+
+// It's 10:33. B has run over into V's time.
+fn running_late() -> Team {
+  team = five_topics_pressed_at([4, 8])
+  team.wait_until(33m)
+  team
+}
+
+test "the timeline, the dropped list and the printed page show a meeting that's running late"
+    with scenarios, test_tabs {
+  play(() => {
+    team = five_topics_pressed_at([6, 12])
+    team.wait_until(33m)
+    tab = team.open(team.ann)
+    expect tab.texts(css("#dropped")) == ["Dropped off: C (cy, not reached)."]
+    expect tab.texts(css(".block.done, .topic.done h3")) == ["A", "A"]
+    expect tab.texts(css(".topic[aria-current] h3")) == ["B"]
+    for (title, left, width) in [("A", 10, 10), ("B", 20, 35)] {
+      style = tab.attribute(css(".block", text: title), "style") else ""
+      expect style.ends_with("left: {left}%; width: {width}%;")
+    }
+
+    tab.set_printing(true)
+    expect not tab.is_visible("Next")
+    expect rows(tab) == [
+      "10:06 AM A bo Done took 6 min asked for 5–10",
+      "10:12 AM B bo On now, 9 min over 12 min asked for 10–20",
+      "Dropped C cy not reached asked for 5–15",
+      "10:30 AM Pinned",
+      "10:33 AM V cy 3 min late 16 min asked for 10–20",
+      "10:49 AM D bo 11 min asked for 5–15",
+      "11:00 AM Finish",
+    ]
+  })
+}
+
+test "the copied text and the lists of meetings agree with the page" with scenarios, test_tabs {
+  play(() => {
+    team = running_late()
+    tab = team.open(team.cy)
+    for label in ["More", "Copy as text"] { tab.click(label) }
+    expected = """
+      10:04 AM  A (bo), done, took 4 min
+      10:08 AM  B (bo), 14 min, on now, 11 min over
+      10:33 AM  V (cy, pinned), 16 min, 3 min late
+      10:49 AM  D (bo), 11 min
+
+      Dropped off:
+      C (cy, not reached)
+      """
+    expect tab.copied()?.ends_with("Room 2\n\n{expected}\n") == true
+
+    tab.visit("/")
+    expect tab.texts(css(".mine li")) == ["C Not reached", "V 10:33 AM, 16 min, 3 min late"]
+    expect tab.is_visible("4 of 5 topics scheduled")
+    press_at(team, [33])
+    team.wait_until(1h + 1s)
+    tab.visit("/meetings/{team.id}")
+    expect tab.texts(css(".minutes"))
+      == ["took 4 min", "took 25 min", "not reached", "took 27 min", "not reached"]
+    tab.visit("/")
+    expect tab.texts(css("tbody tr")) == ["Review Mar 2, 2027 ann 5 2"]
+  })
+}
+
+fn forecast_for(tab: BrowserTab, title: Str) -> List<Text> {
+  for label in ["Options for {title}", "Edit"] { tab.click(label) }
+  forecast = tab.texts(css("dialog .forecast"))
+  tab.click("Cancel")
+  forecast
+}
+
+test "a forecast goes by the time that's left" with scenarios, test_tabs {
+  set_time_limit(2m)
+  play(() => {
+    team = running_late()
+    (bo, cy) = (team.open(team.bo), team.open(team.cy))
+    expect forecast_for(bo, "B") == ["It has already started, so only its words can change."]
+    expect forecast_for(cy, "C") == ["It wouldn't be reached, unless the chair moves it down."]
+    fill_topic(cy, "E", 12, 12)
+    expect cy.texts(css(".forecast")) == ["It would get 12 min, from 10:48 AM."]
+    team.wait_until(35m + 1s)
+    expect cy.texts(css(".forecast"))
+      == ["It would be 2 min short and drop off, unless the chair makes room."]
   })
 }

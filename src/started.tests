@@ -1,6 +1,7 @@
 import calls { Edit, ExportCall, Seen }
 import tasks
-import server/scenarios
+import test_tabs { css }
+import server/scenarios { wait }
 import ../share/details { Pin, TopicDetails }
 import ./arranging
 import ./main { play }
@@ -170,5 +171,80 @@ test "a topic that's removed as Next is pressed is either gone or started" with 
     expect replies[0].status() == 200 and shown.record.presses.size == 3
     expect shown.topics.any(it => it.id == c) != is_removed
     expect shown.record.has_started(c) != is_removed
+  })
+}
+
+// ## Through the page
+
+test "a started topic's row only offers what's still allowed" with scenarios, test_tabs {
+  play(() => {
+    team = with_b_on()
+    (chair, bo) = (team.open(team.ann), team.open(team.bo))
+    for (title, is_waiting) in [("A", false), ("B", false), ("C", true)] {
+      expect chair.is_visible("Move {title}") == is_waiting
+      expect chair.is_visible("Options for {title}") == is_waiting
+    }
+
+    bo.click("Options for A")
+    expect bo.texts(css("[role=menuitem]")) == ["Edit", "Copy to another meeting"]
+  })
+}
+
+test "each dialog says why it's refused, and keeps what was typed, even as its topic starts"
+    with scenarios, test_tabs {
+  set_time_limit(2m)
+  play(() => {
+    team = with_b_on()
+    chair = team.open(team.ann)
+    for label in ["Options for C", "Pin to a time"] { chair.click(label) }
+    chair.type("Starts at", "10:21")
+    chair.click("Save pin")
+    expect chair.texts(css("dialog .form-error")) == [before_b_ends("“C” pinned")]
+    expect chair.value("Starts at") == "10:21"
+
+    for label in ["Cancel", "Edit meeting"] { chair.click(label) }
+    chair.type("Start", "09:55")
+    chair.click("Save")
+    expect chair.texts(css("dialog .form-error"))
+      == ["This meeting has been started, so its date and start are fixed."]
+    expect chair.value("Start") == "09:55"
+
+    owner = team.open(team.cy)
+    for label in ["Options for C", "Edit"] { owner.click(label) }
+    owner.type("Ideal minutes", "20")
+    press_at(team, [12])
+    wait(2s)
+    owner.click("Save")
+    expect owner.texts(css("dialog .form-error"))
+      == ["“C” has already started, so only its words can change."]
+    expect owner.value("Ideal minutes") == "20"
+  })
+}
+
+test "a drag is previewed with the time that's left, unless it would be refused"
+    with scenarios, test_tabs {
+  set_time_limit(2m)
+  play(() => {
+    team = five_topics_pressed_at([4, 8, 33])
+    team.wait_until(35m)
+    chair = team.open(team.ann)
+    chair.set_network(:late_request(5s))
+    chair.press_in("Move D", "space")
+    for key in ["up", "space"] { chair.press(key) }
+    expect chair.texts(css(".topic h3")) == ["A", "B", "C", "V", "D"]
+    wait(10s)
+    expect chair.has_text(
+      css("#notices"),
+      "“V” has already started, so nothing can move ahead of it.",
+    )
+
+    chair.set_network(:late_request(5s))
+    chair.press_in("Move C", "space")
+    for key in ["down", "down", "space"] { chair.press(key) }
+    expect chair.texts(css(".topic :is(.when, h3, .minutes)"))[9..]
+      == ["10:49 AM", "D", "6 min", "10:55 AM", "C", "5 min"]
+    expect team.times()[2] == "C isn't reached"
+    wait(10s)
+    expect team.times()[3..] == ["10:49 D 6", "10:55 C 5"]
   })
 }

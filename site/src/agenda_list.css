@@ -6,6 +6,7 @@
 /* A row's handle is in the gutter of its topic, below any free time and pin. */
 .agenda :global(.sortable-row) { display: grid; grid-template: "free" "pin" "topic" / minmax(0, 1fr); gap: 0; padding: 0; border: 0; border-radius: 0 }
 .agenda :global(.sortable-handle) { grid-area: topic; place-self: start; z-index: 1; margin: 0.55rem 0.2rem; outline-offset: -3px }
+.agenda :global(.sortable-row:has([data-started]) .sortable-handle) { visibility: hidden }
 .entry { display: contents }
 .entry > .free { grid-area: free }
 .entry > .pin { grid-area: pin }

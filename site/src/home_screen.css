@@ -13,4 +13,4 @@ h2 > a::after { content: ""; position: absolute; inset: 0 }
 
 .mine { display: grid; gap: 0.3rem; margin: 0; padding: 0.7rem 0 0; border-top: 1px solid var(--border); list-style: none }
 .mine > li { display: flex; justify-content: space-between; gap: 1rem; margin: 0 }
-.outcome { white-space: nowrap }
+.outcome { flex: none; max-width: 60%; text-align: end; text-wrap: balance }

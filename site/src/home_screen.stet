@@ -7,6 +7,7 @@ import ./layout { Shell }
 import ./overview { fit_text }
 import ./pager { Pager }
 import ./past_meetings { PastMeetings }
+import ./plain_text { share_text }
 import ./timeline { Timeline }
 import ./times { clock_text, span_text }
 
@@ -77,19 +78,21 @@ view MeetingCard(agenda: Agenda) {
     <p class="muted">{fit_text(agenda, times.now)}</p>
     if not @mine.is_empty() {
       <ul class="mine" aria-label="Your topics">
-        for line in @mine key line.topic.id { <OwnTopic line={line}/> }
+        for line in @mine key line.topic.id {
+          <OwnTopic line={line} minute={agenda.minute_at(times.now)}/>
+        }
       </ul>
     }
   </article>
 }
 
-view OwnTopic(line: Line) {
+view OwnTopic(line: Line, minute: Int) {
   <li>
     <span>{line.topic.details.title}</span>
     if line.slot() is some(slot) {
-      <span class="outcome muted">"{clock_text(slot.start)}, {slot.minutes} min"</span>
+      <span class="outcome muted">"{clock_text(slot.start)}, {share_text(line, minute)}"</span>
     } else {
-      <span class="outcome danger">"Dropped off"</span>
+      <span class="outcome danger">{share_text(line, minute)}</span>
     }
   </li>
 }

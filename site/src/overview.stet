@@ -7,7 +7,7 @@ import ./timeline { Timeline }
 import ./times { clock_text }
 
 pub view Overview(agenda: Agenda) {
-  live dropped = agenda.dropped(times.now).map(line => topic_text(line.topic))
+  live dropped = agenda.dropped(times.now).map(topic_text)
 
   <div class="stack">
     <div>

@@ -14,6 +14,7 @@
   box-shadow: inset -2px 0 var(--card), inset 0 -4px oklch(0.66 0.13 var(--hue));
 }
 .compact .block { background: oklch(0.66 0.13 var(--hue)) }
+.block.done { color: var(--muted-foreground); background: color-mix(in oklab, oklch(0.66 0.15 var(--hue)) 20%, var(--muted)) }
 .block > span { padding-inline: 0.5rem; overflow: hidden; font-size: 0.8125rem; font-weight: 600; text-overflow: ellipsis; white-space: nowrap }
 
 @container (max-width: 3.25rem) { .block > span { display: none } }

@@ -6,6 +6,7 @@ import ./topic_row { hue_of }
 
 pub view Timeline(agenda: Agenda, is_compact: Bool = false) {
   live start = agenda.details.start_minute()
+  live minute = agenda.minute_at(times.now)
   live lines = agenda.lines(times.now)
 
   fn percent(minutes: Int) -> F64 { 100.0 * F64(minutes) / F64(agenda.details.minutes()) }
@@ -15,12 +16,16 @@ pub view Timeline(agenda: Agenda, is_compact: Bool = false) {
     <div class="track">
       for line in @lines key line.topic.id {
         slot = line.slot() else continue
+
+        // A topic that runs over grows with the clock.
+        end = if line.outcome is :on(_) { max(slot.end(), @minute) } else { slot.end() }
         <div
           class="block"
+          class.done={line.outcome is :done(_)}
           style.--hue={hue_of(agenda, line.topic.id)}
           style.left="{percent(slot.start - @start)}%"
-          style.width="{percent(slot.minutes)}%"
-          data-tip="{line.topic.details.title}, {span_text(slot.start, slot.end())}"
+          style.width="{percent(end - slot.start)}%"
+          data-tip="{line.topic.details.title}, {span_text(slot.start, end)}"
         >
           if not is_compact { <span>{line.topic.details.title}</span> }
         </div>
@@ -28,14 +33,14 @@ pub view Timeline(agenda: Agenda, is_compact: Bool = false) {
     </div>
     if not is_compact {
       for topic in agenda.topics {
-        minute = topic.pin?.minute() else continue
-        <div class="tack" style.left="{percent(minute - @start)}%">
-          <span data-tip="Pinned at {clock_text(minute)}"><Icon name={icons.pin}/></span>
+        pin = topic.pin?.minute() else continue
+        <div class="tack" style.left="{percent(pin - @start)}%">
+          <span data-tip="Pinned at {clock_text(pin)}"><Icon name={icons.pin}/></span>
         </div>
       }
     }
     if agenda.stage(times.now) is :under_way {
-      <div class="needle" style.left="{percent(agenda.minute_at(times.now) - @start)}%"></div>
+      <div class="needle" style.left="{percent(@minute - @start)}%"></div>
     }
   </div>
 }

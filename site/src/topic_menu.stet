@@ -16,6 +16,7 @@ type Showing = no_dialog | editor | pin_dialog | carry_over_dialog
 
 pub view TopicMenu(agenda: Agenda, topic: AgendaTopic) {
   live is_open = agenda.stage(times.now) is not :over
+  live can_arrange = @is_open and not agenda.record.has_started(topic.id)
   live decision = calls.deciding_on(topic.stake())
   var showing = Showing.no_dialog
 
@@ -35,7 +36,7 @@ pub view TopicMenu(agenda: Agenda, topic: AgendaTopic) {
 
   fn close() { @showing = :no_dialog }
 
-  if topic.is_mine or (@is_open and agenda.is_chair) {
+  if topic.is_mine or (@can_arrange and agenda.is_chair) {
     <Menu
       class="ghost icon small screen-only"
       aria-label="Options for {topic.details.title}"
@@ -45,7 +46,7 @@ pub view TopicMenu(agenda: Agenda, topic: AgendaTopic) {
       if @is_open and topic.is_mine {
         <MenuItem on.click={@showing = :editor}><Icon name={icons.pencil}/>"Edit"</MenuItem>
       }
-      if @is_open and agenda.is_chair {
+      if @can_arrange and agenda.is_chair {
         <PinItems id={agenda.id} topic={topic} on.pin={@showing = :pin_dialog}/>
       }
       if topic.is_mine {
@@ -53,7 +54,7 @@ pub view TopicMenu(agenda: Agenda, topic: AgendaTopic) {
           <Icon name={icons.calendar_plus}/>"Copy to another meeting"
         </MenuItem>
       }
-      if @is_open and topic.may_remove {
+      if @can_arrange and topic.may_remove {
         <MenuItem on.click={remove()}><Icon name={icons.trash}/>"Remove"</MenuItem>
       }
     </Menu>

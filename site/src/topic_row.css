@@ -21,6 +21,10 @@ h3 { font: 600 1rem / 1.5 var(--font-sans) }
 .gauge > div { position: absolute; inset-block: 0; background: var(--color) }
 .granted { opacity: 0.5 }
 
+.what > .badge { margin-top: 0.25rem }
+.done { color: var(--muted-foreground); background: color-mix(in oklab, var(--muted) 50%, var(--card)) }
+.done .what { border-color: color-mix(in oklab, var(--color) 35%, var(--card)) }
+
 .dropped .what { border-inline-start: 4px dotted var(--border); color: var(--muted-foreground) }
 .dropped h3 { text-decoration: line-through; text-decoration-thickness: 1px }
 .dropped :is(.when, .minutes) { color: var(--destructive); font-size: 0.875rem; line-height: 1.7 }

@@ -1,7 +1,8 @@
 // One topic: when it starts, whose it is, and how its minutes compare with what was asked for.
+import icons { Icon }
 import ../../share/agenda { Agenda, Line }
 import ../../share/sharing { Need }
-import ./times { clock_text }
+import ./times { clock_text, left_text }
 import ./topic_menu { TopicMenu }
 
 // A topic's color goes by when it was added, so that moving it doesn't change that.
@@ -16,6 +17,8 @@ pub view TopicRow(agenda: Agenda, line: Line) {
     class="topic"
     aria-current={if agenda.is_on(line, times.now) { "time" }}
     class.dropped={line.slot() is none}
+    class.done={line.outcome is :done(_)}
+    data-started={if line.outcome is :on(_) | :done(_) { "" }}
     style.--hue={hue_of(agenda, @topic.id)}
   >
     <p class="when">
@@ -26,6 +29,7 @@ pub view TopicRow(agenda: Agenda, line: Line) {
       <p class="owner">
         {@topic.owner} if @topic.is_mine { " (you)" }
       </p>
+      <Status line={line} minute={agenda.minute_at(times.now)}/>
       if not @topic.details.note.is_blank() { <p class="note">{@topic.details.note}</p> }
     </div>
     <div class="share">
@@ -42,6 +46,17 @@ pub view TopicRow(agenda: Agenda, line: Line) {
     </div>
     <div class="options"><TopicMenu agenda={agenda} topic={@topic}/></div>
   </div>
+}
+
+// The banner isn't printed, so a row says this too.
+view Status(line: Line, minute: Int) {
+  match line.outcome {
+    :done(_) => <p class="badge"><Icon name={icons.check}/>"Done"</p>
+    :on(slot) => <p class="badge primary">"On now, {left_text(slot.end() - minute)}"</p>
+    else => if line.minutes_late() > 0 {
+      <p class="badge warning">"{line.minutes_late()} min late"</p>
+    }
+  }
 }
 
 fn asked_text(need: Need) -> Text {
