@@ -319,7 +319,7 @@ test "a move that would skip a topic isn't shown, even while the server's answer
 
 fn draw_minutes(from: Int, through: Int) -> Int { from + 5 * Sim.below((through - from) / 5 + 1) }
 
-fn draw_topic(title: Str) -> TopicDetails {
+pub fn draw_topic(title: Str) -> TopicDetails {
   minimum = draw_minutes(5, 20)
   topic(title, minimum, minimum + draw_minutes(0, 20))
 }

@@ -1,0 +1,192 @@
+// Runs generated meetings on the server and on a plain model, which is written from the ticket's
+// words and keeps each topic's times on the topic itself.
+import sim
+import server/scenarios { wait }
+import ../share/sharing { Need }
+import ../share/timetable { Outcome, Slot, model_stretch }
+import ./arranging
+import ./main { play }
+import ./presses { five_topics, pressing_next, pressing_undo }
+import ./scenes { Team, time_text }
+import ./skipping { draw_topic, refusal_of, removal, resizing, titled }
+import ./started { finishing, repinning }
+import ./topics
+
+data Item { title: Text, need: Need, pin: Int? = none, given: Slot? = none, ended: Int? = none }
+
+data Model {
+  items: List<Item>,
+  now: Int = 600,
+  finish: Int = 660,
+  history: List<(Text?, Text?)> = [],  // What each press ended, and what it started.
+}
+
+fn Model.on(self) -> Int? {
+  @items.find_where(it => it.given is not none and it.ended is none)
+}
+
+fn Model.planned_end(self) -> Int? { @items[try @on()].given?.end() }
+
+fn Model.is_waiting(self, at: Int) -> Bool { @items[at..].all(it => it.given is none) }
+
+fn Model.outcomes(self) -> List<Outcome> {
+  var outcomes = List<Outcome>(), stretch = List<Need>(), opens = max(@now, @planned_end() else 0)
+  for at, item in @items {
+    is_passed = @items[at + 1..].any(it => it.pin is some(pin) and pin <= @now)
+    if item.given is some(given) {
+      end = if @now >= @finish { some(item.ended else @finish) } else { item.ended }
+      outcomes.push(
+        if end is some(it) {
+          :done(Slot { ..given, minutes: it - given.start })
+        } else {
+          :on(given)
+        }
+      )
+    } else if @now >= @finish or not @is_waiting(at) or is_passed {
+      outcomes.push(:not_reached)
+    } else {
+      if item.pin is some(pin) and pin > @now {
+        outcomes.append(stretch_outcomes(stretch, opens, pin))
+        stretch.clear()
+        opens = pin
+      }
+
+      stretch.push(item.need)
+    }
+  }
+
+  if stretch.is_empty() { outcomes } else { outcomes + stretch_outcomes(stretch, opens, @finish) }
+}
+
+fn stretch_outcomes(needs: [Need], opens: Int, closes: Int) -> List<Outcome> {
+  slots = model_stretch(needs, opens, closes)
+  List.filled_by(needs.size, i => match slots[i] {
+    some(slot) => Outcome.timed(slot)
+    none => :dropped(opens + needs[..i + 1].sum(it => it.minimum) - closes)
+  })
+}
+
+// These two return false if there's nothing for the press to do.
+fn Model.next(edit self) -> Bool {
+  var ended: Text? = none, started: Text? = none
+  if @on() is some(at) {
+    @items[at].ended = @now
+    ended = @items[at].title
+  }
+
+  outcomes = @outcomes()
+  if outcomes.find_where(it => it is :timed(_)) is some(at)
+      and outcomes[at] is :timed(slot)
+      and (@items[at].pin else 0) <= @now {
+    @items[at].given = slot
+    started = @items[at].title
+  }
+
+  @history.push((ended, started))
+  ended is not none or started is not none
+}
+
+fn Model.undo(edit self) -> Bool {
+  (ended, started) = @history.pop() else return false
+  for edit item in @items {
+    if item.title == ended { item.ended = none }
+    if item.title == started { item.given = none }
+  }
+
+  true
+}
+
+fn Model.holds_together(self) -> Bool {
+  bounds = [599] + @items.filter_map(it => it.pin) + [@finish]
+  are_in_order = every i in 1..bounds.size { bounds[i - 1] < bounds[i] }
+  end = @planned_end() else 0
+  has_room = every at in 0..@items.size { not @is_waiting(at) or (@items[at].pin else end) >= end }
+  @now < @finish and are_in_order and has_room and @finish >= end
+}
+
+type Step = next | undo | add | resize | remove | move | pin | unpin | finish
+
+// Draws a step of this kind, takes it in the model, and sends it. Returns whether the model lets
+// that step be taken at all, and any refusal.
+fn take_step(team: Team, step: Step, edit model: Model, new_title: Str) -> (Bool, Text?) {
+  at = Sim.below(model.items.size)
+  item = copy model.items[at]
+  (title, is_unstarted) = (copy item.title, item.given is none)
+  match step {
+    :next => (model.next(), refusal_of(team.ann, pressing_next(team)))
+    :undo => (model.undo(), refusal_of(team.ann, pressing_undo(team)))
+    :add => {
+      details = draw_topic(new_title)
+      model.items.push(Item { title: new_title, need: details.need })
+      (true, refusal_of(team.bo, Server.topics.add(team.id, details)))
+    }
+    :resize => {
+      need = draw_topic(title).need
+      model.items[at].need = need
+      owner = if title == "C" or title == "V" { copy team.cy } else { copy team.bo }
+      answer = refusal_of(owner, resizing(team, title, need.minimum, need.ideal))
+      (is_unstarted or need == item.need, answer)
+    }
+    :remove => {
+      model.items.remove(at)
+      (is_unstarted, refusal_of(team.ann, removal(team, title)))
+    }
+    :move => {
+      to = Sim.below(model.items.size)
+      model.items.remove(at)
+      model.items.insert(to, item)
+      before = model.items.get(to + 1).map(it => titled(team, it.title).id)
+      call = Server.arranging.move(team.id, titled(team, title).id, before)
+      (model.is_waiting(to), refusal_of(team.ann, call))
+    }
+    :pin | :unpin => {
+      pin = if step is :pin { some(max(600, model.now - 10 + Sim.below(40))) } else { none }
+      model.items[at].pin = pin
+      (is_unstarted, refusal_of(team.ann, repinning(team, title, pin.map(time_text))))
+    }
+    :finish => {
+      model.finish = max(601, model.now - 2 + Sim.below(50))
+      (true, refusal_of(team.ann, finishing(team, time_text(model.finish))))
+    }
+  }
+}
+
+type Steps = List<Step> where it.size == 40
+
+test "a started meeting accepts the same steps as a plain model, and gives the same times" (
+  steps: Steps,
+) with scenarios {
+  set_time_limit(5m)
+  play(() => {
+    team = five_topics()
+    team.wait_until(0s)
+    shown = team.agenda()
+    var model = Model {
+      items: shown.topics.map(it => {
+        Item { title: it.details.title, need: it.details.need, pin: it.pin?.minute() }
+      }),
+    }
+
+    for number, drawn in steps {
+      // Changes to an unstarted meeting have their own model, in skipping.tests.
+      is_started = not model.history.is_empty()
+      step = if is_started and Sim.below(4) > 0 { drawn } else { Step.next }
+      var wanted = copy model
+      (may_try, answer) = take_step(team, step, edit wanted, "Item {number}")
+      is_open = model.now < model.finish or step is :finish
+      expect (answer is none) == (may_try and is_open and wanted.holds_together())
+      if answer is none { model = wanted }
+
+      for minutes in [0, sim.one_of([0, 0, 1, 2, 6])] {
+        model.now += minutes
+        if minutes > 0 { wait(shown.starts_at + 1m * (model.now - 600) - Clock.now()) }
+        agenda = team.agenda()
+        expect agenda.record.is_started() == not model.history.is_empty()
+        expect agenda.topics.map(it => it.details.title) == model.items.map(it => it.title)
+        if agenda.record.is_started() {
+          expect agenda.lines(Clock.now()).map(line => line.outcome) == model.outcomes()
+        }
+      }
+    }
+  })
+}
