@@ -32,6 +32,11 @@ pub fn Record.undone(self) -> Record? {
   Record { presses: @presses[..@presses.size - 1], version: @version + 1 }
 }
 
+// Whether this has all of the other's presses, and then one more.
+pub fn Record.is_one_ahead_of(self, other: Record) -> Bool {
+  @presses.size == other.presses.size + 1 and @presses[..other.presses.size] == other.presses
+}
+
 pub fn Record.is_started(self) -> Bool { not @presses.is_empty() }
 
 pub fn Record.has_started(self, topic_id: Str) -> Bool {

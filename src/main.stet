@@ -12,11 +12,13 @@ import server/earlier_pages
 import server/http
 import server/private_rows
 import server/saved_state
+import ../share/record
 import ./access
 import ./attendees
 import ./invitations
 import ./meetings
 import ./people
+import ./presses
 import ./routes
 import ./state { database }
 
@@ -30,6 +32,11 @@ claim never uses private_rows.read_as except [
 
 // Only these can seat someone, even for a moment. Each has a claim about whom it seats.
 claim never uses state.State.add_seat except [meetings.create, attendees.add, invitations.accept]
+
+// Only the presses record a time or take one back. `State.rules` lets a record change in no other
+// way.
+claim never uses record.Record.after except [presses.next]
+claim never uses record.Record.undone except [presses.undo]
 
 fn main() {
   system.private_file_modes()  // so that this machine's other users can't read what it saves

@@ -1,8 +1,9 @@
 // The questions that `State.rules` asks about a change. They can look inside anyone's rows, so the
 // claim in main.stet keeps queries and mutations from calling them.
 import server/private_rows { Private }
+import ../share/record { Record }
 import ./skipping
-import ./state { Meeting, Seat, State, Topic }
+import ./state { Meeting, Place, Seat, State, Topic }
 
 pub fn is_owner(topic: Private<Topic>?, user_id: Str) -> Bool { opened(topic)?.owner_id == user_id }
 
@@ -43,6 +44,54 @@ pub fn has_same_plan(was: Private<Meeting>?, saved: Private<Meeting>?) -> Bool {
 
 pub fn skips_nothing(before: State, after: State, meeting_id: Str, now: Moment) -> Bool {
   skipping.skipped_topic(before, after, private_rows.read_as(meeting_id), now) is none
+}
+
+// A record starts empty. A change leaves it alone, or adds or takes back one press, and counts
+// that.
+pub fn is_pressed_once(was: Private<Meeting>?, saved: Private<Meeting>?, now: Moment) -> Bool {
+  later = opened(saved)?.record else return true
+  meeting = opened(was) else return later == Record()
+  earlier = meeting.record
+  later == earlier
+    or (meeting.starts_at <= now
+      and not meeting.is_over(now)
+      and later.version - 1 == earlier.version
+      and (later.is_one_ahead_of(earlier) or earlier.is_one_ahead_of(later)))
+}
+
+pub fn leaves_room(saved: Private<Meeting>?) -> Bool { opened(saved)?.clash() is none }
+
+pub fn has_started(db: State, meeting_id: Str, topic_id: Str) -> Bool {
+  opened(db.meetings.get(meeting_id)) is some(meeting) and meeting.record.has_started(topic_id)
+}
+
+pub fn has_same_need(was: Private<Topic>?, saved: Private<Topic>?) -> Bool {
+  earlier = opened(was) else return true
+  opened(saved)?.details.need == earlier.details.need
+}
+
+pub fn keeps_start(was: Private<Meeting>?, saved: Private<Meeting>?) -> Bool {
+  (some(earlier), some(later)) = (opened(was), opened(saved)) else return true
+  not earlier.record.is_started()
+    or (later.details.date == earlier.details.date and later.details.start == earlier.details.start)
+}
+
+// The started topics keep their pins. Up to the last of them, a topic may only leave the order.
+pub fn keeps_started_places(was: Private<Meeting>?, saved: Private<Meeting>?) -> Bool {
+  (some(earlier), some(later)) = (opened(was), opened(saved)) else return true
+  record = earlier.record
+  (had, has) = (ids_not_waiting(earlier.order, record), ids_not_waiting(later.order, record))
+  has == had.filter(id => has.has(id))
+    and started_places(later.order, record) == started_places(earlier.order, record)
+}
+
+fn ids_not_waiting(order: [Place], record: Record) -> List<Text> {
+  ids = order.map(place => place.topic_id)
+  ids[..record.first_waiting(ids)]
+}
+
+fn started_places(order: [Place], record: Record) -> List<Place> {
+  order.filter(place => record.has_started(place.topic_id))
 }
 
 pub fn is_chair_seated(db: State, meeting_id: Str) -> Bool {

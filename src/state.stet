@@ -319,6 +319,40 @@ pub State is saved_state.Stored {
     kept_past = tx.keeps_rule("the agenda of a meeting that's over stays as it was", past_is_fixed)
     proved require kept_past
 
+    single_presses = meetings.all_changes(
+      before.meetings,
+      (_, was, saved) => rules.is_pressed_once(was, saved, tx.now),
+    )
+    kept_record =
+      tx.keeps_rule("a record changes by one press, while its meeting is on", single_presses)
+    proved require kept_record
+
+    fixed_starts =
+      meetings.all_changes(before.meetings, (_, was, saved) => rules.keeps_start(was, saved))
+    kept_starts = tx.keeps_rule("a started meeting keeps its date and start", fixed_starts)
+    proved require kept_starts
+
+    fixed_minutes = topics.all_changes(before.topics, (key, was, saved) => {
+      not rules.has_started(after, key.0, key.1) or rules.has_same_need(was, saved)
+    })
+
+    kept_minutes =
+      tx.keeps_rule("a started topic isn't removed or given other minutes", fixed_minutes)
+    proved require kept_minutes
+
+    fixed_places = meetings.all_changes(
+      before.meetings,
+      (_, was, saved) => rules.keeps_started_places(was, saved),
+    )
+    tx.guard_rule("a started topic keeps its place and its pin", fixed_places)
+
+    has_room = meetings.all_changes(before.meetings, (_, was, saved) => {
+      rules.has_same_plan(was, saved) or rules.leaves_room(saved)
+    })
+
+    kept_room = tx.keeps_rule("no pin or finish cuts into the topic that's on", has_room)
+    proved require kept_room
+
     // A misfiled row has been refused above, and the times can't be worked out with one.
     if not well_filed { return }
     topics_skip_nothing = topics.all_changes(before.topics, (key, _, _) => {

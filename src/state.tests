@@ -1,7 +1,8 @@
 // These tests break each rule in `State.rules` on purpose. The mutations never do, so nothing else
 // would notice if a rule were weakened or removed.
+import ../share/record { Press, Turn }
 import ../share/sharing { need }
-import ./meetings { clock, tomorrow }
+import ./meetings { clock, on_day, tomorrow }
 
 // Ann chairs meeting "m", which lasts the first hour of 1970. Bo and Cy are in it, and Bo has a
 // topic.
@@ -223,6 +224,94 @@ test "a deleted meeting leaves neither topics nor seats behind" {
   })
 
   expect is_saved == (drops_topics and drops_seats)
+}
+
+// ## Once a meeting has been started
+
+fn press(topic_id: Str) -> Press { Press { minute: 600, turn: Turn { topic_id, minutes: 10 } } }
+
+fn place(topic_id: Str, at: Str? = none) -> Place {
+  Place { topic_id, pin: at.map(time => Pin { at: clock(time), visitor: "" }) }
+}
+
+// Apologies wasn't reached, Budget is on from 10:00 until 10:10, and Hiring is waiting.
+fn running() -> Meeting {
+  order = [place("apologies"), place("budget", "10:00"), place("hiring")]
+  Meeting { ..chaired_by("ann"), order, record: Record().after(press("budget")) }
+}
+
+fn started_sample() -> State {
+  var db = sample()
+  for id in ["apologies", "hiring"] { put_topic(edit db, id, "bo") }
+  put_meeting(edit db, "m", running())
+  db
+}
+
+fn may_save(changed: Meeting, user_id: Str = "ann", elapsed: Duration = 0s) -> Bool {
+  is_allowed(
+    user_id,
+    elapsed: elapsed,
+    before: started_sample(),
+    db => put_meeting(edit db, "m", changed),
+  )
+}
+
+test "only the chair presses, and only while the meeting is on" {
+  was = running().record
+  for record in [was.after(press("hiring")), was.undone() else panic("it has a press")] {
+    pressed = Meeting { ..running(), record }
+    expect not may_save(pressed, user_id: "bo")
+    for (elapsed, is_on) in [(-1ms, false), (0s, true), (1h - 1ms, true), (1h, false)] {
+      expect may_save(pressed, elapsed: elapsed) == is_on
+    }
+  }
+}
+
+test "a record isn't pressed twice at once, rewritten, wiped or given to a new meeting" {
+  was = running().record
+  ending = Press { minute: 600, turn: none }
+  for record in [was.after(ending).after(ending), Record().after(ending).after(ending), Record()] {
+    expect not may_save(Meeting { ..running(), record })
+  }
+
+  expect not is_allowed("di", db => {
+    put_meeting(edit db, "new", Meeting { ..chaired_by("di"), record: was })
+    seat(edit db, "new", "di")
+  })
+}
+
+test "a started meeting keeps its date and start, and room for the topic that's on" {
+  for (details, is_fair) in [
+    (tomorrow("Renamed", finish: "10:10"), true),
+    (tomorrow("Review", finish: "10:09"), false),
+    (tomorrow("Review", start: "09:55"), false),
+    (on_day("2027-03-09", "Review"), false),
+  ] {
+    expect may_save(Meeting { ..running(), details }) == is_fair
+  }
+}
+
+test "a started topic keeps its place and its pin, and no pin behind it cuts into its minutes" {
+  [apologies, budget, hiring] = running().order else never
+  orders: List<(List<Place>, Bool)> = [
+    ([budget, hiring, apologies], true),
+    ([apologies, budget, place("hiring", "10:10")], true),
+    ([apologies, budget, place("hiring", "10:09")], false),
+    ([apologies, hiring, budget], false),
+    ([apologies, place("budget"), hiring], false),
+    ([apologies, hiring], false),
+  ]
+
+  for (order, is_fair) in orders { expect may_save(Meeting { ..running(), order }) == is_fair }
+}
+
+test "a started topic isn't removed or given other minutes" {
+  before = started_sample()
+  for (id, is_fair) in [("apologies", true), ("budget", false), ("hiring", true)] {
+    expect is_allowed("bo", before: before, db => put_topic(edit db, id, "bo", ideal: 20))
+      == is_fair
+    expect is_allowed("bo", before: before, db => db.topics.remove(("m", id))) == is_fair
+  }
 }
 
 // ## The running order
