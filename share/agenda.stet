@@ -124,6 +124,18 @@ pub fn Agenda.is_on(self, line: Line, now: Moment) -> Bool {
 data Remainder { from: Int, opens: Int }
 
 fn Agenda.remainder(self, now: Moment) -> Remainder {
+  spec minute_now = @minute_at(now)
+  spec last = @details.finish_minute()
+  claim 0 <= result.from <= @topics.size
+  claim if not @record.is_started() {
+    result == Remainder { from: 0, opens: @details.start_minute() }
+  } else if minute_now >= last {
+    result == Remainder { from: @topics.size, opens: last }
+  } else {
+    result.opens == max(minute_now, @record.planned_end() else minute_now)
+      and every at in 0..@topics.size { (at >= result.from) == @is_in_reach(at, minute_now) }
+  }
+
   if not @record.is_started() { return Remainder { from: 0, opens: @details.start_minute() } }
   (minute, finish) = (@minute_at(now), @details.finish_minute())
   if minute >= finish { return Remainder { from: @topics.size, opens: finish } }
@@ -133,20 +145,38 @@ fn Agenda.remainder(self, now: Moment) -> Remainder {
 
 // The position of the first waiting topic that isn't ahead of a pin which has come.
 fn Agenda.first_in_reach(self, minute: Int) -> Int {
+  claim 0 <= result <= @topics.size
+  claim every at in 0..@topics.size { (at >= result) == @is_in_reach(at, minute) }
+
   due = @topics.find_last_where(topic => topic.pin is some(pin) and pin.minute() <= minute) else 0
   max(due, @record.first_waiting(@topics.map(topic => topic.id)))
+}
+
+spec fn Agenda.is_in_reach(self, at: Int, minute: Int) -> Bool {
+  @record.is_waiting(@topics.map(topic => topic.id), at) and every later in at + 1..@topics.size {
+    if @topics[later].pin is some(pin) { minute < pin.minute() }
+  }
 }
 
 pub fn Agenda.lines(self, now: Moment) -> List<Line> {
   spec rest = @remainder(now)
   claim result.map(line => line.topic) == @topics
   claim are_shared_out(result[rest.from..], rest.opens, @details.finish_minute())
+  claim every i in 0..rest.from {
+    result[i].free_before == 0
+      and @record.bears_out(
+        result[i].outcome,
+        @topics[i].id,
+        @minute_at(now),
+        @details.finish_minute(),
+      )
+  }
+
   claim rest.opens + result.sum(span_of) <= @details.finish_minute()
 
   // Until Start, they're the times that a change in mid-meeting is judged by.
-  claim if not @record.is_started() {
-    rest == Remainder { from: 0, opens: @details.start_minute() }
-      and result.map(line => line.outcome) == @schedule().outcomes()
+  claim if not @record.is_started() and @schedule().outcomes() returns outcomes {
+    result.map(line => line.outcome) == outcomes
   }
 
   (minute, finish) = (@minute_at(now), @details.finish_minute())
@@ -155,19 +185,28 @@ pub fn Agenda.lines(self, now: Moment) -> List<Line> {
     Line { topic, outcome: @record.outcome_of(topic.id, minute, finish), free_before: 0 }
   })
 
+  prove if not @record.is_started() and @schedule().outcomes() returns _ {
+    identical(requests_of(@topics[from..], opens), @schedule().requests())
+  }
+
   settled + shared_lines(@topics[from..], opens, finish)
 }
 
 // A topic whose pin has passed is due as soon as the time opens.
-fn request_of(topic: AgendaTopic, opens: Int) -> Request {
-  Request { need: topic.details.need, pin: topic.pin.map(pin => max(pin.minute(), opens)) }
+fn requests_of(topics: [AgendaTopic], opens: Int) -> List<Request> {
+  topics.map(topic => Request {
+    need: topic.details.need,
+    pin: topic.pin.map(pin => max(pin.minute(), opens)),
+  })
 }
 
 fn shared_lines(topics: [AgendaTopic], opens: Int, finish: Int) -> List<Line> {
   claim result.map(line => line.topic) == topics
+  claim result.map(line => line.outcome)
+    == timetable.plan(requests_of(topics, opens), opens, finish)
   claim are_shared_out(result, opens, finish) and opens + result.sum(span_of) <= finish
 
-  requests = topics.map(topic => request_of(topic, opens))
+  requests = requests_of(topics, opens)
   outcomes = timetable.plan(requests, opens, finish)
   var lines = List<Line>(), clock = opens
   for i, topic in topics {
@@ -261,7 +300,11 @@ pub proof fn is_free_just_if_nothing_is_on(agenda: Agenda, now: Moment, minute: 
   }
 
   if agenda.lines(now) returns lines {
-    covers_each_minute_once(lines, agenda.remainder(now).opens, minute)
+    rest = agenda.remainder(now)
+    covers_each_minute_once(lines[rest.from..], rest.opens, minute)
+    prove lines[..rest.from].sum(span_of) == 0
+    prove is_taken(lines, minute) == is_taken(lines[rest.from..], minute)
+    prove is_free_before_a_pin(lines, minute) == is_free_before_a_pin(lines[rest.from..], minute)
   }
 }
 
@@ -288,16 +331,68 @@ proof fn covers_each_minute_once(lines: [Line], start: Int, minute: Int) {
   }
 }
 
+// In a started meeting, no topic is given a minute that has gone, or one of the topic that's on.
+pub proof fn gives_only_minutes_to_come(agenda: Agenda, now: Moment) {
+  require agenda.record.is_started()
+  claim if agenda.lines(now) returns lines {
+    every line in lines {
+      if line.outcome is :timed(slot) {
+        minutes_in = slot.start - agenda.details.start_minute()
+        now.micros() < agenda.starts_at.micros() + (minutes_in + 1) * 60_000_000
+          and every other in lines {
+            if other.outcome is :on(held) { held.start + held.minutes <= slot.start }
+          }
+      }
+    }
+  }
+}
+
+// Started or not, the minutes that a topic is still to get keep to its own limits and to the pins.
+pub proof fn gives_only_fair_slots(agenda: Agenda, now: Moment, at: Int) {
+  require 0 <= at < agenda.topics.size
+  claim if agenda.lines(now) returns lines and lines[at].outcome is :timed(slot) {
+    agenda.is_fair(at, slot.start, slot.minutes)
+  }
+}
+
+spec fn Agenda.is_fair(self, at: Int, start: Int, minutes: Int) -> Bool {
+  topic = @topics[at]
+  is_early = topic.pin is some(pin) and start < pin.minute()
+  yields_to_pins = every later in at + 1..@topics.size {
+    if @topics[later].pin is some(pin) { start + minutes <= pin.minute() }
+  }
+
+  topic.details.need.minimum <= minutes <= topic.details.need.ideal
+    and not is_early
+    and yields_to_pins
+    and start + minutes <= @details.finish_minute()
+}
+
 // ## Presses
 
 // What Start or Next would record now.
 pub fn Agenda.next_press(self, now: Moment) -> Press {
+  claim @is_fair_press(result, now)
+
   minute = @minute_at(now)
   if @first_to_fit(now) is some(line) and line.outcome is :timed(slot) and slot.start == minute {
     return Press { minute, turn: Turn { topic_id: line.topic.id, minutes: slot.minutes } }
   }
 
   Press { minute, turn: none }
+}
+
+// It has the present minute. It only starts the first topic that's in reach, with a fair slot.
+pub spec fn Agenda.is_fair_press(self, press: Press, now: Moment) -> Bool {
+  press.minute == @minute_at(now)
+    and if press.turn is some(turn) {
+      any at in 0..@topics.size {
+        @topics[at].id == turn.topic_id
+          and @is_fair(at, press.minute, turn.minutes)
+          and @is_in_reach(at, press.minute)
+          and every ahead in 0..at { not @is_in_reach(ahead, press.minute) }
+      }
+    }
 }
 
 // The first waiting topic that gets any time, if that's shared out from now.

@@ -48,8 +48,15 @@ pub fn Record.current(self) -> Turn? { @presses.last()?.turn }
 
 // The position of the first topic that's behind all the started ones.
 pub fn Record.first_waiting(self, topic_ids: [Text]) -> Int {
+  claim 0 <= result <= topic_ids.size
+  claim every at in 0..topic_ids.size { (at >= result) == @is_waiting(topic_ids, at) }
+
   last = topic_ids.find_last_where(id => @has_started(id)) else return 0
   last + 1
+}
+
+pub spec fn Record.is_waiting(self, topic_ids: [Text], at: Int) -> Bool {
+  every later in at..topic_ids.size { not @has_started(topic_ids[later]) }
 }
 
 // When the current turn's minutes run out.
@@ -60,6 +67,8 @@ pub fn Record.planned_end(self) -> Int? {
 
 // What has become of a topic that has no more minutes to get.
 pub fn Record.outcome_of(self, topic_id: Str, minute: Int, finish: Int) -> Outcome {
+  claim @bears_out(result, topic_id, minute, finish)
+
   for at, press in @presses {
     turn = press.turn else continue
     if turn.topic_id != topic_id { continue }
@@ -76,6 +85,30 @@ pub fn Record.outcome_of(self, topic_id: Str, minute: Int, finish: Int) -> Outco
   :not_reached
 }
 
+// A started topic runs from its own press to the next one, or else to the finish.
+pub spec fn Record.bears_out(
+  self,
+  outcome: Outcome,
+  topic_id: Str,
+  minute: Int,
+  finish: Int,
+) -> Bool {
+  match outcome {
+    :timed(_) | :dropped(_) => false
+    :not_reached => not @has_started(topic_id)
+    :on(slot) => minute < finish
+      and @presses.last() is some(latest)
+      and latest.turn is some(turn)
+      and (turn.topic_id, latest.minute, turn.minutes) == (topic_id, slot.start, slot.minutes)
+    :done(slot) => any at in 0..@presses.size {
+      @presses[at].turn?.topic_id == topic_id
+        and slot.start == @presses[at].minute
+        and slot.start + slot.minutes == (@presses.get(at + 1)?.minute else finish)
+        and (at + 1 < @presses.size or minute >= finish)
+    }
+  }
+}
+
 // Given the order after a move, returns the started topic that was moved or has been passed.
 pub fn Record.in_the_way(self, topic_ids: [Text], moved_id: Str) -> Text? {
   at = try topic_ids.find_where(id => id == moved_id)
@@ -87,6 +120,14 @@ pub type Clash = finish | pin(topic_id: Text)
 // Returns what would cut into the current turn's minutes. `pins` has each topic's, in order.
 pub fn Record.clash(self, topic_ids: [Text], pins: [Int?], finish: Int) -> Clash? {
   require topic_ids.size == pins.size
+  claim (result is none)
+    == if @presses.last() is some(latest) and latest.turn is some(turn) {
+      latest.minute + turn.minutes <= finish and every at in 0..pins.size {
+        if pins[at] is some(pin) and @is_waiting(topic_ids, at) {
+          latest.minute + turn.minutes <= pin
+        }
+      }
+    }
 
   end = try @planned_end()
   if finish < end { return :finish }

@@ -8,9 +8,12 @@ pub data Entry { topic_id: Text, details: TopicDetails, pin: Pin? }
 // All that a meeting's times depend on. Unlike an agenda, it's the same whoever is looking.
 pub data Schedule { details: MeetingDetails, starts_at: Moment, entries: List<Entry> }
 
+pub fn Schedule.requests(self) -> List<Request> {
+  @entries.map(entry => Request { need: entry.details.need, pin: entry.pin?.minute() })
+}
+
 pub fn Schedule.outcomes(self) -> List<Outcome> {
-  requests = @entries.map(entry => Request { need: entry.details.need, pin: entry.pin?.minute() })
-  timetable.plan(requests, @details.start_minute(), @details.finish_minute())
+  timetable.plan(@requests(), @details.start_minute(), @details.finish_minute())
 }
 
 // This counts from `starts_at`, since a change may move the meeting to another day.

@@ -112,7 +112,7 @@ spec fn keeps_promises(requests: [Request], outcomes: [Outcome], start: Int, fin
 
       has_its_time and is_inside_hours and is_after_the_others and starts_on_time
     } else {
-      true
+      outcomes[i] is :dropped(_)
     }
   }
 }
@@ -187,8 +187,7 @@ spec fn deals_in_turn(stretch: [Request], outcomes: [Outcome]) -> Bool {
 // A dropped topic is short by just the minutes that its stretch would need to hold it.
 spec fn says_how_short(stretch: [Request], outcomes: [Outcome], length: Int) -> Bool {
   every i in 0..outcomes.size {
-    outcomes[i] is :timed(_)
-      or (outcomes[i] is :dropped(short_by) and length + short_by == minimums(stretch, i + 1))
+    if outcomes[i] is :dropped(short_by) { length + short_by == minimums(stretch, i + 1) }
   }
 }
 

@@ -21,6 +21,10 @@ export mutation move(
   topic_id: Text,
   before: Text?,
 ) {
+  claim if succeeds {
+    db.is_rearranged(old db, id, now) and db.meeting(id)?.record == (old db).meeting(id)?.record
+  }
+
   // The order that people see afterward is the one that they saw before, with just this move.
   claim if succeeds {
     db.meeting(id) is some(saved)
@@ -61,6 +65,10 @@ export mutation set_pin(
   topic_id: Text,
   change: Edit<Pin?>,
 ) -> Pin? {
+  claim if succeeds {
+    db.is_rearranged(old db, id, now) and db.meeting(id)?.record == (old db).meeting(id)?.record
+  }
+
   // Nothing moves, and no other pin changes.
   claim if succeeds {
     any was: List<Place> {

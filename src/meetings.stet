@@ -51,6 +51,12 @@ export mutation update(
       and db.meetings.differs_only_at((old db).meetings, id)
   }
 
+  claim if succeeds {
+    db.meeting(id) is some(held)
+      and held.record == (old db).meeting(id)?.record
+      and held.leaves_room()
+  }
+
   saved = access.chaired_meeting(db, user, id)
   details = change.over(saved.details)
   current = agenda_for(db, user, id)

@@ -6,12 +6,26 @@ import server/private_rows { Private }
 import ../share/agenda { Agenda }
 import ../share/record { Record }
 import ./access
-import ./agendas { place_of }
+import ./agendas { is_true_to, place_of }
 import ./started
 import ./state { Meeting, State }
 
 // Start is the first of these.
 export mutation next(user: User, edit db: State, now: Now, id: Text, version: Int) {
+  claim if succeeds { db.is_rearranged(old db, id, now) }
+  claim if succeeds {
+    counts_once(old db, db, id, version)
+      and ((old db).meeting(id), db.meeting(id)) is (some(was), some(saved))
+      and saved.record.is_one_ahead_of(was.record)
+  }
+
+  // The press is a fair one for the agenda that people were being shown.
+  claim if succeeds {
+    db.meeting(id)?.record.presses.last() is some(recorded) and any shown: Agenda {
+      is_true_to(shown, old db, id) and shown.is_fair_press(recorded, now)
+    }
+  }
+
   meeting = meeting_to_run(db, user, id, now, version)
   current = agendas.get(user, db, id)
   press = current.next_press(now)
@@ -20,12 +34,26 @@ export mutation next(user: User, edit db: State, now: Now, id: Text, version: In
   }
 
   save(edit db, user, meeting, current, meeting.record.after(press))
+  prove db.meeting(id)?.record.presses.last() == press
+  prove is_true_to(current, old db, id) and current.is_fair_press(press, now)
 }
 
 export mutation undo(user: User, edit db: State, now: Now, id: Text, version: Int) {
+  claim if succeeds { db.is_rearranged(old db, id, now) }
+  claim if succeeds {
+    counts_once(old db, db, id, version)
+      and ((old db).meeting(id), db.meeting(id)) is (some(was), some(saved))
+      and was.record.is_one_ahead_of(saved.record)
+  }
+
   meeting = meeting_to_run(db, user, id, now, version)
   undone = meeting.record.undone() else fail calls.invalid("There's no press to take back.")
   save(edit db, user, meeting, agendas.get(user, db, id), undone)
+}
+
+// A version never goes back (`State.rules`), so a press that has been accepted never is again.
+spec fn counts_once(before: State, after: State, id: Str, version: Int) -> Bool {
+  before.meeting(id)?.record.version == version and after.meeting(id)?.record.version == version + 1
 }
 
 fn meeting_to_run(db: State, user: User, id: Str, now: Moment, version: Int) -> Meeting {
@@ -40,6 +68,14 @@ fn meeting_to_run(db: State, user: User, id: Str, now: Moment, version: Int) -> 
 
 // This saves the order too, so that every started topic has its place in that.
 fn save(edit db: State, user: User, meeting: Meeting, current: Agenda, take record: Record) {
+  claim if succeeds {
+    db.meetings.differs_only_at((old db).meetings, current.id)
+      and db.meeting(current.id) is some(held)
+      and held.has_same_terms(meeting)
+      and identical(held.record, record)
+      and held.leaves_room()
+  }
+
   saved = Meeting { ..meeting, order: current.topics.map(place_of), record }
   started.check_room(db, user, current.id, saved)
   db.meetings.put(current.id, Private(current.id, saved))

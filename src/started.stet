@@ -37,7 +37,7 @@ pub fn check_hours(current: Agenda, wanted: MeetingDetails, now: Moment) {
 // A mutation that can alter the finish, the pins, the order or what's on calls this before it
 // saves `wanted`.
 pub fn check_room(db: State, user: User, id: Str, wanted: Meeting) {
-  claim if succeeds { wanted.clash() is none }
+  claim if succeeds { wanted.leaves_room() }
 
   early = match wanted.clash() {
     none => return

@@ -41,8 +41,28 @@ pub fn has_pins_in_order(order: [Place], details: MeetingDetails) -> Bool {
 pub fn Meeting.is_over(self, now: Moment) -> Bool { now >= @starts_at + 1m * @details.minutes() }
 
 pub fn Meeting.clash(self) -> Clash? {
+  claim (result is none) == @leaves_room()
+
   pins = @order.map(place => place.pin?.minute())
   @record.clash(@order.map(place => place.topic_id), pins, @details.finish_minute())
+}
+
+// Neither the finish nor a waiting topic's pin is before the planned end of the topic that's on.
+pub spec fn Meeting.leaves_room(self) -> Bool {
+  latest = @record.presses.last() else return true
+  turn = latest.turn else return true
+  end = latest.minute + turn.minutes
+  end <= @details.finish_minute() and every at in 0..@order.size {
+    if @order[at].pin is some(pin) and @record.is_waiting(@order.map(place => place.topic_id), at) {
+      end <= pin.minute()
+    }
+  }
+}
+
+// Only the order and the record may differ.
+pub spec fn Meeting.has_same_terms(self, other: Meeting) -> Bool {
+  (@chair_id, @details, @zone, @starts_at, @invitation_code)
+    == (other.chair_id, other.details, other.zone, other.starts_at, other.invitation_code)
 }
 
 // Gives each of the meeting's topics its place. `topic_ids` is in the order that they were added.
@@ -197,6 +217,16 @@ pub spec fn State.is_running_order(self, id: Str, places: [Place]) -> Bool {
   }
 
   has_each_topic and places.all_distinct(place => place.topic_id) and has_own_pins and is_in_order
+}
+
+// Whether just this meeting's order or record has changed, before its finish, leaving room for the
+// topic that's on.
+pub spec fn State.is_rearranged(self, before: State, id: Str, now: Moment) -> Bool {
+  (some(was), some(saved)) = (before.meeting(id), @meeting(id)) else return false
+  @meetings.differs_only_at(before.meetings, id)
+    and saved.has_same_terms(was)
+    and not was.is_over(now)
+    and saved.leaves_room()
 }
 
 pub const database = saved_state.Database<State>.new()
