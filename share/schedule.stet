@@ -33,7 +33,13 @@ pub fn first_skipped(before: Schedule, after: Schedule, now: Moment) -> Entry? {
   }
 
   (earlier, later) = (before.outcomes(), after.outcomes())
+  spec was = Timed { schedule: before, outcomes: earlier }
+  spec next = Timed { schedule: after, outcomes: later }
   for to, entry in after.entries {
+    invariant if before.entries.all_distinct(it => it.topic_id) {
+      every ahead in 0..to { not is_skipped(was, next, ahead, now) }
+    }
+
     has_ended = later[to] is :timed(slot) and after.has_reached(slot.end(), now)
     if not has_ended { continue }
 
@@ -41,7 +47,10 @@ pub fn first_skipped(before: Schedule, after: Schedule, now: Moment) -> Entry? {
     from = before.entries.find_where(it => it.topic_id == entry.topic_id) else continue
     has_had_minimum = earlier[from] is :timed(slot)
       and before.has_reached(slot.start + entry.details.need.minimum, now)
-    if not has_had_minimum { return entry }
+    if not has_had_minimum {
+      prove is_skipped(was, next, to, now)
+      return entry
+    }
   }
 
   none
