@@ -1,6 +1,6 @@
 #!/usr/bin/env python3
 """Gives the built server over a page of the longest, fullest meetings, kills it, and reads them back.
-Then it makes each kind of change to one of them in mid-meeting."""
+Then it makes each kind of change to one of them in mid-meeting, and runs it by the chair's presses."""
 import json
 import os
 import subprocess
@@ -84,3 +84,19 @@ with server():
     call("meetings/update", id=meeting_id, change={"was": today, "now": {**today, "finish": "23:58"}})
     call("topics/remove", id=meeting_id, seen={"topic_id": topic_ids[0], "details": topics[0]})
     call("topics/add", id=meeting_id, details=topics[0])
+
+    call("presses/next", id=meeting_id, version=0)
+    assert "already started" in refusal("arranging/move", **last, before=topic_ids[1])
+    assert "planned to end" in refusal("arranging/set_pin", **last, change={"now": {"at": "02:00", "visitor": ""}})
+    for version in range(1, 101):
+        call("presses/next", id=meeting_id, version=version)
+    assert "No waiting topic" in refusal("presses/next", id=meeting_id, version=101)
+    agenda = call("agendas/get", id=meeting_id)
+    turns = [press["turn"]["topic_id"] for press in agenda["record"]["presses"][:100]]
+    assert turns == [topic["id"] for topic in agenda["topics"]]
+
+with server():
+    assert call("agendas/get", id=meeting_id) == agenda
+    for version in range(101, 202):
+        call("presses/undo", id=meeting_id, version=version)
+    assert "no press to take back" in refusal("presses/undo", id=meeting_id, version=202)
