@@ -109,6 +109,11 @@ pub fn Line.slot(self) -> Slot? {
   }
 }
 
+// The minutes that a topic gets in the sharing out, which a started one has no part in.
+fn Line.share(self) -> Int {
+  if @outcome is :timed(slot) { slot.minutes } else { 0 }
+}
+
 // How long after its pin a waiting topic is due.
 pub fn Line.minutes_late(self) -> Int {
   if (@outcome, @topic.pin) is (:timed(slot), some(pin)) { slot.start - pin.minute() } else { 0 }
@@ -222,7 +227,7 @@ fn shared_lines(topics: [AgendaTopic], opens: Int, finish: Int) -> List<Line> {
 
     due = requests[i].pin else clock
     line = Line { topic, outcome: outcomes[i], free_before: due - clock }
-    clock = due + minutes_of(line)
+    clock = due + line.share()
     lines.push(line)
   }
 
@@ -255,8 +260,7 @@ spec fn runs_on(lines: [Line], start: Int) -> Bool {
   }
 }
 
-// The minutes that a topic gets in the sharing out.
-fn minutes_of(line: Line) -> Int {
+spec fn minutes_of(line: Line) -> Int {
   if line.outcome is :timed(slot) { slot.minutes } else { 0 }
 }
 
@@ -267,7 +271,7 @@ pub fn Agenda.free_at_end(self, now: Moment) -> Int {
   claim result >= 0
   claim @remainder(now).opens + @lines(now).sum(span_of) + result == @details.finish_minute()
 
-  @minutes_to_share(now) - @lines(now).sum(line => line.free_before + minutes_of(line))
+  @minutes_to_share(now) - @lines(now).sum(line => line.free_before + line.share())
 }
 
 pub fn Agenda.free_minutes(self, now: Moment) -> Int {
@@ -276,7 +280,7 @@ pub fn Agenda.free_minutes(self, now: Moment) -> Int {
     result == @lines(now).sum(line => line.free_before) + at_end
   }
 
-  @minutes_to_share(now) - @lines(now).sum(minutes_of)
+  @minutes_to_share(now) - @lines(now).sum(line => line.share())
 }
 
 fn Agenda.minutes_to_share(self, now: Moment) -> Int {
