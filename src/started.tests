@@ -208,6 +208,11 @@ test "each dialog says why it's refused, and keeps what was typed, even as its t
     expect chair.texts(css("dialog .form-error"))
       == ["This meeting has been started, so its date and start are fixed."]
     expect chair.value("Start") == "09:55"
+    chair.type("Start", "10:00")
+    chair.type("Finish", "10:10")
+    chair.click("Save")
+    expect chair.is_visible("That meeting would already be over.")
+    expect chair.value("Finish") == "10:10"
 
     owner = team.open(team.cy)
     for label in ["Options for C", "Edit"] { owner.click(label) }
@@ -226,7 +231,6 @@ test "a drag is previewed with the time that's left, unless it would be refused"
   set_time_limit(2m)
   play(() => {
     team = five_topics_pressed_at([4, 8, 33])
-    team.wait_until(35m)
     chair = team.open(team.ann)
     chair.set_network(:late_request(5s))
     chair.press_in("Move D", "space")
@@ -238,8 +242,10 @@ test "a drag is previewed with the time that's left, unless it would be refused"
       "“V” has already started, so nothing can move ahead of it.",
     )
 
+    team.wait_until(35m - 1s)
     chair.set_network(:late_request(5s))
     chair.press_in("Move C", "space")
+    wait(2s)  // The turn of the minute mustn't take a row out of the chair's hand.
     for key in ["down", "down", "space"] { chair.press(key) }
     expect chair.texts(css(".topic :is(.when, h3, .minutes)"))[9..]
       == ["10:49 AM", "D", "6 min", "10:55 AM", "C", "5 min"]
