@@ -51,7 +51,7 @@
 - Hours are refused if they're already over, if the clocks change during them, or if they'd leave a pin outside the meeting.
 - A pin or a move that would put two pins out of order is refused. Pinning never moves a topic.
 - A change that would put topics in the past is refused where it was made, with the name of the first of them in the new order. What was typed stays. If something else is wrong with the change too, such as hours that are already over, the refusal says that instead.
-- A press that's out of date is refused with a notice, even if the presses that it missed were undone. The second click of a double click isn't a press.
+- A press that's out of date is refused with a notice, even if the presses that it missed were undone. A double click counts as one press.
 - A page follows its own device's clock. But a started meeting's time is never taken to be before its latest press, on a page or on the server.
 - In a started meeting, only minutes that are still to come count as free. Topics that weren't reached count as dropped off, in the list of past meetings too.
 - A topic is shown as late only while it's waiting. One whose minutes have just run out has "0 min left".
