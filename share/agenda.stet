@@ -280,7 +280,10 @@ pub fn Agenda.free_minutes(self, now: Moment) -> Int {
     result == @lines(now).sum(line => line.free_before) + at_end
   }
 
-  @minutes_to_share(now) - @lines(now).sum(line => line.share())
+  lines = @lines(now)
+  given = lines.sum(line => line.share())
+  prove lines.sum(span_of) == lines.sum(line => line.free_before) + given
+  @minutes_to_share(now) - given
 }
 
 fn Agenda.minutes_to_share(self, now: Moment) -> Int {
