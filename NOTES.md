@@ -1,8 +1,8 @@
 # Notes
 
 ## Open questions
-- May a topic that wasn't reached be moved to another place that's still ahead of a started one? "Nothing moves ahead of it" is read as no, so it has to go behind the last started topic.
-- Should a visitor's topic that wasn't reached lose its pin when it's moved down? It keeps it. Pins stay in order, so the chair has to unpin it before it can go behind a later pin, even a started topic's.
+- Should "Take now" get past a pin, as when a visitor is late? The rules about pins are kept, so it's refused, and names the topic to unpin first.
+- After Undo, should a taken topic that wasn't reached be able to go back ahead of a started one? Nothing moves ahead of a started topic, so it can only be dragged among the waiting ones.
 
 ## Rules that always hold
 ### Sharing out the time
@@ -21,7 +21,9 @@
 ### The presses
 - Only the chair's presses record a time or take one back, from the meeting's start until its finish. They go by the server's clock, rounded down to the minute.
 - Next ends the topic that's on, if any, shares out the time from now, and starts the first waiting topic that fits, unless its pin is still to come. Start is the first Next. A press with nothing to end or start is refused.
-- Undo takes back the latest press that still stands. Undoing Start leaves the meeting unstarted.
+- "Take now" is a press too, in a started meeting, for any topic that hasn't been started. It ends the topic that's on, if any, moves the chosen one to just behind the last started topic, and starts it with its share as the first in line. The other topics keep their order.
+- After "Take now", either the chosen topic is on or nothing has changed.
+- Undo takes back the latest press that still stands, and moves no topic. Undoing Start leaves the meeting unstarted.
 - One press never moves on twice. One that arrives again, or comes from a screen that missed another press, changes nothing.
 
 ### Once a meeting has been started
@@ -29,6 +31,8 @@
 - The topics behind the last started one are waiting. They share the time from now, or from the planned end of the one that's on if that's later. So none is given a minute that has gone, or one that belongs to the topic that's on.
 - Once a waiting topic's pin has come, its stretch opens now. An unstarted topic is "not reached" if it's ahead of such a pin or of a started topic, or if the meeting is over.
 - A started topic, on or done, isn't removed, moved, pinned, unpinned or given other minutes, and nothing moves ahead of it. Its words may change.
+- A topic that wasn't reached can only be moved behind the last started topic, and not to another place that's still ahead of one.
+- Such a topic keeps its pin when it's moved. Pins stay in order, so the chair has to unpin it before it can go behind a later pin, even a started topic's.
 - The meeting's date and start are fixed.
 - Nothing, not even Undo, leaves the finish or a waiting topic's pin before the planned end of the topic that's on.
 
@@ -52,6 +56,7 @@
 - A pin or a move that would put two pins out of order is refused. Pinning never moves a topic.
 - A change that would put topics in the past is refused where it was made, with the name of the first of them in the new order. What was typed stays. If something else is wrong with the change too, such as hours that are already over, the refusal says that instead.
 - A press that's out of date is refused with a notice, even if the presses that it missed were undone. A double click counts as one press.
+- "Take now" is offered even where it would be refused, and then says why. It's refused if the topic's own pin is still to come or is earlier than a started topic's, if another waiting topic's pin has come, or if its minimum doesn't fit before the next pin or the finish.
 - A page follows its own device's clock. But a started meeting's time is never taken to be before its latest press, on a page or on the server.
 - In a started meeting, only minutes that are still to come count as free. Topics that weren't reached count as dropped off, in the list of past meetings too.
 - A topic is shown as late only while it's waiting. One whose minutes have just run out has "0 min left".
