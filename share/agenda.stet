@@ -402,6 +402,13 @@ pub spec fn Agenda.is_fair_press(self, press: Press, now: Moment) -> Bool {
     }
 }
 
+// Moves an unstarted topic to just behind the last started one. Returns none if it isn't there.
+pub fn Agenda.with_first_in_line(self, topic_id: Str) -> Agenda? {
+  others = @topics.map(topic => topic.id).filter(id => id != topic_id)
+  before = others.get(@record.first_waiting(others))
+  Agenda { ..self, topics: try moved(@topics, topic_id, before, topic => topic.id) }
+}
+
 // The first waiting topic that gets any time, if that's shared out from now.
 pub fn Agenda.first_to_fit(self, now: Moment) -> Line? {
   minute = @minute_at(now)

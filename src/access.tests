@@ -131,9 +131,11 @@ fn run_meeting(name: Str, chair: TestClient) {
   today = on_day("2027-03-01", "Workshop by {name}", start: "09:00", finish: "17:00")
   id = chair.send(Server.meetings.create("UTC", today))
   _ = chair.send(Server.topics.add(id, scenes.topic("Plans of {name}", 10, 20)))
+  urgent = chair.send(Server.topics.add(id, scenes.topic("News of {name}", 10, 20)))
   chair.send(Server.presses.next(id, 0))
   chair.send(Server.presses.undo(id, 1))
   chair.send(Server.presses.next(id, 2))
+  chair.send(Server.presses.take_now(id, 3, urgent))
 }
 
 // Sets up a meeting that's in its last minute, and waits until it's over.

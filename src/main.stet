@@ -35,7 +35,7 @@ claim never uses state.State.add_seat except [meetings.create, attendees.add, in
 
 // Only the presses record a time or take one back. `State.rules` lets a record change in no other
 // way.
-claim never uses record.Record.after except [presses.next]
+claim never uses record.Record.after except [presses.next, presses.take_now]
 claim never uses record.Record.undone except [presses.undo]
 
 fn main() {

@@ -1,5 +1,5 @@
-// The chair's Start, Next and Undo. In each of these, `id` is the meeting's, and `version` is that
-// of the record which their screen showed.
+// The chair's Start, Next, "Take now" and Undo. In each of these, `id` is the meeting's, and
+// `version` is that of the record which their screen showed.
 import calls
 import server/backend { Now, User }
 import server/private_rows { Private }
@@ -8,7 +8,7 @@ import ../share/record { Record }
 import ./access
 import ./agendas { is_true_to, place_of }
 import ./started
-import ./state { Meeting, State }
+import ./state { Meeting, State, has_pins_in_order }
 
 // Start is the first of these.
 export mutation next(user: User, edit db: State, now: Now, id: Text, version: Int) {
@@ -36,6 +36,24 @@ export mutation next(user: User, edit db: State, now: Now, id: Text, version: In
   save(edit db, user, meeting, current, meeting.record.after(press))
   prove db.meeting(id)?.record.presses.last() == press
   prove is_true_to(current, old db, id) and current.is_fair_press(press, now)
+}
+
+// This is a move and a Next in one.
+export mutation take_now(
+  user: User,
+  edit db: State,
+  now: Now,
+  id: Text,
+  version: Int,
+  topic_id: Text,
+) {
+  meeting = meeting_to_run(db, user, id, now, version)
+  if not meeting.record.is_started() { fail calls.invalid("This meeting hasn't been started yet.") }
+  started.check_unstarted(db, user, id, topic_id, "it can't be taken again")
+  wanted = agendas.get(user, db, id).with_first_in_line(topic_id)
+    else fail calls.not_found("That topic has been removed.")
+  check_can_start(wanted, topic_id, wanted.minute_at(now))
+  save(edit db, user, meeting, wanted, meeting.record.after(wanted.next_press(now)))
 }
 
 export mutation undo(user: User, edit db: State, now: Now, id: Text, version: Int) {
@@ -79,6 +97,37 @@ fn save(edit db: State, user: User, meeting: Meeting, current: Agenda, take reco
   saved = Meeting { ..meeting, order: current.topics.map(place_of), record }
   started.check_room(db, user, current.id, saved)
   db.meetings.put(current.id, Private(current.id, saved))
+}
+
+// In `wanted`, the topic is the first in line. The pins are mentioned first, since they limit its
+// minutes.
+fn check_can_start(wanted: Agenda, topic_id: Str, minute: Int) {
+  at = wanted.topics.find_where(topic => topic.id == topic_id) else panic("it's first in line")
+  chosen = wanted.topics[at]
+  title = chosen.details.title
+  if chosen.pin is some(pin) and pin.minute() > minute {
+    fail calls.invalid("“{title}” is pinned, and can't start early. Unpin it first.")
+  }
+
+  var closes = wanted.details.finish_minute(), limit: Text = "the finish"
+  if wanted.topics[at + 1..].first_where(topic => topic.pin is not none) is some(next)
+      and next.pin is some(pin) {
+    (closes, limit) = (pin.minute(), "the pin of “{next.details.title}”")
+    if closes <= minute {
+      fail calls.invalid(
+        "“{next.details.title}” is pinned, and its time has come. Unpin it to take “{title}” first."
+      )
+    }
+  }
+
+  if not has_pins_in_order(wanted.topics.map(place_of), wanted.details) {
+    fail calls.invalid("Pinned topics stay in the order of their times. Unpin “{title}” first.")
+  }
+
+  minimum = chosen.details.need.minimum
+  if minimum > closes - minute {
+    fail calls.invalid("“{title}” needs {minimum} min, with only {closes - minute} left before {limit}.")
+  }
 }
 
 fn why_nothing_starts(current: Agenda, now: Moment) -> Text {

@@ -60,7 +60,7 @@ fn recorded(team: Team) -> List<Text> {
   })
 }
 
-const out_of_date = "Another press came first, so that one changed nothing."
+pub const out_of_date = "Another press came first, so that one changed nothing."
 const too_early = "“V” is pinned, and can't start early. Press again once its time has come."
 const nothing_fits = "No waiting topic fits in the time that's left."
 

@@ -10,7 +10,7 @@ import ./scenes { Team }
 import ./skipping { moving, removal, resizing }
 import ./started { finishing, moving_last, repinning, with_b_on }
 
-fn expect_times(team: Team, times: Str) { expect team.times().join("; ") == times }
+pub fn expect_times(team: Team, times: Str) { expect team.times().join("; ") == times }
 
 const unstarted = "10:00 A 9; 10:09 B 13; 10:22 C 8; 10:30 V 18; 10:48 D 12"
 const a_is_on = "10:04 A 7, on; 10:11 B 12; 10:23 C 7; 10:30 V 18; 10:48 D 12"

@@ -1,0 +1,233 @@
+// The chair's "Take now".
+import calls { ExportCall }
+import server/scenarios { kill, start }
+import ./account { joined, signed_in }
+import ./main { play }
+import ./presses {
+  expect_refusal, five_topics_pressed_at, out_of_date, press_at, pressing_next, pressing_undo,
+}
+import ./running { expect_times }
+import ./scenes { Team, gather }
+import ./skipping { moving, removal, titled }
+import ./started { repinning }
+
+// This comes from a screen that's up to date.
+pub fn taking(team: Team, title: Str) -> ExportCall<()> {
+  Server.presses.take_now(team.id, team.agenda().record.version, titled(team, title).id)
+}
+
+// They're all Bo's.
+fn six_topics() -> Team {
+  team = gather()
+  needs = [("A", 5, 10), ("B", 10, 20), ("C", 15, 20), ("D", 10, 15), ("E", 15, 20), ("F", 10, 10)]
+  for (title, minimum, ideal) in needs { team.add(team.bo, title, minimum, ideal) }
+  team
+}
+
+// Ann pressed Start at 10:00.
+fn with_a_on(elapsed: Duration) -> Team {
+  team = six_topics()
+  press_at(team, [0])
+  team.wait_until(elapsed)
+  team
+}
+
+const a_is_on = "10:00 A 6, on; 10:06 B 11; 10:17 C 16; 10:33 D 11; 10:44 E 16; F is 6 short"
+const d_is_on = "10:00 A took 4; 10:04 D 12, on; 10:16 B 12; 10:28 C 16; 10:44 E 16; F is 6 short"
+
+test "a topic that's taken is on from this minute, and those that it passed still wait"
+    with scenarios {
+  play(() => {
+    team = with_a_on(4m + 30s)
+    expect_times(team, a_is_on)
+    team.ann.send(taking(team, "D"))
+    expect_times(team, d_is_on)
+    press_at(team, [14])
+    expect team.times()[1..5] == ["10:04 D took 10", "10:14 B 12, on", "10:26 C 17", "10:43 E 17"]
+  })
+}
+
+test "a topic that has dropped off can be taken, and another then drops" with scenarios {
+  play(() => {
+    team = with_a_on(7m)
+    team.ann.send(taking(team, "F"))
+    expect_times(
+      team,
+      "10:00 A took 7; 10:07 F 10, on; 10:17 B 13; 10:30 C 18; 10:48 D 12; E is 7 short",
+    )
+  })
+}
+
+test "taking the first in line gives just what Next would" with scenarios {
+  is_taken = each(false, true)
+  play(() => {
+    team = with_a_on(4m)
+    team.ann.send(if is_taken { taking(team, "B") } else { pressing_next(team) })
+    expect_times(
+      team,
+      "10:00 A took 4; 10:04 B 12, on; 10:16 C 17; 10:33 D 11; 10:44 E 16; F is 6 short",
+    )
+  })
+}
+
+test "Undo leaves the topic in its new place, and the chair can drag it back" with scenarios {
+  play(() => {
+    team = with_a_on(4m)
+    team.ann.send(taking(team, "D"))
+    team.wait_until(5m)
+    team.ann.send(pressing_undo(team))
+    expect_times(
+      team,
+      "10:00 A 6, on; 10:06 D 11; 10:17 B 11; 10:28 C 16; 10:44 E 16; F is 6 short",
+    )
+    team.ann.send(moving(team, "D", above: "E"))
+    expect_times(team, a_is_on)
+  })
+}
+
+test "it changes nothing if it arrives again, or from a screen that missed a press" with scenarios {
+  play(() => {
+    team = with_a_on(4m)
+    (taking_d, stale) = (taking(team, "D"), [taking(team, "C"), pressing_next(team)])
+    team.ann.send(taking_d)
+    expect_refusal(team, team.ann, taking_d, out_of_date)
+    for press in stale { expect_refusal(team, team.ann, press, out_of_date) }
+
+    team.ann.send(taking(team, "C"))
+    expect_times(
+      team,
+      "10:00 A took 4; 10:04 D took 0; 10:04 C 17, on; 10:21 B 12; 10:33 E 17; 10:50 F 10",
+    )
+
+    for _ in 0..2 { team.ann.send(pressing_undo(team)) }
+    expect_refusal(team, team.ann, taking_d, out_of_date)
+  })
+}
+
+test "only the chair takes a topic, from Start until the finish" with scenarios {
+  play(() => {
+    team = six_topics()
+    expect_refusal(team, team.ann, taking(team, "D"), "It isn't time for this meeting yet.")
+    team.wait_until(0s)
+    expect_refusal(team, team.ann, taking(team, "D"), "This meeting hasn't been started yet.")
+    press_at(team, [0])
+    expect_refusal(team, team.bo, taking(team, "D"), "Only the chair can do that.")
+    for outsider in [joined("mal"), signed_in("admin")] {
+      expect outsider.send(taking(team, "D")) fails e and e.kind is :not_found
+    }
+
+    team.wait_until(1h)
+    why = "This meeting is over, so its agenda can't be changed."
+    expect_refusal(team, team.ann, taking(team, "D"), why)
+  })
+}
+
+test "a topic that's on, done or removed can't be taken" with scenarios {
+  play(() => {
+    (team, why) = (with_a_on(4m), "“A” has already started, so it can't be taken again.")
+    expect_refusal(team, team.ann, taking(team, "A"), why)
+    press_at(team, [4])
+    expect_refusal(team, team.ann, taking(team, "A"), why)
+
+    taking_d = taking(team, "D")
+    team.bo.send(removal(team, "D"))
+    expect_refusal(team, team.ann, taking_d, "That topic has been removed.")
+  })
+}
+
+test "a topic that wasn't reached goes behind the last started one, even after a restart"
+    with scenarios {
+  play(() => {
+    team = five_topics_pressed_at([4, 8, 33])
+    team.wait_until(45m)
+    team.ann.send(taking(team, "C"))
+    ahead = "10:04 A took 4; 10:08 B took 25"
+    expect_times(team, "{ahead}; 10:33 V took 12; 10:45 C 8, on; 10:53 D 7")
+    kill()
+    start([])
+    expect_times(team, "{ahead}; 10:33 V took 12; 10:45 C 8, on; 10:53 D 7")
+
+    team.ann.send(pressing_undo(team))
+    expect_times(team, "{ahead}; 10:33 V 16, on; 10:49 C 6; 10:55 D 5")
+    why = "“V” has already started, so nothing can move ahead of it."
+    expect_refusal(team, team.ann, moving(team, "C", above: "V"), why)
+  })
+}
+
+test "a topic is only taken if its minimum fits before the finish" with scenarios {
+  play(() => {
+    team = with_a_on(46m)
+    why = "“E” needs 15 min, with only 14 left before the finish."
+    expect_refusal(team, team.ann, taking(team, "E"), why)
+    team.wait_until(51m - 1s)
+    team.ann.send(taking(team, "F"))
+    expect team.times()[..3] == ["10:00 A took 50", "10:50 F 10, on", "B is 10 short"]
+  })
+}
+
+// ## Pins. In each of these, V is pinned at 10:30.
+
+test "a topic can be taken from behind a pin, if its minimum fits before that" with scenarios {
+  play(() => {
+    team = five_topics_pressed_at([4, 8])
+    team.wait_until(25m)
+    team.ann.send(taking(team, "D"))
+    expect team.times()[2..] == ["10:25 D 5, on", "C is 5 short", "10:30 V 20"]
+    team.wait_until(26m)
+    why = "“C” needs 5 min, with only 4 left before the pin of “V”."
+    expect_refusal(team, team.ann, taking(team, "C"), why)
+  })
+}
+
+test "a pinned topic isn't taken early, but then brings back those that it passes" with scenarios {
+  play(() => {
+    team = five_topics_pressed_at([4, 8])
+    team.wait_until(30m - 1s)
+    why = "“V” is pinned, and can't start early. Unpin it first."
+    expect_refusal(team, team.ann, taking(team, "V"), why)
+    team.wait_until(30m)
+    team.ann.send(taking(team, "V"))
+    expect team.times()[2..] == ["10:30 V 14, on", "10:44 C 8", "10:52 D 8"]
+    expect titled(team, "V").pin?.minute() == 630
+  })
+}
+
+test "nothing is taken ahead of a pin that has come, until that's unpinned" with scenarios {
+  title = each("C", "D")
+  play(() => {
+    team = five_topics_pressed_at([4, 8])
+    team.wait_until(30m)
+    why = "“V” is pinned, and its time has come. Unpin it to take “{title}” first."
+    expect_refusal(team, team.ann, taking(team, title), why)
+    _ = team.ann.send(repinning(team, "V", none))
+    team.ann.send(taking(team, title))
+    expect team.times()[2] == "10:30 {title} 9, on"
+  })
+}
+
+test "of two pins that have come, neither topic is taken ahead of the other" with scenarios {
+  play(() => {
+    team = five_topics_pressed_at([4, 8])
+    _ = team.ann.send(repinning(team, "C", "10:25"))
+    team.wait_until(33m)
+    for (title, other) in [("C", "V"), ("V", "C")] {
+      why = "“{other}” is pinned, and its time has come. Unpin it to take “{title}” first."
+      expect_refusal(team, team.ann, taking(team, title), why)
+    }
+  })
+}
+
+test "a topic that wasn't reached has to be unpinned to go behind a started one's later pin"
+    with scenarios {
+  play(() => {
+    team = five_topics_pressed_at([4, 8])
+    _ = team.ann.send(repinning(team, "C", "10:25"))
+    press_at(team, [33])
+    why = "Pinned topics stay in the order of their times."
+    expect_refusal(team, team.ann, taking(team, "C"), "{why} Unpin “C” first.")
+    expect_refusal(team, team.ann, moving(team, "C", above: "D"), "{why} Unpin one of them first.")
+    _ = team.ann.send(repinning(team, "C", none))
+    team.ann.send(taking(team, "C"))
+    expect team.times()[2..] == ["10:33 V took 0", "10:33 C 14, on", "10:47 D 13"]
+  })
+}
