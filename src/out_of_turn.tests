@@ -1,10 +1,13 @@
 // The chair's "Take now".
 import calls { ExportCall }
-import server/scenarios { kill, start }
+import test_tabs { BrowserTab, css }
+import server/scenarios { becomes_true, kill, start, wait }
+import ./agendas { rows }
 import ./account { joined, signed_in }
 import ./main { play }
 import ./presses {
-  expect_refusal, five_topics_pressed_at, out_of_date, press_at, pressing_next, pressing_undo,
+  banner, expect_refusal, five_topics, five_topics_pressed_at, out_of_date, press_at, pressing_next,
+  pressing_undo,
 }
 import ./running { expect_times }
 import ./scenes { Team, gather }
@@ -229,5 +232,142 @@ test "a topic that wasn't reached has to be unpinned to go behind a started one'
     _ = team.ann.send(repinning(team, "C", none))
     team.ann.send(taking(team, "C"))
     expect team.times()[2..] == ["10:33 V took 0", "10:33 C 14, on", "10:47 D 13"]
+  })
+}
+
+// ## Through the page
+
+fn take_now(tab: BrowserTab, title: Str) {
+  for label in ["Options for {title}", "Take now"] { tab.click(label) }
+}
+
+fn is_offered(tab: BrowserTab, title: Str) -> Bool {
+  if not tab.is_visible("Options for {title}") { return false }
+  tab.click("Options for {title}")
+  items = tab.texts(css("[role=menuitem]"))
+  tab.press("escape")
+  items.has("Take now")
+}
+
+test "the chair takes a topic from its menu, and a colleague's open page follows"
+    with scenarios, test_tabs {
+  set_time_limit(2m)
+  play(() => {
+    team = with_a_on(4m + 30s)
+    (chair, cy) = (team.open(team.ann), team.open(team.cy))
+    take_now(chair, "D")
+    wait(2s)
+    for tab in [copy chair, copy cy] {
+      expect banner(tab) == ["Now: D · 12 min left", "Next: B at 10:16 AM"]
+      expect rows(tab) == [
+        "10:00 AM A bo Done took 4 min asked for 5–10",
+        "10:04 AM D bo On now, 12 min left 12 min asked for 10–15",
+        "10:16 AM B bo 12 min asked for 10–20",
+        "10:28 AM C bo 16 min asked for 15–20",
+        "10:44 AM E bo 16 min asked for 15–20",
+        "Dropped F bo 6 min short asked for 10",
+        "11:00 AM Finish",
+      ]
+    }
+
+    take_now(chair, "C")
+    expect banner(chair) == ["Now: C · 17 min left", "Next: B at 10:21 AM"]
+  })
+}
+
+test "only the chair is offered it, for unstarted topics, from Start until the finish"
+    with scenarios, test_tabs {
+  set_time_limit(2m)
+  play(() => {
+    team = five_topics()
+    team.add(team.ann, "E", 60, 60)
+    team.ann.send(moving(team, "E", above: "D"))
+    team.wait_until(4m)
+    (chair, bo) = (team.open(team.ann), team.open(team.bo))
+    titles: List<Text> = ["A", "B", "C", "V", "E", "D"]
+    expect not titles.any(title => is_offered(chair, title))
+
+    press_at(team, [4, 8, 33])
+    wait(2s)
+    expect team.times()[2..]
+      == ["C isn't reached", "10:33 V 20, on", "E is 53 short", "D is 58 short"]
+    expect titles.filter(title => is_offered(chair, title)) == ["C", "E", "D"]
+    expect not titles.any(title => is_offered(bo, title))
+
+    team.wait_until(1h + 1s)
+    expect not titles.any(title => is_offered(chair, title))
+  })
+}
+
+test "the chair's own topic doesn't offer it once it's on or done" with scenarios, test_tabs {
+  play(() => {
+    team = with_a_on(4m)
+    team.add(team.ann, "G", 1, 1)
+    chair = team.open(team.ann)
+    take_now(chair, "G")
+    expect chair.is_visible("Options for G") and not is_offered(chair, "G")
+    chair.click("Next")
+    expect chair.is_visible("Options for G") and not is_offered(chair, "G")
+  })
+}
+
+test "the page says why a topic can't be taken" with scenarios, test_tabs {
+  play(() => {
+    team = five_topics_pressed_at([4])
+    (chair, was) = (team.open(team.ann), team.agenda())
+    take_now(chair, "V")
+    expect chair.has_text(css("#notices"), "“V” is pinned, and can't start early. Unpin it first.")
+    expect team.agenda() == was
+  })
+}
+
+test "a choice that's overtaken by another press says so, even if its own menu has gone"
+    with scenarios, test_tabs {
+  overtaking = each("C", "D")
+  play(() => {
+    team = with_a_on(4m)
+    chair = team.open(team.ann)
+    chair.set_network(:late_request(5s))
+    take_now(chair, "D")
+    team.ann.send(taking(team, overtaking))
+    was = team.agenda()
+    wait(10s)
+    expect chair.has_text(css("#notices"), out_of_date) and team.agenda() == was
+  })
+}
+
+test "a double click, or a choice whose reply is lost, moves on once" with scenarios, test_tabs {
+  is_lost = each(false, true)
+  play(() => {
+    team = with_a_on(4m)
+    chair = team.open(team.ann)
+    chair.click("Options for D")
+    if is_lost {
+      chair.set_network(:lost_reply(1))
+      chair.click("Take now")
+    } else {
+      chair.double_click("Take now")
+    }
+
+    wait(20s)
+    expect_times(team, d_is_on)
+    expect chair.count(css("#notices"), showing: out_of_date) == 0
+  })
+}
+
+test "on a phone, the chair takes a topic that has dropped off, and another then drops"
+    with scenarios, test_tabs {
+  set_time_limit(2m)
+  play(() => {
+    team = with_a_on(7m)
+    phone = team.open(team.ann)
+    phone.resize(360, 700)
+    phone.tap("Options for F")
+    box = phone.bounding_box("Take now")
+    expect box.x >= 0.0 and box.x + box.width <= 360.0 and box.y + box.height <= 700.0
+    phone.tap("Take now")
+    expect becomes_true(5s, () => banner(phone)[0] == "Now: F · 10 min left")
+    expect phone.texts(css(".minutes"))
+      == ["took 7 min", "10 min", "13 min", "18 min", "12 min", "7 min short"]
   })
 }

@@ -34,7 +34,7 @@ pub view HowTimeIsShared() {
       "If the minimums don't fit, the stretch's last topics drop off. “5 min short” means that it would take five more minutes for that topic to fit. The chair can move it or make more time, or an owner can lower their minimum."
     </p>
     <p>
-      "Once the chair presses Start, the topic that's on keeps its minutes, and the rest share the time that's left. When a pin's time comes, the topics still ahead of it are “not reached”, until the chair moves them down."
+      "Once the chair presses Start, the topic that's on keeps its minutes, and the rest share the time that's left. When a pin's time comes, the topics still ahead of it are “not reached”, until the chair moves them down. “Take now”, in a topic's menu, lets the chair start it out of turn."
     </p>
   </details>
 }

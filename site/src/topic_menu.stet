@@ -6,6 +6,7 @@ import widgets/floating
 import widgets/menus { Menu, MenuItem }
 import ../../share/agenda { Agenda, AgendaTopic }
 import ../../src/arranging
+import ../../src/presses
 import ../../src/topics
 import ./carry_over_dialog { CarryOverDialog }
 import ./pin_dialog { PinDialog }
@@ -43,6 +44,11 @@ pub view TopicMenu(agenda: Agenda, topic: AgendaTopic) {
       placement={floating.Placement { align: :end }}
     >
       view label() { <Icon name={icons.ellipsis}/> }
+      if @can_arrange and agenda.is_chair and agenda.record.is_started() {
+        <MenuItem on.click={await Server.presses.take_now(agenda.id, agenda.record.version, topic.id)}>
+          <Icon name={icons.play}/>"Take now"
+        </MenuItem>
+      }
       if @is_open and topic.is_mine {
         <MenuItem on.click={@showing = :editor}><Icon name={icons.pencil}/>"Edit"</MenuItem>
       }
