@@ -1,5 +1,6 @@
 // The chair's "Take now".
 import calls { ExportCall }
+import tasks
 import test_tabs { BrowserTab, css }
 import server/scenarios { becomes_true, kill, start, wait }
 import ./agendas { rows }
@@ -165,6 +166,64 @@ test "a topic is only taken if its minimum fits before the finish" with scenario
     team.wait_until(51m - 1s)
     team.ann.send(taking(team, "F"))
     expect team.times()[..3] == ["10:00 A took 50", "10:50 F 10, on", "B is 10 short"]
+  })
+}
+
+test "a topic can be taken while nothing is on, and Undo leaves nothing on" with scenarios {
+  play(() => {
+    team = five_topics_pressed_at([4, 8, 20, 24])
+    team.ann.send(taking(team, "D"))
+    expect team.times()[2..] == ["10:20 C took 4", "10:24 D 6, on", "10:30 V 20"]
+    team.ann.send(pressing_undo(team))
+    expect team.times()[2..] == ["10:20 C took 4", "10:24 D 6", "10:30 V 20"]
+  })
+}
+
+// ## Races and faults
+
+fn order_of(team: Team) -> Text { team.agenda().topics.map(it => it.details.title).join("") }
+
+test "of three presses at once, just one counts, and only its topic moves" with scenarios {
+  play(() => {
+    team = with_a_on(4m)
+    presses = [taking(team, "D"), taking(team, "F"), pressing_next(team)]
+    replies = simulate(only: [], () => tasks.map_index(3, i => team.ann.post_call(presses[i])))
+    expect replies.map(reply => reply.status()).sorted() == [200, 400, 400]
+    winner = replies.find_where(reply => reply.status() == 200) else never
+    shown = team.agenda()
+    expect order_of(team) == ["ADBCEF", "AFBCDE", "ABCDEF"][winner]
+    expect shown.record.presses.size == 2 and shown.record.current()?.topic_id == shown.topics[1].id
+  })
+}
+
+test "a topic that's removed as it's taken is either gone or on" with scenarios {
+  play(() => {
+    team = with_a_on(4m)
+    calls_made = [(copy team.ann, taking(team, "D")), (copy team.bo, removal(team, "D"))]
+    replies = simulate(only: [], () => {
+      tasks.map_index(2, i => calls_made[i].0.post_call(calls_made[i].1))
+    })
+
+    if replies[0].status() == 200 {
+      expect replies[1].status() == 400
+      expect_times(team, d_is_on)
+    } else {
+      expect replies.map(reply => reply.status()) == [404, 200]
+      expect order_of(team) == "ABCEF" and team.times()[0] == "10:00 A 6, on"
+    }
+  })
+}
+
+test "the move and the press are saved together and once, even if the server or its disk fails"
+    with scenarios {
+  play(() => {
+    team = with_a_on(4m)
+    (call, was) = (taking(team, "D"), team.agenda())
+    _ = simulate(() => team.ann.post_call(call))
+    shown = team.agenda()
+    expect shown == was or (order_of(team) == "ADBCEF" and shown.record.presses.size == 2)
+    _ = team.ann.post_call(call)
+    expect order_of(team) == "ADBCEF" and team.agenda().record.presses.size == 2
   })
 }
 

@@ -6,6 +6,7 @@ import ../share/sharing { Need }
 import ../share/timetable { Outcome, Slot, model_stretch }
 import ./arranging
 import ./main { play }
+import ./out_of_turn { taking }
 import ./presses { five_topics, pressing_next, pressing_undo }
 import ./scenes { Team, time_text }
 import ./skipping { draw_topic, refusal_of, removal, resizing, titled }
@@ -66,7 +67,7 @@ fn stretch_outcomes(needs: [Need], opens: Int, closes: Int) -> List<Outcome> {
   })
 }
 
-// These two return false if there's nothing for the press to do.
+// These three return false if there's nothing for the press to do.
 fn Model.next(edit self) -> Bool {
   var ended: Text? = none, started: Text? = none
   if @on() is some(at) {
@@ -84,6 +85,24 @@ fn Model.next(edit self) -> Bool {
 
   @history.push((ended, started))
   ended is not none or started is not none
+}
+
+fn Model.take_now(edit self, from: Int) -> Bool {
+  if @items[from].given is not none or (@items[from].pin else 0) > @now { return false }
+  var ended: Text? = none
+  if @on() is some(at) {
+    @items[at].ended = @now
+    ended = @items[at].title
+  }
+
+  chosen = @items.remove(from)
+  last_started = @items.find_last_where(it => it.given is not none) else return false
+  to = last_started + 1
+  @items.insert(to, chosen)
+  :timed(slot) = @outcomes()[to] else return false
+  @items[to].given = slot
+  @history.push((ended, @items[to].title))
+  true
 }
 
 fn Model.undo(edit self) -> Bool {
@@ -104,7 +123,7 @@ fn Model.holds_together(self) -> Bool {
   @now < @finish and are_in_order and has_room and @finish >= end
 }
 
-type Step = next | undo | add | resize | remove | move | pin | unpin | finish
+type Step = next | take_now | undo | add | resize | remove | move | pin | unpin | finish
 
 // Draws a step of this kind, takes it in the model, and sends it. Returns whether the model lets
 // that step be taken at all, and any refusal.
@@ -114,6 +133,7 @@ fn take_step(team: Team, step: Step, edit model: Model, new_title: Str) -> (Bool
   (title, is_unstarted) = (copy item.title, item.given is none)
   match step {
     :next => (model.next(), refusal_of(team.ann, pressing_next(team)))
+    :take_now => (model.take_now(at), refusal_of(team.ann, taking(team, title)))
     :undo => (model.undo(), refusal_of(team.ann, pressing_undo(team)))
     :add => {
       details = draw_topic(new_title)
