@@ -210,9 +210,15 @@ fn shared_lines(topics: [AgendaTopic], opens: Int, finish: Int) -> List<Line> {
   claim result.map(line => line.outcome)
     == timetable.plan(requests_of(topics, opens), opens, finish)
   claim are_shared_out(result, opens, finish) and opens + result.sum(span_of) <= finish
+  claim if topics.size > 0 and (topics[0].pin?.minute() else opens) <= opens {
+    end = opens + topics[0].details.need.minimum
+    fits = end <= finish and every i in 1..topics.size { end <= (topics[i].pin?.minute() else end) }
+    if fits { result[0].outcome is :timed(slot) and slot.start == opens }
+  }
 
   requests = requests_of(topics, opens)
   outcomes = timetable.plan(requests, opens, finish)
+  proof if topics.size > 0 { timetable.keeps_first(requests, outcomes, opens, finish) }
   var lines = List<Line>(), clock = opens
   for i, topic in topics {
     invariant lines.size == i and every j in 0..i {
@@ -380,6 +386,11 @@ spec fn Agenda.is_fair(self, at: Int, start: Int, minutes: Int) -> Bool {
 // What Start or Next would record now.
 pub fn Agenda.next_press(self, now: Moment) -> Press {
   claim @is_fair_press(result, now)
+  claim every at in 0..@topics.size {
+    if @is_first_in_line(at) and @can_start(at, @minute_at(now)) {
+      result.turn?.topic_id == @topics[at].id
+    }
+  }
 
   minute = @minute_at(now)
   if @first_to_fit(now) is some(line) and line.outcome is :timed(slot) and slot.start == minute {
@@ -402,11 +413,65 @@ pub spec fn Agenda.is_fair_press(self, press: Press, now: Moment) -> Bool {
     }
 }
 
+// Until the finish, the topic that the latest press started is on, and no other is.
+pub proof fn shows_just_that_on(agenda: Agenda, was: Record, topic_id: Str, now: Moment) {
+  require agenda.record.is_one_ahead_of(was) and not was.has_started(topic_id)
+  require agenda.record.current()?.topic_id == topic_id
+  require agenda.minute_at(now) < agenda.details.finish_minute()
+  claim agenda.has_just_on(topic_id, now)
+
+  prove agenda.record.has_started(topic_id)
+  prove every at in 0..agenda.topics.size {
+    if agenda.topics[at].id == topic_id { not agenda.is_in_reach(at, agenda.minute_at(now)) }
+  }
+}
+
+pub spec fn Agenda.has_just_on(self, topic_id: Str, now: Moment) -> Bool {
+  if @lines(now) returns lines {
+    every line in lines { (line.outcome is :on(_)) == (line.topic.id == topic_id) }
+  }
+}
+
 // Moves an unstarted topic to just behind the last started one. Returns none if it isn't there.
 pub fn Agenda.with_first_in_line(self, topic_id: Str) -> Agenda? {
-  others = @topics.map(topic => topic.id).filter(id => id != topic_id)
-  before = others.get(@record.first_waiting(others))
-  Agenda { ..self, topics: try moved(@topics, topic_id, before, topic => topic.id) }
+  proved require not @record.has_started(topic_id)
+  claim (result is none) == (not @topics.any(topic => topic.id == topic_id))
+  claim if result is some(wanted) { is_permutation(wanted.topics, @topics) }
+  claim if result is some(wanted) { wanted.puts_first_in_line(self, topic_id) }
+
+  var topics = copy @topics
+  from = try topics.find_where(topic => topic.id == topic_id)
+  chosen = topics.remove(from)
+  spec others = topics
+  to = @record.first_waiting(topics.map(topic => topic.id))
+  prove to == 0 or @record.has_started(others[to - 1].id)
+  topics.insert(to, chosen)
+  wanted = Agenda { ..self, topics }
+  prove identical(wanted.topics.without(to), @topics.without(from))
+  prove wanted.is_first_in_line(to)
+  wanted
+}
+
+// That topic is now the first waiting one. The others are as they were, in the same order.
+pub spec fn Agenda.puts_first_in_line(self, was: Agenda, topic_id: Str) -> Bool {
+  self == Agenda { ..was, topics: @topics } and any from in 0..was.topics.size {
+    any to in 0..@topics.size {
+      was.topics[from].id == topic_id
+        and identical(@topics[to], was.topics[from])
+        and identical(@topics.without(to), was.topics.without(from))
+        and @is_first_in_line(to)
+    }
+  }
+}
+
+pub spec fn Agenda.is_first_in_line(self, at: Int) -> Bool {
+  @record.is_waiting(@topics.map(topic => topic.id), at)
+    and (at == 0 or @record.has_started(@topics[at - 1].id))
+}
+
+// Its pin isn't still to come, and its minimum fits before every later pin and the finish.
+pub spec fn Agenda.can_start(self, at: Int, minute: Int) -> Bool {
+  @is_fair(at, minute, @topics[at].details.need.minimum)
 }
 
 // The first waiting topic that gets any time, if that's shared out from now.

@@ -88,6 +88,20 @@ pub spec fn is_timetable(
     and shares_out_each_stretch(requests, outcomes, start, finish)
 }
 
+// The first topic stays if its minimum fits before every later pin and the finish.
+pub proof fn keeps_first(requests: [Request], outcomes: [Outcome], start: Int, finish: Int) {
+  require is_timetable(requests, outcomes, start, finish) and requests.size > 0
+
+  spec end = (requests[0].pin else start) + requests[0].need.minimum
+  claim if end <= finish and every i in 1..requests.size { end <= (requests[i].pin else end) } {
+    outcomes[0] is :timed(_)
+  }
+
+  to = next_pinned(requests, 0)
+  prove is_stretch(requests, 0, to)
+  prove minimums(requests[0..to], 1) == requests[0].need.minimum
+}
+
 // What people rely on when they read these outcomes.
 spec fn keeps_promises(requests: [Request], outcomes: [Outcome], start: Int, finish: Int) -> Bool {
   every i in 0..outcomes.size {

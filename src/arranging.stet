@@ -125,7 +125,13 @@ fn pin_problem(current: Agenda, position: Int, minute: Int) -> Text? {
 }
 
 // If the chair saves an order that has each topic once, that's just what people then see.
-proof fn saved_order_is_shown(before: State, after: State, id: Str, was: [Place], order: [Place]) {
+pub proof fn saved_order_is_shown(
+  before: State,
+  after: State,
+  id: Str,
+  was: [Place],
+  order: [Place],
+) {
   require before.is_running_order(id, was) and identical(after.topics, before.topics)
   require after.meeting(id) is some(saved) and identical(saved.order, order)
   require is_permutation(order.map(place => place.topic_id), was.map(place => place.topic_id))

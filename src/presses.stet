@@ -3,10 +3,11 @@
 import calls
 import server/backend { Now, User }
 import server/private_rows { Private }
-import ../share/agenda { Agenda }
+import ../share/agenda { Agenda, shows_just_that_on }
 import ../share/record { Record }
 import ./access
 import ./agendas { is_true_to, place_of }
+import ./arranging { saved_order_is_shown }
 import ./started
 import ./state { Meeting, State, has_pins_in_order }
 
@@ -47,13 +48,62 @@ export mutation take_now(
   version: Int,
   topic_id: Text,
 ) {
+  claim if succeeds { db.is_rearranged(old db, id, now) } else { identical(db, old db) }
+  claim if succeeds {
+    counts_once(old db, db, id, version)
+      and ((old db).meeting(id), db.meeting(id)) is (some(was), some(saved))
+      and was.record.is_started()
+      and not was.record.has_started(topic_id)
+      and saved.record.is_one_ahead_of(was.record)
+      and saved.record.current()?.topic_id == topic_id
+  }
+
+  // Only that topic moves, and the press is a fair one for the order that people then see.
+  claim if succeeds {
+    db.meeting(id)?.record.presses.last() is some(recorded) and any shown: Agenda {
+      any wanted: Agenda {
+        is_true_to(shown, old db, id)
+          and wanted.puts_first_in_line(shown, topic_id)
+          and db.is_running_order(id, wanted.topics.map(place_of))
+          and wanted.is_fair_press(recorded, now)
+      }
+    }
+  }
+
+  // The chair is never told that it worked, only to see some other topic on, or none.
+  claim if succeeds {
+    every shown: Agenda {
+      if is_true_to(shown, db, id) { shown.has_just_on(topic_id, now) }
+    }
+  }
+
   meeting = meeting_to_run(db, user, id, now, version)
   if not meeting.record.is_started() { fail calls.invalid("This meeting hasn't been started yet.") }
   started.check_unstarted(db, user, id, topic_id, "it can't be taken again")
-  wanted = agendas.get(user, db, id).with_first_in_line(topic_id)
-    else fail calls.not_found("That topic has been removed.")
-  check_can_start(wanted, topic_id, wanted.minute_at(now))
-  save(edit db, user, meeting, wanted, meeting.record.after(wanted.next_press(now)))
+  current = agendas.get(user, db, id)
+  wanted =
+    current.with_first_in_line(topic_id) else fail calls.not_found("That topic has been removed.")
+  at = wanted.record.first_waiting(wanted.topics.map(topic => topic.id))
+  check_can_start(wanted, at, wanted.minute_at(now))
+  press = wanted.next_press(now)
+  save(edit db, user, meeting, wanted, meeting.record.after(press))
+  spec places = current.topics.map(place_of)
+  spec arranged = wanted.topics.map(place_of)
+  proof permutation_map(wanted.topics, current.topics, place_of)
+  proof permutation_map(arranged, places, place => place.topic_id)
+  proof saved_order_is_shown(old db, db, id, places, arranged)
+  prove db.meeting(id)?.record.presses.last() == press
+  prove is_true_to(current, old db, id)
+    and wanted.puts_first_in_line(current, topic_id)
+    and db.is_running_order(id, wanted.topics.map(place_of))
+    and wanted.is_fair_press(press, now)
+  prove press.minute < current.details.finish_minute()
+  prove every shown: Agenda {
+    if is_true_to(shown, db, id) { shown.has_just_on(topic_id, now) }
+  } by {
+    prove shown.minute_at(now) == press.minute
+    shows_just_that_on(shown, meeting.record, topic_id, now)
+  }
 }
 
 export mutation undo(user: User, edit db: State, now: Now, id: Text, version: Int) {
@@ -91,6 +141,7 @@ fn save(edit db: State, user: User, meeting: Meeting, current: Agenda, take reco
       and db.meeting(current.id) is some(held)
       and held.has_same_terms(meeting)
       and identical(held.record, record)
+      and identical(held.order, current.topics.map(place_of))
       and held.leaves_room()
   }
 
@@ -99,10 +150,14 @@ fn save(edit db: State, user: User, meeting: Meeting, current: Agenda, take reco
   db.meetings.put(current.id, Private(current.id, saved))
 }
 
-// In `wanted`, the topic is the first in line. The pins are mentioned first, since they limit its
-// minutes.
-fn check_can_start(wanted: Agenda, topic_id: Str, minute: Int) {
-  at = wanted.topics.find_where(topic => topic.id == topic_id) else panic("it's first in line")
+// `at` is the chosen topic's new position. A pin that's in the way is mentioned before any lack of
+// time, since unpinning may mend both.
+fn check_can_start(wanted: Agenda, at: Int, minute: Int) {
+  require 0 <= at < wanted.topics.size
+  claim succeeds
+    == (has_pins_in_order(wanted.topics.map(place_of), wanted.details)
+      and wanted.can_start(at, minute))
+
   chosen = wanted.topics[at]
   title = chosen.details.title
   if chosen.pin is some(pin) and pin.minute() > minute {
@@ -126,7 +181,9 @@ fn check_can_start(wanted: Agenda, topic_id: Str, minute: Int) {
 
   minimum = chosen.details.need.minimum
   if minimum > closes - minute {
-    fail calls.invalid("“{title}” needs {minimum} min, with only {closes - minute} left before {limit}.")
+    fail calls.invalid(
+      "“{title}” needs {minimum} min, with only {closes - minute} left before {limit}."
+    )
   }
 }
 

@@ -45,7 +45,9 @@ pub view TopicMenu(agenda: Agenda, topic: AgendaTopic) {
     >
       view label() { <Icon name={icons.ellipsis}/> }
       if @can_arrange and agenda.is_chair and agenda.record.is_started() {
-        <MenuItem on.click={await Server.presses.take_now(agenda.id, agenda.record.version, topic.id)}>
+        <MenuItem
+          on.click={await Server.presses.take_now(agenda.id, agenda.record.version, topic.id)}
+        >
           <Icon name={icons.play}/>"Take now"
         </MenuItem>
       }
