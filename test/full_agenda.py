@@ -1,6 +1,7 @@
 #!/usr/bin/env python3
 """Gives the built server over a page of the longest, fullest meetings, kills it, and reads them back.
-Then it makes each kind of change to one of them in mid-meeting, and runs it by the chair's presses."""
+Then it makes each kind of change to one of them in mid-meeting, and runs it by the chair's presses,
+in turn and then out of turn."""
 import json
 import os
 import subprocess
@@ -100,3 +101,14 @@ with server():
     for version in range(101, 202):
         call("presses/undo", id=meeting_id, version=version)
     assert "no press to take back" in refusal("presses/undo", id=meeting_id, version=202)
+
+    call("presses/next", id=meeting_id, version=202)
+    for version, topic_id in enumerate(reversed(turns[1:]), start=203):
+        call("presses/take_now", id=meeting_id, version=version, topic_id=topic_id)
+    assert "already started" in refusal("presses/take_now", id=meeting_id, version=302, topic_id=turns[1])
+    agenda = call("agendas/get", id=meeting_id)
+    taken = [press["turn"]["topic_id"] for press in agenda["record"]["presses"]]
+    assert taken == [topic["id"] for topic in agenda["topics"]] == turns[:1] + turns[:0:-1]
+
+with server():
+    assert call("agendas/get", id=meeting_id) == agenda
