@@ -4,7 +4,7 @@ A meeting agenda that shares out its own minutes. Colleagues add topics, each wi
 
 Whoever sets up a meeting chairs it, and invites the others by a link. A topic's form says what it would get before it's saved. During the meeting the page shows what's on and how long is left. An agenda can be printed or copied as text, and a topic's owner can copy it to another meeting. NOTES.md has the rules.
 
-The chair can run the meeting as it really goes, with Start, Next and Undo beside the banner. The topic that's on keeps its minutes, and may run over. The waiting ones share the time that's left, so they shrink, drop and come back, and a done one shows what it really took. What has started can't be rearranged. Presses go by the server's clock and each page by its own device's, so a device with the wrong time shows the wrong minutes left.
+The chair can run the meeting as it really goes, with Start, Next and Undo beside the banner. The topic that's on keeps its minutes, and may run over. The waiting ones share the time that's left, so they shrink, drop and come back, and a done one shows what it really took. “Take now”, in a topic's menu, starts it out of turn in one press, unless a pin or a lack of time is in the way. What has started can't be rearranged. Presses go by the server's clock and each page by its own device's, so a device with the wrong time shows the wrong minutes left.
 
 While a meeting is on and nobody has started it, a change is refused if it would put a topic that's owed time wholly into the past. A topic is owed time if it has dropped off, is still to come, or has been on for less than its minimum. The app then goes by the clock, and doesn't know what was really discussed. So a change can still move part of a topic into the past, and that part then counts as time that it has had. A new topic can land in the past too.
 
@@ -39,9 +39,10 @@ The proofs say what a call gives if it returns, and not that it never panics. Th
 - A minute of the time that's shared is in a free gap just if no topic has it. The total of free minutes is the sum of those gaps, and the list of dropped topics has just those that got no time.
 
 **The presses** (src/presses.stet, main.stet and state.stet):
-- Only Next adds a press and only Undo takes one back. Whatever the mutation, a record changes by at most one press, made by the chair, from the meeting's saved start until its finish.
+- Only Next and “Take now” add a press, and only Undo takes one back. Whatever the mutation, a record changes by at most one press, made by the chair, from the meeting's saved start until its finish.
 - A press is only accepted for the record's current version, and moves that on by one. So it's never accepted twice.
 - If Next starts a topic, that's the first waiting one which isn't ahead of a pin that has come. It doesn't start before its own pin, and is given from its minimum to its ideal, and nothing past a later pin or the finish.
+- “Take now” is only accepted in a started meeting, for a topic that hasn't been started. Then that topic is on, and no other is. It's just behind the last started one, the others keep their order, and every pin is as it was. Its minutes keep the same limits as Next's. If it's refused, nothing changes.
 - No mutation removes a started topic, short of deleting its meeting, or changes its minutes, or the meeting's date or start time. None leaves the finish, or a waiting topic's pin in the saved order, before the planned end of the topic that's on.
 
 **Who changes what,** for every mutation, including one that's added later (src/state.stet):
@@ -67,9 +68,9 @@ These are checked on every save: that pins are in order and inside the hours, th
 These are only tested:
 - That a new topic comes last, which rests on its id sorting after the earlier ones. That saving a meeting's hours leaves its order and pins alone, and that an edit or a pin saves what was sent. Generated changes are compared with a plain list for these.
 - That the lists have each of someone's meetings, in order, on one of their pages. Whose name is beside each topic.
-- That what's allowed is accepted, and what each refusal says.
+- That what's allowed is accepted, who is offered “Take now” and when, and what each refusal says.
 - That the refusal of a change in mid-meeting shows on the page and keeps what was typed, and that such a drag isn't previewed. Which changes are refused, and the times after the others, are compared with a plain model on generated meetings.
-- That a press records the right minute, that Next does start a topic that's due, with just its share, and that Undo brings back the times before. Generated presses and changes are compared with a plain model, for what's accepted and for every topic's times.
+- That a press records the right minute, that Next does start a topic that's due, that Next and “Take now” give a topic just its share, and that Undo brings back the times before and moves no topic. Generated presses and changes are compared with a plain model, for what's accepted and for every topic's times.
 - Turning clock times into minutes and back, for every minute of the day.
 - That the page draws the figures that it's given. Its rows and free minutes are compared with a plain model on generated agendas. The timeline, the now/next banner, a form's forecast and the copied text are read back on fixed ones, and so is all that a started meeting shows.
 - That a link shows no topics, and that an outsider can't tell what's on an agenda from any reply.
