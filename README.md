@@ -4,7 +4,7 @@ A meeting agenda that shares out its own minutes. Colleagues add topics, each wi
 
 Whoever sets up a meeting chairs it, and invites the others by a link. A topic's form says what it would get before it's saved. During the meeting the page shows what's on and how long is left. An agenda can be printed or copied as text, and a topic's owner can copy it to another meeting. NOTES.md has the rules.
 
-The chair can run the meeting as it really goes, with Start, Next and Undo beside the banner. The topic that's on keeps its minutes, and may run over. The waiting ones share the time that's left, so they shrink, drop and come back, and a done one shows what it really took. “Take now”, in a topic's menu, starts it out of turn in one press, unless a pin or a lack of time is in the way. What has started can't be rearranged. Presses go by the server's clock and each page by its own device's, so a device with the wrong time shows the wrong minutes left.
+The chair can run the meeting as it really goes, with Start, Next and Undo beside the banner. The topic that's on keeps its minutes, and may run over. The waiting ones share the time that's left, so they shrink, drop and come back, and a done one shows what it really took. “Take now”, in a topic's menu, starts it out of turn in one press, unless a pin or a lack of time is in the way. What has started can't be rearranged. Presses go by the server's clock and each page by its own device's, so a device with the wrong time shows the wrong times, and can hide the chair's buttons near the start or the finish.
 
 While a meeting is on and nobody has started it, a change is refused if it would put a topic that's owed time wholly into the past. A topic is owed time if it has dropped off, is still to come, or has been on for less than its minimum. The app then goes by the clock, and doesn't know what was really discussed. So a change can still move part of a topic into the past, and that part then counts as time that it has had. A new topic can land in the past too.
 
@@ -16,51 +16,59 @@ While a meeting is on and nobody has started it, a change is refused if it would
 It needs no settings or data to start. The tests and `--watch` need Node 22.15 or later. Some tests need Chromium, and `stet test --scripts` needs Python 3.
 
 ## What's proved
-The proofs say what a call gives if it returns, and not that it never panics. Those about saved rows take the store's word for how its tables work.
+The proofs cover the times that are worked out and the changes that are saved. They don't cover how the page draws them, or show that the app never stops with an error. They trust the store to keep what it's given, and the sign-in to say who is calling.
 
-**The times,** for any topics whose pins are in order (share/timetable.stet). Once a meeting has been started, these hold for the waiting topics and the time that's left, and a pin that has come counts as now:
-- A topic that stays gets from its minimum to its ideal, inside the meeting's hours, and overlaps no other. It never runs past a later pin, even if the pinned topic has dropped off.
+Two gaps are shared by several rules. Working out when a meeting starts and ends, from its date, clock times and zone, is only tested. And most rules about a change say what's true if it's accepted. That an allowed change is accepted is only tested.
+
+**The times** (share/timetable.stet). A stretch is the time from the start or a pin until the next pin or the finish. Once a meeting has been started, these rules are about the waiting topics and the time that's left, and a pin that has come counts as now.
+- A topic that stays gets from its minimum to its ideal, inside the meeting's hours, and overlaps no other. It gets no minutes past a later pin, even if the pinned topic has dropped off.
 - If it's pinned, it starts exactly at its pin. Otherwise it follows straight on from the topic ahead, or opens the meeting.
-- A topic stays just if its minimum, and those ahead of it in its stretch, fit in that stretch. So the last ones drop first, and none drops needlessly.
-- No minute of a stretch is left free while a topic that stays in it wants more. Such a topic has as many spare minutes as any later one in its stretch, and at most one fewer than any earlier one.
-- A dropped topic is said to be short by just the minutes that its stretch would need to hold it.
+- A topic drops off exactly when its minimum won't fit in its stretch after the minimums ahead of it. So the last ones drop first.
+- No minute of a stretch is left free while a topic that stays in it is short of its ideal.
+- Spare minutes are dealt evenly. A topic that's short of its ideal has at least as many as any later one in its stretch, and at most one fewer than any earlier one.
+- A dropped topic's “min short” is exactly how much longer its stretch would have to be.
 
-**The order that people see,** from the saved rows to what `agendas.get` and `coming` return (src/agendas.stet):
-- An agenda has its meeting's hours and presses, and each of its topics once, with that topic's own words, minutes and pin. Those that the chair has placed come first, in the chair's order, and then the rest by their ids.
-- Whatever anyone but the chair does, by any mutation, the topics that remain keep their order and their pins. Adding, editing or removing a topic changes no other, even if the chair does it (src/topics.stet).
-- A move that's accepted puts its topic just where it was sent, and leaves the rest in order, with every pin as it was. So does the page's preview of a drag. Pinning moves nothing, and changes no other pin (src/arranging.stet).
-- A list of meetings gives at most 12 coming ones, or 500 past ones, at a time.
+**The order** (src/agendas.stet, topics.stet and arranging.stet):
+- An agenda has its meeting's hours and presses, and each of its topics once, with that topic's own words, minutes and pin. The topics that the chair has placed come first, in the chair's order.
+- Whatever anyone but the chair does, the topics that remain keep their order and their pins. That's also so when the chair adds, edits or removes a topic.
+- A move puts its topic where it was sent, and leaves the rest in order, with every pin as it was. So does the preview of a drag.
+- Pinning moves no topic in the order, and changes no other pin.
+- A page of meetings has at most 12 coming ones, or 500 past ones.
 
-**The figures that the page is given** (share/agenda.stet):
-- It gets a line for each topic, in order. Their times keep all the rules above, for the topics' own minutes and pins.
-- In a started meeting, the topics that share the time are just the waiting ones that aren't ahead of a pin which has come, and none once it's over. None is given a minute that has gone by the clock that's passed in, or one that belongs to the topic that's on.
-- Each of the others is on with the minutes that its press gave it, or done from its press until the next one or the finish, or else not reached because it was never started.
-- No minutes that are still to be given start before their topic's pin, or run past a later pin or the finish.
-- A minute of the time that's shared is in a free gap just if no topic has it. The total of free minutes is the sum of those gaps, and the list of dropped topics has just those that got no time.
+**The figures that the page is given** (share/agenda.stet). “Now” here is by the reader's own device.
+- There's a line for each topic, in order, whose times keep the rules above.
+- In a started meeting, the waiting topics share the time that's left, apart from any that are ahead of a pin which has come. None is given a minute that has gone, or one that belongs to the topic that's on.
+- The topic that's on has the minutes that its press gave it. A done one ran from its press until the next press or the finish. Any other topic that has no part in the sharing is “not reached”, as is every unstarted one once that meeting is over.
+- No waiting topic is due before its own pin.
+- Each minute that's shared is either given to a topic or listed as free, and the total of free minutes matches that list.
+- The list of dropped topics has exactly those that dropped off or weren't reached.
 
 **The presses** (src/presses.stet, main.stet and state.stet):
-- Only Next and “Take now” add a press, and only Undo takes one back. Whatever the mutation, a record changes by at most one press, made by the chair, from the meeting's saved start until its finish.
-- A press is only accepted for the record's current version, and moves that on by one. So it's never accepted twice.
-- If Next starts a topic, that's the first waiting one which isn't ahead of a pin that has come. It doesn't start before its own pin, and is given from its minimum to its ideal, and nothing past a later pin or the finish.
-- “Take now” is only accepted in a started meeting, for a topic that hasn't been started. Then that topic is on, and no other is. It's just behind the last started one, the others keep their order, and every pin is as it was. Its minutes keep the same limits as Next's. If it's refused, nothing changes.
-- No mutation removes a started topic, short of deleting its meeting, or changes its minutes, or the meeting's date or start time. None leaves the finish, or a waiting topic's pin in the saved order, before the planned end of the topic that's on.
+- Only the chair presses, from the meeting's start until its finish. Only Next and “Take now” record a press, and only Undo takes one back, one at a time. Start is the first Next.
+- A press says how many came before it, and is refused if that's out of date. So the same press is never accepted twice. That a double click sends only one is only tested.
+- If Next starts a topic, that's the first waiting one which isn't ahead of a pin that has come.
+- “Take now” only works in a started meeting, on a topic that hasn't been started. That topic is then the only one on, just behind the last started one. The others keep their order, and no pin changes. If it's refused, nothing changes.
+- A topic that a press starts never starts before its own pin. It's given from its minimum to its ideal, and nothing past a later pin or the finish. That it gets its exact share is only tested.
+- A started topic can't be given another minimum or ideal, or be removed unless its meeting is deleted. A started meeting keeps its date and start time.
+- No change leaves the finish, or a waiting topic's pin, before the planned end of the topic that's on.
 
-**Who changes what,** for every mutation, including one that's added later (src/state.stet):
+**Who changes what,** for every kind of change, even one that's programmed later (src/state.stet):
 - Only its owner adds or edits a topic, and only they or the chair remove it. They have to be in the meeting.
-- Only the chair changes the saved order, the pins or the hours, hands over, deletes the meeting, or adds or removes someone else.
-- Someone only gets a seat by setting up the meeting, by being added by its chair, or with its link's current code, which is saved in the seat. `invitations.accept` succeeds just if the caller sent that code.
-- The chair isn't handed to an account that's disabled at the time.
-- A meeting's row and its topics are always saved as that meeting's private rows.
-- Once a meeting's saved end has passed, its topics, order, pins, presses, hours and zone don't change, unless the chair deletes it or gives it a later end. Working out that end from the clock times and the zone is only tested.
+- Only the chair changes the order, the pins or the hours. But an owner can remove their own pinned topic, and its pin goes with it.
+- Only the chair hands over, deletes the meeting, or adds or removes someone else. The chair isn't handed to an account that's disabled at the time.
+- Someone only gets into a meeting by setting it up, by being added by its chair, or with its current link. That link always lets them in, even once the meeting is over.
+- Once a meeting is over, its topics, order, pins, presses, hours and zone don't change, unless the chair deletes it or gives it a finish that's still to come.
 
-**Changes in mid-meeting,** while nobody has started it, also for every mutation (src/state.stet and skipping.stet):
-- From a meeting's saved start until its finish, no change but a press puts a topic that's owed time wholly into the past. This goes by the times that people are given before the change and after it.
-- So after a change, a topic that was still to come has some of its time ahead, or else has dropped off or been removed.
-- The check finds a topic just if the meeting is on and unstarted, and there is such a topic, and then it finds the first in the new order.
+**Changes in mid-meeting,** while nobody has started it, also for every kind of change (src/state.stet and skipping.stet):
+- From a meeting's start until its finish, no change but a press puts a topic that's owed time wholly into the past.
+- So after a change, a topic that was still to come has at least a minute ahead of it, or else has dropped off or been removed. That may be less than its minimum.
+- The check for this objects to no other change, and picks out the first such topic in the new order.
 
-**Who can look.** A query or a mutation can only open a meeting and its topics for someone who is in it. The exception is the function behind invitations, which is proved to need the link's current code. `agendas.get` and `coming` give that code only to the chair. Only `meetings.create`, `attendees.add` and `invitations.accept` can seat anyone, even for a moment.
+**Who can look** (src/main.stet, access.stet and agendas.stet):
+- Only the people in a meeting can read it and its topics, except that its current link opens the invitation. That the invitation shows no topics is only tested.
+- An agenda has the link only when it's sent to the chair.
 
-That stops a slip in a later export, but not one that's written to cheat, as by forging a meeting's row and calling `accept` on it. Nor would a proof stop one from showing who is in a meeting, since seats aren't private, or from showing the code to someone who is in it.
+These two guard against a slip in later code, but not against code that's written to cheat. Nor would they stop later code from showing outsiders who is in a meeting, or from showing the link to someone who is in it.
 
 ## What's only checked or tested
 These are checked on every save: that pins are in order and inside the hours, that the chair is in the meeting, that removing someone replaces the link, that a started topic keeps its pin and its place with nothing moved ahead of it, and that a deleted meeting leaves nothing behind.
@@ -68,9 +76,9 @@ These are checked on every save: that pins are in order and inside the hours, th
 These are only tested:
 - That a new topic comes last, which rests on its id sorting after the earlier ones. That saving a meeting's hours leaves its order and pins alone, and that an edit or a pin saves what was sent. Generated changes are compared with a plain list for these.
 - That the lists have each of someone's meetings, in order, on one of their pages. Whose name is beside each topic.
-- That what's allowed is accepted, who is offered “Take now” and when, and what each refusal says.
+- Who is offered “Take now” and when, and what each refusal says.
 - That the refusal of a change in mid-meeting shows on the page and keeps what was typed, and that such a drag isn't previewed. Which changes are refused, and the times after the others, are compared with a plain model on generated meetings.
-- That a press records the right minute, that Next does start a topic that's due, that Next and “Take now” give a topic just its share, and that Undo brings back the times before and moves no topic. Generated presses and changes are compared with a plain model, for what's accepted and for every topic's times.
+- That a press records the right minute, that Next does start a topic that's due, that Next and “Take now” give a topic just its share, that Undo brings back the topic that was on, and that neither Next nor Undo moves a topic. Generated presses and changes are compared with a plain model, for what's accepted and for every topic's times.
 - Turning clock times into minutes and back, for every minute of the day.
 - That the page draws the figures that it's given. Its rows and free minutes are compared with a plain model on generated agendas. The timeline, the now/next banner, a form's forecast and the copied text are read back on fixed ones, and so is all that a started meeting shows.
 - That a link shows no topics, and that an outsider can't tell what's on an agenda from any reply.
