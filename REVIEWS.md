@@ -28,3 +28,27 @@ The owner has already chosen to keep the following. Each was tried again, and is
 8. **One colleague can crowd others out.** Adding Ann to 12 meetings pushed her own off her first page. One person's 100 topics kept an agenda full after he was removed from the meeting.
 9. **An owner can cost a visitor their slot.** Raising V's minimum to 31 dropped V and D. Removing V removed the chair's pin.
 10. **In a meeting that nobody has started, minutes can land in the past.** At 10:21, cutting the first topic from 20 minutes to 12 left the second, of 10, with one minute to go. A topic that was added at 10:55 was listed at 10:42, and not as dropped.
+
+## 2027-01-08, of bccd4bc (a second look at the same code)
+**One small bug was found.** It loses unsaved typing. Nothing that had been saved was lost or wrong.
+
+### Bug: unsaved typing is erased when a session ends by itself
+- **Input.** Bo types “Budget”, 5, 9 and a note under “Add a topic” on his laptop, and closes the tab without saving. He changes his password on another device. Back on the laptop, he opens the meeting and signs in.
+- **Right answer.** His typing is back in the form. NOTES.md says that it “stays on the device until it's saved, canceled or discarded, or the person signs out”, and he did none of those.
+- **What happened.** The form was empty, and the text was gone from the device. A notice said “Your last change may not have been saved before you left. Please check.”, but didn't quote it. An unsaved edit of a topic and an unsaved pin went the same way, and a reload did the same as closing the tab.
+- **It needs no change of password.** A session ends 30 days after signing in, even if it's used daily. In a scene, Bo used the app every day and typed a topic on day 29. It was there if he came back 12 hours later, and gone if he came back 36 hours later.
+- The typing survived if he signed in again on the page that was still open.
+
+### What was tried
+This went where the first review didn't. It was on the built server and in Chromium, apart from the cases that need the clock moved on, which were scenes.
+- Unsaved typing across meetings, tabs, reloads, Escape and sign-out, and with another person signing in on the same browser, who saw none of it. Edits from two devices that are only wrong together, such as a higher minimum and a lower ideal.
+- Accounts: joining from a link, an address that's invited or taken, staff acting on an invited admin, being disabled with a page open, and ADMIN_EMAIL set to a member's address.
+- A plain HTTP address on a local network, ten tabs at once, a frozen tab, 40 seconds offline, and presses on a slow line. Moves by keyboard, moves made while offline, and Back while Delete is asking.
+- All 418 of Chromium's time zones, in February and July, against the server's start times. Eight locales, odd numbers and addresses, and printing in dark mode.
+- 510 past meetings of 100 topics, with minutes chosen to be slow to share out. Their first page took 0.18 s.
+
+Backups weren't tried, since this machine's toolchain can't make out/backup.
+
+### More gaps for the owner to decide
+11. **If the server and a device disagree about a zone's rules, the meeting runs an hour off with no warning.** The server's rules are fixed when it's built, and it and this Chromium differ on Havana this winter. On a device there, at 9:37, a new meeting for 10:07 to 11:07 was already on, with Start offered and no note about time zones. Chromium's other zones all agreed. Should the page say so, and README.md say to rebuild when a country changes its clocks?
+12. **Reopening an unstarted meeting for a dropped topic puts that topic in the past.** The meeting runs from 10:00 to 11:00, with A 30–30, B 25–25 and F 10–10, which has dropped. At 11:10 the chair moves the finish to 11:30, and F is listed at 10:55, as if it had been held. Start then says “No waiting topic fits in the time that's left”, though F's 10 minutes would fit in the 20. It works once F is moved to the top, but nothing suggests that.
