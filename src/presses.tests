@@ -20,6 +20,16 @@ pub fn five_topics() -> Team {
   team
 }
 
+// Bo's A and B fill 55 minutes of the hour, so F has dropped off.
+pub fn with_f_dropped() -> Team {
+  team = gather()
+  for (title, minutes) in [("A", 30), ("B", 25), ("F", 10)] {
+    team.add(team.bo, title, minutes, minutes)
+  }
+
+  team
+}
+
 // These two calls come from a screen that's up to date.
 pub fn pressing_next(team: Team) -> ExportCall<()> {
   Server.presses.next(team.id, team.agenda().record.version)
@@ -204,7 +214,7 @@ test "a clock that's set back doesn't end a topic before it started" with scenar
 
 pub fn banner(tab: BrowserTab) -> List<Text> { tab.texts(css(".progress p")) }
 
-fn buttons(tab: BrowserTab) -> List<Text> { tab.texts(css(".presses button")) }
+pub fn buttons(tab: BrowserTab) -> List<Text> { tab.texts(css(".presses button")) }
 
 test "the chair has the buttons while the meeting is on, and everyone's banner follows them"
     with scenarios, test_tabs {
