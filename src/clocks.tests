@@ -3,7 +3,10 @@ import test_tabs { BrowserTab }
 import server/scenarios { TestClient, host }
 import ./agendas { rows }
 import ./main { play }
-import ./presses { banner, buttons, five_topics_pressed_at, with_f_dropped }
+import ./presses {
+  banner, buttons, five_topics, five_topics_pressed_at, pressing_next, with_f_dropped,
+}
+import ./scenes { Team }
 
 // Opens a page on a device whose clock is this far ahead. The scene puts that clock right as soon
 // as any time passes.
@@ -50,5 +53,32 @@ test "Start is offered from the meeting's start, and no sooner, whatever the dev
     team.wait_until(elapsed)
     expect buttons(open_on_device(team.ann, "/meetings/{team.id}", fast_by)).has("Start")
       == has_start
+  })
+}
+
+// These two screens have all that goes by the time.
+fn screens(team: Team, fast_by: Duration) -> List<Text> {
+  ["/meetings/{team.id}", "/"].map(address => {
+    tab = open_on_device(team.ann, address, fast_by)
+    shown = tab.screen()
+    tab.close()
+    shown
+  })
+}
+
+test "all through a meeting, no screen depends on what the device's clock says"
+    with scenarios, test_tabs {
+  set_time_limit(5m)
+  is_started = each(false, true)
+  play(() => {
+    team = five_topics()
+    for minute in [-3, 0, 8, 21, 33, 56, 62] {
+      team.wait_until(1m * minute + 30s)
+      if is_started and minute is 0 | 8 | 33 { team.ann.send(pressing_next(team)) }
+      right = screens(team, 0s)
+      for error in [1m, 5m, 1h, 24h * 400] {
+        expect screens(team, error) == right and screens(team, -error) == right
+      }
+    }
   })
 }
