@@ -36,6 +36,9 @@
 - The meeting's date and start are fixed.
 - Nothing, not even Undo, leaves the finish or a waiting topic's pin before the planned end of the topic that's on.
 
+### The time
+- Everyone sees the same times and the same topic on, whatever their device's clock says. Once a page has loaded, it follows the server's clock to within 10 seconds.
+
 ### Who may do what
 - A visitor who isn't signed in sees nothing. Anyone who is signed in may set up a meeting.
 - Only the people in a meeting see it or add topics to it. Staff and admins look after accounts, and see no more of a meeting than anyone else.
@@ -57,7 +60,8 @@
 - A change that would put topics in the past is refused where it was made, with the name of the first of them in the new order. What was typed stays. If something else is wrong with the change too, such as hours that are already over, the refusal says that instead.
 - A press that's out of date is refused with a notice, even if the presses that it missed were undone. A double click counts as one press.
 - "Take now" is offered even where it would be refused, and then says why. It's refused if the topic's own pin is still to come or is earlier than a started topic's, if another waiting topic's pin has come, or if its minimum doesn't fit before the next pin or the finish.
-- A page follows its own device's clock. But a started meeting's time is never taken to be before its latest press, on a page or on the server.
+- A page keeps counting while it's offline. If its device's clock is changed, it's right again within a minute of being online.
+- A started meeting's time is never taken to be before its latest press, on a page or on the server.
 - In a started meeting, only minutes that are still to come count as free. Topics that weren't reached count as dropped off, in the list of past meetings too.
 - A topic is shown as late only while it's waiting. One whose minutes have just run out has "0 min left".
 - A started meeting can only be reopened on its own day, since its date is fixed.

@@ -4,7 +4,7 @@ A meeting agenda that shares out its own minutes. Colleagues add topics, each wi
 
 Whoever sets up a meeting chairs it, and invites the others by a link. A topic's form says what it would get before it's saved. During the meeting the page shows what's on and how long is left. An agenda can be printed or copied as text, and a topic's owner can copy it to another meeting. NOTES.md has the rules.
 
-The chair can run the meeting as it really goes, with Start, Next and Undo beside the banner. The topic that's on keeps its minutes, and may run over. The waiting ones share the time that's left, so they shrink, drop and come back, and a done one shows what it really took. “Take now”, in a topic's menu, starts it out of turn in one press, unless a pin or a lack of time is in the way. What has started can't be rearranged. Presses go by the server's clock and each page by its own device's, so a device with the wrong time shows the wrong times, and can hide the chair's buttons near the start or the finish.
+The chair can run the meeting as it really goes, with Start, Next and Undo beside the banner. The topic that's on keeps its minutes, and may run over. The waiting ones share the time that's left, so they shrink, drop and come back, and a done one shows what it really took. “Take now”, in a topic's menu, starts it out of turn in one press, unless a pin or a lack of time is in the way. What has started can't be rearranged. Presses and pages both go by the server's clock, so a device with the wrong time shows the same as the others. A page keeps counting while it's offline, and checks its time every 20 seconds while it's online.
 
 While a meeting is on and nobody has started it, a change is refused if it would put a topic that's owed time wholly into the past. A topic is owed time if it has dropped off, is still to come, or has been on for less than its minimum. The app then goes by the clock, and doesn't know what was really discussed. So a change can still move part of a topic into the past, and that part then counts as time that it has had. A new topic can land in the past too.
 
@@ -35,7 +35,7 @@ Two gaps are shared by several rules. Working out when a meeting starts and ends
 - Pinning moves no topic in the order, and changes no other pin.
 - A page of meetings has at most 12 coming ones, or 500 past ones.
 
-**The figures that the page is given** (share/agenda.stet). “Now” here is by the reader's own device.
+**The figures that the page is given** (share/agenda.stet). “Now” here is whatever time the page has. That it's the server's is only tested.
 - There's a line for each topic, in order, whose times keep the rules above.
 - In a started meeting, the waiting topics share the time that's left, apart from any that are ahead of a pin which has come. None is given a minute that has gone, or one that belongs to the topic that's on.
 - The topic that's on has the minutes that its press gave it. A done one ran from its press until the next press or the finish. Any other topic that has no part in the sharing is “not reached”, as is every unstarted one once that meeting is over.
@@ -79,6 +79,7 @@ These are only tested:
 - Who is offered “Take now” and when, and what each refusal says.
 - That the refusal of a change in mid-meeting shows on the page and keeps what was typed, and that such a drag isn't previewed. Which changes are refused, and the times after the others, are compared with a plain model on generated meetings.
 - That a press records the right minute, that Next does start a topic that's due, that Next and “Take now” give a topic just its share, that Undo brings back the topic that was on, and that neither Next nor Undo moves a topic. Generated presses and changes are compared with a plain model, for what's accepted and for every topic's times.
+- That a page follows the server's clock, on a device that's fast or slow, is offline, gets slow replies or has its clock changed. The compiler checks that only site/src/times.stet reads the device's.
 - Turning clock times into minutes and back, for every minute of the day.
 - That the page draws the figures that it's given. Its rows and free minutes are compared with a plain model on generated agendas. The timeline, the now/next banner, a form's forecast and the copied text are read back on fixed ones, and so is all that a started meeting shows.
 - That a link shows no topics, and that an outsider can't tell what's on an agenda from any reply.

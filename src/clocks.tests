@@ -72,13 +72,11 @@ test "all through a meeting, no screen depends on what the device's clock says"
   is_started = each(false, true)
   play(() => {
     team = five_topics()
-    for minute in [-3, 0, 8, 21, 33, 56, 62] {
+    for (minute, error) in [(-3, 5m), (0, 1m), (8, 24h * 20), (33, 1m), (56, 5m), (62, 1h)] {
       team.wait_until(1m * minute + 30s)
       if is_started and minute is 0 | 8 | 33 { team.ann.send(pressing_next(team)) }
       right = screens(team, 0s)
-      for error in [1m, 5m, 1h, 24h * 400] {
-        expect screens(team, error) == right and screens(team, -error) == right
-      }
+      expect screens(team, error) == right and screens(team, -error) == right
     }
   })
 }

@@ -6,6 +6,7 @@ import ./account_mail
 import ./agendas
 import ./arranging
 import ./attendees
+import ./clocks
 import ./invitations
 import ./meetings
 import ./people
@@ -27,6 +28,7 @@ pub fn add(edit router: backend.Router) {
   agendas.add_routes(edit router)
   arranging.add_routes(edit router)
   attendees.add_routes(edit router)
+  clocks.add_routes(edit router)
   invitations.add_routes(edit router)
   meetings.add_routes(edit router)
   people.add_routes(edit router)

@@ -13,6 +13,10 @@ import ./meeting_screen
 import ./people_screen
 import ./reset_screens
 import ./sign_in { SignInForm }
+import ./times
+
+// The device's clock may be wrong, so screens go by `times.now`.
+claim never uses Clock.now except [times.device_time]
 
 // A draft of a topic is as private as its meeting, so it doesn't outlast a sign-out.
 const config = site.Config { erase_unsent_at_sign_out: true }

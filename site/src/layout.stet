@@ -6,7 +6,9 @@ import widgets/dialog
 import widgets/toasts
 import widgets/tooltips
 import ../../src/account
+import ../../src/clocks
 import ./sign_in { SignInAgain }
+import ./times
 
 // Goes around every screen.
 pub view Layout(children: view()) {
@@ -29,9 +31,11 @@ pub view Layout(children: view()) {
 pub view Shell(children: view()) in Layout {
   live name = await Server.account.my_name()
   live is_staff = await Server.account.is_staff()
+  live rough_time = await Server.clocks.roughly()
 
   task live { await Server.follow_changes() }
 
+  <times.FollowServerClock rough_time={@rough_time}/>
   <div class="shell">
     <header>
       <a class="brand" href="/"><Icon name={icons.chart_no_axes_gantt}/>"Agenda That Fits"</a>
