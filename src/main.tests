@@ -124,7 +124,7 @@ test "a topic is saved once, even if the server crashes or its disk fails" with 
 
 // ## What happens while someone types
 
-type Form = new_topic | topic_editor | pin | meeting_editor
+pub type Form = new_topic | topic_editor | pin | meeting_editor
 type Upset = meeting_ends | chair_changes | topic_removed | meeting_deleted
 
 test "what's typed in any form can still be read, whatever takes the form away"
@@ -166,22 +166,25 @@ test "Cancel throws away what was typed" with scenarios, test_tabs {
   })
 }
 
-fn start_typing(tab: BrowserTab, form: Form, text: Str) {
+pub fn start_typing(tab: BrowserTab, form: Form, text: Str) { tab.type(open_form(tab, form), text) }
+
+// Returns the label of a field that takes any words.
+pub fn open_form(tab: BrowserTab, form: Form) -> Text {
   match form {
-    :new_topic => tab.type("Note (optional)", text)
+    :new_topic => "Note (optional)"
     :topic_editor => {
       tab.click("Options for Budget")
       tab.click("Edit")
-      tab.type("Note (optional)", text)
+      "Note (optional)"
     }
     :pin => {
       tab.click("Options for Budget")
       tab.click("Pin to a time")
-      tab.type("Visitor (optional)", text)
+      "Visitor (optional)"
     }
     :meeting_editor => {
       tab.click("Edit meeting")
-      tab.type("Title", text)
+      "Title"
     }
   }
 }

@@ -1,9 +1,9 @@
 // What becomes of unsaved typing when a session ends.
-import test_tabs { BrowserTab, open_tab }
-import server/scenarios { TestClient, wait }
+import test_tabs { BrowserTab, TabStorageArea, open_tab }
+import server/scenarios { TestClient, becomes_true, wait }
 import ./account { sign_in_by_form }
 import ./agendas { fill_topic }
-import ./main { play }
+import ./main { Form, open_form, play, start_typing }
 import ./meetings { on_day }
 import ./scenes { Team, gather }
 import ./skipping { rescheduling }
@@ -11,6 +11,7 @@ import ./skipping { rescheduling }
 // The meeting is far enough off to outlast a session.
 fn gather_for_june() -> Team {
   team = gather()
+  team.add(team.ann, "Budget", 5, 5)
   _ = team.ann.send(rescheduling(team, on_day("2027-06-01", "Review")))
   team
 }
@@ -50,5 +51,97 @@ test "a topic that was being typed is back in its form after a session has ended
     expect ["Topic", "Minimum minutes", "Ideal minutes", "Note (optional)"].map(
       it => later.value(it)
     ) == ["Budget", "5", "9", "Bring figures"]
+  })
+}
+
+// ## Any form, and any end to a session
+
+const words = "Unsaved words"
+
+// Whether the page shows the words, or its account has them on the device.
+fn has_words(tab: BrowserTab) -> Bool {
+  tab.screen().contains(words)
+    or [TabStorageArea.unsent, :local, :session, :device, :tab].any(area => {
+      tab.stored_keys(area).any(key => tab.stored(area, key)?.contains(words) == true)
+    })
+}
+
+fn each_kept_form() -> Form { each(Form.new_topic, Form.topic_editor, Form.pin) }
+
+test "after a lapse, any typing is back for whoever typed it, and nobody else is shown it"
+    with scenarios, test_tabs {
+  set_time_limit(5m)
+  (form, how, is_lent) =
+    (each_kept_form(), each(Lapse.new_password, Lapse.expiry), each(false, true))
+  play(() => {
+    team = gather_for_june()
+    tab = sign_in_on_laptop(team, "ann")
+    start_typing(tab, form, words)
+    tab.close()
+    password = lapse(team.ann, how)
+    if is_lent {
+      borrowed = open_tab("/meetings/{team.id}", browser: "laptop")
+      expect not has_words(borrowed)
+      sign_in_by_form(borrowed, "bo", "a-password")
+      expect borrowed.value("Note (optional)") == "" and not has_words(borrowed)
+      borrowed.click("Sign out")
+      borrowed.close()
+    }
+
+    later = sign_in_on_laptop(team, "ann", password)
+    expect later.screen().contains(words)
+    expect later.value(open_form(later, form)) == words
+  })
+}
+
+test "someone who signs in over a page whose session has ended isn't shown its typing"
+    with scenarios, test_tabs {
+  set_time_limit(2m)
+  form = each_kept_form()
+  play(() => {
+    team = gather_for_june()
+    tab = sign_in_on_laptop(team, "ann")
+    start_typing(tab, form, words)
+    _ = lapse(team.ann, :new_password)
+    expect becomes_true(15s, () => tab.is_visible("Your session has ended."))
+    expect not tab.screen().contains(words)
+    sign_in_by_form(tab, "bo", "a-password")
+    expect tab.is_visible("bo (you)") and not has_words(tab)
+  })
+}
+
+test "signing out erases any typing, even that of another tab" with scenarios, test_tabs {
+  set_time_limit(5m)
+  (form, is_closed) = (Form.all[each(0..4)], each(false, true))
+  play(() => {
+    team = gather_for_june()
+    tab = sign_in_on_laptop(team, "ann")
+    start_typing(tab, form, words)
+    expect has_words(tab)
+    if is_closed { tab.close() }
+    other = open_tab("/account", browser: "laptop")
+    other.click("Sign out")
+    expect not has_words(other) and not has_words(sign_in_on_laptop(team, "ann"))
+  })
+}
+
+test "signing out erases a topic that's in its form, or whose save is still failing"
+    with scenarios, test_tabs {
+  set_time_limit(2m)
+  is_sent = each(false, true)
+  play(() => {
+    team = gather_for_june()
+    tab = sign_in_on_laptop(team, "ann")
+    fill_topic(tab, words, 5, 9)
+    if is_sent {
+      tab.set_network(:offline)
+      tab.click("Add topic")
+    }
+
+    tab.click("Sign out")
+    wait(1m)
+    tab.set_network(:ok)
+    tab.close()
+    expect not has_words(sign_in_on_laptop(team, "ann"))
   })
 }
