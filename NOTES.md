@@ -42,6 +42,7 @@
 ### Who may do what
 - A visitor who isn't signed in sees nothing. Anyone who is signed in may set up a meeting.
 - Only the people in a meeting see it or add topics to it. Staff and admins look after accounts, and see no more of a meeting than anyone else.
+- Nobody is shown someone else's unsaved typing, and signing out erases someone's own from the device.
 - Nobody adds a topic in someone else's name.
 - Only a topic's owner changes its minutes or its words.
 - Only its owner or the chair removes a topic.
@@ -69,7 +70,9 @@
 - Removing a pinned topic removes its pin, even if its owner does that.
 - If a topic's words, minutes or pin have changed since someone saw them, removing it or deleting its meeting is stopped once, so that they can look.
 - An agenda holds 100 topics, of 1 to 1,440 minutes each. A title, a place or a visitor's name has up to 100 characters, and a note up to 500.
-- What's typed for a topic or a pin stays on the device until it's saved, canceled or discarded, or the person signs out. If its form goes, as when the meeting ends, it's shown there to copy.
+- What's typed for a topic or a pin stays on the device until it's saved, canceled or discarded, or the person signs out there, or hasn't opened it for six months. If its form goes, as when the meeting ends, it's shown there to copy.
+- If a session expires or a password is changed elsewhere, that typing is back at the same account's next sign-in, even if others have used the device. Until then it's in the browser's storage, unencrypted.
+- "Sign in with it", after a password is set from a mailed link, signs out whoever is signed in there, and so erases their typing.
 - Coming meetings are listed 12 to a page, and past ones 500. The table of past meetings searches and sorts one page at a time.
 - An account has no quota. One person can take all of an agenda's places, or set up any number of meetings.
 - Whoever sets up a meeting chairs it. Its colleagues are those who open its invitation link, or whom the chair adds.

@@ -84,7 +84,7 @@ These are only tested:
 - That the page draws the figures that it's given. Its rows and free minutes are compared with a plain model on generated agendas. The timeline, the now/next banner, a form's forecast and the copied text are read back on fixed ones, and so is all that a started meeting shows.
 - That a link shows no topics, and that an outsider can't tell what's on an agenda from any reply.
 - That a link's code stays out of the address that a server is asked for, and that a replaced link stops working.
-- That typing can still be read when its form goes away.
+- That typing can still be read when its form goes away, is back after a session has ended by itself, is erased by signing out, and is shown to nobody else. The compiler checks that the page only signs out through site/src/signing_out.stet.
 - Stale screens, races, lost replies and crashes.
 
 ## Finding your way
@@ -97,6 +97,8 @@ The page uses Stet's look, sortable, data_table, dialog, menus, toasts, tooltips
 
 ## Accounts
 Anyone can create an account, with a code that's mailed to their address, unless share/joining.stet says otherwise. Forgotten passwords go by mail too. Staff can invite people to the app and disable them. Admins give roles, and can demote or disable each other.
+
+An unsaved topic, edit or pin stays on the device if a session expires or the password is changed elsewhere, and is back at that account's next sign-in. The app shows it to nobody else, but it's in the browser's storage, unencrypted. Signing out erases it, so do that on a shared device.
 
 ## Putting it online
 Stet's pages are experimental, and `stet doc KNOWN.pages` lists their known bugs.

@@ -1,7 +1,7 @@
 // What becomes of unsaved typing when a session ends.
 import test_tabs { BrowserTab, TabStorageArea, open_tab }
-import server/scenarios { TestClient, becomes_true, wait }
-import ./account { sign_in_by_form }
+import server/scenarios { TestClient, becomes_true, checkpoint, wait }
+import ./account { mailed_code, sign_in_by_form }
 import ./agendas { fill_topic }
 import ./main { Form, open_form, play, start_typing }
 import ./meetings { on_day }
@@ -51,6 +51,25 @@ test "a topic that was being typed is back in its form after a session has ended
     expect ["Topic", "Minimum minutes", "Ideal minutes", "Note (optional)"].map(
       it => later.value(it)
     ) == ["Budget", "5", "9", "Bring figures"]
+  })
+}
+
+test "a topic that was being typed is back after a forgotten password is replaced"
+    with scenarios, test_tabs {
+  play(() => {
+    team = gather_for_june()
+    tab = sign_in_on_laptop(team, "bo")
+    tab.type("Topic", "Hiring")
+    tab.close()
+    _ = lapse(team.bo, :expiry)
+    (later, since) = (open_tab("/", browser: "laptop"), checkpoint())
+    later.click("Forgot your password?")
+    later.type("Email", "bo@example.com")
+    later.click("Send a link")
+    later.visit("/reset#{mailed_code("bo", since)}")
+    later.type("Password", "another-password")
+    for label in ["Set password", "Sign in with it"] { later.click(label) }
+    expect sign_in_on_laptop(team, "bo", "another-password").value("Topic") == "Hiring"
   })
 }
 

@@ -3,7 +3,6 @@
 import calls { CallError }
 import drafts
 import icons { Icon }
-import site
 import ./account_screen
 import ./home_screen
 import ./join_screen
@@ -13,13 +12,14 @@ import ./meeting_screen
 import ./people_screen
 import ./reset_screens
 import ./sign_in { SignInForm }
+import ./signing_out
 import ./times
 
 // The device's clock may be wrong, so screens go by `times.now`.
 claim never uses Clock.now except [times.device_time]
 
-// A draft of a topic is as private as its meeting, so it doesn't outlast a sign-out.
-const config = site.Config { erase_unsent_at_sign_out: true }
+// Any other way of signing out would leave drafts on the device.
+claim never uses Server.sign_out except [signing_out.sign_out]
 
 // This takes a screen's place if there's no such address, or if a query that the screen awaits is
 // refused.

@@ -8,6 +8,7 @@ import widgets/tooltips
 import ../../src/account
 import ../../src/clocks
 import ./sign_in { SignInAgain }
+import ./signing_out { sign_out }
 import ./times
 
 // Goes around every screen.
@@ -55,8 +56,7 @@ pub view Shell(children: view()) in Layout {
       <div class="row screen-only">
         <Avatar name={@name} class="wide-only"/>
         <span class="wide-only">{@name}</span>
-        // This waits for unfinished saves itself, and holds even if the tab is closed meanwhile.
-        <button class="ghost" on.click={Server.sign_out("/")}>"Sign out"</button>
+        <button class="ghost" on.click={sign_out()}>"Sign out"</button>
       </div>
     </header>
     children()
