@@ -12,6 +12,7 @@ import ./agendas { fill_topic }
 import ./arranging
 import ./main { play }
 import ./meetings { on_day, tomorrow }
+import ./presses { expect_refusal, with_f_dropped }
 import ./scenes { Team, gather, pinning, topic }
 import ./topics
 
@@ -195,13 +196,29 @@ test "a meeting that's on can be put off to an earlier hour of a later day" with
   })
 }
 
-test "reopening a meeting that's over may put a dropped topic in the past" with scenarios {
+fn reopening_refusal(title: Str) -> Text { "{refusal(title)} A later start would make room." }
+
+test "reopening has to leave a dropped topic at least a minute" with scenarios {
+  is_too_late = each(false, true)
   play(() => {
-    team = three_topics(0m)
-    team.add(team.cy, "D", 15, 15)
+    team = with_f_dropped()
+    team.wait_until(if is_too_late { 65m } else { 65m - 1s })
+    longer = rescheduling(team, tomorrow("Review", finish: "11:30"))
+    if is_too_late {
+      expect_refusal(team, team.ann, longer, reopening_refusal("F"))
+    } else {
+      _ = team.ann.send(longer)
+      expect team.times() == ["10:00 A 30", "10:30 B 25", "10:55 F 10"]
+    }
+  })
+}
+
+test "a meeting with a dropped topic can be reopened on the next day" with scenarios {
+  play(() => {
+    team = with_f_dropped()
     team.wait_until(70m)
-    _ = team.ann.send(rescheduling(team, tomorrow("Review", finish: "11:30")))
-    expect team.times() == ["10:00 A 20", "10:20 B 10", "10:30 C 20", "10:50 D 15"]
+    _ = team.ann.send(rescheduling(team, on_day("2027-03-03", "Review", finish: "11:30")))
+    expect team.times() == ["10:00 A 30", "10:30 B 25", "10:55 F 10"]
   })
 }
 
@@ -248,6 +265,25 @@ test "each dialog shows its refusal, and keeps what was typed" with scenarios, t
     for label in ["Minimum minutes", "Ideal minutes"] { owner.type(label, "12") }
     owner.click("Save")
     expect owner.texts(css(".progress p")) == ["Now: B · 1 min left", "Next: C at 10:22 AM"]
+  })
+}
+
+test "a refused reopening keeps what was typed, and works with a later start"
+    with scenarios, test_tabs {
+  play(() => {
+    team = with_f_dropped()
+    team.wait_until(70m)
+    chair = team.open(team.ann)
+    chair.click("Edit meeting")
+    chair.type("Finish", "11:30")
+    chair.click("Save")
+    expect chair.texts(css("dialog .form-error")) == [reopening_refusal("F")]
+    expect chair.value("Finish") == "11:30" and team.agenda().stage(Clock.now()) is :over
+
+    chair.type("Start", "10:15")
+    chair.click("Save")
+    expect chair.texts(css(".topic :is(.when, h3, .minutes)")).join(" ")
+      == "10:15 AM A 30 min 10:45 AM B 25 min 11:10 AM F 10 min"
   })
 }
 
