@@ -26,7 +26,7 @@ pub fn skipped_topic(before: State, after: State, reader: Reader, now: Moment) -
           and is_true_to(next, after, reader.owner)
           and was.schedule().outcomes() returns had
           and next.schedule().outcomes() returns has {
-        if was.stage(now) is :under_way
+        if was.stage(now) is not :upcoming
             and not was.record.is_started()
             and not next.record.is_started() {
           is_first_skipped(
@@ -47,6 +47,34 @@ pub fn skipped_topic(before: State, after: State, reader: Reader, now: Moment) -
   later = try meeting_in(after, reader)
   if earlier.record.is_started() or later.record.is_started() { return none }
   first_skipped(schedule_of(before, reader, earlier), schedule_of(after, reader, later), now)
+}
+
+// Whoever's topic had dropped off a meeting that was over isn't shown it as if it had been held,
+// whether or not that meeting was started. `from` and `to` are that topic's positions.
+pub proof fn reopening_holds_nothing(
+  before: State,
+  after: State,
+  reader: Reader,
+  was: Agenda,
+  next: Agenda,
+  now: Moment,
+  from: Int,
+  to: Int,
+) {
+  require is_true_to(was, before, reader.owner) and is_true_to(next, after, reader.owner)
+  require was.stage(now) is :over and was.record.is_started() == next.record.is_started()
+  require 0 <= from < was.topics.size and 0 <= to < next.topics.size
+  require was.topics[from].id == next.topics[to].id
+  claim if skipped_topic(before, after, reader, now) returns none
+      and was.schedule().outcomes() returns _
+      and next.schedule().outcomes() returns _
+      and was.lines(now) returns earlier
+      and next.lines(now) returns later
+      and earlier[from].slot() is none
+      and later[to].outcome is :timed(slot) {
+    minutes_in = slot.start + slot.minutes - next.details.start_minute()
+    now.micros() < next.starts_at.micros() + minutes_in * 60_000_000
+  }
 }
 
 fn meeting_in(db: State, reader: Reader) -> Meeting? {

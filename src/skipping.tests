@@ -487,3 +487,39 @@ test "all through a meeting, a change is refused just if a plain model says so" 
     }
   })
 }
+
+// Whether each keeps the meeting's start.
+type Tries = List<Bool> where it.size == 6
+
+// Each try is at a meeting that's over, since a reopening that's accepted is left to run out.
+test "a reopening is refused just if the plain model says so" (tries: Tries) with scenarios {
+  set_time_limit(5m)
+  play(() => {
+    team = gather()
+    for title in ["A", "B", "C", "D", "E", "F", "G", "H"] {
+      _ = team.bo.send(Server.topics.add(team.id, draw_topic(title)))
+    }
+
+    var minute = 660
+    for keeps_start in tries {
+      was = team.agenda()
+      minute = max(minute + 5, was.details.finish_minute() + draw_minutes(0, 10))
+      team.wait_until(1m * (minute - was.details.start_minute()))
+      start = if keeps_start {
+        was.details.start
+      } else {
+        time_at(draw_minutes(minute - 80, minute - 50))
+      }
+
+      details = MeetingDetails {
+        ..was.details,
+        start,
+        finish: time_at(minute + draw_minutes(5, 20)),
+      }
+
+      expect refusal_of(team.ann, rescheduling(team, details))
+        == model_skipped(was, Agenda { ..was, details }, minute)
+          .map(title => reopening_refusal(title))
+    }
+  })
+}
