@@ -13,8 +13,9 @@
 - Topics never overlap, and none runs outside the meeting's hours. None is given minutes past a later pin.
 - Pins are inside the meeting's hours, and their times go up along the agenda.
 
-### While a meeting is on, and nobody has started it
+### Once a meeting's time has come, if nobody has started it
 - From its start until its finish, no change but a press puts a topic that's owed time wholly into the past, whoever makes it. One that would end at this very moment counts as past.
+- Nor does reopening the meeting put a dropped topic wholly into the past.
 - A topic is owed time if it has dropped off, or if its start before the change, plus its minimum after it, is still to come. The topic that's being added or removed isn't.
 - A change that's accepted gives the same times as it would before the meeting. It may drop a topic.
 
@@ -59,6 +60,7 @@
 - Hours are refused if they're already over, if the clocks change during them, or if they'd leave a pin outside the meeting.
 - A pin or a move that would put two pins out of order is refused. Pinning never moves a topic.
 - A change that would put topics in the past is refused where it was made, with the name of the first of them in the new order. What was typed stays. If something else is wrong with the change too, such as hours that are already over, the refusal says that instead.
+- A reopening that's refused for that says that a later start would make room. If a topic is pinned, it adds that this takes a later date.
 - A press that's out of date is refused with a notice, even if the presses that it missed were undone. A double click counts as one press.
 - "Take now" is offered even where it would be refused, and then says why. It's refused if the topic's own pin is still to come or is earlier than a started topic's, if another waiting topic's pin has come, or if its minimum doesn't fit before the next pin or the finish.
 - A page keeps counting while it's offline. If its device's clock is changed, it's right again within a minute of being online.

@@ -6,7 +6,7 @@ Whoever sets up a meeting chairs it, and invites the others by a link. A topic's
 
 The chair can run the meeting as it really goes, with Start, Next and Undo beside the banner. The topic that's on keeps its minutes, and may run over. The waiting ones share the time that's left, so they shrink, drop and come back, and a done one shows what it really took. “Take now”, in a topic's menu, starts it out of turn in one press, unless a pin or a lack of time is in the way. What has started can't be rearranged. Presses and pages both go by the server's clock, so a device with the wrong time shows the same as the others. A page keeps counting while it's offline, and checks its time every 20 seconds while it's online.
 
-While a meeting is on and nobody has started it, a change is refused if it would put a topic that's owed time wholly into the past. A topic is owed time if it has dropped off, is still to come, or has been on for less than its minimum. The app then goes by the clock, and doesn't know what was really discussed. So a change can still move part of a topic into the past, and that part then counts as time that it has had. A new topic can land in the past too.
+While a meeting is on and nobody has started it, a change is refused if it would put a topic that's owed time wholly into the past. A topic is owed time if it has dropped off, is still to come, or has been on for less than its minimum. The app then goes by the clock, and doesn't know what was really discussed. So a change can still move part of a topic into the past, and that part then counts as time that it has had. A new topic can land in the past too. Reopening such a meeting is refused if it would put a dropped topic wholly into the past, and a later start makes room.
 
     stet run --watch    # serves it at http://127.0.0.1:8081, and prints the code for creating an account
     stet test           # checks the code and runs its tests
@@ -59,8 +59,9 @@ Two gaps are shared by several rules. Working out when a meeting starts and ends
 - Someone only gets into a meeting by setting it up, by being added by its chair, or with its current link. That link always lets them in, even once the meeting is over.
 - Once a meeting is over, its topics, order, pins, presses, hours and zone don't change, unless the chair deletes it or gives it a finish that's still to come.
 
-**Changes in mid-meeting,** while nobody has started it, also for every kind of change (src/state.stet and skipping.stet):
-- From a meeting's start until its finish, no change but a press puts a topic that's owed time wholly into the past.
+**Changes in mid-meeting, and reopening,** while nobody has started it, also for every kind of change (src/state.stet and skipping.stet):
+- From a meeting's start, no change but a press puts a topic that's owed time wholly into the past.
+- Reopening a meeting never gives a dropped topic a time that's wholly in the past. That's so for a started meeting too.
 - So after a change, a topic that was still to come has at least a minute ahead of it, or else has dropped off or been removed. That may be less than its minimum.
 - The check for this objects to no other change, and picks out the first such topic in the new order.
 
@@ -77,7 +78,7 @@ These are only tested:
 - That a new topic comes last, which rests on its id sorting after the earlier ones. That saving a meeting's hours leaves its order and pins alone, and that an edit or a pin saves what was sent. Generated changes are compared with a plain list for these.
 - That the lists have each of someone's meetings, in order, on one of their pages. Whose name is beside each topic.
 - Who is offered “Take now” and when, and what each refusal says.
-- That the refusal of a change in mid-meeting shows on the page and keeps what was typed, and that such a drag isn't previewed. Which changes are refused, and the times after the others, are compared with a plain model on generated meetings.
+- That the refusal of a change in mid-meeting, or of a reopening, shows on the page and keeps what was typed, and that such a drag isn't previewed. Which changes are refused, and the times after the others, are compared with a plain model on generated meetings.
 - That a press records the right minute, that Next does start a topic that's due, that Next and “Take now” give a topic just its share, that Undo brings back the topic that was on, and that neither Next nor Undo moves a topic. Generated presses and changes are compared with a plain model, for what's accepted and for every topic's times.
 - That a page follows the server's clock, on a device that's fast or slow, is offline, gets slow replies or has its clock changed. The compiler checks that only site/src/times.stet reads the device's.
 - Turning clock times into minutes and back, for every minute of the day.

@@ -1,5 +1,6 @@
-// While a meeting is on, no change may put a topic that's owed time wholly into the past. That's
-// until the chair starts it, since its waiting topics then follow the clock.
+// From a meeting's start, no change may put a topic that's owed time wholly into the past, and nor
+// may a reopening. That's until the chair starts it, since its waiting topics then follow the
+// clock.
 import calls
 import server/backend { User }
 import server/private_rows { Reader }
@@ -12,9 +13,13 @@ import ./state { Meeting, Place, State }
 // A mutation that can alter the times calls this after its edits, which a refusal undoes.
 pub fn check_none_skipped(before: State, after: State, user: User, id: Str, now: Moment) {
   skipped = skipped_topic(before, after, access.reader(before, user, id), now) else return
-  fail calls.invalid(
-    "That change would put “{skipped.details.title}” in the past, and it's still owed time."
-  )
+  why = "That change would put “{skipped.details.title}” in the past, and it's still owed time."
+  if not access.meeting(before, user, id).is_over(now) { fail calls.invalid(why) }
+
+  // The start can't pass a pin, and nothing can be unpinned while the meeting is over.
+  has_pin = access.meeting(after, user, id).order.any(place => place.pin is not none)
+  caveat = if has_pin { ", but only on a later date, since a topic is pinned" } else { "" }
+  fail calls.invalid("{why} A later start would make room{caveat}.")
 }
 
 // Returns the first topic that this change skips, in the meeting that `reader` opens.
@@ -43,7 +48,7 @@ pub fn skipped_topic(before: State, after: State, reader: Reader, now: Moment) -
   }
 
   earlier = try meeting_in(before, reader)
-  if now < earlier.starts_at or earlier.is_over(now) { return none }
+  if now < earlier.starts_at { return none }
   later = try meeting_in(after, reader)
   if earlier.record.is_started() or later.record.is_started() { return none }
   first_skipped(schedule_of(before, reader, earlier), schedule_of(after, reader, later), now)

@@ -213,6 +213,21 @@ test "reopening has to leave a dropped topic at least a minute" with scenarios {
   })
 }
 
+test "if a pin holds a dropped topic in the past, the chair is sent to a later date"
+    with scenarios {
+  play(() => {
+    team = with_f_dropped()
+    team.pin(titled(team, "B").id, "10:30")
+    team.wait_until(70m)
+    why = "{refusal("F")} A later start would make room, but only on a later date, since a topic is pinned."
+    for start in ["10:00", "10:30"] {
+      expect_refusal(team, team.ann, rescheduling(team, tomorrow("Review", start, "11:30")), why)
+    }
+
+    _ = team.ann.send(rescheduling(team, on_day("2027-03-03", "Review", finish: "11:30")))
+  })
+}
+
 test "a meeting with a dropped topic can be reopened on the next day" with scenarios {
   play(() => {
     team = with_f_dropped()

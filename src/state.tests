@@ -181,20 +181,20 @@ test "while a meeting is on, neither a topic's row nor the meeting's can skip a 
   }
 }
 
-test "a meeting is on from the very moment of its start, and until that of its finish" {
+test "no topic is skipped from the very moment of a meeting's start, or by reopening it" {
   // These hours put Budget in the past. It's pinned too late to fit, so it's always owed time.
   var before = sample()
   late = Place { topic_id: "budget", pin: Pin { at: clock("10:59"), visitor: "" } }
   put_meeting(edit before, "m", Meeting { ..chaired_by("ann"), order: [late] })
   details = tomorrow("Review", "09:00", "12:00")
   longer = Meeting { ..chaired_by("ann"), details, starts_at: Moment.epoch() - 1h }
-  for (elapsed, is_on) in [(-1ms, false), (0s, true), (1h - 1ms, true), (1h, false)] {
+  for (elapsed, has_begun) in [(-1ms, false), (0s, true), (1h - 1ms, true), (1h, true)] {
     expect is_allowed(
       "ann",
       elapsed: elapsed,
       before: before,
       db => put_meeting(edit db, "m", longer),
-    ) != is_on
+    ) != has_begun
   }
 }
 
