@@ -74,6 +74,9 @@ pub const out_of_date = "Another press came first, so that one changed nothing."
 const too_early = "“V” is pinned, and can't start early. Press again once its time has come."
 const nothing_fits = "No waiting topic fits in the time that's left."
 
+const v_is_too_long =
+  "“V” needs 10 minutes and has 9. You can unpin it, and then move a shorter topic ahead of it."
+
 test "only the chair presses, from the meeting's start until its finish" with scenarios {
   play(() => {
     team = five_topics()
@@ -121,6 +124,32 @@ test "a late Start goes to the pin that has come, or is refused if nothing can s
     press_at(team, [33])
     expect recorded(team) == ["10:33 V 16"]
     team.ann.send(pressing_undo(team))
+    team.wait_until(51m)
+    expect_refusal(team, team.ann, pressing_next(team), v_is_too_long)
+  })
+}
+
+test "Next names a visitor's topic that holds up a shorter one, until that wouldn't fit either"
+    with scenarios {
+  play(() => {
+    team = five_topics_pressed_at([0, 8, 51])
+    expect recorded(team) == ["10:00 A 9", "10:08 B 14", "10:51"]
+    expect_refusal(team, team.ann, pressing_next(team), v_is_too_long)
+    team.wait_until(56m)
+    expect_refusal(team, team.ann, pressing_next(team), nothing_fits)
+  })
+}
+
+test "Start names a long topic that holds up a shorter one, until that wouldn't fit either"
+    with scenarios {
+  play(() => {
+    team = with_f_dropped()
+    for left in [15, 10] {
+      team.wait_until(1h - 1m * left)
+      why = "“A” needs 30 minutes and has {left}. You can move a shorter topic ahead of it."
+      expect_refusal(team, team.ann, pressing_next(team), why)
+    }
+
     team.wait_until(51m)
     expect_refusal(team, team.ann, pressing_next(team), nothing_fits)
   })
@@ -261,6 +290,18 @@ test "the banner counts down to a pin and then says it's late, and Next says why
     expect banner(chair) == ["Nothing is on", "Next: V at 10:33 AM, 3 min late"]
     for _ in 0..3 { chair.click("Next") }
     expect banner(chair) == ["Nothing is on · 27 min free", "Finish at 11:00 AM"]
+  })
+}
+
+test "the page says what holds up Next, and doing as it says works" with scenarios, test_tabs {
+  play(() => {
+    team = five_topics_pressed_at([0, 8, 51])
+    chair = team.open(team.ann)
+    chair.click("Next")
+    expect chair.has_text(css("#notices"), v_is_too_long)
+    for label in ["Options for V", "Unpin"] { chair.click(label) }
+    chair.click("Next")
+    expect banner(chair) == ["Now: C · 9 min left", "Finish at 11:00 AM"]
   })
 }
 
