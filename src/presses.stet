@@ -187,7 +187,16 @@ fn check_can_start(wanted: Agenda, at: Int, minute: Int) {
   }
 }
 
+const nothing_fits = "No waiting topic fits in the time that's left."
+
 fn why_nothing_starts(current: Agenda, now: Moment) -> Text {
-  line = current.first_to_fit(now) else return "No waiting topic fits in the time that's left."
+  // The chair is told to give up just if no change of order or pins could start a waiting topic.
+  claim (result == nothing_fits) == every at in 0..current.topics.size {
+    if current.record.is_waiting(current.topics.map(topic => topic.id), at) {
+      current.minute_at(now) + current.topics[at].details.need.minimum > current.details.finish_minute()
+    }
+  }
+
+  line = current.first_to_fit(now) else return nothing_fits
   "“{line.topic.details.title}” is pinned, and can't start early. Press again once its time has come."
 }

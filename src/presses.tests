@@ -72,7 +72,6 @@ fn recorded(team: Team) -> List<Text> {
 
 pub const out_of_date = "Another press came first, so that one changed nothing."
 const too_early = "“V” is pinned, and can't start early. Press again once its time has come."
-const nothing_fits = "No waiting topic fits in the time that's left."
 
 const v_is_too_long =
   "“V” needs 10 minutes and has 9. You can unpin it, and then move a shorter topic ahead of it."

@@ -115,6 +115,25 @@ fn Model.undo(edit self) -> Bool {
   true
 }
 
+fn Model.why_next_is_refused(self) -> Text {
+  outcomes = @outcomes()
+  if outcomes.find_where(it => it is :timed(_)) is some(at) {
+    return "“{@items[at].title}” is pinned, and can't start early. Press again once its time has come."
+  }
+
+  one_fits = any at in 0..@items.size {
+    @is_waiting(at) and @items[at].need.minimum <= @finish - @now
+  }
+
+  if not one_fits { return "No waiting topic fits in the time that's left." }
+  at = outcomes.find_where(it => it is :dropped(_)) else panic("a topic is waiting")
+  first = @items[at]
+  closes = @items[at + 1..].filter_map(it => it.pin).min() else @finish
+  has = closes - max(@now, first.pin else 0)
+  advice = if first.pin is none { "move" } else { "unpin it, and then move" }
+  "“{first.title}” needs {first.need.minimum} minutes and has {has}. You can {advice} a shorter topic ahead of it."
+}
+
 fn Model.holds_together(self) -> Bool {
   bounds = [599] + @items.filter_map(it => it.pin) + [@finish]
   are_in_order = every i in 1..bounds.size { bounds[i - 1] < bounds[i] }
@@ -195,6 +214,7 @@ test "a started meeting accepts the same steps as a plain model, and gives the s
       (may_try, answer) = take_step(team, step, edit wanted, "Item {number}")
       is_open = model.now < model.finish or step is :finish
       expect (answer is none) == (may_try and is_open and wanted.holds_together())
+      if step is :next and is_open and not may_try { expect answer == model.why_next_is_refused() }
       if answer is none { model = wanted }
 
       for minutes in [0, sim.one_of([0, 0, 1, 2, 6])] {
