@@ -62,6 +62,7 @@
 - A change that would put topics in the past is refused where it was made, with the name of the first of them in the new order. What was typed stays. If something else is wrong with the change too, such as hours that are already over, the refusal says that instead.
 - A reopening that's refused for that says that a later start would make room. If a topic is pinned, it adds that this takes a later date.
 - A press that's out of date is refused with a notice, even if the presses that it missed were undone. A double click counts as one press.
+- Start or Next only says that no waiting topic fits if none behind the last started one has a minimum that fits before the finish. If one has, and it isn't just too early for a pin, the refusal names the first topic in line, with the minutes that it needs and those that its stretch has. It says to move a shorter one ahead, after unpinning it if it's pinned.
 - "Take now" is offered even where it would be refused, and then says why. It's refused if the topic's own pin is still to come or is earlier than a started topic's, if another waiting topic's pin has come, or if its minimum doesn't fit before the next pin or the finish.
 - A page keeps counting while it's offline. If its device's clock is changed, it's right again within a minute of being online.
 - A started meeting's time is never taken to be before its latest press, on a page or on the server.

@@ -47,6 +47,7 @@ Two gaps are shared by several rules. Working out when a meeting starts and ends
 - Only the chair presses, from the meeting's start until its finish. Only Next and “Take now” record a press, and only Undo takes one back, one at a time. Start is the first Next.
 - A press says how many came before it, and is refused if that's out of date. So the same press is never accepted twice. That a double click sends only one is only tested.
 - If Next starts a topic, that's the first waiting one which isn't ahead of a pin that has come.
+- When Start or Next has nothing to end or start, it says that no waiting topic fits just if none has a minimum that fits before the finish. The topic and the minutes that it names otherwise are only tested.
 - “Take now” only works in a started meeting, on a topic that hasn't been started. That topic is then the only one on, just behind the last started one. The others keep their order, and no pin changes. If it's refused, nothing changes.
 - A topic that a press starts never starts before its own pin. It's given from its minimum to its ideal, and nothing past a later pin or the finish. That it gets its exact share is only tested.
 - A started topic can't be given another minimum or ideal, or be removed unless its meeting is deleted. A started meeting keeps its date and start time.
@@ -79,7 +80,7 @@ These are only tested:
 - That the lists have each of someone's meetings, in order, on one of their pages. Whose name is beside each topic.
 - Who is offered “Take now” and when, and what each refusal says.
 - That the refusal of a change in mid-meeting, or of a reopening, shows on the page and keeps what was typed, and that such a drag isn't previewed. Which changes are refused, and the times after the others, are compared with a plain model on generated meetings.
-- That a press records the right minute, that Next does start a topic that's due, that Next and “Take now” give a topic just its share, that Undo brings back the topic that was on, and that neither Next nor Undo moves a topic. Generated presses and changes are compared with a plain model, for what's accepted and for every topic's times.
+- That a press records the right minute, that Next does start a topic that's due, that Next and “Take now” give a topic just its share, that Undo brings back the topic that was on, and that neither Next nor Undo moves a topic. Generated presses and changes are compared with a plain model, for what's accepted, for why Next is refused, and for every topic's times.
 - That a page follows the server's clock, on a device that's fast or slow, is offline, gets slow replies or has its clock changed. The compiler checks that only site/src/times.stet reads the device's.
 - Turning clock times into minutes and back, for every minute of the day.
 - That the page draws the figures that it's given. Its rows and free minutes are compared with a plain model on generated agendas. The timeline, the now/next banner, a form's forecast and the copied text are read back on fixed ones, and so is all that a started meeting shows.

@@ -476,7 +476,11 @@ pub spec fn Agenda.can_start(self, at: Int, minute: Int) -> Bool {
 
 // The first waiting topic that gets any time, if that's shared out from now.
 pub fn Agenda.first_to_fit(self, now: Moment) -> Line? {
+  @in_line(now).first_where(line => line.outcome is :timed(_))
+}
+
+// The topics that are in reach, with what they'd get if the time were shared out from now.
+pub fn Agenda.in_line(self, now: Moment) -> List<Line> {
   minute = @minute_at(now)
   shared_lines(@topics[@first_in_reach(minute)..], minute, @details.finish_minute())
-    .first_where(line => line.outcome is :timed(_))
 }

@@ -193,10 +193,22 @@ fn why_nothing_starts(current: Agenda, now: Moment) -> Text {
   // The chair is told to give up just if no change of order or pins could start a waiting topic.
   claim (result == nothing_fits) == every at in 0..current.topics.size {
     if current.record.is_waiting(current.topics.map(topic => topic.id), at) {
-      current.minute_at(now) + current.topics[at].details.need.minimum > current.details.finish_minute()
+      current.minute_at(now) + current.topics[at].details.need.minimum
+        > current.details.finish_minute()
     }
   }
 
-  line = current.first_to_fit(now) else return nothing_fits
-  "“{line.topic.details.title}” is pinned, and can't start early. Press again once its time has come."
+  if current.first_to_fit(now) is some(line) {
+    return "“{line.topic.details.title}” is pinned, and can't start early. Press again once its time has come."
+  }
+
+  left = current.details.finish_minute() - current.minute_at(now)
+  waiting = current.topics[current.record.first_waiting(current.topics.map(topic => topic.id))..]
+  if waiting.all(topic => topic.details.need.minimum > left) { return nothing_fits }
+
+  first = current.in_line(now)[0]
+  :dropped(short_by) = first.outcome else panic("no topic in line fits")
+  (title, minimum) = (first.topic.details.title, first.topic.details.need.minimum)
+  remedy = if first.topic.pin is none { "move" } else { "unpin it, and then move" }
+  "“{title}” needs {minimum} minutes and has {minimum - short_by}. You can {remedy} a shorter topic ahead of it."
 }
