@@ -2,6 +2,7 @@
 // claim in main.stet keeps queries and mutations from calling them.
 import server/private_rows { Private }
 import ../share/record { Record }
+import ../share/timetable { Outcome }
 import ./skipping
 import ./state { Meeting, Place, Seat, State, Topic }
 
@@ -57,6 +58,21 @@ pub fn is_pressed_once(was: Private<Meeting>?, saved: Private<Meeting>?, now: Mo
       and not meeting.is_over(now)
       and later.version - 1 == earlier.version
       and (later.is_one_ahead_of(earlier) or earlier.is_one_ahead_of(later)))
+}
+
+// Once a meeting has been over for 15 minutes, each started topic keeps what it took, even if the
+// meeting is then left to run to a new finish.
+pub fn keeps_times_taken(was: Private<Meeting>?, saved: Private<Meeting>?, now: Moment) -> Bool {
+  (some(earlier), some(later)) = (opened(was), opened(saved)) else return true
+  not earlier.is_over(now - 15m) or earlier.record.presses.all(press => {
+    turn = press.turn else return true
+    final_outcome(later, turn.topic_id) == final_outcome(earlier, turn.topic_id)
+  })
+}
+
+fn final_outcome(meeting: Meeting, topic_id: Str) -> Outcome {
+  finish = meeting.details.finish_minute()
+  meeting.record.outcome_of(topic_id, finish, finish)
 }
 
 pub fn leaves_room(saved: Private<Meeting>?) -> Bool { opened(saved)?.clash() is none }

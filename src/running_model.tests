@@ -184,6 +184,11 @@ fn take_step(team: Team, step: Step, edit model: Model, new_title: Str) -> (Bool
       (is_unstarted, refusal_of(team.ann, repinning(team, title, pin.map(time_text))))
     }
     :finish => {
+      if model.now - model.finish >= 15 and model.on() is some(on) {
+        model.items[on].ended = model.finish
+        model.history.push((model.items[on].title, none))
+      }
+
       model.finish = max(601, model.now - 2 + Sim.below(50))
       (true, refusal_of(team.ann, finishing(team, time_text(model.finish))))
     }
@@ -209,7 +214,13 @@ test "a started meeting accepts the same steps as a plain model, and gives the s
     for number, drawn in steps {
       // Changes to an unstarted meeting have their own model, in skipping.tests.
       is_started = not model.history.is_empty()
-      step = if is_started and Sim.below(4) > 0 { drawn } else { Step.next }
+      var step = if is_started and Sim.below(4) > 0 { drawn } else { Step.next }
+      if is_started and model.now >= model.finish and Sim.below(2) == 0 {
+        step = :finish
+        model.now = max(model.now, model.finish + sim.one_of([0, 14, 15, 20]))
+        wait(max(0s, shown.starts_at + 1m * (model.now - 600) - Clock.now()))
+      }
+
       var wanted = copy model
       (may_try, answer) = take_step(team, step, edit wanted, "Item {number}")
       is_open = model.now < model.finish or step is :finish

@@ -357,6 +357,13 @@ pub State is saved_state.Stored {
       tx.keeps_rule("a record changes by one press, while its meeting is on", single_presses)
     proved require kept_record
 
+    fixed_times = meetings.all_changes(
+      before.meetings,
+      (_, was, saved) => rules.keeps_times_taken(was, saved, tx.now),
+    )
+    kept_times = tx.keeps_rule("a break doesn't change what a topic took", fixed_times)
+    proved require kept_times
+
     fixed_starts =
       meetings.all_changes(before.meetings, (_, was, saved) => rules.keeps_start(was, saved))
     kept_starts = tx.keeps_rule("a started meeting keeps its date and start", fixed_starts)
