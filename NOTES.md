@@ -20,7 +20,7 @@
 - A change that's accepted gives the same times as it would before the meeting. It may drop a topic.
 
 ### The presses
-- Only the chair's presses record a time or take one back, from the meeting's start until its finish. They go by the server's clock, rounded down to the minute.
+- Only the chair's presses record a time or take one back, from the meeting's start until its finish. They go by the server's clock, rounded down to the minute. Reopening after a break counts as a press too.
 - Next ends the topic that's on, if any, shares out the time from now, and starts the first waiting topic that fits, unless its pin is still to come. Start is the first Next. A press with nothing to end or start is refused.
 - "Take now" is a press too, in a started meeting, for any topic that hasn't been started. It ends the topic that's on, if any, moves the chosen one to just behind the last started topic, and starts it with its share as the first in line. The other topics keep their order.
 - After "Take now", either the chosen topic is on or nothing has changed.
@@ -28,7 +28,9 @@
 - One press never moves on twice. One that arrives again, or comes from a screen that missed another press, changes nothing.
 
 ### Once a meeting has been started
-- The topic that's on keeps the minutes that it was given, and stays on until a press or the finish ends it. Reopening the meeting puts it on again.
+- The topic that's on keeps the minutes that it was given, and stays on until a press or the finish ends it.
+- Reopening less than 15 minutes after the finish puts that topic on again. Reopening any later leaves it done, as if one press had ended it at the old finish and started nothing. Undo takes that back like any other press.
+- Reopening never changes what a topic took, unless it's put on again.
 - The topics behind the last started one are waiting. They share the time from now, or from the planned end of the one that's on if that's later. So none is given a minute that has gone, or one that belongs to the topic that's on.
 - Once a waiting topic's pin has come, its stretch opens now. An unstarted topic is "not reached" if it's ahead of such a pin or of a started topic, or if the meeting is over.
 - A started topic, on or done, isn't removed, moved, pinned, unpinned or given other minutes, and nothing moves ahead of it. Its words may change.

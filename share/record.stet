@@ -8,7 +8,8 @@ import ./timetable { Outcome, Slot }
 // A topic that was started, and the minutes that it was given then.
 pub data Turn { topic_id: Text, minutes: Minutes }
 
-// A Start or a Next. It ends the turn of the press before it, if that has one.
+// A Start, a Next, or a reopening after a break. It ends the turn of the press before it, if that
+// has one.
 pub data Press { minute: Int, turn: Turn? }
 
 pub type Record {
@@ -68,6 +69,12 @@ pub fn Record.planned_end(self) -> Int? {
 // What has become of a topic that has no more minutes to get.
 pub fn Record.outcome_of(self, topic_id: Str, minute: Int, finish: Int) -> Outcome {
   claim @bears_out(result, topic_id, minute, finish)
+  claim if @presses.find_where(press => press.turn?.topic_id == topic_id) is some(at)
+      and minute >= finish {
+    result is :done(slot)
+      and slot.start == @presses[at].minute
+      and slot.start + slot.minutes == (@presses.get(at + 1)?.minute else finish)
+  }
 
   for at, press in @presses {
     turn = press.turn else continue

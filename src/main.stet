@@ -33,9 +33,9 @@ claim never uses private_rows.read_as except [
 // Only these can seat someone, even for a moment. Each has a claim about whom it seats.
 claim never uses state.State.add_seat except [meetings.create, attendees.add, invitations.accept]
 
-// Only the presses record a time or take one back. `State.rules` lets a record change in no other
-// way.
-claim never uses record.Record.after except [presses.next, presses.take_now]
+// Only the presses, and reopening after a break, record a time or take one back. `State.rules` lets
+// a record change in no other way.
+claim never uses record.Record.after except [presses.next, presses.take_now, meetings.update]
 claim never uses record.Record.undone except [presses.undo]
 
 fn main() {

@@ -4,12 +4,16 @@ import server/backend { Tx, User }
 import server/private_rows { Private }
 import ../share/agenda { AgendaTopic, Stake }
 import ../share/details { MeetingDetails }
+import ../share/record { Press }
 import ./access
 import ./agendas { agenda_for, place_of }
 import ./skipping { check_none_skipped }
 import ./started
 import ./state { Meeting, Seat, State }
 import ./zones
+
+// A break can't be told from running over, so reopening this long after the finish counts as one.
+const shortest_break = 15m
 
 // Returns the new meeting's id. Whoever sets it up is its chair.
 export mutation create(
@@ -51,10 +55,18 @@ export mutation update(
       and db.meetings.differs_only_at((old db).meetings, id)
   }
 
+  // The presses stay as they were, but for one that ends the last topic after a break.
   claim if succeeds {
-    db.meeting(id) is some(held)
-      and held.record == (old db).meeting(id)?.record
+    ((old db).meeting(id), db.meeting(id)) is (some(was), some(held))
       and held.leaves_room()
+      and if was.is_over(tx.now - 15m) and was.record.current() is not none {
+        held.record.is_one_ahead_of(was.record)
+          and held.record.version == was.record.version + 1
+          and held.record.presses.last()
+            == Press { minute: was.details.finish_minute(), turn: none }
+      } else {
+        held.record == was.record
+      }
   }
 
   saved = access.chaired_meeting(db, user, id)
@@ -64,7 +76,14 @@ export mutation update(
   check_covers_pins(details, current.topics)
 
   order = current.topics.map(place_of)
-  meeting = Meeting { ..saved, details, order, starts_at: zones.start_of(details, saved.zone) }
+  record = if saved.is_over(tx.now - shortest_break) and saved.record.current() is not none {
+    saved.record.after(Press { minute: saved.details.finish_minute(), turn: none })
+  } else {
+    saved.record
+  }
+
+  starts_at = zones.start_of(details, saved.zone)
+  meeting = Meeting { ..saved, details, order, record, starts_at }
   check_still_to_finish(meeting, tx.now)
   started.check_room(db, user, id, meeting)
   unchanged = copy db

@@ -1,9 +1,12 @@
 // What reopening a started meeting does to the topic that was on at its finish.
+import tasks
 import test_tabs { css }
 import server/scenarios { kill, start }
 import ./agendas { rows }
 import ./main { play }
-import ./presses { banner, five_topics_pressed_at, pressing_next, pressing_undo }
+import ./presses {
+  banner, expect_refusal, five_topics_pressed_at, out_of_date, pressing_next, pressing_undo,
+}
 import ./running { expect_times }
 import ./scenes { Team }
 import ./started { finishing }
@@ -53,6 +56,37 @@ test "reopening less than 15 minutes after the finish puts the topic on again" w
 
 test "reopening 15 minutes after the finish leaves the topic done" with scenarios {
   play(() => expect_times(reopened(75m, "11:30"), "{b_is_done}; 11:15 V 10; 11:25 D 5"))
+}
+
+test "a break ends a topic once, however often the meeting is changed or reopened" with scenarios {
+  play(() => {
+    team = reopened(5h, "15:30")
+    _ = team.ann.send(finishing(team, "15:40"))
+    team.wait_until(6h)
+    _ = team.ann.send(finishing(team, "16:30"))
+    expect_times(team, "{b_is_done}; 16:00 V 18; 16:18 D 12")
+    team.ann.send(pressing_undo(team))
+    expect team.times()[1] == "10:08 B 14, on"
+  })
+}
+
+test "a Next from before the break is out of date, even if it races the reopening" with scenarios {
+  play(() => {
+    team = five_topics_pressed_at([0, 8])
+    (next, reopening) = (pressing_next(team), finishing(team, "15:30"))
+    team.wait_until(5h)
+    replies = simulate(only: [], () => {
+      tasks.map_index(2, i => if i == 0 {
+        team.ann.post_call(reopening)
+      } else {
+        team.ann.post_call(next)
+      })
+    })
+
+    expect replies[0].status() == 200
+    expect_refusal(team, team.ann, next, out_of_date)
+    expect_times(team, "{b_is_done}; 15:00 V 18; 15:18 D 12")
+  })
 }
 
 test "the page shows the topic done after a break, with nothing on" with scenarios, test_tabs {

@@ -1,7 +1,7 @@
 // The questions that `State.rules` asks about a change. They can look inside anyone's rows, so the
 // claim in main.stet keeps queries and mutations from calling them.
 import server/private_rows { Private }
-import ../share/record { Record }
+import ../share/record { Press, Record }
 import ../share/timetable { Outcome }
 import ./skipping
 import ./state { Meeting, Place, Seat, State, Topic }
@@ -48,16 +48,21 @@ pub fn skips_nothing(before: State, after: State, meeting_id: Str, now: Moment) 
 }
 
 // A record starts empty. A change leaves it alone, or adds or takes back one press, and counts
-// that.
+// that. Once the meeting is over, the only press is one that ends its last topic after a break.
 pub fn is_pressed_once(was: Private<Meeting>?, saved: Private<Meeting>?, now: Moment) -> Bool {
   later = opened(saved)?.record else return true
   meeting = opened(was) else return later == Record()
   earlier = meeting.record
-  later == earlier
-    or (meeting.starts_at <= now
-      and not meeting.is_over(now)
-      and later.version - 1 == earlier.version
-      and (later.is_one_ahead_of(earlier) or earlier.is_one_ahead_of(later)))
+  is_fair_press = if meeting.is_over(now) {
+    meeting.is_over(now - 15m)
+      and earlier.current() is not none
+      and later.is_one_ahead_of(earlier)
+      and later.presses.last() == Press { minute: meeting.details.finish_minute(), turn: none }
+  } else {
+    meeting.starts_at <= now and (later.is_one_ahead_of(earlier) or earlier.is_one_ahead_of(later))
+  }
+
+  later == earlier or (later.version - 1 == earlier.version and is_fair_press)
 }
 
 // Once a meeting has been over for 15 minutes, each started topic keeps what it took, even if the

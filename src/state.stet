@@ -353,8 +353,10 @@ pub State is saved_state.Stored {
       before.meetings,
       (_, was, saved) => rules.is_pressed_once(was, saved, tx.now),
     )
-    kept_record =
-      tx.keeps_rule("a record changes by one press, while its meeting is on", single_presses)
+    kept_record = tx.keeps_rule(
+      "a record changes by one press, in its meeting or after a break",
+      single_presses,
+    )
     proved require kept_record
 
     fixed_times = meetings.all_changes(

@@ -267,6 +267,24 @@ test "only the chair presses, and only while the meeting is on" {
   }
 }
 
+test "reopening ends the topic that was on at the old finish, just if there has been a break" {
+  (was, details) = (running().record, tomorrow("Review", finish: "12:00"))
+  ending = Press { minute: 660, turn: none }
+  for (elapsed, is_break) in [(1h, false), (75m - 1ms, false), (75m, true)] {
+    for (record, is_fair) in [
+      (copy was, not is_break),
+      (was.after(ending), is_break),
+      (was.after(Press { ..ending, minute: 675 }), false),
+      (was.after(Press { ..press("hiring"), minute: 660 }), false),
+      (was.undone() else panic("it has a press"), false),
+    ] {
+      expect may_save(Meeting { ..running(), details, record }, elapsed: elapsed) == is_fair
+    }
+  }
+
+  expect not may_save(Meeting { ..running(), record: was.after(ending) }, elapsed: 75m)
+}
+
 test "a record isn't pressed twice at once, rewritten, wiped or given to a new meeting" {
   was = running().record
   ending = Press { minute: 600, turn: none }
