@@ -1,8 +1,7 @@
 # Notes
 
 ## Open questions
-- Should "Take now" get past a pin, as when a visitor is late? The rules about pins are kept, so it's refused, and names the topic to unpin first.
-- After Undo, should a taken topic that wasn't reached be able to go back ahead of a started one? Nothing moves ahead of a started topic, so it can only be dragged among the waiting ones.
+- Should the chair be able to unpin a topic as part of reopening? If a pin would hold a dropped topic in the past, no start on that day makes room, and nothing can be unpinned while the meeting is over. So the reopening is refused, and the chair is told that it takes a later date.
 
 ## Rules that always hold
 ### Sharing out the time
@@ -23,6 +22,7 @@
 - Only the chair's presses record a time or take one back, from the meeting's start until its finish. They go by the server's clock, rounded down to the minute. Reopening after a break counts as a press too.
 - Next ends the topic that's on, if any, shares out the time from now, and starts the first waiting topic that fits, unless its pin is still to come. Start is the first Next. A press with nothing to end or start is refused.
 - "Take now" is a press too, in a started meeting, for any topic that hasn't been started. It ends the topic that's on, if any, moves the chosen one to just behind the last started topic, and starts it with its share as the first in line. The other topics keep their order.
+- "Take now" doesn't get past a pin, even if its visitor is late. It's refused, and names the topic to unpin first.
 - After "Take now", either the chosen topic is on or nothing has changed.
 - Undo takes back the latest press that still stands, and moves no topic. Undoing Start leaves the meeting unstarted.
 - One press never moves on twice. One that arrives again, or comes from a screen that missed another press, changes nothing.
@@ -33,7 +33,7 @@
 - Reopening never changes what a topic took, unless it's put on again.
 - The topics behind the last started one are waiting. They share the time from now, or from the planned end of the one that's on if that's later. So none is given a minute that has gone, or one that belongs to the topic that's on.
 - Once a waiting topic's pin has come, its stretch opens now. An unstarted topic is "not reached" if it's ahead of such a pin or of a started topic, or if the meeting is over.
-- A started topic, on or done, isn't removed, moved, pinned, unpinned or given other minutes, and nothing moves ahead of it. Its words may change.
+- A started topic, on or done, isn't removed, moved, pinned, unpinned or given other minutes, and nothing moves ahead of it, even after Undo. Its words may change.
 - A topic that wasn't reached can only be moved behind the last started topic, and not to another place that's still ahead of one.
 - Such a topic keeps its pin when it's moved. Pins stay in order, so the chair has to unpin it before it can go behind a later pin, even a started topic's.
 - The meeting's date and start are fixed.
