@@ -1,6 +1,7 @@
 # Notes
 
 ## Open questions
+- Should a late Start also suggest moving the meeting's start? It says that a shorter topic can be moved ahead, but until the meeting has been started, that move is refused if it would put the topic in the past. That rule is kept, so the chair has to move the start to now first.
 - Should the chair be able to unpin a topic as part of reopening? If a pin would hold a dropped topic in the past, no start on that day makes room, and nothing can be unpinned while the meeting is over. So the reopening is refused, and the chair is told that it takes a later date.
 
 ## Rules that always hold

@@ -8,7 +8,7 @@ The chair can run the meeting as it really goes, with Start, Next and Undo besid
 
 The finish ends the topic that's on. The app can't tell a break from running over, so it goes by when the chair reopens the meeting with a later finish. Less than 15 minutes after the finish, that topic is on again. Any later, it stays done, as if one press had ended it at the old finish and started nothing. Undo takes that back like any other press.
 
-While a meeting is on and nobody has started it, a change is refused if it would put a topic that's owed time wholly into the past. A topic is owed time if it has dropped off, is still to come, or has been on for less than its minimum. The app then goes by the clock, and doesn't know what was really discussed. So a change can still move part of a topic into the past, and that part then counts as time that it has had. A new topic can land in the past too. Reopening such a meeting is refused if it would put a dropped topic wholly into the past, and a later start makes room.
+While a meeting is on and nobody has started it, a change is refused if it would put a topic that's owed time wholly into the past. A topic is owed time if it has dropped off, is still to come, or has been on for less than its minimum. The app then goes by the clock, and doesn't know what was really discussed. So a change can still move part of a topic into the past, and that part then counts as time that it has had. A new topic can land in the past too. Reopening such a meeting is refused if it would put a dropped topic wholly into the past. A later start makes room, or a later date if a topic is pinned.
 
     stet run --watch    # serves it at http://127.0.0.1:8081, and prints the code for creating an account
     stet test           # checks the code and runs its tests
@@ -49,7 +49,7 @@ Two gaps are shared by several rules. Working out when a meeting starts and ends
 - Only the chair presses, from the meeting's start until its finish. Only Next, “Take now” and reopening after a break record a press, and only Undo takes one back, one at a time. Start is the first Next.
 - A press says how many came before it, and is refused if that's out of date. So the same press is never accepted twice. That a double click sends only one is only tested.
 - If Next starts a topic, that's the first waiting one which isn't ahead of a pin that has come.
-- When Start or Next has nothing to end or start, it says that no waiting topic fits just if none has a minimum that fits before the finish. The topic and the minutes that it names otherwise are only tested.
+- The reason that's worked out for a Start or a Next with nothing to do is “No waiting topic fits” just if none has a minimum that fits before the finish. That the chair is given it, and the topic and minutes in any other reason, are only tested.
 - “Take now” only works in a started meeting, on a topic that hasn't been started. That topic is then the only one on, just behind the last started one. The others keep their order, and no pin changes. If it's refused, nothing changes.
 - A topic that a press starts never starts before its own pin. It's given from its minimum to its ideal, and nothing past a later pin or the finish. That it gets its exact share is only tested.
 - Once a meeting has been over for 15 minutes, reopening it leaves what each topic took as it was. If one was on at the finish, a single press ends it then, and starts nothing. Any other change of hours leaves the presses as they were.

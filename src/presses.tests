@@ -5,8 +5,9 @@ import server/scenarios { TestClient, becomes_true, kill, move_clock, start, wai
 import ./account { joined, signed_in }
 import ./attendees
 import ./main { play }
+import ./meetings { tomorrow }
 import ./scenes { Team, gather }
-import ./skipping { titled }
+import ./skipping { moving, rescheduling, titled }
 import ./arranging
 
 // Bo has A, B and D, and Cy has C and V, which is pinned at 10:30.
@@ -151,6 +152,20 @@ test "Start names a long topic that holds up a shorter one, until that wouldn't 
 
     team.wait_until(51m)
     expect_refusal(team, team.ann, pressing_next(team), nothing_fits)
+  })
+}
+
+test "before Start, a shorter topic only moves ahead if that doesn't put it in the past"
+    with scenarios {
+  play(() => {
+    team = with_f_dropped()
+    team.wait_until(45m)
+    why = "That change would put “F” in the past, and it's still owed time."
+    expect_refusal(team, team.ann, moving(team, "F", above: "A"), why)
+    _ = team.ann.send(rescheduling(team, tomorrow("Review", start: "10:45")))
+    team.ann.send(moving(team, "F", above: "A"))
+    team.ann.send(pressing_next(team))
+    expect recorded(team) == ["10:45 F 10"]
   })
 }
 
