@@ -63,6 +63,7 @@ test "a page with a wrong clock turns the minute with the server's, even while o
 }
 
 test "a page is right within a minute of being online, after its device's clock is changed" {
+  set_time_limit(2m)
   (change, outage) = (
     each(-24h, -20s, 20s, 1h),
     each(test_server.NetworkMode.ok, :offline, :lost_request(every_time)),
