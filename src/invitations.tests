@@ -1,10 +1,14 @@
-import test_tabs { css, open_tab }
-import server/scenarios { anonymous, becomes_true }
+import test_tabs { BrowserTab, css, open_tab }
+import server/scenarios { anonymous, becomes_true, wait }
 import ./account { join_by_form, joined, signed_in }
 import ./main { play }
 import ./meetings { tomorrow }
-import ./scenes { gather }
+import ./scenes { Team, gather }
 import ./agendas
+
+const dead_link = "That link no longer works. Ask the chair for a new one."
+
+fn link_to(team: Team, separator: Str = "#") -> Text { "/join/{team.id}{separator}{team.code()}" }
 
 test "a newcomer follows the chair's link, creates an account and joins" with scenarios, test_tabs {
   play(() => {
@@ -45,14 +49,14 @@ test "a link of either form works until it's replaced, and then says so" with sc
   separator = each("#", "/")
   play(() => {
     (team, di) = (gather(), joined("di"))
-    path = "/join/{team.id}{separator}{team.code()}"
+    path = link_to(team, separator)
     tab = di.open_tab(path)
     tab.click("Join the meeting")
     expect tab.address() == "/meetings/{team.id}"
 
     team.ann.send(Server.invitations.renew(team.id))
     tab.visit(path)
-    expect tab.texts(css("h1")) == ["That link no longer works. Ask the chair for a new one."]
+    expect tab.texts(css("h1")) == [dead_link]
   })
 }
 
@@ -84,9 +88,94 @@ test "only the chair sees the link, and can replace it" with scenarios {
     expect team.bo.send(Server.invitations.renew(team.id)) fails e and e.kind is :forbidden
 
     team.ann.send(Server.invitations.renew(team.id))
-    expect di.send(Server.invitations.accept(team.id, old_code)) fails e
-      and e.message == "That link no longer works. Ask the chair for a new one."
+    expect di.send(Server.invitations.accept(team.id, old_code)) fails e and e.message == dead_link
     di.send(Server.invitations.accept(team.id, team.code()))
     expect team.agenda().attendees.size == 4
+  })
+}
+
+// ## Saying that a link no longer works
+
+// Presses something in an invitation, and watches the page while the next screen's data is late.
+fn leave_slowly(tab: BrowserTab, label: Str, late_query: Str) {
+  tab.set_network(:late_reply(5s), only: late_query)
+  tab.click(label)
+  for _ in 0..9 {
+    expect not tab.screen().contains(dead_link) and tab.is_visible("ann invites you to")
+    wait(500ms)
+  }
+
+  wait(1s)
+  expect not tab.is_visible("ann invites you to") and not tab.received_text().contains(dead_link)
+}
+
+test "a newcomer who joins sees the invitation until a slow agenda has come"
+    with scenarios, test_tabs {
+  separator = each("#", "/")
+  play(() => {
+    tab = joined("di").open_tab(link_to(gather(), separator))
+    leave_slowly(tab, "Join the meeting", late_query: "agendas/get")
+    expect tab.texts(css(".attendees .name")) == ["ann", "bo", "cy", "di (you)"]
+  })
+}
+
+test "so does someone who is already in the meeting, and opens its agenda"
+    with scenarios, test_tabs {
+  play(() => {
+    team = gather()
+    tab = team.bo.open_tab(link_to(team))
+    leave_slowly(tab, "Open the agenda", late_query: "agendas/get")
+    expect tab.texts(css(".attendees .name")) == ["ann", "bo (you)", "cy"]
+  })
+}
+
+test "so does someone who goes to their own meetings, and they stay outside this one"
+    with scenarios, test_tabs {
+  play(() => {
+    team = gather()
+    tab = joined("di").open_tab(link_to(team))
+    leave_slowly(tab, "Meetings", late_query: "agendas/coming")
+    expect tab.address() == "/" and team.agenda().attendees.size == 3
+  })
+}
+
+test "a link with no code or a replaced one says so, until the current one is opened in that tab"
+    with scenarios, test_tabs {
+  play(() => {
+    team = gather()
+    tab = joined("di").open_tab("/join/{team.id}")
+    for _ in 0..2 {
+      expect becomes_true(15s, () => tab.texts(css("h1")) == [dead_link])
+      tab.set_network(:late_reply(5s), only: "invitations/show")
+      tab.visit(link_to(team))
+      expect not tab.screen().contains(dead_link)
+      wait(6s)
+      expect tab.is_visible("Join the meeting") and not tab.screen().contains(dead_link)
+      team.ann.send(Server.invitations.renew(team.id))
+    }
+  })
+}
+
+test "a press that arrives after its link was replaced says so, and lets nobody in"
+    with scenarios, test_tabs {
+  play(() => {
+    team = gather()
+    tab = joined("di").open_tab(link_to(team))
+    tab.set_network(:late_request(5s))
+    tab.click("Join the meeting")
+    team.ann.send(Server.invitations.renew(team.id))
+    wait(10s)
+    expect tab.texts(css("h1")) == [dead_link] and team.agenda().attendees.size == 3
+
+    tab.visit(link_to(team))
+    expect tab.is_visible("Join the meeting") and not tab.screen().contains(dead_link)
+  })
+}
+
+test "a link still works if a mail program has escaped its code" with scenarios, test_tabs {
+  play(() => {
+    team = gather()
+    escaped = team.code().bytes.map(byte => "%{Int(byte).hex(2)}").join("")
+    expect joined("di").open_tab("/join/{team.id}#{escaped}").is_visible("Join the meeting")
   })
 }
