@@ -1,3 +1,4 @@
+import sim
 import test_tabs { BrowserTab, css, open_tab }
 import server/scenarios { anonymous, becomes_true, wait }
 import ./account { join_by_form, joined, signed_in }
@@ -177,5 +178,41 @@ test "a link still works if a mail program has escaped its code" with scenarios,
     team = gather()
     escaped = team.code().bytes.map(byte => "%{Int(byte).hex(2)}").join("")
     expect joined("di").open_tab("/join/{team.id}#{escaped}").is_visible("Join the meeting")
+  })
+}
+
+// A visit takes these in order, and may stop after any of them.
+type Move = open_link | press | back | forward
+type LastMoves = List<Move> where it.size == 4
+
+test "wherever someone goes with good links, and whatever is slow, none is said not to work" (
+  last_moves: LastMoves,
+) with scenarios, test_tabs {
+  set_time_limit(5m)
+  play(() => {
+    team = gather()
+    other = Team { ..team, id: team.ann.send(Server.meetings.create("UTC", tomorrow("Other"))) }
+    tab = signed_in("admin").open_tab("/")
+    for move in last_moves.flat_map(last => Move.all[..Int(last) + 1]) {
+      late_query = sim.one_of(["agendas/", "people/", "account/", "invitations/"])
+      tab.set_network(:late_reply(5s), only: late_query, optional: true)
+      match move {
+        :open_link => tab.visit(link_to(sim.one_of([team, other]), sim.one_of(["#", "/"])))
+        :press => {
+          expect becomes_true(30s, () => tab.is_visible("ann invites you to"))
+          tab.click(sim.one_of(tab.texts(css("header a, main .primary"))))
+        }
+        :back => tab.back()
+        :forward => tab.forward()
+      }
+
+      wait(sim.one_of([0s, 1s, 6s]))
+      expect not tab.screen().contains(dead_link) and not tab.received_text().contains(dead_link)
+    }
+
+    wait(30s)
+    if [team, other].first_where(it => tab.address().starts_with("/join/{it.id}")) is some(last) {
+      expect tab.texts(css("h1")) == [last.agenda().details.title]
+    }
   })
 }

@@ -3,6 +3,7 @@
 import calls { CallError }
 import drafts
 import icons { Icon }
+import router
 import ./account_screen
 import ./home_screen
 import ./join_screen
@@ -17,6 +18,9 @@ import ./times
 
 // The device's clock may be wrong, so screens go by `times.now`.
 claim never uses Clock.now except [times.device_time]
+
+// While the next screen loads, this gives that one's fragment to the screen that's still showing.
+claim never uses router.fragment
 
 // Any other way of signing out would leave drafts on the device.
 claim never uses Server.sign_out except [signing_out.sign_out]
