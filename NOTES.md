@@ -52,6 +52,7 @@
 - Only its owner or the chair removes a topic.
 - Only the chair changes the order, the pins or the meeting's hours, hands over the chair, or deletes the meeting.
 - Nobody gets into a meeting without its current link, unless the chair adds them. Only the chair removes someone else, and that replaces the link.
+- Nobody is told that a link no longer works while it does.
 - The chair is always in the meeting, and never hands over to a disabled account.
 - Once a meeting is over, its topics, order, pins and recorded times stay as they were, unless the chair deletes it or reopens it with a finish that's still to come.
 
@@ -84,6 +85,7 @@
 - Whoever sets up a meeting chairs it. Its colleagues are those who open its invitation link, or whom the chair adds.
 - Nobody has to accept being added to a meeting, or being made its chair. A link names whoever chairs the meeting now, even if an earlier chair sent it.
 - Only the chair sees the invitation link. Before someone joins, it shows them the meeting's title, time and chair.
+- An invitation stays on the screen until the next screen has come.
 - A link never stops working by itself, even once the meeting is over or the chair has changed.
 - The chair can add by name only those who are in another meeting with them. There's no directory of accounts.
 - Names are self-chosen and addresses are hidden, so a chair can't tell two people with one name apart.

@@ -101,8 +101,11 @@ test "only the chair sees the link, and can replace it" with scenarios {
 fn leave_slowly(tab: BrowserTab, label: Str, late_query: Str) {
   tab.set_network(:late_reply(5s), only: late_query)
   tab.click(label)
-  for _ in 0..9 {
+  for tick in 0..9 {
     expect not tab.screen().contains(dead_link) and tab.is_visible("ann invites you to")
+
+    // The page may ask again meanwhile, and that reply mustn't come any sooner.
+    tab.set_network(:late_reply(5s - 500ms * tick), only: late_query, optional: true)
     wait(500ms)
   }
 

@@ -19,7 +19,7 @@ import ./times
 // The device's clock may be wrong, so screens go by `times.now`.
 claim never uses Clock.now except [times.device_time]
 
-// While the next screen loads, this gives that one's fragment to the screen that's still showing.
+// That changes as soon as the next screen starts to load, so screens go by `links.link_code`.
 claim never uses router.fragment
 
 // Any other way of signing out would leave drafts on the device.

@@ -3,11 +3,12 @@ import locale
 import router
 import ../../src/invitations { Invitation }
 import ./layout { Shell }
+import ./links { link_code }
 import ./times { span_text }
 
-// The link is /join/ID#CODE. A browser doesn't send what follows the #, so no access log has it.
+// The link is /join/ID#CODE.
 view JoinScreen(id: Text) at "/join/{id}" in Shell {
-  live code = router.fragment()
+  live code = link_code()
   live invitation = Server.invitations.show(id, @code)
 
   <title>"You're invited"</title>

@@ -2,6 +2,7 @@
 import router
 import ../../src/reset
 import ./layout { Field, Narrow }
+import ./links { link_code }
 import ./signing_out { sign_out }
 
 view ForgotPassword() at "/forgot-password" in Narrow {
@@ -34,7 +35,7 @@ view ChoosePassword() at "/reset" in Narrow {
 
   <title>"Choose a password"</title>
   <h1>"Choose a password"</h1>
-  if @is_set and router.fragment().is_empty() {
+  if @is_set and link_code().is_empty() {
     <p role="status">"Your password has been set."</p>
     // Someone else may be signed in on this browser.
     <button class="primary" autofocus on.click={sign_out()}>"Sign in with it"</button>
@@ -42,7 +43,7 @@ view ChoosePassword() at "/reset" in Narrow {
     <form
       class="card"
       on.submit={
-        await Server.reset.set_password(router.fragment(), form)
+        await Server.reset.set_password(link_code(), form)
         @is_set = true
         router.replace("/reset")
       }
