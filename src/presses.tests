@@ -77,6 +77,11 @@ const too_early = "“V” is pinned, and can't start early. Press again once it
 const v_is_too_long =
   "“V” needs 10 minutes and has 9. You can unpin it, and then move a shorter topic ahead of it."
 
+const move_ahead = "You can move a shorter topic ahead of it."
+
+const move_start_first =
+  "You can move the meeting's start to now, and then move a shorter topic ahead of it."
+
 test "only the chair presses, from the meeting's start until its finish" with scenarios {
   play(() => {
     team = five_topics()
@@ -125,7 +130,7 @@ test "a late Start goes to the pin that has come, or is refused if nothing can s
     expect recorded(team) == ["10:33 V 16"]
     team.ann.send(pressing_undo(team))
     team.wait_until(51m)
-    expect_refusal(team, team.ann, pressing_next(team), v_is_too_long)
+    expect_refusal(team, team.ann, pressing_next(team), "“V” needs 10 minutes and has 9.")
   })
 }
 
@@ -146,7 +151,7 @@ test "Start names a long topic that holds up a shorter one, until that wouldn't 
     team = with_f_dropped()
     for left in [15, 10] {
       team.wait_until(1h - 1m * left)
-      why = "“A” needs 30 minutes and has {left}. You can move a shorter topic ahead of it."
+      why = "“A” needs 30 minutes and has {left}. {move_start_first}"
       expect_refusal(team, team.ann, pressing_next(team), why)
     }
 
@@ -166,6 +171,43 @@ test "before Start, a shorter topic only moves ahead if that doesn't put it in t
     team.ann.send(moving(team, "F", above: "A"))
     team.ann.send(pressing_next(team))
     expect recorded(team) == ["10:45 F 10"]
+  })
+}
+
+test "a late Start says to move the start and then a topic, and doing as it says works"
+    with scenarios {
+  play(() => {
+    team = with_f_dropped()
+    team.wait_until(45m)
+    too_long = "“A” needs 30 minutes and has 15."
+    expect_refusal(team, team.ann, pressing_next(team), "{too_long} {move_start_first}")
+    _ = team.ann.send(rescheduling(team, tomorrow("Review", start: "10:45")))
+    team.wait_until(59s)
+    expect_refusal(team, team.ann, pressing_next(team), "{too_long} {move_ahead}")
+    team.ann.send(moving(team, "F", above: "A"))
+    team.ann.send(pressing_next(team))
+    expect team.times() == ["10:45 F 10, on", "A is 25 short", "B is 50 short"]
+  })
+}
+
+test "Start gives no advice if a later topic is pinned" with scenarios {
+  play(() => {
+    team = gather()
+    team.add(team.bo, "A", 20, 20)
+    team.pin(team.add(team.cy, "V", 40, 40), "10:30")
+    team.add(team.bo, "D", 5, 5)
+    team.wait_until(15m)
+    expect_refusal(team, team.ann, pressing_next(team), "“A” needs 20 minutes and has 15.")
+  })
+}
+
+test "nor does it if the topic that's too long is pinned itself" with scenarios {
+  play(() => {
+    team = five_topics()
+    team.wait_until(51m)
+    expect_refusal(team, team.ann, pressing_next(team), "“V” needs 10 minutes and has 9.")
+    team.wait_until(56m)
+    expect_refusal(team, team.ann, pressing_next(team), nothing_fits)
   })
 }
 
