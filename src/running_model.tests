@@ -130,8 +130,14 @@ fn Model.why_next_is_refused(self) -> Text {
   first = @items[at]
   closes = @items[at + 1..].filter_map(it => it.pin).min() else @finish
   has = closes - max(@now, first.pin else 0)
+  why = "“{first.title}” needs {first.need.minimum} minutes and has {has}."
+  if @history.is_empty() and @items.any(it => it.pin is not none) { return why }
+  if @history.is_empty() and @now > 600 {
+    return "{why} You can move the meeting's start to now, and then move a shorter topic ahead of it."
+  }
+
   advice = if first.pin is none { "move" } else { "unpin it, and then move" }
-  "“{first.title}” needs {first.need.minimum} minutes and has {has}. You can {advice} a shorter topic ahead of it."
+  "{why} You can {advice} a shorter topic ahead of it."
 }
 
 fn Model.holds_together(self) -> Bool {
