@@ -1,8 +1,7 @@
 # Notes
 
 ## Open questions
-- Should a late Start also suggest moving the meeting's start? It says that a shorter topic can be moved ahead, but until the meeting has been started, that move is refused if it would put the topic in the past. That rule is kept, so the chair has to move the start to now first.
-- Should the chair be able to unpin a topic as part of reopening? If a pin would hold a dropped topic in the past, no start on that day makes room, and nothing can be unpinned while the meeting is over. So the reopening is refused, and the chair is told that it takes a later date.
+None.
 
 ## Rules that always hold
 ### Sharing out the time
@@ -22,6 +21,7 @@
 ### The presses
 - Only the chair's presses record a time or take one back, from the meeting's start until its finish. They go by the server's clock, rounded down to the minute. Reopening after a break counts as a press too.
 - Next ends the topic that's on, if any, shares out the time from now, and starts the first waiting topic that fits, unless its pin is still to come. Start is the first Next. A press with nothing to end or start is refused.
+- If a refused Start says what to move, the chair can do that within the same minute, and Start then works. The shorter topic has to be one whose minimum fits before the finish.
 - "Take now" is a press too, in a started meeting, for any topic that hasn't been started. It ends the topic that's on, if any, moves the chosen one to just behind the last started topic, and starts it with its share as the first in line. The other topics keep their order.
 - "Take now" doesn't get past a pin, even if its visitor is late. It's refused, and names the topic to unpin first.
 - After "Take now", either the chosen topic is on or nothing has changed.
@@ -66,7 +66,8 @@
 - A change that would put topics in the past is refused where it was made, with the name of the first of them in the new order. What was typed stays. If something else is wrong with the change too, such as hours that are already over, the refusal says that instead.
 - A reopening that's refused for that says that a later start would make room. If a topic is pinned, it adds that this takes a later date.
 - A press that's out of date is refused with a notice, even if the presses that it missed were undone. A double click counts as one press.
-- Start or Next only says that no waiting topic fits if none behind the last started one has a minimum that fits before the finish. If one has, and it isn't just too early for a pin, the refusal names the first topic in line, with the minutes that it needs and those that its stretch has. It says to move a shorter one ahead, after unpinning it if it's pinned.
+- Start or Next only says that no waiting topic fits if none behind the last started one has a minimum that fits before the finish. If one has, and it isn't just too early for a pin, the refusal names the first topic in line, with the minutes that it needs and those that its stretch has. Next then says to move a shorter one ahead, after unpinning it if it's pinned.
+- Start says to move a shorter one ahead too, but to move the meeting's start to now first if that's before the present minute. If any topic is pinned, it gives no advice.
 - "Take now" is offered even where it would be refused, and then says why. It's refused if the topic's own pin is still to come or is earlier than a started topic's, if another waiting topic's pin has come, or if its minimum doesn't fit before the next pin or the finish.
 - A page keeps counting while it's offline. If its device's clock is changed, it's right again within a minute of being online.
 - A started meeting's time is never taken to be before its latest press, on a page or on the server.

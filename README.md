@@ -10,6 +10,8 @@ The finish ends the topic that's on. The app can't tell a break from running ove
 
 While a meeting is on and nobody has started it, a change is refused if it would put a topic that's owed time wholly into the past. A topic is owed time if it has dropped off, is still to come, or has been on for less than its minimum. The app then goes by the clock, and doesn't know what was really discussed. So a change can still move part of a topic into the past, and that part then counts as time that it has had. A new topic can land in the past too. Reopening such a meeting is refused if it would put a dropped topic wholly into the past. A later start makes room, or a later date if a topic is pinned.
 
+If Start is refused because the first topic is too long for the time that's left, it says what to move so that a shorter one can start. If any topic is pinned, it only names the topic and its minutes, since no one piece of advice is sure to work.
+
     stet run --watch    # serves it at http://127.0.0.1:8081, and prints the code for creating an account
     stet test           # checks the code and runs its tests
     stet prove          # proves its claims
@@ -82,6 +84,7 @@ These are only tested:
 - That a new topic comes last, which rests on its id sorting after the earlier ones. That saving a meeting's hours leaves its order and pins alone, and that an edit or a pin saves what was sent. Generated changes are compared with a plain list for these.
 - That the lists have each of someone's meetings, in order, on one of their pages. Whose name is beside each topic.
 - Who is offered “Take now” and when, and what each refusal says.
+- That doing as a refused Start says is accepted, and that Start then works. Its words are followed on generated meetings.
 - That the refusal of a change in mid-meeting, or of a reopening, shows on the page and keeps what was typed, and that such a drag isn't previewed. Which changes are refused, and the times after the others, are compared with a plain model on generated meetings.
 - That a press records the right minute, that Next does start a topic that's due, that Next and “Take now” give a topic just its share, that Undo brings back the topic that was on, and that neither Next nor Undo moves a topic. Generated presses and changes are compared with a plain model, for what's accepted, for why Next is refused, and for every topic's times.
 - That a page follows the server's clock, on a device that's fast or slow, is offline, gets slow replies or has its clock changed. The compiler checks that only site/src/times.stet reads the device's.

@@ -3,7 +3,7 @@
 import calls
 import server/backend { Now, User }
 import server/private_rows { Private }
-import ../share/agenda { Agenda, shows_just_that_on }
+import ../share/agenda { Agenda, AgendaTopic, shows_just_that_on }
 import ../share/record { Record }
 import ./access
 import ./agendas { is_true_to, place_of }
@@ -209,6 +209,25 @@ fn why_nothing_starts(current: Agenda, now: Moment) -> Text {
   first = current.in_line(now)[0]
   :dropped(short_by) = first.outcome else panic("no topic in line fits")
   (title, minimum) = (first.topic.details.title, first.topic.details.need.minimum)
-  remedy = if first.topic.pin is none { "move" } else { "unpin it, and then move" }
-  "“{title}” needs {minimum} minutes and has {minimum - short_by}. You can {remedy} a shorter topic ahead of it."
+  why = "“{title}” needs {minimum} minutes and has {minimum - short_by}."
+  remedy = remedy_for(current, first.topic, now) else return why
+  "{why} You can {remedy.words} a shorter topic ahead of it."
+}
+
+table Remedy     | words: Str {
+  move           | "move"
+  unpin_and_move | "unpin it, and then move"
+  move_start_too | "move the meeting's start to now, and then move"
+}
+
+// What the chair can do when `first` is too long to start. Until Start, times count from the
+// meeting's start, so a topic that's moved up may land in the past. With a pin, which that start
+// can't pass, nothing is sure to work.
+fn remedy_for(current: Agenda, first: AgendaTopic, now: Moment) -> Remedy? {
+  if current.record.is_started() {
+    return if first.pin is none { :move } else { :unpin_and_move }
+  }
+
+  if current.topics.any(topic => topic.pin is not none) { return none }
+  if current.details.start_minute() < current.minute_at(now) { :move_start_too } else { :move }
 }
