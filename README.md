@@ -52,6 +52,7 @@ Two gaps are shared by several rules. Working out when a meeting starts and ends
 - A press says how many came before it, and is refused if that's out of date. So the same press is never accepted twice. That a double click sends only one is only tested.
 - If Next starts a topic, that's the first waiting one which isn't ahead of a pin that has come.
 - The reason that's worked out for a Start or a Next with nothing to do is “No waiting topic fits” just if none has a minimum that fits before the finish. That the chair is given it, and the topic and minutes in any other reason, are only tested.
+- If advice is worked out for a refused Start, following it in that minute puts no topic in the past, and Start then puts the new first topic on if its minimum fits before the finish.
 - “Take now” only works in a started meeting, on a topic that hasn't been started. That topic is then the only one on, just behind the last started one. The others keep their order, and no pin changes. If it's refused, nothing changes.
 - A topic that a press starts never starts before its own pin. It's given from its minimum to its ideal, and nothing past a later pin or the finish. That it gets its exact share is only tested.
 - Once a meeting has been over for 15 minutes, reopening it leaves what each topic took as it was. If one was on at the finish, a single press ends it then, and starts nothing. Any other change of hours leaves the presses as they were.
@@ -84,7 +85,7 @@ These are only tested:
 - That a new topic comes last, which rests on its id sorting after the earlier ones. That saving a meeting's hours leaves its order and pins alone, and that an edit or a pin saves what was sent. Generated changes are compared with a plain list for these.
 - That the lists have each of someone's meetings, in order, on one of their pages. Whose name is beside each topic.
 - Who is offered “Take now” and when, and what each refusal says.
-- That doing as a refused Start says is accepted, and that Start then works. Its words are followed on generated meetings.
+- When a refused Start gives advice, how it's worded, and that nothing else refuses a chair who follows it. Its words are followed on generated meetings.
 - That the refusal of a change in mid-meeting, or of a reopening, shows on the page and keeps what was typed, and that such a drag isn't previewed. Which changes are refused, and the times after the others, are compared with a plain model on generated meetings.
 - That a press records the right minute, that Next does start a topic that's due, that Next and “Take now” give a topic just its share, that Undo brings back the topic that was on, and that neither Next nor Undo moves a topic. Generated presses and changes are compared with a plain model, for what's accepted, for why Next is refused, and for every topic's times.
 - That a page follows the server's clock, on a device that's fast or slow, is offline, gets slow replies or has its clock changed. The compiler checks that only site/src/times.stet reads the device's.

@@ -5,6 +5,7 @@ import server/backend { Now, User }
 import server/private_rows { Private }
 import ../share/agenda { Agenda, AgendaTopic, shows_just_that_on }
 import ../share/record { Record }
+import ../share/schedule { Schedule, first_skipped }
 import ./access
 import ./agendas { is_true_to, place_of }
 import ./arranging { saved_order_is_shown }
@@ -230,4 +231,38 @@ fn remedy_for(current: Agenda, first: AgendaTopic, now: Moment) -> Remedy? {
 
   if current.topics.any(topic => topic.pin is not none) { return none }
   if current.details.start_minute() < current.minute_at(now) { :move_start_too } else { :move }
+}
+
+// Doing as a refused Start says puts no topic in the past, and Start then puts the new first one on
+// if its minimum fits. `wanted` is the agenda after either step, and `was` is from before that one.
+pub proof fn remedy_works(
+  current: Agenda,
+  first: AgendaTopic,
+  now: Moment,
+  was: Schedule,
+  wanted: Agenda,
+) {
+  spec minute = current.minute_at(now)
+  spec finish = current.details.finish_minute()
+  spec delay = wanted.details.start_minute() - current.details.start_minute()
+
+  require not current.record.is_started() and current.stage(now) is :under_way
+  require remedy_for(current, first, now) is some(remedy)
+    and if remedy is :move_start_too { wanted.details.start_minute() == minute } else { delay == 0 }
+  require wanted.starts_at.micros() == current.starts_at.micros() + delay * 60_000_000
+  require wanted.details.finish_minute() == finish and wanted.record == current.record
+  require is_permutation(wanted.topics, current.topics)
+  require was.entries.all_distinct(entry => entry.topic_id)
+
+  claim if was.outcomes() returns _
+      and wanted.schedule().outcomes() returns _
+      and first_skipped(was, wanted.schedule(), now) returns skipped {
+    skipped is none
+  }
+
+  claim if wanted.topics.first() is some(top)
+      and minute + top.details.need.minimum <= finish
+      and wanted.next_press(now) returns press {
+    press.turn?.topic_id == top.id
+  }
 }
