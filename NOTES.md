@@ -15,6 +15,7 @@ None.
 ### Once a meeting's time has come, if nobody has started it
 - From its start until its finish, no change but a press puts a topic that's owed time wholly into the past, whoever makes it. One that would end at this very moment counts as past.
 - Nor does reopening the meeting put a dropped topic wholly into the past.
+- Reopening doesn't let the chair unpin. If a pin would hold a dropped topic in the past, the refusal sends them to a later date.
 - A topic is owed time if it has dropped off, or if its start before the change, plus its minimum after it, is still to come. The topic that's being added or removed isn't.
 - A change that's accepted gives the same times as it would before the meeting. It may drop a topic.
 

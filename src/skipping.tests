@@ -14,6 +14,7 @@ import ./main { play }
 import ./meetings { on_day, tomorrow }
 import ./presses { expect_refusal, with_f_dropped }
 import ./scenes { Team, gather, pinning, topic }
+import ./started { repinning }
 import ./topics
 
 // Bo's topics are A from 10:00, B from 10:20, and C from 10:30 to 10:50.
@@ -224,7 +225,10 @@ test "if a pin holds a dropped topic in the past, the chair is sent to a later d
       expect_refusal(team, team.ann, rescheduling(team, tomorrow("Review", start, "11:30")), why)
     }
 
+    is_over = "This meeting is over, so its agenda can't be changed."
+    expect_refusal(team, team.ann, repinning(team, "B", none), is_over)
     _ = team.ann.send(rescheduling(team, on_day("2027-03-03", "Review", finish: "11:30")))
+    expect titled(team, "B").pin?.minute() == 630
   })
 }
 
