@@ -1,6 +1,6 @@
 import calls { ExportCall }
 import tasks
-import test_tabs { BrowserTab, css }
+import test_tabs { BrowserTab, css, role }
 import server/scenarios { TestClient, becomes_true, kill, move_clock, start, wait }
 import ./account { joined, signed_in }
 import ./attendees
@@ -358,6 +358,24 @@ test "the page says what holds up Next, and doing as it says works" with scenari
     for label in ["Options for V", "Unpin"] { chair.click(label) }
     chair.click("Next")
     expect banner(chair) == ["Now: C · 9 min left", "Finish at 11:00 AM"]
+  })
+}
+
+test "the page says what holds up Start, and doing as it says works" with scenarios, test_tabs {
+  play(() => {
+    team = with_f_dropped()
+    team.wait_until(45m)
+    chair = team.open(team.ann)
+    chair.click("Start")
+    expect chair.has_text(css("#notices"), "“A” needs 30 minutes and has 15. {move_start_first}")
+    chair.click("Edit meeting")
+    chair.type(role(:field, "Start"), "10:45")
+    chair.click("Save")
+    chair.press_in("Move F", "space")
+    for key in ["up", "up", "space"] { chair.press(key) }
+    chair.click("Start")
+    expect banner(chair) == ["Now: F · 10 min left", "Finish at 11:00 AM"]
+    expect buttons(chair) == ["Undo", "Next"]
   })
 }
 

@@ -1,7 +1,7 @@
 #!/usr/bin/env python3
 """Gives the built server over a page of the longest, fullest meetings, kills it, and reads them back.
 Then it makes each kind of change to one of them in mid-meeting, and runs it by the chair's presses,
-in turn and then out of turn."""
+in turn and then out of turn. Last, it does as a late Start says in another."""
 import json
 import os
 import subprocess
@@ -112,3 +112,16 @@ with server():
 
 with server():
     assert call("agendas/get", id=meeting_id) == agenda
+
+    meeting_id = call("meetings/create", zone=f"Etc/GMT{now.hour - 12:+d}", details=today)
+    too_long = {**topics[0], "need": {"minimum": 1440, "ideal": 1440}}
+    topic_ids = [call("topics/add", id=meeting_id, details=topic) for topic in [too_long] + topics[1:]]
+    assert "start to now" in refusal("presses/next", id=meeting_id, version=0)
+
+    # The minute may turn over meanwhile, which a topic with a long ideal doesn't mind.
+    later = datetime.now(timezone.utc)
+    start = f"{12 + (later.hour - now.hour) % 24}:{later.minute:02}"
+    call("meetings/update", id=meeting_id, change={"was": today, "now": {**today, "start": start}})
+    call("arranging/move", id=meeting_id, topic_id=topic_ids[-1], before=topic_ids[0])
+    call("presses/next", id=meeting_id, version=0)
+    assert call("agendas/get", id=meeting_id)["record"]["presses"][0]["turn"]["topic_id"] == topic_ids[-1]
