@@ -93,7 +93,7 @@ These are only tested:
 - That the page draws the figures that it's given. Its rows and free minutes are compared with a plain model on generated agendas. The timeline, the now/next banner, a form's forecast and the copied text are read back on fixed ones, and so is all that a started meeting shows.
 - That a link shows no topics, and that an outsider can't tell what's on an agenda from any reply.
 - That a link's code stays out of the address that a server is asked for, and that a replaced link stops working.
-- That a good link is never said to have stopped working, however slowly the next screen comes. The compiler checks that no screen calls `router.fragment`, which forgets a link's code as soon as someone starts to leave.
+- That a good link is never said to have stopped working, however slowly the page's script or the next screen comes. The compiler checks that no screen calls `router.fragment`, which forgets a link's code as soon as someone starts to leave.
 - That typing can still be read when its form goes away, is back after a session has ended by itself, is erased by signing out, and is shown to nobody else. The compiler checks that the page only signs out through site/src/signing_out.stet.
 - Stale screens, races, lost replies and crashes.
 

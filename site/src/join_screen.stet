@@ -8,18 +8,25 @@ import ./times { span_text }
 
 // The link is /join/ID#CODE.
 view JoinScreen(id: Text) at "/join/{id}" in Shell {
-  live code = link_code()
-  live invitation = Server.invitations.show(id, @code)
+  // The server draws the first screen without the code, and runs no tasks.
+  var is_in_browser = false
+  task take_over { @is_in_browser = true }
 
   <title>"You're invited"</title>
   <main class="flow narrow">
-    if @invitation.failure is some(error) {
-      <h1>{error.message}</h1>
-      <a href="/">"Go to your meetings"</a>
-    } else if @invitation is some(invitation) {
-      <InvitationCard id={id} code={@code} invitation={invitation}/>
-    }
+    if @is_in_browser { <InvitationOrRefusal id={id} code={link_code()}/> }
   </main>
+}
+
+view InvitationOrRefusal(id: Str, code: Str) {
+  live invitation = Server.invitations.show(id, code)
+
+  if @invitation.failure is some(error) {
+    <h1>{error.message}</h1>
+    <a href="/">"Go to your meetings"</a>
+  } else if @invitation is some(invitation) {
+    <InvitationCard id={id} code={code} invitation={invitation}/>
+  }
 }
 
 // Links that have the code in their path are still in people's mail.
