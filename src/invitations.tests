@@ -176,6 +176,22 @@ test "a press that arrives after its link was replaced says so, and lets nobody 
   })
 }
 
+test "that press's refusal isn't shown with the new link, but is on any other screen"
+    with scenarios, test_tabs {
+  opens_new_link = each(true, false)
+  play(() => {
+    team = gather()
+    tab = joined("di").open_tab(link_to(team))
+    tab.set_network(:late_request(5s))
+    tab.click("Join the meeting")
+    team.ann.send(Server.invitations.renew(team.id))
+    if opens_new_link { tab.visit(link_to(team)) } else { tab.click("Meetings") }
+    wait(10s)
+    expect tab.is_visible("Join the meeting") == opens_new_link
+    expect tab.screen().contains(dead_link) != opens_new_link and team.agenda().attendees.size == 3
+  })
+}
+
 test "a link still works if a mail program has escaped its code" with scenarios, test_tabs {
   play(() => {
     team = gather()
