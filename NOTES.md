@@ -87,7 +87,8 @@ None.
 - Whoever sets up a meeting chairs it. Its colleagues are those who open its invitation link, or whom the chair adds.
 - Nobody has to accept being added to a meeting, or being made its chair. A link names whoever chairs the meeting now, even if an earlier chair sent it.
 - Only the chair sees the invitation link. Before someone joins, it shows them the meeting's title, time and chair.
-- An invitation stays on the screen until the next screen has come.
+- An invitation stays on the screen until the next screen has come. Once someone has joined, its button says "Open the agenda".
+- If "Join the meeting" is refused because its link was replaced, that isn't shown to someone who has since opened another link to the meeting in that tab.
 - A link never stops working by itself, even once the meeting is over or the chair has changed.
 - The chair can add by name only those who are in another meeting with them. There's no directory of accounts.
 - Names are self-chosen and addresses are hidden, so a chair can't tell two people with one name apart.

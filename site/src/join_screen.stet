@@ -21,11 +21,24 @@ view JoinScreen(id: Text) at "/join/{id}" in Shell {
 view InvitationOrRefusal(id: Str, code: Str) {
   live invitation = Server.invitations.show(id, code)
 
+  // Another link may be opened while a press is on its way. The card goes then, so it couldn't
+  // catch the refusal, which would seem to be about that other link.
+  action join(pressed_code: Text) {
+    skip if running
+
+    await Server.invitations.accept(id, pressed_code) catch error {
+      if error.kind is :not_found and pressed_code != link_code() { return }
+      fail error
+    }
+
+    router.replace("/meetings/{id}")
+  }
+
   if @invitation.failure is some(error) {
     <h1>{error.message}</h1>
     <a href="/">"Go to your meetings"</a>
   } else if @invitation is some(invitation) {
-    <InvitationCard id={id} code={code} invitation={invitation}/>
+    <InvitationCard id={id} invitation={invitation} is_joining={join.running} on.join={join(code)}/>
   }
 }
 
@@ -34,7 +47,7 @@ view PathLink(id: Text, code: Text) at "/join/{id}/{code}" {
   task redirect { router.replace("/join/{id}#{code}") }
 }
 
-view InvitationCard(id: Str, code: Str, invitation: Invitation) {
+view InvitationCard(id: Str, invitation: Invitation, is_joining: Bool, on.join) {
   live details = invitation.details
 
   <div class="card stack">
@@ -45,15 +58,7 @@ view InvitationCard(id: Str, code: Str, invitation: Invitation) {
     if invitation.has_joined {
       <a class="button primary" href="/meetings/{id}">"Open the agenda"</a>
     } else {
-      <button
-        class="primary"
-        on.click={
-          await Server.invitations.accept(id, code)
-          router.replace("/meetings/{id}")
-        }
-      >
-        "Join the meeting"
-      </button>
+      <button class="primary" aria-busy={is_joining} on.click={on.join()}>"Join the meeting"</button>
     }
   </div>
 }
