@@ -58,7 +58,9 @@ view InvitationCard(id: Str, invitation: Invitation, is_joining: Bool, on.join) 
     if invitation.has_joined {
       <a class="button primary" href="/meetings/{id}">"Open the agenda"</a>
     } else {
-      <button class="primary" aria-busy={is_joining} on.click={on.join()}>"Join the meeting"</button>
+      <button class="primary" aria-busy={is_joining} on.click={on.join()}>
+        "Join the meeting"
+      </button>
     }
   </div>
 }
