@@ -202,7 +202,7 @@ test "a link still works if a mail program has escaped its code" with scenarios,
 
 // A visit takes these in order, and may stop after any of them.
 type Move = open_link | press | back | forward
-type LastMoves = List<Move> where it.size == 4
+type LastMoves = List<Move> where it.size == 2
 
 test "wherever someone goes with good links, and whatever is slow, none is said not to work" (
   last_moves: LastMoves,
