@@ -1,5 +1,5 @@
 import calls { ExportCall }
-import test_tabs { css }
+import test_tabs { BrowserTab, css }
 import server/scenarios { TestClient, wait }
 import ../share/clock { time_at }
 import ../share/details { TopicDetails }
@@ -99,6 +99,29 @@ test "a move shows its new times at once, and then reaches everyone" with scenar
     expect bo.texts(css(".topic h3")) == ["Roadmap", "Budget"]
     wait(10s)
     expect bo.texts(css(".topic h3")) == ["Budget", "Roadmap"]
+  })
+}
+
+fn hue_on_timeline(tab: BrowserTab, title: Str) -> Text {
+  style = tab.attribute(css(".block", text: title), "style") else panic("a block has a style")
+  style.split(';').list().first_where(it => it.contains("--hue")) else panic("a block has a hue")
+}
+
+test "on the timeline, each topic keeps its own color when one is moved" with scenarios, test_tabs {
+  play(() => {
+    team = gather()
+    team.add(team.bo, "A", 5, 10)
+    team.add(team.bo, "B", 10, 20)
+    team.add(team.cy, "C", 5, 15)
+    chair = team.open(team.ann)
+    titles: List<Text> = ["A", "B", "C"]
+    hues = titles.map(title => hue_on_timeline(chair, title))
+    expect Set.of(hues).size == 3
+
+    chair.press_in("Move C", "space")
+    for key in ["up", "up", "space"] { chair.press(key) }
+    expect chair.texts(css(".block")) == ["C", "A", "B"]
+    expect titles.map(title => hue_on_timeline(chair, title)) == hues
   })
 }
 

@@ -2,6 +2,7 @@ import sim
 import test_tabs { BrowserTab, css, open_tab }
 import server/scenarios { anonymous, becomes_true, wait }
 import ./account { join_by_form, joined, signed_in }
+import ./attendees
 import ./main { play }
 import ./meetings { tomorrow }
 import ./scenes { Team, gather }
@@ -92,6 +93,22 @@ test "only the chair sees the link, and can replace it" with scenarios {
     expect di.send(Server.invitations.accept(team.id, old_code)) fails e and e.message == dead_link
     di.send(Server.invitations.accept(team.id, team.code()))
     expect team.agenda().attendees.size == 4
+  })
+}
+
+test "an earlier chair's link names the present one, and lets a newcomer read a meeting that's over"
+    with scenarios, test_tabs {
+  play(() => {
+    team = gather()
+    team.add(team.cy, "Budget", 5, 5)
+    link = link_to(team)
+    team.ann.send(Server.attendees.hand_over(team.id, team.agenda().attendees[1].id))
+    team.wait_until(1h)
+    tab = joined("di").open_tab(link)
+    expect tab.is_visible("bo invites you to")
+    tab.click("Join the meeting")
+    expect tab.texts(css(".topic h3")) == ["Budget"] and not tab.is_visible("Add topic")
+    expect tab.is_visible("This meeting is over, so its agenda stays as it was.")
   })
 }
 

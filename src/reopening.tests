@@ -4,12 +4,13 @@ import test_tabs { css }
 import server/scenarios { kill, start }
 import ./agendas { rows }
 import ./main { play }
+import ./out_of_turn { taking }
 import ./presses {
   banner, expect_refusal, five_topics_pressed_at, out_of_date, pressing_next, pressing_undo,
 }
 import ./running { expect_times }
 import ./scenes { Team }
-import ./started { finishing }
+import ./started { finishing, repinning }
 
 // B is on from 10:08 until the finish at 11:00.
 fn reopened(elapsed: Duration, finish: Str) -> Team {
@@ -65,6 +66,29 @@ test "a break ends a topic once, however often the meeting is changed or reopene
     team.wait_until(6h)
     _ = team.ann.send(finishing(team, "16:30"))
     expect_times(team, "{b_is_done}; 16:00 V 18; 16:18 D 12")
+    team.ann.send(pressing_undo(team))
+    expect team.times()[1] == "10:08 B 14, on"
+  })
+}
+
+test "after a break, a topic that wasn't reached can be taken once the late visitor is unpinned"
+    with scenarios {
+  play(() => {
+    team = reopened(5h, "15:30")
+    why = "“V” is pinned, and its time has come. Unpin it to take “C” first."
+    expect_refusal(team, team.ann, taking(team, "C"), why)
+    _ = team.ann.send(repinning(team, "V", none))
+    team.ann.send(taking(team, "C"))
+    expect_times(team, "10:00 A took 8; 10:08 B took 52; 15:00 C 9, on; 15:09 V 13; 15:22 D 8")
+  })
+}
+
+test "reopening isn't a press if nothing was on at the finish" with scenarios {
+  play(() => {
+    team = five_topics_pressed_at([0, 8, 51])
+    team.wait_until(5h)
+    _ = team.ann.send(finishing(team, "15:30"))
+    expect_times(team, "10:00 A took 8; 10:08 B took 43; C isn't reached; 15:00 V 18; 15:18 D 12")
     team.ann.send(pressing_undo(team))
     expect team.times()[1] == "10:08 B 14, on"
   })

@@ -1,9 +1,11 @@
 import test_tabs { css, role }
 import server/scenarios { wait }
 import ./account { joined }
-import ./agendas { fill_topic }
+import ./agendas { fill_topic, rows }
 import ./main { play }
 import ./meetings { on_day }
+import ./presses { five_topics }
+import ./running { expect_times }
 import ./scenes { gather, removing, topic }
 
 test "topics line up as they're added, and the last drops off when they don't fit" with scenarios {
@@ -235,5 +237,49 @@ test "after the meeting, its owner takes a dropped topic to the next one"
     tab.click("Add to Retro, Mar 9")
     expect tab.address() == "/meetings/{next}" and tab.texts(css(".minutes")) == ["75 min"]
     expect team.times() == ["Budget is 10 short"]
+  })
+}
+
+test "a pinned topic is copied without its pin, and its own meeting stays as it was"
+    with scenarios, test_tabs {
+  play(() => {
+    team = five_topics()
+    _ = team.cy.send(Server.meetings.create("UTC", on_day("2027-03-09", "Retro")))
+    tab = team.open(team.cy)
+    for label in ["Options for V", "Copy to another meeting", "Add to Retro, Mar 9"] {
+      tab.click(label)
+    }
+
+    expect rows(tab)
+      == ["10:00 AM V cy (you) 20 min asked for 10–20", "10:20 AM 40 min free", "11:00 AM Finish"]
+    expect_times(team, "10:00 A 9; 10:09 B 13; 10:22 C 8; 10:30 V 18; 10:48 D 12")
+  })
+}
+
+test "the form refuses a title, an ideal or a note that's past its limit, and takes one that's at it"
+    with scenarios, test_tabs {
+  set_time_limit(2m)
+  play(() => {
+    team = gather()
+    tab = team.open(team.bo)
+    (title, note) = ("T".repeat(100), "N".repeat(500))
+    past_limits: List<(Text, Text, Text)> = [
+      ("Topic", "   ", "Enter a title of up to 100 characters."),
+      ("Topic", "{title}T", "Enter a title of up to 100 characters."),
+      ("Ideal minutes", "1441", "Enter from 1 to 1,440 minutes."),
+      ("Note (optional)", "{note}N", "Keep the note to 500 characters."),
+    ]
+    for (field, typed, why) in past_limits {
+      fill_topic(tab, title, 5, 1_440)
+      expect not tab.is_visible(why)
+      tab.type(field, typed)
+      tab.click("Add topic")
+      expect tab.is_visible(why) and team.times().is_empty()
+    }
+
+    tab.type("Note (optional)", note)
+    tab.click("Add topic")
+    expect team.times() == ["10:00 {title} 60"]
+    expect team.agenda().topics[0].details == TopicDetails { ..topic(title, 5, 1_440), note }
   })
 }
