@@ -10,11 +10,11 @@ import ./agendas
 import ./arranging
 import ./invitations
 import ./main { play }
-import ./meetings { on_day, tomorrow }
+import ./meetings
 import ./people { invited }
 import ./presses
 import ./reset
-import ./scenes
+import ./scenes { on_day, tomorrow }
 import ./topics
 
 // This fails if a user can see or change what's another's, or use what's only for staff. It finds

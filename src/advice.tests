@@ -4,9 +4,7 @@ import server/scenarios
 import ../share/clock { time_at }
 import ../share/details { MeetingDetails }
 import ./main { play }
-import ./presses { pressing_next }
-import ./scenes { Team, gather, time_text }
-import ./skipping { moving, refusal_of, rescheduling }
+import ./scenes { Team, gather, moving, pressing_next, refusal_of, rescheduling, time_text }
 
 // `shorter` is the title of a topic that fits in the time that's left.
 fn follow(team: Team, advice: Str, minute: Int, shorter: Str) {

@@ -1,23 +1,14 @@
 // These read back what the agenda's screen shows.
-import test_tabs { BrowserTab, css }
+import test_tabs { css }
 import server/scenarios { becomes_true, wait }
 import ../share/sharing { Need }
 import ../share/timetable { Drawn, model_stretch }
+import ./account { joined }
 import ./attendees
 import ./main { play }
-import ./meetings { on_day, tomorrow }
-import ./scenes { Team, gather, pinning, topic }
+import ./meetings
+import ./scenes { Team, fill_topic, gather, on_day, pinning, rows, tomorrow, topic }
 import ./topics
-import ./account { joined }
-
-// Every line of the agenda, including its pins, its free time and its finish.
-pub fn rows(tab: BrowserTab) -> List<Text> { tab.texts(css(".topic, .marker")) }
-
-pub fn fill_topic(tab: BrowserTab, title: Str, minimum: Int, ideal: Int) {
-  tab.type("Topic", title)
-  tab.type("Minimum minutes", "{minimum}")
-  tab.type("Ideal minutes", "{ideal}")
-}
 
 test "a colleague adds a topic, and the others see its time without reloading"
     with scenarios, test_tabs {
@@ -81,7 +72,7 @@ test "a page that's left open stops offering changes when the meeting is over"
 }
 
 // Roadmap is from 10:00 to 10:15, Hiring drops off, and Audit is pinned from 10:30 to 10:36.
-pub fn crowded() -> Team {
+fn crowded() -> Team {
   team = gather()
   team.add(team.ann, "Roadmap", 10, 15)
   team.add(team.bo, "Hiring", 25, 30)

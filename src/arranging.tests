@@ -3,10 +3,10 @@ import test_tabs { BrowserTab, css }
 import server/scenarios { TestClient, wait }
 import ../share/clock { time_at }
 import ../share/details { TopicDetails }
-import ./agendas { rows }
+import ./agendas
 import ./main { play }
-import ./meetings { tomorrow }
-import ./scenes { Team, gather, pinning, removing, topic }
+import ./meetings
+import ./scenes { Team, gather, pinning, removing, rows, tomorrow, topic }
 import ./topics
 
 test "the chair saves a dropped topic by moving it up, and a new one still goes last"

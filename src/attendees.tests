@@ -2,13 +2,13 @@ import tasks
 import test_tabs { css, role }
 import server/scenarios { becomes_true }
 import ./account { signed_in }
+import ./agendas
 import ./arranging
 import ./invitations
 import ./main { play }
-import ./meetings { tomorrow }
+import ./meetings
 import ./people { invited }
-import ./scenes { Team, gather }
-import ./agendas
+import ./scenes { Team, gather, tomorrow }
 
 fn id_of(team: Team, name: Str) -> Text {
   team.agenda().attendees.first_where(person => person.name == name)?.id

@@ -1,12 +1,10 @@
 // What a page shows when its device's clock is wrong.
 import test_tabs { BrowserTab }
 import server/scenarios { TestClient, host }
-import ./agendas { rows }
 import ./main { play }
-import ./presses {
-  banner, buttons, five_topics, five_topics_pressed_at, pressing_next, with_f_dropped,
+import ./scenes {
+  Team, banner, buttons, five_topics, five_topics_pressed_at, pressing_next, rows, with_f_dropped,
 }
-import ./scenes { Team }
 
 // Opens a page on a device whose clock is this far ahead. The scene puts that clock right as soon
 // as any time passes.

@@ -2,11 +2,11 @@ import sim
 import test_tabs { BrowserTab, css, open_tab }
 import server/scenarios { anonymous, becomes_true, wait }
 import ./account { join_by_form, joined, signed_in }
+import ./agendas
 import ./attendees
 import ./main { play }
-import ./meetings { tomorrow }
-import ./scenes { Team, gather }
-import ./agendas
+import ./meetings
+import ./scenes { Team, gather, tomorrow }
 
 const dead_link = "That link no longer works. Ask the chair for a new one."
 

@@ -7,8 +7,8 @@ import ./account { joined }  // so that stet eval has it
 import ./agendas
 import ./arranging
 import ./attendees
-import ./meetings { tomorrow }
-import ./scenes { deleting_empty, gather, pinning, removing, topic }
+import ./meetings
+import ./scenes { deleting_empty, gather, pinning, removing, tomorrow, topic }
 import ./topics
 
 // Starts the server and runs a scene. Put any settings that the server needs here, as in "LIMIT=5".

@@ -1,22 +1,8 @@
-// A scene starts on Monday 2027-03-01, just after 09:00 UTC.
 import test_tabs { css, open_blank_tab, open_tab }
-import time
 import server/scenarios { anonymous, becomes_true, wait }
-import ../share/clock { ClockTime }
 import ./account { join_by_form, joined, sign_in_by_form }
 import ./main { play }
-import ./scenes { deleting_empty, gather, removing, topic }
-
-pub fn clock(text: Str) -> ClockTime { time.TimeOfDay.parse(text) else panic("that isn't a time") }
-
-pub fn on_day(day: Str, title: Str, start: Str = "10:00", finish: Str = "11:00") -> MeetingDetails {
-  date = time.Date.parse(day) else panic("that isn't a date")
-  MeetingDetails { title, location: "Room 2", date, start: clock(start), finish: clock(finish) }
-}
-
-pub fn tomorrow(title: Str, start: Str = "10:00", finish: Str = "11:00") -> MeetingDetails {
-  on_day("2027-03-02", title, start, finish)
-}
+import ./scenes { deleting_empty, gather, on_day, removing, tomorrow, topic }
 
 test "someone's meetings are listed by when they start, and nobody else's are" with scenarios {
   play(() => {

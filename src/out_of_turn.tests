@@ -1,23 +1,12 @@
 // The chair's "Take now".
-import calls { ExportCall }
 import tasks
 import test_tabs { BrowserTab, css }
 import server/scenarios { becomes_true, kill, start, wait }
-import ./agendas { rows }
 import ./account { joined, signed_in }
 import ./main { play }
-import ./presses {
-  banner, expect_refusal, five_topics, five_topics_pressed_at, out_of_date, press_at, pressing_next,
-  pressing_undo,
-}
-import ./running { expect_times }
-import ./scenes { Team, gather }
-import ./skipping { moving, removal, titled }
-import ./started { repinning }
-
-// This comes from a screen that's up to date.
-pub fn taking(team: Team, title: Str) -> ExportCall<()> {
-  Server.presses.take_now(team.id, team.agenda().record.version, titled(team, title).id)
+import ./scenes {
+  Team, banner, expect_refusal, expect_times, five_topics, five_topics_pressed_at, gather, moving,
+  out_of_date, press_at, pressing_next, pressing_undo, removal, repinning, rows, taking, titled,
 }
 
 // They're all Bo's.

@@ -1,63 +1,14 @@
-import calls { ExportCall }
 import tasks
-import test_tabs { BrowserTab, css, role }
-import server/scenarios { TestClient, becomes_true, kill, move_clock, start, wait }
+import test_tabs { css, role }
+import server/scenarios { becomes_true, kill, move_clock, start, wait }
 import ./account { joined, signed_in }
+import ./arranging
 import ./attendees
 import ./main { play }
-import ./meetings { tomorrow }
-import ./scenes { Team, gather }
-import ./skipping { moving, rescheduling, titled }
-import ./arranging
-
-// Bo has A, B and D, and Cy has C and V, which is pinned at 10:30.
-pub fn five_topics() -> Team {
-  team = gather()
-  team.add(team.bo, "A", 5, 10)
-  team.add(team.bo, "B", 10, 20)
-  team.add(team.cy, "C", 5, 15)
-  team.pin(team.add(team.cy, "V", 10, 20), "10:30")
-  team.add(team.bo, "D", 5, 15)
-  team
-}
-
-// Bo's A and B fill 55 minutes of the hour, so F has dropped off.
-pub fn with_f_dropped() -> Team {
-  team = gather()
-  for (title, minutes) in [("A", 30), ("B", 25), ("F", 10)] {
-    team.add(team.bo, title, minutes, minutes)
-  }
-
-  team
-}
-
-// These two calls come from a screen that's up to date.
-pub fn pressing_next(team: Team) -> ExportCall<()> {
-  Server.presses.next(team.id, team.agenda().record.version)
-}
-
-pub fn pressing_undo(team: Team) -> ExportCall<()> {
-  Server.presses.undo(team.id, team.agenda().record.version)
-}
-
-// Ann presses Next at each of these minutes past ten.
-pub fn press_at(team: Team, minutes: [Int]) {
-  for minute in minutes {
-    if Clock.now() < team.agenda().starts_at + 1m * minute { team.wait_until(1m * minute) }
-    team.ann.send(pressing_next(team))
-  }
-}
-
-pub fn five_topics_pressed_at(minutes: [Int]) -> Team {
-  team = five_topics()
-  press_at(team, minutes)
-  team
-}
-
-pub fn expect_refusal<T: Owned>(team: Team, person: TestClient, call: ExportCall<T>, why: Str) {
-  was = team.agenda()
-  expect person.send(call) fails e and e.message == why
-  expect team.agenda() == was
+import ./scenes {
+  Team, banner, buttons, expect_refusal, five_topics, five_topics_pressed_at, gather, moving,
+  out_of_date, press_at, pressing_next, pressing_undo, rescheduling, titled, tomorrow,
+  with_f_dropped,
 }
 
 // Each press, as in "10:04 A 7", or just "10:26" if it started nothing.
@@ -71,7 +22,6 @@ fn recorded(team: Team) -> List<Text> {
   })
 }
 
-pub const out_of_date = "Another press came first, so that one changed nothing."
 const too_early = "“V” is pinned, and can't start early. Press again once its time has come."
 
 const v_is_too_long =
@@ -296,10 +246,6 @@ test "a clock that's set back doesn't end a topic before it started" with scenar
 }
 
 // ## Through the page
-
-pub fn banner(tab: BrowserTab) -> List<Text> { tab.texts(css(".progress p")) }
-
-pub fn buttons(tab: BrowserTab) -> List<Text> { tab.texts(css(".presses button")) }
 
 test "the chair has the buttons while the meeting is on, and everyone's banner follows them"
     with scenarios, test_tabs {

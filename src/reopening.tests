@@ -2,15 +2,11 @@
 import tasks
 import test_tabs { css }
 import server/scenarios { kill, start }
-import ./agendas { rows }
 import ./main { play }
-import ./out_of_turn { taking }
-import ./presses {
-  banner, expect_refusal, five_topics_pressed_at, out_of_date, pressing_next, pressing_undo,
+import ./scenes {
+  Team, banner, expect_refusal, expect_times, finishing, five_topics_pressed_at, out_of_date,
+  pressing_next, pressing_undo, repinning, rows, taking,
 }
-import ./running { expect_times }
-import ./scenes { Team }
-import ./started { finishing, repinning }
 
 // B is on from 10:08 until the finish at 11:00.
 fn reopened(elapsed: Duration, finish: Str) -> Team {

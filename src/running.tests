@@ -1,16 +1,13 @@
 // The times of a meeting that has been started.
 import test_tabs { BrowserTab, css }
 import server/scenarios { kill, start, wait }
-import ./agendas { fill_topic, rows }
+import ./agendas
 import ./main { play }
-import ./presses {
-  expect_refusal, five_topics, five_topics_pressed_at, press_at, pressing_next, pressing_undo,
+import ./scenes {
+  Team, expect_refusal, expect_times, fill_topic, finishing, five_topics, five_topics_pressed_at,
+  moving, moving_last, press_at, pressing_next, pressing_undo, removal, repinning, resizing, rows,
+  with_b_on,
 }
-import ./scenes { Team }
-import ./skipping { moving, removal, resizing }
-import ./started { finishing, moving_last, repinning, with_b_on }
-
-pub fn expect_times(team: Team, times: Str) { expect team.times().join("; ") == times }
 
 const unstarted = "10:00 A 9; 10:09 B 13; 10:22 C 8; 10:30 V 18; 10:48 D 12"
 const a_is_on = "10:04 A 7, on; 10:11 B 12; 10:23 C 7; 10:30 V 18; 10:48 D 12"

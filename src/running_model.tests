@@ -6,11 +6,11 @@ import ../share/sharing { Need }
 import ../share/timetable { Outcome, Slot, model_stretch }
 import ./arranging
 import ./main { play }
-import ./out_of_turn { taking }
-import ./presses { five_topics, pressing_next, pressing_undo }
-import ./scenes { Team, time_text }
-import ./skipping { draw_topic, refusal_of, removal, resizing, titled }
-import ./started { finishing, repinning }
+import ./scenes {
+  Team, finishing, five_topics, pressing_next, pressing_undo, refusal_of, removal, repinning,
+  resizing, taking, time_text, titled,
+}
+import ./skipping { draw_topic }
 import ./topics
 
 data Item { title: Text, need: Need, pin: Int? = none, given: Slot? = none, ended: Int? = none }

@@ -1,16 +1,42 @@
-// The meeting that most scenes begin with, and the steps that they share.
+// All the steps that the tests of meetings share. A step that only one file needs stays private
+// there. The starter's are apart: `play` is in main.tests, and the users come from account.tests.
+// A scene starts on Monday 2027-03-01, just after 09:00 UTC.
 import calls { Edit, ExportCall, Seen }
-import test_tabs { BrowserTab }
+import test_tabs { BrowserTab, css }
+import time
 import server/scenarios { TestClient, wait }
-import ../share/agenda { Agenda, Stake }
-import ../share/details { Pin, TopicDetails }
+import ../share/agenda { Agenda, AgendaTopic, Stake }
+import ../share/clock { ClockTime }
+import ../share/details { MeetingDetails, Pin, TopicDetails }
 import ../share/sharing { need }
 import ./account { joined }
 import ./agendas
 import ./arranging
 import ./invitations
-import ./meetings { clock, tomorrow }
+import ./meetings
+import ./presses
 import ./topics
+
+// ## What people type
+
+pub fn clock(text: Str) -> ClockTime { time.TimeOfDay.parse(text) else panic("that isn't a time") }
+
+pub fn on_day(day: Str, title: Str, start: Str = "10:00", finish: Str = "11:00") -> MeetingDetails {
+  date = time.Date.parse(day) else panic("that isn't a date")
+  MeetingDetails { title, location: "Room 2", date, start: clock(start), finish: clock(finish) }
+}
+
+pub fn tomorrow(title: Str, start: Str = "10:00", finish: Str = "11:00") -> MeetingDetails {
+  on_day("2027-03-02", title, start, finish)
+}
+
+pub fn topic(title: Str, minimum: Int, ideal: Int) -> TopicDetails {
+  TopicDetails { title, note: "", need: need(minimum, ideal) }
+}
+
+pub fn time_text(minute: Int) -> Text { "{minute / 60}:{(minute % 60).zero_pad(2)}" }
+
+// ## Meetings to begin with
 
 // Ann chairs a meeting tomorrow from 10:00 to 11:00, and Bo and Cy are in it.
 pub data Team { id: Text, ann: TestClient, bo: TestClient, cy: TestClient }
@@ -23,19 +49,45 @@ pub fn gather() -> Team {
   team
 }
 
-pub fn Team.agenda(self) -> Agenda { @ann.send(Server.agendas.get(@id)) }
+// Bo's A and B fill 55 minutes of the hour, so F has dropped off.
+pub fn with_f_dropped() -> Team {
+  team = gather()
+  for (title, minutes) in [("A", 30), ("B", 25), ("F", 10)] {
+    team.add(team.bo, title, minutes, minutes)
+  }
 
-pub fn Team.code(self) -> Text { @agenda().invitation_code else panic("Ann isn't the chair") }
+  team
+}
 
-pub fn Team.open(self, person: TestClient) -> BrowserTab { person.open_tab("/meetings/{@id}") }
+// Bo has A, B and D, and Cy has C and V, which is pinned at 10:30.
+pub fn five_topics() -> Team {
+  team = gather()
+  team.add(team.bo, "A", 5, 10)
+  team.add(team.bo, "B", 10, 20)
+  team.add(team.cy, "C", 5, 15)
+  team.pin(team.add(team.cy, "V", 10, 20), "10:30")
+  team.add(team.bo, "D", 5, 15)
+  team
+}
+
+pub fn five_topics_pressed_at(minutes: [Int]) -> Team {
+  team = five_topics()
+  press_at(team, minutes)
+  team
+}
+
+// It's 10:12. A is done, and B is on from 10:08 until 10:22.
+pub fn with_b_on() -> Team {
+  team = five_topics_pressed_at([4, 8])
+  team.wait_until(12m)
+  team
+}
+
+// ## Steps that have to work
 
 // Lets time pass until this long after the meeting's start.
 pub fn Team.wait_until(self, elapsed: Duration) {
   wait(@agenda().starts_at + elapsed - Clock.now())
-}
-
-pub fn topic(title: Str, minimum: Int, ideal: Int) -> TopicDetails {
-  TopicDetails { title, note: "", need: need(minimum, ideal) }
 }
 
 // Returns the topic's id.
@@ -43,7 +95,90 @@ pub fn Team.add(self, owner: TestClient, title: Str, minimum: Int, ideal: Int) -
   owner.send(Server.topics.add(@id, topic(title, minimum, ideal)))
 }
 
-pub fn time_text(minute: Int) -> Text { "{minute / 60}:{(minute % 60).zero_pad(2)}" }
+pub fn Team.pin(self, topic_id: Str, at: Str, visitor: Str = "") {
+  _ = @ann.send(pinning(@id, topic_id, at, visitor))
+}
+
+// Ann presses Next at each of these minutes past ten.
+pub fn press_at(team: Team, minutes: [Int]) {
+  for minute in minutes {
+    if Clock.now() < team.agenda().starts_at + 1m * minute { team.wait_until(1m * minute) }
+    team.ann.send(pressing_next(team))
+  }
+}
+
+// ## Calls to send
+
+pub fn resizing(team: Team, title: Str, minimum: Int, ideal: Int) -> ExportCall<TopicDetails> {
+  saved = titled(team, title)
+  Server.topics.update(team.id, saved.id, Edit.of(saved.details, topic(title, minimum, ideal)))
+}
+
+// The call that removes a topic, from someone who saw it with these details and this pin.
+pub fn removing(id: Str, topic_id: Str, details: TopicDetails, pin: Pin? = none) -> ExportCall<()> {
+  Server.topics.remove(id, Seen.of(Stake { topic_id, details, pin }))
+}
+
+pub fn removal(team: Team, title: Str) -> ExportCall<()> {
+  Server.topics.remove(team.id, Seen.of(titled(team, title).stake()))
+}
+
+pub fn moving(team: Team, title: Str, above: Str) -> ExportCall<()> {
+  Server.arranging.move(team.id, titled(team, title).id, titled(team, above).id)
+}
+
+pub fn moving_last(team: Team, title: Str) -> ExportCall<()> {
+  Server.arranging.move(team.id, titled(team, title).id, none)
+}
+
+// The call that pins a topic which has no pin yet.
+pub fn pinning(id: Str, topic_id: Str, at: Str, visitor: Str = "") -> ExportCall<Pin?> {
+  Server.arranging.set_pin(id, topic_id, Edit<Pin?>.of(none, Pin { at: clock(at), visitor }))
+}
+
+// With no time, this unpins the topic.
+pub fn repinning(team: Team, title: Str, at: Str?) -> ExportCall<Pin?> {
+  saved = titled(team, title)
+  pin = at.map(text => Pin { at: clock(text), visitor: "" })
+  Server.arranging.set_pin(team.id, saved.id, Edit.of(saved.pin, pin))
+}
+
+pub fn rescheduling(team: Team, details: MeetingDetails) -> ExportCall<MeetingDetails> {
+  Server.meetings.update(team.id, Edit.of(team.agenda().details, details))
+}
+
+pub fn finishing(team: Team, finish: Str) -> ExportCall<MeetingDetails> {
+  rescheduling(team, tomorrow("Review", finish: finish))
+}
+
+// The call that deletes a meeting, from someone who saw no topics in it.
+pub fn deleting_empty(id: Str) -> ExportCall<()> {
+  Server.meetings.delete(id, Seen.of(List<Stake>()))
+}
+
+// These two calls come from a screen that's up to date.
+pub fn pressing_next(team: Team) -> ExportCall<()> {
+  Server.presses.next(team.id, team.agenda().record.version)
+}
+
+pub fn pressing_undo(team: Team) -> ExportCall<()> {
+  Server.presses.undo(team.id, team.agenda().record.version)
+}
+
+// This comes from a screen that's up to date.
+pub fn taking(team: Team, title: Str) -> ExportCall<()> {
+  Server.presses.take_now(team.id, team.agenda().record.version, titled(team, title).id)
+}
+
+// ## What came of it
+
+pub fn Team.agenda(self) -> Agenda { @ann.send(Server.agendas.get(@id)) }
+
+pub fn Team.code(self) -> Text { @agenda().invitation_code else panic("Ann isn't the chair") }
+
+pub fn titled(team: Team, title: Str) -> AgendaTopic {
+  team.agenda().topics.first_where(it => it.details.title == title) else panic("no such topic")
+}
 
 // Each topic as it stands now, as in "10:05 Budget 20" or "Hiring is 5 short".
 pub fn Team.times(self) -> List<Text> {
@@ -59,21 +194,34 @@ pub fn Team.times(self) -> List<Text> {
   })
 }
 
-// The call that pins a topic which has no pin yet.
-pub fn pinning(id: Str, topic_id: Str, at: Str, visitor: Str = "") -> ExportCall<Pin?> {
-  Server.arranging.set_pin(id, topic_id, Edit<Pin?>.of(none, Pin { at: clock(at), visitor }))
+pub fn expect_times(team: Team, times: Str) { expect team.times().join("; ") == times }
+
+pub fn refusal_of<T: Owned>(person: TestClient, call: ExportCall<T>) -> Text? {
+  _ = person.send(call) catch e { return e.message }
+  none
 }
 
-pub fn Team.pin(self, topic_id: Str, at: Str, visitor: Str = "") {
-  _ = @ann.send(pinning(@id, topic_id, at, visitor))
+pub fn expect_refusal<T: Owned>(team: Team, person: TestClient, call: ExportCall<T>, why: Str) {
+  was = team.agenda()
+  expect person.send(call) fails e and e.message == why
+  expect team.agenda() == was
 }
 
-// The call that removes a topic, from someone who saw it with these details and this pin.
-pub fn removing(id: Str, topic_id: Str, details: TopicDetails, pin: Pin? = none) -> ExportCall<()> {
-  Server.topics.remove(id, Seen.of(Stake { topic_id, details, pin }))
+pub const out_of_date = "Another press came first, so that one changed nothing."
+
+// ## Through the page
+
+pub fn Team.open(self, person: TestClient) -> BrowserTab { person.open_tab("/meetings/{@id}") }
+
+pub fn fill_topic(tab: BrowserTab, title: Str, minimum: Int, ideal: Int) {
+  tab.type("Topic", title)
+  tab.type("Minimum minutes", "{minimum}")
+  tab.type("Ideal minutes", "{ideal}")
 }
 
-// The call that deletes a meeting, from someone who saw no topics in it.
-pub fn deleting_empty(id: Str) -> ExportCall<()> {
-  Server.meetings.delete(id, Seen.of(List<Stake>()))
-}
+// Every line of the agenda, including its pins, its free time and its finish.
+pub fn rows(tab: BrowserTab) -> List<Text> { tab.texts(css(".topic, .marker")) }
+
+pub fn banner(tab: BrowserTab) -> List<Text> { tab.texts(css(".progress p")) }
+
+pub fn buttons(tab: BrowserTab) -> List<Text> { tab.texts(css(".presses button")) }

@@ -8,13 +8,13 @@ import ../share/clock { time_at }
 import ../share/details { MeetingDetails, Pin, TopicDetails }
 import ../share/sharing { Need }
 import ../share/timetable { Slot, model_stretch }
-import ./agendas { fill_topic }
 import ./arranging
 import ./main { play }
-import ./meetings { on_day, tomorrow }
-import ./presses { expect_refusal, with_f_dropped }
-import ./scenes { Team, gather, pinning, topic }
-import ./started { repinning }
+import ./meetings
+import ./scenes {
+  Team, expect_refusal, fill_topic, gather, moving, on_day, pinning, refusal_of, removal, repinning,
+  rescheduling, resizing, titled, tomorrow, topic, with_f_dropped,
+}
 import ./topics
 
 // Bo's topics are A from 10:00, B from 10:20, and C from 10:30 to 10:50.
@@ -26,27 +26,6 @@ fn three_topics(elapsed: Duration) -> Team {
 
   team.wait_until(elapsed)
   team
-}
-
-pub fn titled(team: Team, title: Str) -> AgendaTopic {
-  team.agenda().topics.first_where(it => it.details.title == title) else panic("no such topic")
-}
-
-pub fn removal(team: Team, title: Str) -> ExportCall<()> {
-  Server.topics.remove(team.id, Seen.of(titled(team, title).stake()))
-}
-
-pub fn resizing(team: Team, title: Str, minimum: Int, ideal: Int) -> ExportCall<TopicDetails> {
-  saved = titled(team, title)
-  Server.topics.update(team.id, saved.id, Edit.of(saved.details, topic(title, minimum, ideal)))
-}
-
-pub fn moving(team: Team, title: Str, above: Str) -> ExportCall<()> {
-  Server.arranging.move(team.id, titled(team, title).id, titled(team, above).id)
-}
-
-pub fn rescheduling(team: Team, details: MeetingDetails) -> ExportCall<MeetingDetails> {
-  Server.meetings.update(team.id, Edit.of(team.agenda().details, details))
 }
 
 fn refusal(title: Str) -> Text {
@@ -458,11 +437,6 @@ fn try_change(team: Team, change: Change, edit wanted: Agenda, new_title: Str) -
       refusal_of(team.ann, rescheduling(team, wanted.details))
     }
   }
-}
-
-pub fn refusal_of<T: Owned>(person: TestClient, call: ExportCall<T>) -> Text? {
-  _ = person.send(call) catch e { return e.message }
-  none
 }
 
 fn has_valid_pins(agenda: Agenda) -> Bool {

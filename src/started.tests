@@ -1,37 +1,16 @@
-import calls { Edit, ExportCall, Seen }
+import calls { Edit, Seen }
 import tasks
 import test_tabs { css }
 import server/scenarios { wait }
 import ../share/details { Pin, TopicDetails }
-import ./arranging
 import ./main { play }
-import ./meetings { clock, on_day, tomorrow }
-import ./presses { expect_refusal, five_topics_pressed_at, press_at, pressing_next, pressing_undo }
-import ./scenes { Team, topic }
-import ./skipping { moving, removal, rescheduling, resizing, titled }
+import ./meetings
+import ./scenes {
+  expect_refusal, finishing, five_topics_pressed_at, moving, moving_last, on_day, press_at,
+  pressing_next, pressing_undo, removal, repinning, rescheduling, resizing, titled, tomorrow,
+  with_b_on,
+}
 import ./topics
-
-// With no time, this unpins the topic.
-pub fn repinning(team: Team, title: Str, at: Str?) -> ExportCall<Pin?> {
-  saved = titled(team, title)
-  pin = at.map(time => Pin { at: clock(time), visitor: "" })
-  Server.arranging.set_pin(team.id, saved.id, Edit.of(saved.pin, pin))
-}
-
-pub fn moving_last(team: Team, title: Str) -> ExportCall<()> {
-  Server.arranging.move(team.id, titled(team, title).id, none)
-}
-
-pub fn finishing(team: Team, finish: Str) -> ExportCall<MeetingDetails> {
-  rescheduling(team, tomorrow("Review", finish: finish))
-}
-
-// It's 10:12. A is done, and B is on from 10:08 until 10:22.
-pub fn with_b_on() -> Team {
-  team = five_topics_pressed_at([4, 8])
-  team.wait_until(12m)
-  team
-}
 
 fn before_b_ends(what: Str) -> Text {
   "That would leave {what} before 10:22, when “B” is planned to end."

@@ -2,7 +2,7 @@
 // would notice if a rule were weakened or removed.
 import ../share/record { Press, Turn }
 import ../share/sharing { need }
-import ./meetings { clock, on_day, tomorrow }
+import ./scenes { clock, on_day, tomorrow }
 
 // Ann chairs meeting "m", which lasts the first hour of 1970. Bo and Cy are in it, and Bo has a
 // topic.

@@ -1,12 +1,9 @@
 import test_tabs { css, role }
 import server/scenarios { wait }
 import ./account { joined }
-import ./agendas { fill_topic, rows }
 import ./main { play }
-import ./meetings { on_day }
-import ./presses { five_topics }
-import ./running { expect_times }
-import ./scenes { gather, removing, topic }
+import ./meetings
+import ./scenes { expect_times, fill_topic, five_topics, gather, on_day, removing, rows, topic }
 
 test "topics line up as they're added, and the last drops off when they don't fit" with scenarios {
   play(() => {

@@ -2,11 +2,8 @@
 import test_tabs { BrowserTab, TabStorageArea, open_tab }
 import server/scenarios { TestClient, becomes_true, checkpoint, wait }
 import ./account { mailed_code, sign_in_by_form }
-import ./agendas { fill_topic }
 import ./main { Form, open_form, play, start_typing }
-import ./meetings { on_day }
-import ./scenes { Team, gather }
-import ./skipping { rescheduling }
+import ./scenes { Team, fill_topic, gather, on_day, rescheduling }
 
 // The meeting is far enough off to outlast a session.
 fn gather_for_june() -> Team {
