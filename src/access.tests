@@ -1,10 +1,11 @@
-import calls { Edit }
+import calls { Edit, Seen }
 import time
 import server/access_test { Customer }
 import server/scenarios { TestClient, anonymous, wait }
 import server/two_worlds
+import ../share/agenda { Stake }
 import ../share/clock { minute_of, time_at }
-import ../share/details { MeetingDetails }
+import ../share/details { MeetingDetails, Pin }
 import ./account { joined, signed_in }
 import ./agendas
 import ./arranging
@@ -14,7 +15,7 @@ import ./meetings
 import ./people { invited }
 import ./presses
 import ./reset
-import ./scenes { on_day, tomorrow }
+import ./scenes { on_day, pin_at, tomorrow }
 import ./topics
 
 // This fails if a user can see or change what's another's, or use what's only for staff. It finds
@@ -75,7 +76,9 @@ fn try_harder_calls(outsider: TestClient, id: Str, topic_id: Str) {
   _ = outsider.post_call(Server.meetings.update(id, Edit.of(tomorrow("Review"), tomorrow("Decoy"))))
   _ = outsider.post_call(Server.reset.set_password("a-guess", "another-password"))
   _ = outsider.post_call(Server.arranging.move(id, topic_id, none))
-  _ = outsider.post_call(scenes.pinning(id, topic_id, "10:30"))
+  _ = outsider.post_call(
+    Server.arranging.set_pin(id, topic_id, Edit<Pin?>.of(none, pin_at("10:30")))
+  )
 }
 
 // List what a lower role may use after `except`, so that a route that's added later is refused too.
@@ -122,8 +125,9 @@ fn hold_meeting(name: Str, chair: TestClient, colleagues: [TestClient]) {
     Server.topics.update(id, kept, Edit.of(details, scenes.topic("Costs of {name}", 5, 20)))
   )
   chair.send(Server.arranging.move(id, spare, kept))
-  _ = chair.send(scenes.pinning(id, kept, "10:30", "Guest of {name}"))
-  chair.send(scenes.removing(id, spare, details))
+  pin = pin_at("10:30", "Guest of {name}")
+  _ = chair.send(Server.arranging.set_pin(id, kept, Edit<Pin?>.of(none, pin)))
+  chair.send(Server.topics.remove(id, Seen.of(Stake { topic_id: spare, details, pin: none })))
 }
 
 // Sets up a meeting that's on, and starts it.

@@ -37,7 +37,7 @@ test "if a refused Start says what to move, that can be done in the same minute,
 
     has_pin = Sim.below(3) == 0
     if has_pin {
-      team.pin(sim.one_of(team.agenda().topics).id, time_text(600 + Sim.below(60)))
+      team.pin(sim.one_of(team.agenda().topics).details.title, time_text(600 + Sim.below(60)))
     }
 
     team.wait_until(1m * elapsed + sim.one_of([0s, 58s]))

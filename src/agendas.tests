@@ -1,13 +1,16 @@
 // These read back what the agenda's screen shows.
+import calls { Edit }
 import test_tabs { css }
 import server/scenarios { becomes_true, wait }
+import ../share/details { Pin }
 import ../share/sharing { Need }
 import ../share/timetable { Drawn, model_stretch }
 import ./account { joined }
+import ./arranging
 import ./attendees
 import ./main { play }
 import ./meetings
-import ./scenes { Team, fill_topic, gather, on_day, pinning, rows, tomorrow, topic }
+import ./scenes { Team, fill_topic, gather, on_day, pin_at, rows, tomorrow, topic }
 import ./topics
 
 test "a colleague adds a topic, and the others see its time without reloading"
@@ -76,7 +79,8 @@ fn crowded() -> Team {
   team = gather()
   team.add(team.ann, "Roadmap", 10, 15)
   team.add(team.bo, "Hiring", 25, 30)
-  team.pin(team.add(team.cy, "Audit", 5, 6), "10:30", "Dana")
+  team.add(team.cy, "Audit", 5, 6)
+  team.pin("Audit", "10:30", "Dana")
   team
 }
 
@@ -101,8 +105,10 @@ test "a visitor's topic that drops off is named, and its stretch is shown as fre
     with scenarios, test_tabs {
   play(() => {
     team = gather()
-    team.pin(team.add(team.cy, "Audit", 25, 30), "10:10", "Dana")
-    team.pin(team.add(team.ann, "Budget", 5, 40), "10:30")
+    team.add(team.cy, "Audit", 25, 30)
+    team.pin("Audit", "10:10", "Dana")
+    team.add(team.ann, "Budget", 5, 40)
+    team.pin("Budget", "10:30")
     tab = team.open(team.bo)
     expect tab.texts(css("#dropped")) == ["Dropped off: Audit (cy, pinned for Dana)."]
     expect rows(tab) == [
@@ -194,7 +200,7 @@ test "a meeting on the last day of the calendar, with the longest words, still f
     )
     topic_id = ann.send(Server.topics.add(id, topic(word, 100, 1_440)))
     _ = ann.send(Server.topics.add(id, topic(word, 1_000, 1_440)))
-    _ = ann.send(pinning(id, topic_id, "20:00", word))
+    _ = ann.send(Server.arranging.set_pin(id, topic_id, Edit<Pin?>.of(none, pin_at("20:00", word))))
 
     tab = ann.open_tab("/")
     tab.resize(390, 800)
@@ -307,7 +313,8 @@ test "the page shows any agenda's times and free minutes as a plain model does" 
       topic_id = team.add(team.bo, "Item", item.need().minimum, item.need().ideal)
       if item.pin_gap is some(gap) and earliest_pin + gap < 60 {
         pin = earliest_pin + gap
-        team.pin(topic_id, "10:{pin.zero_pad(2)}")
+        change = Edit<Pin?>.of(none, pin_at("10:{pin.zero_pad(2)}"))
+        _ = team.ann.send(Server.arranging.set_pin(team.id, topic_id, change))
         stretches.push([])
         bounds.push(pin)
         earliest_pin = pin + 1

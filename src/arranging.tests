@@ -1,6 +1,7 @@
-import calls { ExportCall }
+import calls { ExportCall, Seen }
 import test_tabs { BrowserTab, css }
 import server/scenarios { TestClient, wait }
+import ../share/agenda { Stake }
 import ../share/clock { time_at }
 import ../share/details { TopicDetails }
 import ./agendas
@@ -39,7 +40,7 @@ test "a removed topic leaves no gap, and a move that names it is refused" with s
     team = gather()
     (roadmap, budget) = (team.add(team.cy, "Roadmap", 5, 5), team.add(team.bo, "Budget", 5, 5))
     team.ann.send(Server.arranging.move(team.id, roadmap, none))
-    team.bo.send(removing(team.id, budget, topic("Budget", 5, 5)))
+    team.bo.send(removing(team, "Budget"))
     expect team.times() == ["10:00 Roadmap 5"]
     expect team.ann.send(Server.arranging.move(team.id, roadmap, budget)) fails e
       and e.message.starts_with("A topic has just been removed")
@@ -49,13 +50,12 @@ test "a removed topic leaves no gap, and a move that names it is refused" with s
 test "only the chair pins a topic, even if it's someone's own" with scenarios {
   play(() => {
     team = gather()
-    budget = team.add(team.bo, "Budget", 5, 5)
-    expect team.bo.send(pinning(team.id, budget, "10:30")) fails e and e.kind is :forbidden
-    team.pin(budget, "10:30")
-    unpinning =
-      Server.arranging.set_pin(team.id, budget, Edit.of(team.agenda().topics[0].pin, none))
-    expect team.bo.send(unpinning) fails e and e.kind is :forbidden
-    expect team.pin(budget, "10:40") fails e and e.code == "changed_elsewhere"
+    team.add(team.bo, "Budget", 5, 5)
+    expect team.bo.send(pinning(team, "Budget", "10:30")) fails e and e.kind is :forbidden
+    stale = pinning(team, "Budget", "10:40")
+    team.pin("Budget", "10:30")
+    expect team.bo.send(pinning(team, "Budget", none)) fails e and e.kind is :forbidden
+    expect team.ann.send(stale) fails e and e.code == "changed_elsewhere"
     expect team.times() == ["10:30 Budget 5"]
   })
 }
@@ -63,16 +63,16 @@ test "only the chair pins a topic, even if it's someone's own" with scenarios {
 test "pins stay inside the meeting and in order, and a refusal says why" with scenarios {
   play(() => {
     team = gather()
-    [first, audit, last] =
+    [_, audit, last] =
       ["First", "Audit", "Last"].map(title => team.add(team.bo, title, 1, 60)) else never
-    team.pin(audit, "10:30")
-    expect team.pin(first, "09:59") fails e and e.message == "That's before the meeting starts."
-    expect team.pin(last, "11:00") fails e and e.message == "The meeting has finished by then."
-    expect team.pin(first, "10:30") fails e and e.message.starts_with("“Audit” is pinned after")
-    expect team.pin(last, "10:30") fails e and e.message.starts_with("“Audit” is pinned ahead")
+    team.pin("Audit", "10:30")
+    expect team.pin("First", "09:59") fails e and e.message == "That's before the meeting starts."
+    expect team.pin("Last", "11:00") fails e and e.message == "The meeting has finished by then."
+    expect team.pin("First", "10:30") fails e and e.message.starts_with("“Audit” is pinned after")
+    expect team.pin("Last", "10:30") fails e and e.message.starts_with("“Audit” is pinned ahead")
 
-    team.pin(first, "10:00")
-    team.pin(last, "10:59")
+    team.pin("First", "10:00")
+    team.pin("Last", "10:59")
     expect team.ann.send(Server.arranging.move(team.id, last, audit)) fails e
       and e.message.starts_with("Pinned topics stay in the order of their times.")
     expect team.agenda().after_move(last, audit, Clock.now()) is none
@@ -208,7 +208,8 @@ fn take_step(team: Team, edit model: List<Listed>, step: Step) {
     :remove(person, at) => {
       item = model.get(at) else return
       is_allowed = person == item.owner or person == :ann
-      call = removing(team.id, item.id, item.details, item.pin)
+      seen = Seen.of(Stake { topic_id: item.id, details: item.details, pin: item.pin })
+      call = Server.topics.remove(team.id, seen)
       expect status(team, person, call) == if is_allowed { 200 } else { 403 }
       if is_allowed { model.remove(at) }
     }

@@ -80,11 +80,11 @@ test "someone who leaves can come back by the link, but only while it's the curr
 test "someone who opens the link just as they're removed ends up outside" with scenarios {
   play(() => {
     team = gather()
-    removing = Server.attendees.remove(team.id, id_of(team, "bo"))
+    removal = Server.attendees.remove(team.id, id_of(team, "bo"))
     joining = Server.invitations.accept(team.id, team.code())
     simulate(only: [], () => {
       _ = tasks.map_index(2, i => if i == 0 {
-        team.ann.send(removing)
+        team.ann.send(removal)
       } else {
         _ = team.bo.post_call(joining)
       })

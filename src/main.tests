@@ -46,7 +46,8 @@ test "topics that are added while the chair reorders are all kept, behind the ch
 test "of a late pin and an early finish that are sent at once, just one is saved" with scenarios {
   play(() => {
     team = gather()
-    pin = pinning(team.id, team.add(team.bo, "Audit", 5, 60), "10:45")
+    team.add(team.bo, "Audit", 5, 60)
+    pin = pinning(team, "Audit", "10:45")
     shorten = Server.meetings.update(
       team.id,
       Edit.of(tomorrow("Review"), tomorrow("Review", finish: "10:30")),
@@ -90,7 +91,7 @@ test "an agenda comes back after a crash, with its order and its pins" with scen
     audit = team.add(team.bo, "Audit", 5, 10)
     team.add(team.cy, "Roadmap", 5, 60)
     team.ann.send(Server.arranging.move(team.id, audit, none))
-    team.pin(audit, "10:20")
+    team.pin("Audit", "10:20")
     kill()
     start([])
     team.add(team.cy, "Party", 5, 5)
@@ -133,7 +134,7 @@ test "what's typed in any form can still be read, whatever takes the form away"
   (form, upset) = (Form.all[each(0..4)], Upset.all[each(0..4)])
   play(() => {
     team = gather()
-    budget = team.add(team.ann, "Budget", 5, 5)
+    team.add(team.ann, "Budget", 5, 5)
     wait(25h + 58m)
     tab = team.open(team.ann)
     start_typing(tab, form, "Unsaved words")
@@ -141,7 +142,7 @@ test "what's typed in any form can still be read, whatever takes the form away"
       :meeting_ends => wait(2m)
       :chair_changes =>
         team.ann.send(Server.attendees.hand_over(team.id, team.agenda().attendees[1].id))
-      :topic_removed => team.ann.send(removing(team.id, budget, topic("Budget", 5, 5)))
+      :topic_removed => team.ann.send(removing(team, "Budget"))
       :meeting_deleted => team.ann.send(
         Server.meetings.delete(team.id, Seen.of(team.agenda().topics.map(it => it.stake())))
       )
@@ -211,7 +212,7 @@ test "a topic that changes during the question is only removed or deleted at the
     match news {
       :reworded => changed.note = "This is urgent now."
       :lengthened => changed.need.ideal = 9
-      :pinned => team.pin(budget, "10:30")
+      :pinned => team.pin("Budget", "10:30")
     }
 
     _ = team.bo.send(Server.topics.update(team.id, budget, Edit.of(details, changed)))

@@ -2,7 +2,7 @@ import test_tabs { css, open_blank_tab, open_tab }
 import server/scenarios { anonymous, becomes_true, wait }
 import ./account { join_by_form, joined, sign_in_by_form }
 import ./main { play }
-import ./scenes { deleting_empty, gather, on_day, removing, tomorrow, topic }
+import ./scenes { deleting_empty, gather, on_day, removing, tomorrow }
 
 test "someone's meetings are listed by when they start, and nobody else's are" with scenarios {
   play(() => {
@@ -55,14 +55,14 @@ test "only the chair changes the hours or deletes the meeting" with scenarios {
 test "new hours can't leave a pin outside them, unless its topic has been removed" with scenarios {
   play(() => {
     team = gather()
-    audit = team.add(team.bo, "Audit", 5, 5)
-    team.pin(audit, "10:30")
+    team.add(team.bo, "Audit", 5, 5)
+    team.pin("Audit", "10:30")
     hours = each(tomorrow("Review", finish: "10:30"), tomorrow("Review", start: "10:31"))
     change = Server.meetings.update(team.id, Edit.of(tomorrow("Review"), hours))
     expect team.ann.send(change) fails e
       and e.message == "“Audit” is pinned outside those hours. Unpin it first."
 
-    team.bo.send(removing(team.id, audit, topic("Audit", 5, 5), team.agenda().topics[0].pin))
+    team.bo.send(removing(team, "Audit"))
     expect team.ann.send(change) == hours
   })
 }

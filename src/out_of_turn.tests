@@ -5,8 +5,9 @@ import server/scenarios { becomes_true, kill, start, wait }
 import ./account { joined, signed_in }
 import ./main { play }
 import ./scenes {
-  Team, banner, expect_refusal, expect_times, five_topics, five_topics_pressed_at, gather, moving,
-  out_of_date, press_at, pressing_next, pressing_undo, removal, repinning, rows, taking, titled,
+  Team, banner, expect_refusal, expect_times, five_topics, five_topics_pressed_at, gather,
+  meeting_is_over, moving, only_the_chair, out_of_date, pinning, press_at, pressing_next,
+  pressing_undo, removing, rows, taking, titled, with_b_on,
 }
 
 // They're all Bo's.
@@ -104,14 +105,13 @@ test "only the chair takes a topic, from Start until the finish" with scenarios 
     team.wait_until(0s)
     expect_refusal(team, team.ann, taking(team, "D"), "This meeting hasn't been started yet.")
     press_at(team, [0])
-    expect_refusal(team, team.bo, taking(team, "D"), "Only the chair can do that.")
+    expect_refusal(team, team.bo, taking(team, "D"), only_the_chair, kind: :forbidden)
     for outsider in [joined("mal"), signed_in("admin")] {
       expect outsider.send(taking(team, "D")) fails e and e.kind is :not_found
     }
 
     team.wait_until(1h)
-    why = "This meeting is over, so its agenda can't be changed."
-    expect_refusal(team, team.ann, taking(team, "D"), why)
+    expect_refusal(team, team.ann, taking(team, "D"), meeting_is_over, kind: :forbidden)
   })
 }
 
@@ -123,8 +123,8 @@ test "a topic that's on, done or removed can't be taken" with scenarios {
     expect_refusal(team, team.ann, taking(team, "A"), why)
 
     taking_d = taking(team, "D")
-    team.bo.send(removal(team, "D"))
-    expect_refusal(team, team.ann, taking_d, "That topic has been removed.")
+    team.bo.send(removing(team, "D"))
+    expect_refusal(team, team.ann, taking_d, "That topic has been removed.", kind: :not_found)
   })
 }
 
@@ -188,7 +188,7 @@ test "of three presses at once, just one counts, and only its topic moves" with 
 test "a topic that's removed as it's taken is either gone or on" with scenarios {
   play(() => {
     team = with_a_on(4m)
-    calls_made = [(copy team.ann, taking(team, "D")), (copy team.bo, removal(team, "D"))]
+    calls_made = [(copy team.ann, taking(team, "D")), (copy team.bo, removing(team, "D"))]
     replies = simulate(only: [], () => {
       tasks.map_index(2, i => calls_made[i].0.post_call(calls_made[i].1))
     })
@@ -220,8 +220,7 @@ test "the move and the press are saved together and once, even if the server or 
 
 test "a topic can be taken from behind a pin, if its minimum fits before that" with scenarios {
   play(() => {
-    team = five_topics_pressed_at([4, 8])
-    team.wait_until(25m)
+    team = with_b_on(25m)
     team.ann.send(taking(team, "D"))
     expect team.times()[2..] == ["10:25 D 5, on", "C is 5 short", "10:30 V 20"]
     team.wait_until(26m)
@@ -232,8 +231,7 @@ test "a topic can be taken from behind a pin, if its minimum fits before that" w
 
 test "a pinned topic isn't taken early, but then brings back those that it passes" with scenarios {
   play(() => {
-    team = five_topics_pressed_at([4, 8])
-    team.wait_until(30m - 1s)
+    team = with_b_on(30m - 1s)
     why = "“V” is pinned, and can't start early. Unpin it first."
     expect_refusal(team, team.ann, taking(team, "V"), why)
     team.wait_until(30m)
@@ -246,11 +244,10 @@ test "a pinned topic isn't taken early, but then brings back those that it passe
 test "nothing is taken ahead of a pin that has come, until that's unpinned" with scenarios {
   title = each("C", "D")
   play(() => {
-    team = five_topics_pressed_at([4, 8])
-    team.wait_until(30m)
+    team = with_b_on(30m)
     why = "“V” is pinned, and its time has come. Unpin it to take “{title}” first."
     expect_refusal(team, team.ann, taking(team, title), why)
-    _ = team.ann.send(repinning(team, "V", none))
+    _ = team.ann.send(pinning(team, "V", none))
     team.ann.send(taking(team, title))
     expect team.times()[2] == "10:30 {title} 9, on"
   })
@@ -259,7 +256,7 @@ test "nothing is taken ahead of a pin that has come, until that's unpinned" with
 test "of two pins that have come, neither topic is taken ahead of the other" with scenarios {
   play(() => {
     team = five_topics_pressed_at([4, 8])
-    _ = team.ann.send(repinning(team, "C", "10:25"))
+    _ = team.ann.send(pinning(team, "C", "10:25"))
     team.wait_until(33m)
     for (title, other) in [("C", "V"), ("V", "C")] {
       why = "“{other}” is pinned, and its time has come. Unpin it to take “{title}” first."
@@ -272,12 +269,12 @@ test "a topic that wasn't reached has to be unpinned to go behind a started one'
     with scenarios {
   play(() => {
     team = five_topics_pressed_at([4, 8])
-    _ = team.ann.send(repinning(team, "C", "10:25"))
+    _ = team.ann.send(pinning(team, "C", "10:25"))
     press_at(team, [33])
     why = "Pinned topics stay in the order of their times."
     expect_refusal(team, team.ann, taking(team, "C"), "{why} Unpin “C” first.")
     expect_refusal(team, team.ann, moving(team, "C", above: "D"), "{why} Unpin one of them first.")
-    _ = team.ann.send(repinning(team, "C", none))
+    _ = team.ann.send(pinning(team, "C", none))
     team.ann.send(taking(team, "C"))
     expect team.times()[2..] == ["10:33 V took 0", "10:33 C 14, on", "10:47 D 13"]
   })

@@ -6,9 +6,9 @@ import ./arranging
 import ./attendees
 import ./main { play }
 import ./scenes {
-  Team, banner, buttons, expect_refusal, five_topics, five_topics_pressed_at, gather, moving,
-  out_of_date, press_at, pressing_next, pressing_undo, rescheduling, titled, tomorrow,
-  with_f_dropped,
+  Team, banner, buttons, expect_refusal, five_topics, five_topics_pressed_at, gather,
+  meeting_is_over, moving, only_the_chair, out_of_date, press_at, pressing_next, pressing_undo,
+  rescheduling, titled, tomorrow, with_f_dropped,
 }
 
 // Each press, as in "10:04 A 7", or just "10:26" if it started nothing.
@@ -37,16 +37,16 @@ test "only the chair presses, from the meeting's start until its finish" with sc
     team = five_topics()
     team.wait_until(-1s)
     expect_refusal(team, team.ann, pressing_next(team), "It isn't time for this meeting yet.")
-    expect_refusal(team, team.bo, pressing_next(team), "Only the chair can do that.")
+    expect_refusal(team, team.bo, pressing_next(team), only_the_chair, kind: :forbidden)
 
     team.wait_until(4m + 40s)
-    expect_refusal(team, team.bo, pressing_next(team), "Only the chair can do that.")
+    expect_refusal(team, team.bo, pressing_next(team), only_the_chair, kind: :forbidden)
     team.ann.send(pressing_next(team))
     expect recorded(team) == ["10:04 A 7"]
 
     presses = [pressing_next(team), pressing_undo(team)]
     for press in presses {
-      expect_refusal(team, team.bo, press, "Only the chair can do that.")
+      expect_refusal(team, team.bo, press, only_the_chair, kind: :forbidden)
     }
 
     for outsider in [joined("mal"), signed_in("admin")] {
@@ -55,7 +55,7 @@ test "only the chair presses, from the meeting's start until its finish" with sc
 
     team.wait_until(1h)
     for press in presses {
-      expect_refusal(team, team.ann, press, "This meeting is over, so its agenda can't be changed.")
+      expect_refusal(team, team.ann, press, meeting_is_over, kind: :forbidden)
     }
   })
 }
@@ -144,7 +144,8 @@ test "Start gives no advice if a later topic is pinned" with scenarios {
   play(() => {
     team = gather()
     team.add(team.bo, "A", 20, 20)
-    team.pin(team.add(team.cy, "V", 40, 40), "10:30")
+    team.add(team.cy, "V", 40, 40)
+    team.pin("V", "10:30")
     team.add(team.bo, "D", 5, 5)
     team.wait_until(15m)
     expect_refusal(team, team.ann, pressing_next(team), "“A” needs 20 minutes and has 15.")
@@ -230,7 +231,7 @@ test "the record survives a restart and a change of chair" with scenarios {
     kill()
     start([])
     expect recorded(team) == ["10:04 A 7", "10:08 B 14"]
-    expect_refusal(team, team.ann, pressing_undo(team), "Only the chair can do that.")
+    expect_refusal(team, team.ann, pressing_undo(team), only_the_chair, kind: :forbidden)
     team.bo.send(pressing_undo(team))
     expect recorded(team) == ["10:04 A 7"]
   })

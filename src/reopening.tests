@@ -5,7 +5,7 @@ import server/scenarios { kill, start }
 import ./main { play }
 import ./scenes {
   Team, banner, expect_refusal, expect_times, finishing, five_topics_pressed_at, out_of_date,
-  pressing_next, pressing_undo, repinning, rows, taking,
+  pinning, pressing_next, pressing_undo, rows, taking,
 }
 
 // B is on from 10:08 until the finish at 11:00.
@@ -73,7 +73,7 @@ test "after a break, a topic that wasn't reached can be taken once the late visi
     team = reopened(5h, "15:30")
     why = "“V” is pinned, and its time has come. Unpin it to take “C” first."
     expect_refusal(team, team.ann, taking(team, "C"), why)
-    _ = team.ann.send(repinning(team, "V", none))
+    _ = team.ann.send(pinning(team, "V", none))
     team.ann.send(taking(team, "C"))
     expect_times(team, "10:00 A took 8; 10:08 B took 52; 15:00 C 9, on; 15:09 V 13; 15:22 D 8")
   })

@@ -4,9 +4,9 @@ import server/scenarios { kill, start, wait }
 import ./agendas
 import ./main { play }
 import ./scenes {
-  Team, expect_refusal, expect_times, fill_topic, finishing, five_topics, five_topics_pressed_at,
-  moving, moving_last, press_at, pressing_next, pressing_undo, removal, repinning, resizing, rows,
-  with_b_on,
+  expect_refusal, expect_times, fill_topic, finishing, five_topics, five_topics_pressed_at,
+  meeting_is_over, moving, pinning, press_at, pressing_next, pressing_undo, removing, resizing,
+  rows, with_b_on,
 }
 
 const unstarted = "10:00 A 9; 10:09 B 13; 10:22 C 8; 10:30 V 18; 10:48 D 12"
@@ -66,8 +66,7 @@ test "the minutes before a pin are free once nothing is on, until they've gone" 
 test "a pin that has come passes over the topics ahead, until the chair moves them down"
     with scenarios {
   play(() => {
-    team = five_topics_pressed_at([4, 8])
-    team.wait_until(29m)
+    team = with_b_on(29m)
     expect team.times()[2] == "C is 4 short"
     team.wait_until(30m)
     expect team.times()[2] == "C isn't reached"
@@ -77,7 +76,7 @@ test "a pin that has come passes over the topics ahead, until the chair moves th
     done = "10:04 A took 4; 10:08 B took 25"
     expect_times(team, "{done}; C isn't reached; 10:33 V 16, on; 10:49 D 11")
     team.wait_until(35m)
-    team.ann.send(moving_last(team, "C"))
+    team.ann.send(moving(team, "C", above: none))
     expect_times(team, "{done}; 10:33 V 16, on; 10:49 D 6; 10:55 C 5")
   })
 }
@@ -85,10 +84,9 @@ test "a pin that has come passes over the topics ahead, until the chair moves th
 test "a late visitor's topic drops once its minimum no longer fits, or a later pin has come"
     with scenarios {
   play(() => {
-    team = five_topics_pressed_at([4, 8])
-    team.wait_until(51m)
+    team = with_b_on(51m)
     expect team.times()[2..] == ["C isn't reached", "V is 1 short", "D is 6 short"]
-    _ = team.ann.send(repinning(team, "D", "10:50"))
+    _ = team.ann.send(pinning(team, "D", "10:50"))
     expect team.times()[2..] == ["C isn't reached", "V isn't reached", "10:51 D 9"]
   })
 }
@@ -96,12 +94,12 @@ test "a late visitor's topic drops once its minimum no longer fits, or a later p
 test "the topic that's on keeps its minutes, whatever changes behind it" with scenarios {
   is_removed = each(false, true)
   play(() => {
-    (team, ahead) = (with_b_on(), "10:04 A took 4; 10:08 B 14, on")
+    (team, ahead) = (with_b_on(12m), "10:04 A took 4; 10:08 B 14, on")
     if is_removed {
-      team.ann.send(removal(team, "C"))
+      team.ann.send(removing(team, "C"))
       expect_times(team, "{ahead}; 10:30 V 18; 10:48 D 12")
     } else {
-      _ = team.ann.send(repinning(team, "C", "10:22"))
+      _ = team.ann.send(pinning(team, "C", "10:22"))
       expect_times(team, "{ahead}; 10:22 C 8; 10:30 V 18; 10:48 D 12")
     }
   })
@@ -109,11 +107,11 @@ test "the topic that's on keeps its minutes, whatever changes behind it" with sc
 
 test "a pin can be brought forward once the topic ahead has ended early" with scenarios {
   play(() => {
-    team = with_b_on()
+    team = with_b_on(12m)
     _ = team.cy.send(resizing(team, "C", 5, 5))
     press_at(team, [12])
     team.wait_until(13m)
-    _ = team.ann.send(repinning(team, "V", "10:18"))
+    _ = team.ann.send(pinning(team, "V", "10:18"))
     expect_times(team, "10:04 A took 4; 10:08 B took 4; 10:12 C 5, on; 10:18 V 20; 10:38 D 15")
   })
 }
@@ -121,8 +119,8 @@ test "a pin can be brought forward once the topic ahead has ended early" with sc
 test "if the topic that's on runs to the finish, the rest lack their whole minimums"
     with scenarios {
   play(() => {
-    team = with_b_on()
-    _ = team.ann.send(repinning(team, "V", none))
+    team = with_b_on(12m)
+    _ = team.ann.send(pinning(team, "V", none))
     _ = team.ann.send(finishing(team, "10:22"))
     expect team.times()[2..] == ["C is 5 short", "V is 15 short", "D is 20 short"]
   })
@@ -134,8 +132,7 @@ test "the finish ends the topic that's on, and a later finish puts it on again" 
     ahead = "10:04 A took 4; 10:08 B took 25; C isn't reached"
     team.wait_until(1h)
     expect_times(team, "{ahead}; 10:33 V took 27; D isn't reached")
-    why = "This meeting is over, so its agenda can't be changed."
-    expect_refusal(team, team.ann, pressing_undo(team), why)
+    expect_refusal(team, team.ann, pressing_undo(team), meeting_is_over, kind: :forbidden)
     kill()
     start([])
     team.wait_until(62m)
@@ -197,13 +194,6 @@ test "a colleague's open page follows the clock and the presses" with scenarios,
   })
 }
 
-// It's 10:33. B has run over into V's time.
-fn running_late() -> Team {
-  team = five_topics_pressed_at([4, 8])
-  team.wait_until(33m)
-  team
-}
-
 test "the timeline, the dropped list and the printed page show a meeting that's running late"
     with scenarios, test_tabs {
   play(() => {
@@ -234,7 +224,7 @@ test "the timeline, the dropped list and the printed page show a meeting that's 
 
 test "the copied text and the lists of meetings agree with the page" with scenarios, test_tabs {
   play(() => {
-    team = running_late()
+    team = with_b_on(33m)
     tab = team.open(team.cy)
     for label in ["More", "Copy as text"] { tab.click(label) }
     expected = """
@@ -271,7 +261,7 @@ fn forecast_for(tab: BrowserTab, title: Str) -> List<Text> {
 test "a forecast goes by the time that's left" with scenarios, test_tabs {
   set_time_limit(2m)
   play(() => {
-    team = running_late()
+    team = with_b_on(33m)
     (bo, cy) = (team.open(team.bo), team.open(team.cy))
     expect forecast_for(bo, "B") == ["It has already started, so only its words can change."]
     expect forecast_for(cy, "C") == ["It wouldn't be reached, unless the chair moves it down."]

@@ -7,7 +7,7 @@ import ../share/timetable { Outcome, Slot, model_stretch }
 import ./arranging
 import ./main { play }
 import ./scenes {
-  Team, finishing, five_topics, pressing_next, pressing_undo, refusal_of, removal, repinning,
+  Team, finishing, five_topics, pinning, pressing_next, pressing_undo, refusal_of, removing,
   resizing, taking, time_text, titled,
 }
 import ./skipping { draw_topic }
@@ -174,7 +174,7 @@ fn take_step(team: Team, step: Step, edit model: Model, new_title: Str) -> (Bool
     }
     :remove => {
       model.items.remove(at)
-      (is_unstarted, refusal_of(team.ann, removal(team, title)))
+      (is_unstarted, refusal_of(team.ann, removing(team, title)))
     }
     :move => {
       to = Sim.below(model.items.size)
@@ -187,7 +187,7 @@ fn take_step(team: Team, step: Step, edit model: Model, new_title: Str) -> (Bool
     :pin | :unpin => {
       pin = if step is :pin { some(max(600, model.now - 10 + Sim.below(40))) } else { none }
       model.items[at].pin = pin
-      (is_unstarted, refusal_of(team.ann, repinning(team, title, pin.map(time_text))))
+      (is_unstarted, refusal_of(team.ann, pinning(team, title, pin.map(time_text))))
     }
     :finish => {
       if model.now - model.finish >= 15 and model.on() is some(on) {

@@ -1,7 +1,7 @@
 // All the steps that the tests of meetings share. A step that only one file needs stays private
 // there. The starter's are apart: `play` is in main.tests, and the users come from account.tests.
 // A scene starts on Monday 2027-03-01, just after 09:00 UTC.
-import calls { Edit, ExportCall, Seen }
+import calls { CallErrorKind, Edit, ExportCall, Seen }
 import test_tabs { BrowserTab, css }
 import time
 import server/scenarios { TestClient, wait }
@@ -34,6 +34,8 @@ pub fn topic(title: Str, minimum: Int, ideal: Int) -> TopicDetails {
   TopicDetails { title, note: "", need: need(minimum, ideal) }
 }
 
+pub fn pin_at(at: Str, visitor: Str = "") -> Pin { Pin { at: clock(at), visitor } }
+
 pub fn time_text(minute: Int) -> Text { "{minute / 60}:{(minute % 60).zero_pad(2)}" }
 
 // ## Meetings to begin with
@@ -65,7 +67,8 @@ pub fn five_topics() -> Team {
   team.add(team.bo, "A", 5, 10)
   team.add(team.bo, "B", 10, 20)
   team.add(team.cy, "C", 5, 15)
-  team.pin(team.add(team.cy, "V", 10, 20), "10:30")
+  team.add(team.cy, "V", 10, 20)
+  team.pin("V", "10:30")
   team.add(team.bo, "D", 5, 15)
   team
 }
@@ -76,10 +79,10 @@ pub fn five_topics_pressed_at(minutes: [Int]) -> Team {
   team
 }
 
-// It's 10:12. A is done, and B is on from 10:08 until 10:22.
-pub fn with_b_on() -> Team {
+// A is done, and B has been on since 10:08. It's planned to end at 10:22.
+pub fn with_b_on(elapsed: Duration) -> Team {
   team = five_topics_pressed_at([4, 8])
-  team.wait_until(12m)
+  team.wait_until(elapsed)
   team
 }
 
@@ -95,8 +98,8 @@ pub fn Team.add(self, owner: TestClient, title: Str, minimum: Int, ideal: Int) -
   owner.send(Server.topics.add(@id, topic(title, minimum, ideal)))
 }
 
-pub fn Team.pin(self, topic_id: Str, at: Str, visitor: Str = "") {
-  _ = @ann.send(pinning(@id, topic_id, at, visitor))
+pub fn Team.pin(self, title: Str, at: Str, visitor: Str = "") {
+  _ = @ann.send(pinning(self, title, at, visitor))
 }
 
 // Ann presses Next at each of these minutes past ten.
@@ -108,38 +111,26 @@ pub fn press_at(team: Team, minutes: [Int]) {
 }
 
 // ## Calls to send
+// Each is what a screen that's up to date would send. To have it go stale, send it later.
 
 pub fn resizing(team: Team, title: Str, minimum: Int, ideal: Int) -> ExportCall<TopicDetails> {
   saved = titled(team, title)
   Server.topics.update(team.id, saved.id, Edit.of(saved.details, topic(title, minimum, ideal)))
 }
 
-// The call that removes a topic, from someone who saw it with these details and this pin.
-pub fn removing(id: Str, topic_id: Str, details: TopicDetails, pin: Pin? = none) -> ExportCall<()> {
-  Server.topics.remove(id, Seen.of(Stake { topic_id, details, pin }))
-}
-
-pub fn removal(team: Team, title: Str) -> ExportCall<()> {
+pub fn removing(team: Team, title: Str) -> ExportCall<()> {
   Server.topics.remove(team.id, Seen.of(titled(team, title).stake()))
 }
 
-pub fn moving(team: Team, title: Str, above: Str) -> ExportCall<()> {
-  Server.arranging.move(team.id, titled(team, title).id, titled(team, above).id)
-}
-
-pub fn moving_last(team: Team, title: Str) -> ExportCall<()> {
-  Server.arranging.move(team.id, titled(team, title).id, none)
-}
-
-// The call that pins a topic which has no pin yet.
-pub fn pinning(id: Str, topic_id: Str, at: Str, visitor: Str = "") -> ExportCall<Pin?> {
-  Server.arranging.set_pin(id, topic_id, Edit<Pin?>.of(none, Pin { at: clock(at), visitor }))
+// Above none, the topic goes last.
+pub fn moving(team: Team, title: Str, above: Str?) -> ExportCall<()> {
+  Server.arranging.move(team.id, titled(team, title).id, above.map(it => titled(team, it).id))
 }
 
 // With no time, this unpins the topic.
-pub fn repinning(team: Team, title: Str, at: Str?) -> ExportCall<Pin?> {
+pub fn pinning(team: Team, title: Str, at: Str?, visitor: Str = "") -> ExportCall<Pin?> {
   saved = titled(team, title)
-  pin = at.map(text => Pin { at: clock(text), visitor: "" })
+  pin = at.map(it => pin_at(it, visitor))
   Server.arranging.set_pin(team.id, saved.id, Edit.of(saved.pin, pin))
 }
 
@@ -156,7 +147,6 @@ pub fn deleting_empty(id: Str) -> ExportCall<()> {
   Server.meetings.delete(id, Seen.of(List<Stake>()))
 }
 
-// These two calls come from a screen that's up to date.
 pub fn pressing_next(team: Team) -> ExportCall<()> {
   Server.presses.next(team.id, team.agenda().record.version)
 }
@@ -165,7 +155,6 @@ pub fn pressing_undo(team: Team) -> ExportCall<()> {
   Server.presses.undo(team.id, team.agenda().record.version)
 }
 
-// This comes from a screen that's up to date.
 pub fn taking(team: Team, title: Str) -> ExportCall<()> {
   Server.presses.take_now(team.id, team.agenda().record.version, titled(team, title).id)
 }
@@ -201,12 +190,21 @@ pub fn refusal_of<T: Owned>(person: TestClient, call: ExportCall<T>) -> Text? {
   none
 }
 
-pub fn expect_refusal<T: Owned>(team: Team, person: TestClient, call: ExportCall<T>, why: Str) {
+// The call is refused with these words, and changes nothing.
+pub fn expect_refusal<T: Owned>(
+  team: Team,
+  person: TestClient,
+  call: ExportCall<T>,
+  why: Str,
+  kind: CallErrorKind = :invalid,
+) {
   was = team.agenda()
-  expect person.send(call) fails e and e.message == why
+  expect person.send(call) fails e and e.kind == kind and e.message == why
   expect team.agenda() == was
 }
 
+pub const only_the_chair = "Only the chair can do that."
+pub const meeting_is_over = "This meeting is over, so its agenda can't be changed."
 pub const out_of_date = "Another press came first, so that one changed nothing."
 
 // ## Through the page

@@ -1,8 +1,8 @@
-import calls { Edit, ExportCall, Seen }
+import calls { Edit, Seen }
 import sim
 import tasks
 import test_tabs { css }
-import server/scenarios { TestClient, wait }
+import server/scenarios { wait }
 import ../share/agenda { Agenda, AgendaTopic }
 import ../share/clock { time_at }
 import ../share/details { MeetingDetails, Pin, TopicDetails }
@@ -12,8 +12,8 @@ import ./arranging
 import ./main { play }
 import ./meetings
 import ./scenes {
-  Team, expect_refusal, fill_topic, gather, moving, on_day, pinning, refusal_of, removal, repinning,
-  rescheduling, resizing, titled, tomorrow, topic, with_f_dropped,
+  Team, expect_refusal, fill_topic, gather, meeting_is_over, moving, on_day, pinning, refusal_of,
+  removing, rescheduling, resizing, titled, tomorrow, topic, with_f_dropped,
 }
 import ./topics
 
@@ -32,25 +32,19 @@ fn refusal(title: Str) -> Text {
   "That change would put “{title}” in the past, and it's still owed time."
 }
 
-fn expect_refused<T: Owned>(team: Team, person: TestClient, call: ExportCall<T>, naming: Str) {
-  was = team.agenda()
-  expect person.send(call) fails e and e.kind is :invalid and e.message == refusal(naming)
-  expect team.agenda() == was
-}
-
 test "a finished topic can't be removed until the next has had its minimum" with scenarios {
   play(() => {
     team = three_topics(21m)
     for person in [copy team.bo, copy team.ann] {
-      expect_refused(team, person, removal(team, "A"), naming: "B")
+      expect_refusal(team, person, removing(team, "A"), refusal("B"))
     }
 
     team.wait_until(29m + 59s)
-    expect_refused(team, team.bo, removal(team, "A"), naming: "B")
+    expect_refusal(team, team.bo, removing(team, "A"), refusal("B"))
     team.wait_until(30m)
-    expect_refused(team, team.bo, removal(team, "A"), naming: "C")
+    expect_refusal(team, team.bo, removing(team, "A"), refusal("C"))
     team.wait_until(50m)
-    team.bo.send(removal(team, "A"))
+    team.bo.send(removing(team, "A"))
     expect team.times() == ["10:00 B 10", "10:10 C 20"]
   })
 }
@@ -59,7 +53,7 @@ test "just before the meeting, its first topic can be removed and its start brou
     with scenarios {
   play(() => {
     team = three_topics(-1m)
-    team.bo.send(removal(team, "A"))
+    team.bo.send(removing(team, "A"))
     expect team.times() == ["10:00 B 10", "10:10 C 20"]
     _ = team.ann.send(rescheduling(team, tomorrow("Review", start: "09:45")))
     expect team.times() == ["9:45 B 10", "9:55 C 20"]
@@ -69,7 +63,7 @@ test "just before the meeting, its first topic can be removed and its start brou
 test "an edit has to leave the topic that's on at least a minute" with scenarios {
   play(() => {
     team = three_topics(21m + each(0s, 59s))
-    expect_refused(team, team.bo, resizing(team, "A", 11, 11), naming: "B")
+    expect_refusal(team, team.bo, resizing(team, "A", 11, 11), refusal("B"))
     _ = team.bo.send(resizing(team, "A", 12, 12))
     expect team.times() == ["10:00 A 12", "10:12 B 10", "10:22 C 20"]
   })
@@ -86,10 +80,10 @@ test "a topic is owed its new minimum, so its owner can end it early" with scena
 test "the chair can't skip a topic by a move, a pin or an earlier start" with scenarios {
   play(() => {
     team = three_topics(21m)
-    expect_refused(team, team.ann, moving(team, "C", above: "A"), naming: "C")
-    expect_refused(team, team.ann, pinning(team.id, titled(team, "C").id, "10:00"), naming: "C")
+    expect_refusal(team, team.ann, moving(team, "C", above: "A"), refusal("C"))
+    expect_refusal(team, team.ann, pinning(team, "C", "10:00"), refusal("C"))
     earlier = rescheduling(team, tomorrow("Review", start: "09:45"))
-    expect_refused(team, team.ann, earlier, naming: "B")
+    expect_refusal(team, team.ann, earlier, refusal("B"))
     team.ann.send(moving(team, "C", above: "B"))
     expect team.times() == ["10:00 A 20", "10:20 C 20", "10:40 B 10"]
   })
@@ -98,12 +92,10 @@ test "the chair can't skip a topic by a move, a pin or an earlier start" with sc
 test "a pin holds a topic while the one ahead is removed, and then has to stay" with scenarios {
   play(() => {
     team = three_topics(21m)
-    team.pin(titled(team, "B").id, "10:20")
-    team.bo.send(removal(team, "A"))
+    team.pin("B", "10:20")
+    team.bo.send(removing(team, "A"))
     expect team.times() == ["10:20 B 10", "10:30 C 20"]
-    held = titled(team, "B")
-    unpinning = Server.arranging.set_pin(team.id, held.id, Edit.of(held.pin, none))
-    expect_refused(team, team.ann, unpinning, naming: "B")
+    expect_refusal(team, team.ann, pinning(team, "B", none), refusal("B"))
   })
 }
 
@@ -119,7 +111,7 @@ fn two_elastic_topics() -> Team {
 test "a new topic can't squeeze one that's still to come into the past" with scenarios {
   play(() => {
     team = two_elastic_topics()
-    expect_refused(team, team.cy, Server.topics.add(team.id, topic("C", 50, 50)), naming: "B")
+    expect_refusal(team, team.cy, Server.topics.add(team.id, topic("C", 50, 50)), refusal("B"))
     team.add(team.cy, "C", 10, 10)
     expect team.times() == ["10:00 A 30", "10:30 B 20", "10:50 C 10"]
   })
@@ -131,10 +123,11 @@ test "a dropped topic can come back, but not into the past" with scenarios {
     team = gather()
     team.add(team.bo, "A", 20, 20)
     team.add(team.bo, "B", 15, 15)
-    team.pin(team.add(team.cy, "V", 30, 30), "10:30")
+    team.add(team.cy, "V", 30, 30)
+    team.pin("V", "10:30")
     if is_too_late {
       team.wait_until(40m)
-      expect_refused(team, team.bo, resizing(team, "B", 10, 10), naming: "B")
+      expect_refusal(team, team.bo, resizing(team, "B", 10, 10), refusal("B"))
       expect team.times() == ["10:00 A 20", "B is 5 short", "10:30 V 30"]
     } else {
       team.wait_until(15m)
@@ -159,7 +152,7 @@ test "a topic that's owed time may be dropped or removed, or its meeting deleted
     team = three_topics(21m)
     _ = team.ann.send(rescheduling(team, tomorrow("Review", finish: "10:25")))
     expect team.times() == ["10:00 A 20", "B is 5 short", "C is 25 short"]
-    team.bo.send(removal(team, "B"))
+    team.bo.send(removing(team, "B"))
     team.ann.send(
       Server.meetings.delete(team.id, Seen.of(team.agenda().topics.map(it => it.stake())))
     )
@@ -197,15 +190,14 @@ test "if a pin holds a dropped topic in the past, the chair is sent to a later d
     with scenarios {
   play(() => {
     team = with_f_dropped()
-    team.pin(titled(team, "B").id, "10:30")
+    team.pin("B", "10:30")
     team.wait_until(70m)
     why = "{refusal("F")} A later start would make room, but only on a later date, since a topic is pinned."
     for start in ["10:00", "10:30"] {
       expect_refusal(team, team.ann, rescheduling(team, tomorrow("Review", start, "11:30")), why)
     }
 
-    is_over = "This meeting is over, so its agenda can't be changed."
-    expect_refusal(team, team.ann, repinning(team, "B", none), is_over)
+    expect_refusal(team, team.ann, pinning(team, "B", none), meeting_is_over, kind: :forbidden)
     _ = team.ann.send(rescheduling(team, on_day("2027-03-03", "Review", finish: "11:30")))
     expect titled(team, "B").pin?.minute() == 630
   })
@@ -316,7 +308,7 @@ test "the page says why a topic wasn't removed or unpinned" with scenarios, test
     expect chair.has_text(css("#notices"), refusal("B"))
     expect chair.texts(css(".progress .now")) == ["Now: B · 9 min left"]
 
-    team.pin(titled(team, "B").id, "10:20")
+    team.pin("B", "10:20")
     wait(15s)
     for label in removing_a { chair.click(label) }
     expect not chair.screen().contains(refusal("B"))

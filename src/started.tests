@@ -6,9 +6,8 @@ import ../share/details { Pin, TopicDetails }
 import ./main { play }
 import ./meetings
 import ./scenes {
-  expect_refusal, finishing, five_topics_pressed_at, moving, moving_last, on_day, press_at,
-  pressing_next, pressing_undo, removal, repinning, rescheduling, resizing, titled, tomorrow,
-  with_b_on,
+  expect_refusal, finishing, five_topics_pressed_at, moving, on_day, pinning, press_at,
+  pressing_next, pressing_undo, removing, rescheduling, resizing, titled, tomorrow, with_b_on,
 }
 import ./topics
 
@@ -19,9 +18,9 @@ fn before_b_ends(what: Str) -> Text {
 test "a started topic, on or done, keeps its place, its pin and its minutes" with scenarios {
   title = each("A", "B")
   play(() => {
-    (team, why) = (with_b_on(), "“{title}” has already started, so")
+    (team, why) = (with_b_on(12m), "“{title}” has already started, so")
     for person in [copy team.ann, copy team.bo] {
-      expect_refusal(team, person, removal(team, title), "{why} it can't be removed.")
+      expect_refusal(team, person, removing(team, title), "{why} it can't be removed.")
     }
 
     need = titled(team, title).details.need
@@ -30,14 +29,14 @@ test "a started topic, on or done, keeps its place, its pin and its minutes" wit
       expect_refusal(team, team.bo, resize, "{why} only its words can change.")
     }
 
-    expect_refusal(team, team.ann, moving_last(team, title), "{why} it can't be moved.")
+    expect_refusal(team, team.ann, moving(team, title, above: none), "{why} it can't be moved.")
     expect_refusal(
       team,
       team.ann,
       moving(team, "C", above: title),
       "{why} nothing can move ahead of it.",
     )
-    pin = repinning(team, title, "10:45")
+    pin = pinning(team, title, "10:45")
     expect_refusal(team, team.ann, pin, "{why} it can't be pinned or unpinned.")
   })
 }
@@ -48,13 +47,13 @@ test "a topic that wasn't reached only moves behind the started ones" with scena
     expect_refusal(
       team,
       team.ann,
-      repinning(team, "V", none),
+      pinning(team, "V", none),
       "“V” has already started, so it can't be pinned or unpinned.",
     )
 
     why = "“D” has already started, so nothing can move ahead of it."
     expect_refusal(team, team.ann, moving(team, "C", above: "D"), why)
-    team.ann.send(moving_last(team, "C"))
+    team.ann.send(moving(team, "C", above: none))
     expect team.agenda().topics.map(it => it.details.title) == ["A", "B", "V", "D", "C"]
   })
 }
@@ -62,7 +61,7 @@ test "a topic that wasn't reached only moves behind the started ones" with scena
 test "a started topic can be reworded or copied, and its meeting renamed or deleted"
     with scenarios {
   play(() => {
-    team = with_b_on()
+    team = with_b_on(12m)
     (a, was) = (titled(team, "A"), team.agenda().record)
     reworded = TopicDetails { ..a.details, title: "Apologies", note: "None" }
     _ = team.bo.send(Server.topics.update(team.id, a.id, Edit.of(a.details, reworded)))
@@ -96,11 +95,11 @@ test "a started meeting's date and start are fixed, until Start is undone" with 
 
 test "no pin, and not the finish, may come before the planned end of what's on" with scenarios {
   play(() => {
-    team = with_b_on()
-    expect_refusal(team, team.ann, repinning(team, "C", "10:21"), before_b_ends("“C” pinned"))
-    expect_refusal(team, team.ann, repinning(team, "V", "10:00"), before_b_ends("“V” pinned"))
-    _ = team.ann.send(repinning(team, "V", "10:22"))
-    _ = team.ann.send(repinning(team, "V", none))
+    team = with_b_on(12m)
+    expect_refusal(team, team.ann, pinning(team, "C", "10:21"), before_b_ends("“C” pinned"))
+    expect_refusal(team, team.ann, pinning(team, "V", "10:00"), before_b_ends("“V” pinned"))
+    _ = team.ann.send(pinning(team, "V", "10:22"))
+    _ = team.ann.send(pinning(team, "V", none))
     expect_refusal(team, team.ann, finishing(team, "10:21"), before_b_ends("the finish"))
     expect_refusal(team, team.ann, finishing(team, "10:12"), "That meeting would already be over.")
     _ = team.ann.send(finishing(team, "10:22"))
@@ -110,14 +109,14 @@ test "no pin, and not the finish, may come before the planned end of what's on" 
 test "Undo is refused while a pin or the finish is in the minutes that it would give back"
     with scenarios {
   play(() => {
-    team = with_b_on()
+    team = with_b_on(12m)
     _ = team.cy.send(resizing(team, "C", 5, 5))
     press_at(team, [12])
     team.wait_until(13m)
-    _ = team.ann.send(repinning(team, "V", "10:18"))
+    _ = team.ann.send(pinning(team, "V", "10:18"))
     expect_refusal(team, team.ann, pressing_undo(team), before_b_ends("“V” pinned"))
 
-    _ = team.ann.send(repinning(team, "V", none))
+    _ = team.ann.send(pinning(team, "V", none))
     _ = team.ann.send(finishing(team, "10:21"))
     expect_refusal(team, team.ann, pressing_undo(team), before_b_ends("the finish"))
     _ = team.ann.send(finishing(team, "10:22"))
@@ -127,20 +126,20 @@ test "Undo is refused while a pin or the finish is in the minutes that it would 
 
 test "a pin that was removed with its topic doesn't stop an Undo" with scenarios {
   play(() => {
-    team = with_b_on()
+    team = with_b_on(12m)
     _ = team.cy.send(resizing(team, "C", 5, 5))
     press_at(team, [12])
-    _ = team.ann.send(repinning(team, "V", "10:18"))
-    team.cy.send(removal(team, "V"))
+    _ = team.ann.send(pinning(team, "V", "10:18"))
+    team.cy.send(removing(team, "V"))
     team.ann.send(pressing_undo(team))
   })
 }
 
 test "a topic that's removed as Next is pressed is either gone or started" with scenarios {
   play(() => {
-    team = with_b_on()
+    team = with_b_on(12m)
     c = titled(team, "C").id
-    calls_made = [(copy team.ann, pressing_next(team)), (copy team.cy, removal(team, "C"))]
+    calls_made = [(copy team.ann, pressing_next(team)), (copy team.cy, removing(team, "C"))]
     replies = simulate(only: [], () => {
       tasks.map_index(2, i => calls_made[i].0.post_call(calls_made[i].1))
     })
@@ -157,7 +156,7 @@ test "a topic that's removed as Next is pressed is either gone or started" with 
 
 test "a started topic's row only offers what's still allowed" with scenarios, test_tabs {
   play(() => {
-    team = with_b_on()
+    team = with_b_on(12m)
     (chair, bo) = (team.open(team.ann), team.open(team.bo))
     for (title, is_waiting) in [("A", false), ("B", false), ("C", true)] {
       expect chair.is_visible("Move {title}") == is_waiting
@@ -173,7 +172,7 @@ test "each dialog says why it's refused, and keeps what was typed, even as its t
     with scenarios, test_tabs {
   set_time_limit(2m)
   play(() => {
-    team = with_b_on()
+    team = with_b_on(12m)
     chair = team.open(team.ann)
     for label in ["Options for C", "Pin to a time"] { chair.click(label) }
     chair.type("Starts at", "10:21")

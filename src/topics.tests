@@ -39,10 +39,11 @@ test "its owner or the chair removes a topic, if it's as they saw it" with scena
     team = gather()
     for remover in [copy team.ann, copy team.bo] {
       budget = team.add(team.bo, "Budget", 10, 20)
-      stale = removing(team.id, budget, topic("Budget", 15, 20))
+      misread = Stake { topic_id: budget, details: topic("Budget", 15, 20), pin: none }
+      stale = Server.topics.remove(team.id, Seen.of(misread))
       expect remover.send(stale) fails e and e.code == "changed_elsewhere"
 
-      removal = removing(team.id, budget, topic("Budget", 10, 20))
+      removal = removing(team, "Budget")
       expect team.cy.send(removal) fails e and e.kind is :forbidden
       remover.send(removal)
       expect team.times().is_empty()
@@ -58,7 +59,7 @@ test "a stranger can't add, change or remove a topic" with scenarios {
     expect mal.send(Server.topics.add(team.id, details)) fails e and e.kind is :not_found
     expect mal.send(Server.topics.update(team.id, budget, Edit.of(details, details))) fails e
       and e.kind is :not_found
-    expect mal.send(removing(team.id, budget, details)) fails e and e.kind is :not_found
+    expect mal.send(removing(team, "Budget")) fails e and e.kind is :not_found
   })
 }
 
@@ -85,19 +86,19 @@ test "topics can change while a meeting is on, but not once it's over" with scen
     expect team.bo.send(Server.topics.add(team.id, details)) fails e and e.message == over
     expect team.bo.send(Server.topics.update(team.id, budget, Edit.of(details, details))) fails e
       and e.message == over
-    expect team.ann.send(removing(team.id, budget, details)) fails e and e.message == over
+    expect team.ann.send(removing(team, "Budget")) fails e and e.message == over
   })
 }
 
 test "removing a finished topic in mid-meeting can't skip the one that's on" with scenarios {
   play(() => {
     team = gather()
-    finished = team.add(team.bo, "A", 20, 20)
+    team.add(team.bo, "A", 20, 20)
     team.add(team.cy, "B", 10, 10)
     team.add(team.cy, "C", 20, 20)
     team.wait_until(21m)
     for remover in [copy team.bo, copy team.ann] {
-      reply = remover.post_call(removing(team.id, finished, topic("A", 20, 20)))
+      reply = remover.post_call(removing(team, "A"))
       expect team.times() == ["10:00 A 20", "10:20 B 10", "10:30 C 20"]
       expect reply.status() == 400
     }
@@ -137,11 +138,11 @@ test "its owner trims a topic so that it fits, and then removes it" with scenari
 test "a topic isn't removed with a pin that its owner hasn't seen" with scenarios, test_tabs {
   play(() => {
     team = gather()
-    audit = team.add(team.bo, "Audit", 5, 5)
+    team.add(team.bo, "Audit", 5, 5)
     tab = team.open(team.bo)
     tab.click("Options for Audit")
     tab.click("Remove")
-    team.pin(audit, "10:30", "Dana")
+    team.pin("Audit", "10:30", "Dana")
     tab.click("Remove topic")
     expect team.times() == ["10:30 Audit 5"]
   })
