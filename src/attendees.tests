@@ -1,4 +1,3 @@
-import tasks
 import test_tabs { css, role }
 import server/scenarios { becomes_true }
 import ./account { signed_in }
@@ -8,7 +7,7 @@ import ./invitations
 import ./main { play }
 import ./meetings
 import ./people { invited }
-import ./scenes { Team, gather, tomorrow }
+import ./scenes { Team, gather, race, tomorrow }
 
 fn id_of(team: Team, name: Str) -> Text {
   team.agenda().attendees.first_where(person => person.name == name)?.id
@@ -82,14 +81,8 @@ test "someone who opens the link just as they're removed ends up outside" with s
     team = gather()
     removal = Server.attendees.remove(team.id, id_of(team, "bo"))
     joining = Server.invitations.accept(team.id, team.code())
-    simulate(only: [], () => {
-      _ = tasks.map_index(2, i => if i == 0 {
-        team.ann.send(removal)
-      } else {
-        _ = team.bo.post_call(joining)
-      })
-    })
-
+    statuses = race([team.ann.new_call(removal), team.bo.new_call(joining)])
+    expect statuses[0] == 200
     expect team.agenda().attendees.map(person => person.name) == ["ann", "cy"]
   })
 }

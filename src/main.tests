@@ -1,6 +1,5 @@
 // Scenes run the real main on a simulated network, disk and clock.
 import calls { Edit, Seen }
-import tasks
 import test_tabs { BrowserTab }
 import server/scenarios { kill, move_clock, start, wait }
 import ./account { joined }  // so that stet eval has it
@@ -8,7 +7,7 @@ import ./agendas
 import ./arranging
 import ./attendees
 import ./meetings
-import ./scenes { deleting_empty, gather, pinning, removing, tomorrow, topic }
+import ./scenes { deleting_empty, finishing, gather, moving, pinning, race, removing, topic }
 import ./topics
 
 // Starts the server and runs a scene. Put any settings that the server needs here, as in "LIMIT=5".
@@ -30,15 +29,12 @@ test "topics that are added while the chair reorders are all kept, behind the ch
     with scenarios {
   play(() => {
     team = gather()
-    (first, second) = (team.add(team.bo, "First", 5, 5), team.add(team.cy, "Second", 5, 5))
-    simulate(only: [], () => {
-      _ = tasks.map_index(3, i => match i {
-        0 => team.ann.send(Server.arranging.move(team.id, second, first))
-        1 => { _ = team.add(team.bo, "Late", 10, 10) }
-        else => { _ = team.add(team.cy, "Late", 10, 10) }
-      })
-    })
-
+    team.add(team.bo, "First", 5, 5)
+    team.add(team.cy, "Second", 5, 5)
+    (move, adding) =
+      (moving(team, "Second", above: "First"), Server.topics.add(team.id, topic("Late", 10, 10)))
+    statuses = race([team.ann.new_call(move), team.bo.new_call(adding), team.cy.new_call(adding)])
+    expect statuses == [200, 200, 200]
     expect team.times() == ["10:00 Second 5", "10:05 First 5", "10:10 Late 10", "10:20 Late 10"]
   })
 }
@@ -47,22 +43,10 @@ test "of a late pin and an early finish that are sent at once, just one is saved
   play(() => {
     team = gather()
     team.add(team.bo, "Audit", 5, 60)
-    pin = pinning(team, "Audit", "10:45")
-    shorten = Server.meetings.update(
-      team.id,
-      Edit.of(tomorrow("Review"), tomorrow("Review", finish: "10:30")),
-    )
-    replies = simulate(only: [], () => {
-      tasks.map_index(2, i => if i == 0 {
-        team.ann.post_call(pin)
-      } else {
-        team.ann.post_call(shorten)
-      })
-    })
-
-    expect replies.count(reply => reply.status() == 200) == 1
-    expect team.times()
-      == [if replies[0].status() == 200 { "10:45 Audit 15" } else { "10:00 Audit 30" }]
+    (pin, shorten) = (pinning(team, "Audit", "10:45"), finishing(team, "10:30"))
+    statuses = race([team.ann.new_call(pin), team.ann.new_call(shorten)])
+    expect statuses.count(status => status == 200) == 1
+    expect team.times() == [if statuses[0] == 200 { "10:45 Audit 15" } else { "10:00 Audit 30" }]
   })
 }
 
@@ -71,17 +55,9 @@ test "a topic that's added as its meeting is deleted either saves the meeting or
   play(() => {
     team = gather()
     adding = Server.topics.add(team.id, topic("Budget", 5, 5))
-    deleting = deleting_empty(team.id)
-    replies = simulate(only: [], () => {
-      tasks.map_index(2, i => if i == 0 {
-        team.bo.post_call(adding)
-      } else {
-        team.ann.post_call(deleting)
-      })
-    })
-
-    expect replies.count(reply => reply.status() == 200) == 1
-    expect team.bo.send(Server.agendas.coming(1)).items.is_empty() == (replies[1].status() == 200)
+    statuses = race([team.bo.new_call(adding), team.ann.new_call(deleting_empty(team.id))])
+    expect statuses.count(status => status == 200) == 1
+    expect team.bo.send(Server.agendas.coming(1)).items.is_empty() == (statuses[1] == 200)
   })
 }
 

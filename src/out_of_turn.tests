@@ -1,5 +1,4 @@
 // The chair's "Take now".
-import tasks
 import test_tabs { BrowserTab, css }
 import server/scenarios { becomes_true, kill, start, wait }
 import ./account { joined, signed_in }
@@ -7,7 +6,7 @@ import ./main { play }
 import ./scenes {
   Team, banner, expect_refusal, expect_times, five_topics, five_topics_pressed_at, gather,
   meeting_is_over, moving, only_the_chair, out_of_date, pinning, press_at, pressing_next,
-  pressing_undo, removing, rows, taking, titled, with_b_on,
+  pressing_undo, race, removing, rows, taking, titled, with_b_on,
 }
 
 // They're all Bo's.
@@ -176,9 +175,9 @@ test "of three presses at once, just one counts, and only its topic moves" with 
   play(() => {
     team = with_a_on(4m)
     presses = [taking(team, "D"), taking(team, "F"), pressing_next(team)]
-    replies = simulate(only: [], () => tasks.map_index(3, i => team.ann.post_call(presses[i])))
-    expect replies.map(reply => reply.status()).sorted() == [200, 400, 400]
-    winner = replies.find_where(reply => reply.status() == 200) else never
+    statuses = race(presses.map(press => team.ann.new_call(press)))
+    expect statuses.sorted() == [200, 400, 400]
+    winner = statuses.find(200) else never
     shown = team.agenda()
     expect order_of(team) == ["ADBCEF", "AFBCDE", "ABCDEF"][winner]
     expect shown.record.presses.size == 2 and shown.record.current()?.topic_id == shown.topics[1].id
@@ -188,16 +187,12 @@ test "of three presses at once, just one counts, and only its topic moves" with 
 test "a topic that's removed as it's taken is either gone or on" with scenarios {
   play(() => {
     team = with_a_on(4m)
-    calls_made = [(copy team.ann, taking(team, "D")), (copy team.bo, removing(team, "D"))]
-    replies = simulate(only: [], () => {
-      tasks.map_index(2, i => calls_made[i].0.post_call(calls_made[i].1))
-    })
-
-    if replies[0].status() == 200 {
-      expect replies[1].status() == 400
+    statuses = race([team.ann.new_call(taking(team, "D")), team.bo.new_call(removing(team, "D"))])
+    if statuses[0] == 200 {
+      expect statuses[1] == 400
       expect_times(team, d_is_on)
     } else {
-      expect replies.map(reply => reply.status()) == [404, 200]
+      expect statuses == [404, 200]
       expect order_of(team) == "ABCEF" and team.times()[0] == "10:00 A 6, on"
     }
   })

@@ -1,4 +1,3 @@
-import tasks
 import test_tabs { css, role }
 import server/scenarios { becomes_true, kill, move_clock, start, wait }
 import ./account { joined, signed_in }
@@ -8,7 +7,7 @@ import ./main { play }
 import ./scenes {
   Team, banner, buttons, expect_refusal, five_topics, five_topics_pressed_at, gather,
   meeting_is_over, moving, only_the_chair, out_of_date, press_at, pressing_next, pressing_undo,
-  rescheduling, titled, tomorrow, with_f_dropped,
+  race, rescheduling, titled, tomorrow, with_f_dropped,
 }
 
 // Each press, as in "10:04 A 7", or just "10:26" if it started nothing.
@@ -208,9 +207,9 @@ test "of three presses at once, just one counts" with scenarios {
   play(() => {
     team = five_topics_pressed_at([4, 8])
     presses = [pressing_next(team), pressing_next(team), pressing_undo(team)]
-    replies = simulate(only: [], () => tasks.map_index(3, i => team.ann.post_call(presses[i])))
-    expect replies.map(reply => reply.status()).sorted() == [200, 400, 400]
-    expect recorded(team).size == if replies[2].status() == 200 { 1 } else { 3 }
+    statuses = race(presses.map(press => team.ann.new_call(press)))
+    expect statuses.sorted() == [200, 400, 400]
+    expect recorded(team).size == if statuses[2] == 200 { 1 } else { 3 }
   })
 }
 

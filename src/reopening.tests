@@ -1,11 +1,10 @@
 // What reopening a started meeting does to the topic that was on at its finish.
-import tasks
 import test_tabs { css }
 import server/scenarios { kill, start }
 import ./main { play }
 import ./scenes {
   Team, banner, expect_refusal, expect_times, finishing, five_topics_pressed_at, out_of_date,
-  pinning, pressing_next, pressing_undo, rows, taking,
+  pinning, pressing_next, pressing_undo, race, rows, taking,
 }
 
 // B is on from 10:08 until the finish at 11:00.
@@ -95,15 +94,8 @@ test "a Next from before the break is out of date, even if it races the reopenin
     team = five_topics_pressed_at([0, 8])
     (next, reopening) = (pressing_next(team), finishing(team, "15:30"))
     team.wait_until(5h)
-    replies = simulate(only: [], () => {
-      tasks.map_index(2, i => if i == 0 {
-        team.ann.post_call(reopening)
-      } else {
-        team.ann.post_call(next)
-      })
-    })
-
-    expect replies[0].status() == 200
+    statuses = race([team.ann.new_call(reopening), team.ann.new_call(next)])
+    expect statuses[0] == 200
     expect_refusal(team, team.ann, next, out_of_date)
     expect_times(team, "{b_is_done}; 15:00 V 18; 15:18 D 12")
   })

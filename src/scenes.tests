@@ -2,9 +2,10 @@
 // there. The starter's are apart: `play` is in main.tests, and the users come from account.tests.
 // A scene starts on Monday 2027-03-01, just after 09:00 UTC.
 import calls { CallErrorKind, Edit, ExportCall, Seen }
+import tasks
 import test_tabs { BrowserTab, css }
 import time
-import server/scenarios { TestClient, wait }
+import server/scenarios { Call, TestClient, wait }
 import ../share/agenda { Agenda, AgendaTopic, Stake }
 import ../share/clock { ClockTime }
 import ../share/details { MeetingDetails, Pin, TopicDetails }
@@ -185,6 +186,14 @@ pub fn Team.times(self) -> List<Text> {
 
 pub fn expect_times(team: Team, times: Str) { expect team.times().join("; ") == times }
 
+// Sends these at once, in every order that the simulation tries, and returns each one's status.
+// Make each with its sender's `new_call`.
+pub fn race(racers: [Call]) -> List<Int> {
+  replies = simulate(only: [], () => tasks.map_index(racers.size, i => racers[i].send()))
+  replies.map(reply => reply.status())
+}
+
+// Returns none if the call is accepted.
 pub fn refusal_of<T: Owned>(person: TestClient, call: ExportCall<T>) -> Text? {
   _ = person.send(call) catch e { return e.message }
   none

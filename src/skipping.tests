@@ -1,6 +1,5 @@
 import calls { Edit, Seen }
 import sim
-import tasks
 import test_tabs { css }
 import server/scenarios { wait }
 import ../share/agenda { Agenda, AgendaTopic }
@@ -12,8 +11,8 @@ import ./arranging
 import ./main { play }
 import ./meetings
 import ./scenes {
-  Team, expect_refusal, fill_topic, gather, meeting_is_over, moving, on_day, pinning, refusal_of,
-  removing, rescheduling, resizing, titled, tomorrow, topic, with_f_dropped,
+  Team, expect_refusal, fill_topic, gather, meeting_is_over, moving, on_day, pinning, race,
+  refusal_of, removing, rescheduling, resizing, titled, tomorrow, topic, with_f_dropped,
 }
 import ./topics
 
@@ -219,9 +218,9 @@ test "of two trims that would only skip a topic together, just one is saved" wit
     team.add(team.cy, "B", 10, 10)
     team.add(team.ann, "C", 10, 10)
     team.wait_until(21m)
-    trims = [(copy team.bo, resizing(team, "A", 5, 5)), (copy team.cy, resizing(team, "B", 5, 5))]
-    replies = simulate(only: [], () => tasks.map_index(2, i => trims[i].0.post_call(trims[i].1)))
-    expect replies.map(reply => reply.status()).sorted() == [200, 400]
+    (trim_a, trim_b) = (resizing(team, "A", 5, 5), resizing(team, "B", 5, 5))
+    statuses = race([team.bo.new_call(trim_a), team.cy.new_call(trim_b)])
+    expect statuses.sorted() == [200, 400]
     expect team.times()[2] == "10:15 C 10"
   })
 }

@@ -1,5 +1,4 @@
 import calls { Edit, Seen }
-import tasks
 import test_tabs { css }
 import server/scenarios { wait }
 import ../share/details { Pin, TopicDetails }
@@ -7,7 +6,7 @@ import ./main { play }
 import ./meetings
 import ./scenes {
   expect_refusal, finishing, five_topics_pressed_at, moving, on_day, pinning, press_at,
-  pressing_next, pressing_undo, removing, rescheduling, resizing, titled, tomorrow, with_b_on,
+  pressing_next, pressing_undo, race, removing, rescheduling, resizing, titled, tomorrow, with_b_on,
 }
 import ./topics
 
@@ -139,14 +138,10 @@ test "a topic that's removed as Next is pressed is either gone or started" with 
   play(() => {
     team = with_b_on(12m)
     c = titled(team, "C").id
-    calls_made = [(copy team.ann, pressing_next(team)), (copy team.cy, removing(team, "C"))]
-    replies = simulate(only: [], () => {
-      tasks.map_index(2, i => calls_made[i].0.post_call(calls_made[i].1))
-    })
-
+    statuses = race([team.ann.new_call(pressing_next(team)), team.cy.new_call(removing(team, "C"))])
     shown = team.agenda()
-    is_removed = replies[1].status() == 200
-    expect replies[0].status() == 200 and shown.record.presses.size == 3
+    is_removed = statuses[1] == 200
+    expect statuses[0] == 200 and shown.record.presses.size == 3
     expect shown.topics.any(it => it.id == c) != is_removed
     expect shown.record.has_started(c) != is_removed
   })
