@@ -1,5 +1,5 @@
 import test_tabs { css, open_blank_tab, open_tab }
-import server/scenarios { anonymous, becomes_true, wait }
+import server/scenarios { anonymous, becomes_true }
 import ./account { join_by_form, joined, sign_in_by_form }
 import ./main { play }
 import ./scenes { deleting_empty, gather, on_day, removing, tomorrow }
@@ -64,19 +64,6 @@ test "new hours can't leave a pin outside them, unless its topic has been remove
 
     team.bo.send(removing(team, "Audit"))
     expect team.ann.send(change) == hours
-  })
-}
-
-test "a meeting that's over can't be rewritten, but can be put off until later" with scenarios {
-  play(() => {
-    team = gather()
-    wait(30h)
-    shorter = Edit.of(tomorrow("Review"), tomorrow("Review", finish: "10:30"))
-    expect team.ann.send(Server.meetings.update(team.id, shorter)) fails e and e.kind is :invalid
-    _ = team.ann.send(
-      Server.meetings.update(team.id, Edit.of(tomorrow("Review"), on_day("2027-03-09", "Review")))
-    )
-    team.add(team.bo, "Budget", 5, 5)
   })
 }
 

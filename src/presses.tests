@@ -7,7 +7,7 @@ import ./main { play }
 import ./scenes {
   Team, banner, buttons, expect_refusal, five_topics, five_topics_pressed_at, gather,
   meeting_is_over, moving, only_the_chair, out_of_date, press_at, pressing_next, pressing_undo,
-  race, rescheduling, titled, tomorrow, with_f_dropped,
+  race, rescheduling, titled, tomorrow, with_f_dropped, would_skip,
 }
 
 // Each press, as in "10:04 A 7", or just "10:26" if it started nothing.
@@ -114,8 +114,7 @@ test "before Start, a shorter topic only moves ahead if that doesn't put it in t
   play(() => {
     team = with_f_dropped()
     team.wait_until(45m)
-    why = "That change would put “F” in the past, and it's still owed time."
-    expect_refusal(team, team.ann, moving(team, "F", above: "A"), why)
+    expect_refusal(team, team.ann, moving(team, "F", above: "A"), would_skip("F"))
     _ = team.ann.send(rescheduling(team, tomorrow("Review", start: "10:45")))
     team.ann.send(moving(team, "F", above: "A"))
     team.ann.send(pressing_next(team))

@@ -1,11 +1,23 @@
-// What reopening a started meeting does to the topic that was on at its finish.
+// Giving a meeting that's over a finish that's still to come.
+import calls { Edit }
 import test_tabs { css }
-import server/scenarios { kill, start }
+import server/scenarios { kill, start, wait }
+import ../share/agenda { Agenda }
+import ../share/clock { time_at }
+import ../share/details { MeetingDetails }
+import ./agendas
 import ./main { play }
+import ./meetings
 import ./scenes {
-  Team, banner, expect_refusal, expect_times, finishing, five_topics_pressed_at, out_of_date,
-  pinning, pressing_next, pressing_undo, race, rows, taking,
+  Team, banner, draw_minutes, draw_topic, expect_refusal, expect_times, finishing,
+  five_topics_pressed_at, gather, meeting_is_over, on_day, out_of_date, pinning, pressing_next,
+  pressing_undo, race, refusal_of, rescheduling, rows, taking, titled, tomorrow, with_f_dropped,
+  would_skip,
 }
+import ./skipping_model { model_skipped }
+import ./topics
+
+// ## If it was started
 
 // B is on from 10:08 until the finish at 11:00.
 fn reopened(elapsed: Duration, finish: Str) -> Team {
@@ -35,6 +47,24 @@ test "a break doesn't count as time that a topic took, unless Undo puts it on ag
       team.ann.send(pressing_next(team))
       expect_times(team, "{b_is_done}; 15:00 V 18, on; 15:18 D 12")
     }
+  })
+}
+
+test "the finish ends the topic that's on, and a later finish puts it on again" with scenarios {
+  play(() => {
+    team = five_topics_pressed_at([4, 8, 33])
+    ahead = "10:04 A took 4; 10:08 B took 25; C isn't reached"
+    team.wait_until(1h)
+    expect_times(team, "{ahead}; 10:33 V took 27; D isn't reached")
+    expect_refusal(team, team.ann, pressing_undo(team), meeting_is_over, kind: :forbidden)
+    kill()
+    start([])
+    team.wait_until(62m)
+    expect_times(team, "{ahead}; 10:33 V took 27; D isn't reached")
+    expect team.bo.send(Server.agendas.past(1)).items.map(it => it.dropped) == [2]
+
+    _ = team.ann.send(finishing(team, "11:15"))
+    expect_times(team, "{ahead}; 10:33 V 16, on; 11:02 D 13")
   })
 }
 
@@ -113,5 +143,118 @@ test "the page shows the topic done after a break, with nothing on" with scenari
     expect rows(chair)[1] == "10:08 AM B bo Done took 52 min asked for 10–20"
     chair.click("Undo")
     expect chair.texts(css(".topic[aria-current] h3")) == ["B"]
+  })
+}
+
+// ## If nobody started it
+
+fn reopening_refusal(title: Str) -> Text { "{would_skip(title)} A later start would make room." }
+
+test "a meeting that's over can't be rewritten, but can be put off until later" with scenarios {
+  play(() => {
+    team = gather()
+    wait(30h)
+    shorter = Edit.of(tomorrow("Review"), tomorrow("Review", finish: "10:30"))
+    expect team.ann.send(Server.meetings.update(team.id, shorter)) fails e and e.kind is :invalid
+    _ = team.ann.send(
+      Server.meetings.update(team.id, Edit.of(tomorrow("Review"), on_day("2027-03-09", "Review")))
+    )
+    team.add(team.bo, "Budget", 5, 5)
+  })
+}
+
+test "reopening has to leave a dropped topic at least a minute" with scenarios {
+  is_too_late = each(false, true)
+  play(() => {
+    team = with_f_dropped()
+    team.wait_until(if is_too_late { 65m } else { 65m - 1s })
+    longer = rescheduling(team, tomorrow("Review", finish: "11:30"))
+    if is_too_late {
+      expect_refusal(team, team.ann, longer, reopening_refusal("F"))
+    } else {
+      _ = team.ann.send(longer)
+      expect team.times() == ["10:00 A 30", "10:30 B 25", "10:55 F 10"]
+    }
+  })
+}
+
+test "if a pin holds a dropped topic in the past, the chair is sent to a later date"
+    with scenarios {
+  play(() => {
+    team = with_f_dropped()
+    team.pin("B", "10:30")
+    team.wait_until(70m)
+    why = "{would_skip("F")} A later start would make room, but only on a later date, since a topic is pinned."
+    for start in ["10:00", "10:30"] {
+      expect_refusal(team, team.ann, rescheduling(team, tomorrow("Review", start, "11:30")), why)
+    }
+
+    expect_refusal(team, team.ann, pinning(team, "B", none), meeting_is_over, kind: :forbidden)
+    _ = team.ann.send(rescheduling(team, on_day("2027-03-03", "Review", finish: "11:30")))
+    expect titled(team, "B").pin?.minute() == 630
+  })
+}
+
+test "a meeting with a dropped topic can be reopened on the next day" with scenarios {
+  play(() => {
+    team = with_f_dropped()
+    team.wait_until(70m)
+    _ = team.ann.send(rescheduling(team, on_day("2027-03-03", "Review", finish: "11:30")))
+    expect team.times() == ["10:00 A 30", "10:30 B 25", "10:55 F 10"]
+  })
+}
+
+test "a refused reopening keeps what was typed, and works with a later start"
+    with scenarios, test_tabs {
+  play(() => {
+    team = with_f_dropped()
+    team.wait_until(70m)
+    chair = team.open(team.ann)
+    chair.click("Edit meeting")
+    chair.type("Finish", "11:30")
+    chair.click("Save")
+    expect chair.texts(css("dialog .form-error")) == [reopening_refusal("F")]
+    expect chair.value("Finish") == "11:30" and team.agenda().stage(Clock.now()) is :over
+
+    chair.type("Start", "10:15")
+    chair.click("Save")
+    expect chair.texts(css(".topic :is(.when, h3, .minutes)")).join(" ")
+      == "10:15 AM A 30 min 10:45 AM B 25 min 11:10 AM F 10 min"
+  })
+}
+
+// Whether each keeps the meeting's start.
+type Tries = List<Bool> where it.size == 6
+
+// Each try is at a meeting that's over, since a reopening that's accepted is left to run out.
+test "a reopening is refused just if the plain model says so" (tries: Tries) with scenarios {
+  set_time_limit(5m)
+  play(() => {
+    team = gather()
+    for title in ["A", "B", "C", "D", "E", "F", "G", "H"] {
+      _ = team.bo.send(Server.topics.add(team.id, draw_topic(title)))
+    }
+
+    var minute = 660
+    for keeps_start in tries {
+      was = team.agenda()
+      minute = max(minute + 5, was.details.finish_minute() + draw_minutes(0, 10))
+      team.wait_until(1m * (minute - was.details.start_minute()))
+      start = if keeps_start {
+        was.details.start
+      } else {
+        time_at(draw_minutes(minute - 80, minute - 50))
+      }
+
+      details = MeetingDetails {
+        ..was.details,
+        start,
+        finish: time_at(minute + draw_minutes(5, 20)),
+      }
+
+      expect refusal_of(team.ann, rescheduling(team, details))
+        == model_skipped(was, Agenda { ..was, details }, minute)
+          .map(title => reopening_refusal(title))
+    }
   })
 }

@@ -1,12 +1,10 @@
 // The times of a meeting that has been started.
 import test_tabs { BrowserTab, css }
-import server/scenarios { kill, start, wait }
-import ./agendas
+import server/scenarios { wait }
 import ./main { play }
 import ./scenes {
-  expect_refusal, expect_times, fill_topic, finishing, five_topics, five_topics_pressed_at,
-  meeting_is_over, moving, pinning, press_at, pressing_next, pressing_undo, removing, resizing,
-  rows, with_b_on,
+  expect_refusal, expect_times, fill_topic, finishing, five_topics, five_topics_pressed_at, moving,
+  pinning, press_at, pressing_next, pressing_undo, removing, resizing, rows, with_b_on, would_skip,
 }
 
 const unstarted = "10:00 A 9; 10:09 B 13; 10:22 C 8; 10:30 V 18; 10:48 D 12"
@@ -126,24 +124,6 @@ test "if the topic that's on runs to the finish, the rest lack their whole minim
   })
 }
 
-test "the finish ends the topic that's on, and a later finish puts it on again" with scenarios {
-  play(() => {
-    team = five_topics_pressed_at([4, 8, 33])
-    ahead = "10:04 A took 4; 10:08 B took 25; C isn't reached"
-    team.wait_until(1h)
-    expect_times(team, "{ahead}; 10:33 V took 27; D isn't reached")
-    expect_refusal(team, team.ann, pressing_undo(team), meeting_is_over, kind: :forbidden)
-    kill()
-    start([])
-    team.wait_until(62m)
-    expect_times(team, "{ahead}; 10:33 V took 27; D isn't reached")
-    expect team.bo.send(Server.agendas.past(1)).items.map(it => it.dropped) == [2]
-
-    _ = team.ann.send(finishing(team, "11:15"))
-    expect_times(team, "{ahead}; 10:33 V 16, on; 11:02 D 13")
-  })
-}
-
 test "a change isn't refused for putting a topic in the past, until Start is undone"
     with scenarios {
   play(() => {
@@ -153,8 +133,7 @@ test "a change isn't refused for putting a topic in the past, until Start is und
     team.ann.send(moving(team, "C", above: "B"))
     expect team.times()[..3] == ["10:04 A 7, on", "10:21 C 1", "B is 2 short"]
     team.ann.send(pressing_undo(team))
-    why = "That change would put “D” in the past, and it's still owed time."
-    expect_refusal(team, team.ann, moving(team, "D", above: "A"), why)
+    expect_refusal(team, team.ann, moving(team, "D", above: "A"), would_skip("D"))
   })
 }
 

@@ -7,10 +7,9 @@ import ../share/timetable { Outcome, Slot, model_stretch }
 import ./arranging
 import ./main { play }
 import ./scenes {
-  Team, finishing, five_topics, pinning, pressing_next, pressing_undo, refusal_of, removing,
-  resizing, taking, time_text, titled,
+  Team, draw_topic, finishing, five_topics, pinning, pressing_next, pressing_undo, refusal_of,
+  removing, resizing, taking, time_text, titled,
 }
-import ./skipping { draw_topic }
 import ./topics
 
 data Item { title: Text, need: Need, pin: Int? = none, given: Slot? = none, ended: Int? = none }
@@ -218,7 +217,7 @@ test "a started meeting accepts the same steps as a plain model, and gives the s
     }
 
     for number, drawn in steps {
-      // Changes to an unstarted meeting have their own model, in skipping.tests.
+      // Changes to an unstarted meeting have their own model, in skipping_model.tests.
       is_started = not model.history.is_empty()
       var step = if is_started and Sim.below(4) > 0 { drawn } else { Step.next }
       if is_started and model.now >= model.finish and Sim.below(2) == 0 {

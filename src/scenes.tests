@@ -2,6 +2,7 @@
 // there. The starter's are apart: `play` is in main.tests, and the users come from account.tests.
 // A scene starts on Monday 2027-03-01, just after 09:00 UTC.
 import calls { CallErrorKind, Edit, ExportCall, Seen }
+import sim
 import tasks
 import test_tabs { BrowserTab, css }
 import time
@@ -38,6 +39,16 @@ pub fn topic(title: Str, minimum: Int, ideal: Int) -> TopicDetails {
 pub fn pin_at(at: Str, visitor: Str = "") -> Pin { Pin { at: clock(at), visitor } }
 
 pub fn time_text(minute: Int) -> Text { "{minute / 60}:{(minute % 60).zero_pad(2)}" }
+
+// Minutes are drawn in fives, so that a topic often starts or ends at the very time of a change.
+pub fn draw_minutes(from: Int, through: Int) -> Int {
+  from + 5 * Sim.below((through - from) / 5 + 1)
+}
+
+pub fn draw_topic(title: Str) -> TopicDetails {
+  minimum = draw_minutes(5, 20)
+  topic(title, minimum, minimum + draw_minutes(0, 20))
+}
 
 // ## Meetings to begin with
 
@@ -215,6 +226,10 @@ pub fn expect_refusal<T: Owned>(
 pub const only_the_chair = "Only the chair can do that."
 pub const meeting_is_over = "This meeting is over, so its agenda can't be changed."
 pub const out_of_date = "Another press came first, so that one changed nothing."
+
+pub fn would_skip(title: Str) -> Text {
+  "That change would put “{title}” in the past, and it's still owed time."
+}
 
 // ## Through the page
 
