@@ -1,13 +1,11 @@
 // Scenes run the real main on a simulated network, disk and clock.
-import calls { Edit, Seen }
-import test_tabs { BrowserTab }
+import calls { Edit }
+import test_tabs
 import server/scenarios { kill, move_clock, start, wait }
 import ./account { joined }  // so that stet eval has it
 import ./agendas
 import ./arranging
-import ./attendees
-import ./meetings
-import ./scenes { deleting_empty, finishing, gather, moving, pinning, race, removing, topic }
+import ./scenes { deleting_empty, finishing, gather, moving, pinning, race, topic }
 import ./topics
 
 // Starts the server and runs a scene. Put any settings that the server needs here, as in "LIMIT=5".
@@ -97,73 +95,6 @@ test "a topic is saved once, even if the server crashes or its disk fails" with 
     _ = same_call.send(adding)
     expect team.times() == ["10:00 Budget 5"]
   })
-}
-
-// ## What happens while someone types
-
-pub type Form = new_topic | topic_editor | pin | meeting_editor
-type Upset = meeting_ends | chair_changes | topic_removed | meeting_deleted
-
-test "what's typed in any form can still be read, whatever takes the form away"
-    with scenarios, test_tabs {
-  set_time_limit(5m)
-  (form, upset) = (Form.all[each(0..4)], Upset.all[each(0..4)])
-  play(() => {
-    team = gather()
-    team.add(team.ann, "Budget", 5, 5)
-    wait(25h + 58m)
-    tab = team.open(team.ann)
-    start_typing(tab, form, "Unsaved words")
-    match upset {
-      :meeting_ends => wait(2m)
-      :chair_changes =>
-        team.ann.send(Server.attendees.hand_over(team.id, team.agenda().attendees[1].id))
-      :topic_removed => team.ann.send(removing(team, "Budget"))
-      :meeting_deleted => team.ann.send(
-        Server.meetings.delete(team.id, Seen.of(team.agenda().topics.map(it => it.stake())))
-      )
-    }
-
-    wait(15s)
-    expect tab.screen().contains("Unsaved words")
-  })
-}
-
-test "Cancel throws away what was typed" with scenarios, test_tabs {
-  set_time_limit(2m)
-  form = each(Form.topic_editor, Form.pin, Form.meeting_editor)
-  play(() => {
-    team = gather()
-    team.add(team.ann, "Budget", 5, 5)
-    tab = team.open(team.ann)
-    start_typing(tab, form, "Unsaved words")
-    tab.click("Cancel")
-    wait(15s)
-    expect not tab.screen().contains("Unsaved words")
-  })
-}
-
-pub fn start_typing(tab: BrowserTab, form: Form, text: Str) { tab.type(open_form(tab, form), text) }
-
-// Returns the label of a field that takes any words.
-pub fn open_form(tab: BrowserTab, form: Form) -> Text {
-  match form {
-    :new_topic => "Note (optional)"
-    :topic_editor => {
-      tab.click("Options for Budget")
-      tab.click("Edit")
-      "Note (optional)"
-    }
-    :pin => {
-      tab.click("Options for Budget")
-      tab.click("Pin to a time")
-      "Visitor (optional)"
-    }
-    :meeting_editor => {
-      tab.click("Edit meeting")
-      "Title"
-    }
-  }
 }
 
 // ## What happens while someone decides

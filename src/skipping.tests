@@ -1,7 +1,6 @@
 import calls { Edit, Seen }
 import test_tabs { css }
 import server/scenarios { wait }
-import ../share/details { Pin }
 import ./main { play }
 import ./meetings
 import ./scenes {

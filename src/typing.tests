@@ -1,9 +1,82 @@
-// What becomes of unsaved typing when a session ends.
+// What becomes of unsaved typing.
+import calls { Seen }
 import test_tabs { BrowserTab, TabStorageArea, open_tab }
 import server/scenarios { TestClient, becomes_true, checkpoint, wait }
 import ./account { mailed_code, sign_in_by_form }
-import ./main { Form, open_form, play, start_typing }
-import ./scenes { Team, fill_topic, gather, on_day, rescheduling }
+import ./attendees
+import ./main { play }
+import ./meetings
+import ./scenes { Team, fill_topic, gather, on_day, removing, rescheduling }
+
+type Form = new_topic | topic_editor | pin | meeting_editor
+
+fn start_typing(tab: BrowserTab, form: Form, text: Str) { tab.type(open_form(tab, form), text) }
+
+// Returns the label of a field that takes any words.
+fn open_form(tab: BrowserTab, form: Form) -> Text {
+  match form {
+    :new_topic => "Note (optional)"
+    :topic_editor => {
+      tab.click("Options for Budget")
+      tab.click("Edit")
+      "Note (optional)"
+    }
+    :pin => {
+      tab.click("Options for Budget")
+      tab.click("Pin to a time")
+      "Visitor (optional)"
+    }
+    :meeting_editor => {
+      tab.click("Edit meeting")
+      "Title"
+    }
+  }
+}
+
+// ## When a form goes away
+
+type Upset = meeting_ends | chair_changes | topic_removed | meeting_deleted
+
+test "what's typed in any form can still be read, whatever takes the form away"
+    with scenarios, test_tabs {
+  set_time_limit(5m)
+  (form, upset) = (Form.all[each(0..4)], Upset.all[each(0..4)])
+  play(() => {
+    team = gather()
+    team.add(team.ann, "Budget", 5, 5)
+    wait(25h + 58m)
+    tab = team.open(team.ann)
+    start_typing(tab, form, "Unsaved words")
+    match upset {
+      :meeting_ends => wait(2m)
+      :chair_changes =>
+        team.ann.send(Server.attendees.hand_over(team.id, team.agenda().attendees[1].id))
+      :topic_removed => team.ann.send(removing(team, "Budget"))
+      :meeting_deleted => team.ann.send(
+        Server.meetings.delete(team.id, Seen.of(team.agenda().topics.map(it => it.stake())))
+      )
+    }
+
+    wait(15s)
+    expect tab.screen().contains("Unsaved words")
+  })
+}
+
+test "Cancel throws away what was typed" with scenarios, test_tabs {
+  set_time_limit(2m)
+  form = each(Form.topic_editor, Form.pin, Form.meeting_editor)
+  play(() => {
+    team = gather()
+    team.add(team.ann, "Budget", 5, 5)
+    tab = team.open(team.ann)
+    start_typing(tab, form, "Unsaved words")
+    tab.click("Cancel")
+    wait(15s)
+    expect not tab.screen().contains("Unsaved words")
+  })
+}
+
+// ## When a session ends
 
 // The meeting is far enough off to outlast a session.
 fn gather_for_june() -> Team {
