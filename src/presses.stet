@@ -3,14 +3,14 @@
 import calls
 import server/backend { Now, User }
 import server/private_rows { Private }
-import ../share/agenda { Agenda, AgendaTopic, shows_just_that_on }
+import ../share/agenda { Agenda, shows_just_that_on }
 import ../share/record { Record }
-import ../share/schedule { Schedule, first_skipped }
 import ./access
 import ./agendas { is_true_to, place_of }
 import ./arranging { saved_order_is_shown }
+import ./press_refusals { check_can_start, why_nothing_starts }
 import ./started
-import ./state { Meeting, State, has_pins_in_order }
+import ./state { Meeting, State }
 
 // Start is the first of these.
 export mutation next(user: User, edit db: State, now: Now, id: Text, version: Int) {
@@ -120,6 +120,8 @@ export mutation undo(user: User, edit db: State, now: Now, id: Text, version: In
   save(edit db, user, meeting, agendas.get(user, db, id), undone)
 }
 
+// ## What the presses share
+
 // A version never goes back (`State.rules`), so a press that has been accepted never is again.
 spec fn counts_once(before: State, after: State, id: Str, version: Int) -> Bool {
   before.meeting(id)?.record.version == version and after.meeting(id)?.record.version == version + 1
@@ -149,120 +151,4 @@ fn save(edit db: State, user: User, meeting: Meeting, current: Agenda, take reco
   saved = Meeting { ..meeting, order: current.topics.map(place_of), record }
   started.check_room(db, user, current.id, saved)
   db.meetings.put(current.id, Private(current.id, saved))
-}
-
-// `at` is the chosen topic's new position. A pin that's in the way is mentioned before any lack of
-// time, since unpinning may mend both.
-fn check_can_start(wanted: Agenda, at: Int, minute: Int) {
-  require 0 <= at < wanted.topics.size
-  claim succeeds
-    == (has_pins_in_order(wanted.topics.map(place_of), wanted.details)
-      and wanted.can_start(at, minute))
-
-  chosen = wanted.topics[at]
-  title = chosen.details.title
-  if chosen.pin is some(pin) and pin.minute() > minute {
-    fail calls.invalid("“{title}” is pinned, and can't start early. Unpin it first.")
-  }
-
-  var closes = wanted.details.finish_minute(), limit: Text = "the finish"
-  if wanted.topics[at + 1..].first_where(topic => topic.pin is not none) is some(next)
-      and next.pin is some(pin) {
-    (closes, limit) = (pin.minute(), "the pin of “{next.details.title}”")
-    if closes <= minute {
-      fail calls.invalid(
-        "“{next.details.title}” is pinned, and its time has come. Unpin it to take “{title}” first."
-      )
-    }
-  }
-
-  if not has_pins_in_order(wanted.topics.map(place_of), wanted.details) {
-    fail calls.invalid("Pinned topics stay in the order of their times. Unpin “{title}” first.")
-  }
-
-  minimum = chosen.details.need.minimum
-  if minimum > closes - minute {
-    fail calls.invalid(
-      "“{title}” needs {minimum} min, with only {closes - minute} left before {limit}."
-    )
-  }
-}
-
-const nothing_fits = "No waiting topic fits in the time that's left."
-
-fn why_nothing_starts(current: Agenda, now: Moment) -> Text {
-  // The chair is told to give up just if no change of order or pins could start a waiting topic.
-  claim (result == nothing_fits) == every at in 0..current.topics.size {
-    if current.record.is_waiting(current.topics.map(topic => topic.id), at) {
-      current.minute_at(now) + current.topics[at].details.need.minimum
-        > current.details.finish_minute()
-    }
-  }
-
-  if current.first_to_fit(now) is some(line) {
-    return "“{line.topic.details.title}” is pinned, and can't start early. Press again once its time has come."
-  }
-
-  left = current.details.finish_minute() - current.minute_at(now)
-  waiting = current.topics[current.record.first_waiting(current.topics.map(topic => topic.id))..]
-  if waiting.all(topic => topic.details.need.minimum > left) { return nothing_fits }
-
-  first = current.in_line(now)[0]
-  :dropped(short_by) = first.outcome else panic("no topic in line fits")
-  (title, minimum) = (first.topic.details.title, first.topic.details.need.minimum)
-  why = "“{title}” needs {minimum} minutes and has {minimum - short_by}."
-  remedy = remedy_for(current, first.topic, now) else return why
-  "{why} You can {remedy.words} a shorter topic ahead of it."
-}
-
-table Remedy     | words: Str {
-  move           | "move"
-  unpin_and_move | "unpin it, and then move"
-  move_start_too | "move the meeting's start to now, and then move"
-}
-
-// What the chair can do when `first` is too long to start. Until Start, times count from the
-// meeting's start, so a topic that's moved up may land in the past. With a pin, which that start
-// can't pass, nothing is sure to work.
-fn remedy_for(current: Agenda, first: AgendaTopic, now: Moment) -> Remedy? {
-  if current.record.is_started() {
-    return if first.pin is none { :move } else { :unpin_and_move }
-  }
-
-  if current.topics.any(topic => topic.pin is not none) { return none }
-  if current.details.start_minute() < current.minute_at(now) { :move_start_too } else { :move }
-}
-
-// Doing as a refused Start says puts no topic in the past, and Start then puts the new first one on
-// if its minimum fits. `wanted` is the agenda after either step, and `was` is from before that one.
-pub proof fn remedy_works(
-  current: Agenda,
-  first: AgendaTopic,
-  now: Moment,
-  was: Schedule,
-  wanted: Agenda,
-) {
-  spec minute = current.minute_at(now)
-  spec finish = current.details.finish_minute()
-  spec delay = wanted.details.start_minute() - current.details.start_minute()
-
-  require not current.record.is_started() and current.stage(now) is :under_way
-  require remedy_for(current, first, now) is some(remedy)
-    and if remedy is :move_start_too { wanted.details.start_minute() == minute } else { delay == 0 }
-  require wanted.starts_at.micros() == current.starts_at.micros() + delay * 60_000_000
-  require wanted.details.finish_minute() == finish and wanted.record == current.record
-  require is_permutation(wanted.topics, current.topics)
-  require was.entries.all_distinct(entry => entry.topic_id)
-
-  claim if was.outcomes() returns _
-      and wanted.schedule().outcomes() returns _
-      and first_skipped(was, wanted.schedule(), now) returns skipped {
-    skipped is none
-  }
-
-  claim if wanted.topics.first() is some(top)
-      and minute + top.details.need.minimum <= finish
-      and wanted.next_press(now) returns press {
-    press.turn?.topic_id == top.id
-  }
 }

@@ -1,35 +1,16 @@
-import test_tabs { css, role }
+import test_tabs { css }
 import server/scenarios { becomes_true, kill, move_clock, start, wait }
 import ./account { joined, signed_in }
 import ./arranging
 import ./attendees
 import ./main { play }
 import ./scenes {
-  Team, banner, buttons, expect_refusal, five_topics, five_topics_pressed_at, gather,
-  meeting_is_over, moving, only_the_chair, out_of_date, press_at, pressing_next, pressing_undo,
-  race, rescheduling, titled, tomorrow, with_f_dropped, would_skip,
-}
-
-// Each press, as in "10:04 A 7", or just "10:26" if it started nothing.
-fn recorded(team: Team) -> List<Text> {
-  shown = team.agenda()
-  shown.record.presses.map(press => {
-    time = "10:{(press.minute - 600).zero_pad(2)}"
-    turn = press.turn else return time
-    topic = shown.topics.first_where(it => it.id == turn.topic_id) else panic("it was removed")
-    "{time} {topic.details.title} {turn.minutes}"
-  })
+  banner, buttons, expect_refusal, five_topics, five_topics_pressed_at, gather, meeting_is_over,
+  nothing_fits, only_the_chair, out_of_date, press_at, pressing_next, pressing_undo, race, recorded,
+  titled,
 }
 
 const too_early = "“V” is pinned, and can't start early. Press again once its time has come."
-
-const v_is_too_long =
-  "“V” needs 10 minutes and has 9. You can unpin it, and then move a shorter topic ahead of it."
-
-const move_ahead = "You can move a shorter topic ahead of it."
-
-const move_start_first =
-  "You can move the meeting's start to now, and then move a shorter topic ahead of it."
 
 test "only the chair presses, from the meeting's start until its finish" with scenarios {
   play(() => {
@@ -80,83 +61,6 @@ test "a late Start goes to the pin that has come, or is refused if nothing can s
     team.ann.send(pressing_undo(team))
     team.wait_until(51m)
     expect_refusal(team, team.ann, pressing_next(team), "“V” needs 10 minutes and has 9.")
-  })
-}
-
-test "Next names a visitor's topic that holds up a shorter one, until that wouldn't fit either"
-    with scenarios {
-  play(() => {
-    team = five_topics_pressed_at([0, 8, 51])
-    expect recorded(team) == ["10:00 A 9", "10:08 B 14", "10:51"]
-    expect_refusal(team, team.ann, pressing_next(team), v_is_too_long)
-    team.wait_until(56m)
-    expect_refusal(team, team.ann, pressing_next(team), nothing_fits)
-  })
-}
-
-test "Start names a long topic that holds up a shorter one, until that wouldn't fit either"
-    with scenarios {
-  play(() => {
-    team = with_f_dropped()
-    for left in [15, 10] {
-      team.wait_until(1h - 1m * left)
-      why = "“A” needs 30 minutes and has {left}. {move_start_first}"
-      expect_refusal(team, team.ann, pressing_next(team), why)
-    }
-
-    team.wait_until(51m)
-    expect_refusal(team, team.ann, pressing_next(team), nothing_fits)
-  })
-}
-
-test "before Start, a shorter topic only moves ahead if that doesn't put it in the past"
-    with scenarios {
-  play(() => {
-    team = with_f_dropped()
-    team.wait_until(45m)
-    expect_refusal(team, team.ann, moving(team, "F", above: "A"), would_skip("F"))
-    _ = team.ann.send(rescheduling(team, tomorrow("Review", start: "10:45")))
-    team.ann.send(moving(team, "F", above: "A"))
-    team.ann.send(pressing_next(team))
-    expect recorded(team) == ["10:45 F 10"]
-  })
-}
-
-test "a late Start says to move the start and then a topic, and doing as it says works"
-    with scenarios {
-  play(() => {
-    team = with_f_dropped()
-    team.wait_until(45m)
-    too_long = "“A” needs 30 minutes and has 15."
-    expect_refusal(team, team.ann, pressing_next(team), "{too_long} {move_start_first}")
-    _ = team.ann.send(rescheduling(team, tomorrow("Review", start: "10:45")))
-    team.wait_until(59s)
-    expect_refusal(team, team.ann, pressing_next(team), "{too_long} {move_ahead}")
-    team.ann.send(moving(team, "F", above: "A"))
-    team.ann.send(pressing_next(team))
-    expect team.times() == ["10:45 F 10, on", "A is 25 short", "B is 50 short"]
-  })
-}
-
-test "Start gives no advice if a later topic is pinned" with scenarios {
-  play(() => {
-    team = gather()
-    team.add(team.bo, "A", 20, 20)
-    team.add(team.cy, "V", 40, 40)
-    team.pin("V", "10:30")
-    team.add(team.bo, "D", 5, 5)
-    team.wait_until(15m)
-    expect_refusal(team, team.ann, pressing_next(team), "“A” needs 20 minutes and has 15.")
-  })
-}
-
-test "nor does it if the topic that's too long is pinned itself" with scenarios {
-  play(() => {
-    team = five_topics()
-    team.wait_until(51m)
-    expect_refusal(team, team.ann, pressing_next(team), "“V” needs 10 minutes and has 9.")
-    team.wait_until(56m)
-    expect_refusal(team, team.ann, pressing_next(team), nothing_fits)
   })
 }
 
@@ -291,36 +195,6 @@ test "the banner counts down to a pin and then says it's late, and Next says why
     expect banner(chair) == ["Nothing is on", "Next: V at 10:33 AM, 3 min late"]
     for _ in 0..3 { chair.click("Next") }
     expect banner(chair) == ["Nothing is on · 27 min free", "Finish at 11:00 AM"]
-  })
-}
-
-test "the page says what holds up Next, and doing as it says works" with scenarios, test_tabs {
-  play(() => {
-    team = five_topics_pressed_at([0, 8, 51])
-    chair = team.open(team.ann)
-    chair.click("Next")
-    expect chair.has_text(css("#notices"), v_is_too_long)
-    for label in ["Options for V", "Unpin"] { chair.click(label) }
-    chair.click("Next")
-    expect banner(chair) == ["Now: C · 9 min left", "Finish at 11:00 AM"]
-  })
-}
-
-test "the page says what holds up Start, and doing as it says works" with scenarios, test_tabs {
-  play(() => {
-    team = with_f_dropped()
-    team.wait_until(45m)
-    chair = team.open(team.ann)
-    chair.click("Start")
-    expect chair.has_text(css("#notices"), "“A” needs 30 minutes and has 15. {move_start_first}")
-    chair.click("Edit meeting")
-    chair.type(role(:field, "Start"), "10:45")
-    chair.click("Save")
-    chair.press_in("Move F", "space")
-    for key in ["up", "up", "space"] { chair.press(key) }
-    chair.click("Start")
-    expect banner(chair) == ["Now: F · 10 min left", "Finish at 11:00 AM"]
-    expect buttons(chair) == ["Undo", "Next"]
   })
 }
 

@@ -195,6 +195,17 @@ pub fn Team.times(self) -> List<Text> {
   })
 }
 
+// Each press, as in "10:04 A 7", or just "10:26" if it started nothing.
+pub fn recorded(team: Team) -> List<Text> {
+  shown = team.agenda()
+  shown.record.presses.map(press => {
+    time = "10:{(press.minute - 600).zero_pad(2)}"
+    turn = press.turn else return time
+    topic = shown.topics.first_where(it => it.id == turn.topic_id) else panic("it was removed")
+    "{time} {topic.details.title} {turn.minutes}"
+  })
+}
+
 pub fn expect_times(team: Team, times: Str) { expect team.times().join("; ") == times }
 
 // Sends these at once, in every order that the simulation tries, and returns each one's status.
@@ -223,6 +234,7 @@ pub fn expect_refusal<T: Owned>(
   expect team.agenda() == was
 }
 
+pub const nothing_fits = "No waiting topic fits in the time that's left."
 pub const only_the_chair = "Only the chair can do that."
 pub const meeting_is_over = "This meeting is over, so its agenda can't be changed."
 pub const out_of_date = "Another press came first, so that one changed nothing."
