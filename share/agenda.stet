@@ -68,3 +68,30 @@ pub fn Agenda.schedule(self) -> Schedule {
   entries = @topics.map(it => Entry { topic_id: it.id, details: it.details, pin: it.pin })
   Schedule { details: @details, starts_at: @starts_at, entries }
 }
+
+// ## Which topics can still come on
+// A topic is *waiting* if it's behind all the started ones. It's *in reach* if it's waiting, and
+// isn't ahead of a pin which has come. The claims ask the spec functions, and the code doesn't.
+
+fn Agenda.topic_ids(self) -> List<Text> { @topics.map(topic => topic.id) }
+
+// This and `first_in_reach` return a position, which is the agenda's end if there's no such topic.
+pub fn Agenda.first_waiting(self) -> Int { @record.first_waiting(@topic_ids()) }
+
+pub spec fn Agenda.is_waiting(self, at: Int) -> Bool {
+  @record.is_waiting(@topics.map(topic => topic.id), at)
+}
+
+fn Agenda.first_in_reach(self, minute: Int) -> Int {
+  claim 0 <= result <= @topics.size
+  claim every at in 0..@topics.size { (at >= result) == @is_in_reach(at, minute) }
+
+  due = @topics.find_last_where(topic => topic.pin is some(pin) and pin.minute() <= minute) else 0
+  max(due, @first_waiting())
+}
+
+spec fn Agenda.is_in_reach(self, at: Int, minute: Int) -> Bool {
+  @is_waiting(at) and every later in at + 1..@topics.size {
+    if @topics[later].pin is some(pin) { minute < pin.minute() }
+  }
+}

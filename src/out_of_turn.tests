@@ -51,7 +51,7 @@ test "a topic that has dropped off can be taken, and another then drops" with sc
   })
 }
 
-test "taking the first in line gives just what Next would" with scenarios {
+test "taking the first waiting topic gives just what Next would" with scenarios {
   is_taken = each(false, true)
   play(() => {
     team = with_a_on(4m)

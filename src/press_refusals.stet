@@ -12,7 +12,7 @@ const nothing_fits = "No waiting topic fits in the time that's left."
 pub fn why_nothing_starts(current: Agenda, now: Moment) -> Text {
   // The chair is told to give up just if no change of order or pins could start a waiting topic.
   claim (result == nothing_fits) == every at in 0..current.topics.size {
-    if current.record.is_waiting(current.topics.map(topic => topic.id), at) {
+    if current.is_waiting(at) {
       current.minute_at(now) + current.topics[at].details.need.minimum
         > current.details.finish_minute()
     }
@@ -23,11 +23,11 @@ pub fn why_nothing_starts(current: Agenda, now: Moment) -> Text {
   }
 
   left = current.details.finish_minute() - current.minute_at(now)
-  waiting = current.topics[current.record.first_waiting(current.topics.map(topic => topic.id))..]
+  waiting = current.topics[current.first_waiting()..]
   if waiting.all(topic => topic.details.need.minimum > left) { return nothing_fits }
 
-  first = current.in_line(now)[0]
-  :dropped(short_by) = first.outcome else panic("no topic in line fits")
+  first = current.lines_in_reach(now)[0]
+  :dropped(short_by) = first.outcome else panic("no topic in reach fits")
   (title, minimum) = (first.topic.details.title, first.topic.details.need.minimum)
   why = "“{title}” needs {minimum} minutes and has {minimum - short_by}."
   remedy = remedy_for(current, first.topic, now) else return why

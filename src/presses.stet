@@ -64,7 +64,7 @@ export mutation take_now(
     db.meeting(id)?.record.presses.last() is some(recorded) and any shown: Agenda {
       any wanted: Agenda {
         is_true_to(shown, old db, id)
-          and wanted.puts_first_in_line(shown, topic_id)
+          and wanted.puts_first_waiting(shown, topic_id)
           and db.is_running_order(id, wanted.topics.map(place_of))
           and wanted.is_fair_press(recorded, now)
       }
@@ -83,8 +83,8 @@ export mutation take_now(
   started.check_unstarted(db, user, id, topic_id, "it can't be taken again")
   current = agendas.get(user, db, id)
   wanted =
-    current.with_first_in_line(topic_id) else fail calls.not_found("That topic has been removed.")
-  at = wanted.record.first_waiting(wanted.topics.map(topic => topic.id))
+    current.with_first_waiting(topic_id) else fail calls.not_found("That topic has been removed.")
+  at = wanted.first_waiting()
   check_can_start(wanted, at, wanted.minute_at(now))
   press = wanted.next_press(now)
   save(edit db, user, meeting, wanted, meeting.record.after(press))
@@ -95,7 +95,7 @@ export mutation take_now(
   proof saved_order_is_shown(old db, db, id, places, arranged)
   prove db.meeting(id)?.record.presses.last() == press
   prove is_true_to(current, old db, id)
-    and wanted.puts_first_in_line(current, topic_id)
+    and wanted.puts_first_waiting(current, topic_id)
     and db.is_running_order(id, wanted.topics.map(place_of))
     and wanted.is_fair_press(press, now)
   prove press.minute < current.details.finish_minute()

@@ -52,21 +52,6 @@ fn Agenda.remainder(self, now: Moment) -> Remainder {
   Remainder { from: @first_in_reach(minute), opens }
 }
 
-// The position of the first waiting topic that isn't ahead of a pin which has come.
-fn Agenda.first_in_reach(self, minute: Int) -> Int {
-  claim 0 <= result <= @topics.size
-  claim every at in 0..@topics.size { (at >= result) == @is_in_reach(at, minute) }
-
-  due = @topics.find_last_where(topic => topic.pin is some(pin) and pin.minute() <= minute) else 0
-  max(due, @record.first_waiting(@topics.map(topic => topic.id)))
-}
-
-spec fn Agenda.is_in_reach(self, at: Int, minute: Int) -> Bool {
-  @record.is_waiting(@topics.map(topic => topic.id), at) and every later in at + 1..@topics.size {
-    if @topics[later].pin is some(pin) { minute < pin.minute() }
-  }
-}
-
 pub fn Agenda.lines(self, now: Moment) -> List<Line> {
   spec rest = @remainder(now)
   claim result.map(line => line.topic) == @topics

@@ -5,7 +5,7 @@ part of agenda
 pub fn Agenda.next_press(self, now: Moment) -> Press {
   claim @is_fair_press(result, now)
   claim every at in 0..@topics.size {
-    if @is_first_in_line(at) and @can_start(at, @minute_at(now)) {
+    if @is_first_waiting(at) and @can_start(at, @minute_at(now)) {
       result.turn?.topic_id == @topics[at].id
     }
   }
@@ -51,40 +51,38 @@ pub spec fn Agenda.has_just_on(self, topic_id: Str, now: Moment) -> Bool {
 }
 
 // Moves an unstarted topic to just behind the last started one. Returns none if it isn't there.
-pub fn Agenda.with_first_in_line(self, topic_id: Str) -> Agenda? {
+pub fn Agenda.with_first_waiting(self, topic_id: Str) -> Agenda? {
   proved require not @record.has_started(topic_id)
   claim (result is none) == (not @topics.any(topic => topic.id == topic_id))
   claim if result is some(wanted) { is_permutation(wanted.topics, @topics) }
-  claim if result is some(wanted) { wanted.puts_first_in_line(self, topic_id) }
+  claim if result is some(wanted) { wanted.puts_first_waiting(self, topic_id) }
 
-  var topics = copy @topics
-  from = try topics.find_where(topic => topic.id == topic_id)
-  chosen = topics.remove(from)
-  spec others = topics
-  to = @record.first_waiting(topics.map(topic => topic.id))
+  var wanted = copy self
+  from = try @topics.find_where(topic => topic.id == topic_id)
+  chosen = wanted.topics.remove(from)
+  spec others = wanted.topics
+  to = wanted.first_waiting()
   prove to == 0 or @record.has_started(others[to - 1].id)
-  topics.insert(to, chosen)
-  wanted = Agenda { ..self, topics }
+  wanted.topics.insert(to, chosen)
   prove identical(wanted.topics.without(to), @topics.without(from))
-  prove wanted.is_first_in_line(to)
+  prove wanted.is_first_waiting(to)
   wanted
 }
 
 // That topic is now the first waiting one. The others are as they were, in the same order.
-pub spec fn Agenda.puts_first_in_line(self, was: Agenda, topic_id: Str) -> Bool {
+pub spec fn Agenda.puts_first_waiting(self, was: Agenda, topic_id: Str) -> Bool {
   self == Agenda { ..was, topics: @topics } and any from in 0..was.topics.size {
     any to in 0..@topics.size {
       was.topics[from].id == topic_id
         and identical(@topics[to], was.topics[from])
         and identical(@topics.without(to), was.topics.without(from))
-        and @is_first_in_line(to)
+        and @is_first_waiting(to)
     }
   }
 }
 
-pub spec fn Agenda.is_first_in_line(self, at: Int) -> Bool {
-  @record.is_waiting(@topics.map(topic => topic.id), at)
-    and (at == 0 or @record.has_started(@topics[at - 1].id))
+pub spec fn Agenda.is_first_waiting(self, at: Int) -> Bool {
+  @is_waiting(at) and (at == 0 or @record.has_started(@topics[at - 1].id))
 }
 
 // Its pin isn't still to come, and its minimum fits before every later pin and the finish.
@@ -92,13 +90,13 @@ pub spec fn Agenda.can_start(self, at: Int, minute: Int) -> Bool {
   @is_fair(at, minute, @topics[at].details.need.minimum)
 }
 
-// The first waiting topic that gets any time, if that's shared out from now.
+// The first topic in reach that gets any time, if that's shared out from now.
 pub fn Agenda.first_to_fit(self, now: Moment) -> Line? {
-  @in_line(now).first_where(line => line.outcome is :timed(_))
+  @lines_in_reach(now).first_where(line => line.outcome is :timed(_))
 }
 
 // The topics that are in reach, with what they'd get if the time were shared out from now.
-pub fn Agenda.in_line(self, now: Moment) -> List<Line> {
+pub fn Agenda.lines_in_reach(self, now: Moment) -> List<Line> {
   minute = @minute_at(now)
   shared_lines(@topics[@first_in_reach(minute)..], minute, @details.finish_minute())
 }

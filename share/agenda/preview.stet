@@ -16,7 +16,7 @@ pub fn Agenda.after_move(self, topic_id: Str, before: Text?, now: Moment) -> Age
 
   wanted = Agenda { ..self, topics }
   if @record.is_started() {
-    ids = wanted.topics.map(topic => topic.id)
+    ids = wanted.topic_ids()
     is_refused = @record.in_the_way(ids, topic_id) is not none
       or @record.clash(ids, pins, @details.finish_minute()) is not none
     return if is_refused { none } else { wanted }
