@@ -248,163 +248,44 @@ pub State is saved_state.Stored {
   staff_role = Role.staff.rank()  // The lowest rank for an export that takes `Staff`.
 
   // This runs after every change, whichever mutation, job or sign-up made it. If a rule is broken,
-  // nothing is saved. To add a rule, copy one of these, and test it in state.tests.
+  // nothing is saved. To add a rule, copy one in rules.stet, call it here, and test it in
+  // state.tests.
   fn rules(before: State, after: State, edit tx: saved_state.Tx) {
-    // A new table won't compile until it's listed here. Give it a rule, or write `name: _`.
-    State { names, meetings, topics, seats } = after
+    // A new table won't compile until it's listed here, so that it isn't left without a rule.
+    State { names: _, meetings: _, topics: _, seats: _ } = after
 
-    only_own_name = names.all_changes(before.names, (member_id, _, _) => member_id == tx.user_id)
-    tx.guard_rule(
-      "only staff can set someone else's name",
-      only_own_name or tx.role >= Role.staff.rank(),
-    )
+    // Whose rows are whose
+    rules.only_staff_name_others(before, after, edit tx)
+    meeting_owns_its_rows = rules.meeting_owns_its_rows(before, after)
+    kept = tx.keeps_rule("a meeting owns its row and its topics", meeting_owns_its_rows)
+    proved require kept  // Without one of these here, Stet wouldn't pass on those in rules.stet.
 
-    // A row with any other owner would be shut to its meeting's people, and perhaps open to others.
-    well_filed = meetings.all_changes(
-      before.meetings,
-      (id, _, saved) => saved is none or saved?.owner == id,
-    )
-      and topics.all_changes(
-        before.topics,
-        (key, _, saved) => saved is none or saved?.owner == key.0,
-      )
-    kept_filing = tx.keeps_rule("a meeting owns its row and its topics", well_filed)
-    proved require kept_filing
+    // Who changes a topic
+    rules.only_owner_writes_topic(before, after, edit tx)
+    rules.only_attendees_touch_topics(before, after, edit tx)
+    rules.only_owner_or_chair_removes_topic(before, after, edit tx)
 
-    only_owners = topics.all_changes(
-      before.topics,
-      (_, was, saved) => rules.is_written_by_owner(was, saved, tx.user_id),
-    )
-    kept_owners = tx.keeps_rule("only its owner adds a topic or changes its minutes", only_owners)
-    proved require kept_owners
+    // Who chairs a meeting, and who is in it
+    rules.only_chair_changes_meeting(before, after, edit tx)
+    rules.new_chair_is_not_disabled(before, after, edit tx)
+    rules.only_chair_adds_or_removes_others(before, after, edit tx)
+    rules.getting_in_takes_link_or_chair(before, after, edit tx)
+    rules.removing_someone_replaces_link(before, after, edit tx)
 
-    only_attendees =
-      topics.all_changes(before.topics, (key, _, _) => before.seats.has((key.0, tx.user_id)))
-    kept_attendees = tx.keeps_rule("only the people in a meeting touch its topics", only_attendees)
-    proved require kept_attendees
+    // What has already happened
+    rules.past_agenda_stays_as_it_was(before, after, edit tx)
+    rules.record_changes_by_one_press(before, after, edit tx)
+    rules.break_keeps_times_taken(before, after, edit tx)
 
-    fair_removals = topics.all_changes(before.topics, (key, was, saved) => {
-      saved is not none
-        or rules.is_owner(was, tx.user_id)
-        or rules.is_chair(before, key.0, tx.user_id)
-    })
+    // Once a meeting has been started
+    rules.started_meeting_keeps_start(before, after, edit tx)
+    rules.started_topic_keeps_minutes(before, after, edit tx)
+    rules.started_topic_keeps_place(before, after, edit tx)
+    rules.nothing_cuts_into_current_topic(before, after, edit tx)
 
-    kept_removals = tx.keeps_rule("only its owner or the chair removes a topic", fair_removals)
-    proved require kept_removals
-
-    only_chairs = meetings.all_changes(before.meetings, (id, was, _) => {
-      if was is none {
-        rules.is_chair(after, id, tx.user_id)
-      } else {
-        rules.is_chair(before, id, tx.user_id)
-      }
-    })
-
-    kept_chairs =
-      tx.keeps_rule("only the chair changes the order, the pins or the hours", only_chairs)
-    proved require kept_chairs
-
-    able_chairs = meetings.all_changes(before.meetings, (_, was, saved) => {
-      chair_id = rules.new_chair_id(was, saved) else return true
-      tx.members.get(chair_id)?.disabled != true
-    })
-
-    kept_able_chairs = tx.keeps_rule("the chair isn't handed to a disabled account", able_chairs)
-    proved require kept_able_chairs
-
-    own_seats = seats.all_changes(before.seats, (key, _, _) => {
-      key.1 == tx.user_id or rules.is_chair(before, key.0, tx.user_id)
-    })
-
-    kept_seats = tx.keeps_rule("only the chair adds or removes someone else", own_seats)
-    proved require kept_seats
-
-    only_invited = seats.all_changes(before.seats, (key, was, saved) => {
-      (none, some(seat)) = (was, saved) else return true
-      is_new_meeting = not before.meetings.has(key.0)
-      rules.is_chair(before, key.0, tx.user_id)
-        or (is_new_meeting and rules.is_chair(after, key.0, tx.user_id))
-        or rules.gave_current_code(before, key.0, key.1, seat)
-    })
-
-    kept_invited =
-      tx.keeps_rule("nobody gets in without the current link or the chair", only_invited)
-    proved require kept_invited
-
-    links_replaced = seats.all_changes(before.seats, (key, _, saved) => {
-      saved is not none or key.1 == tx.user_id or not rules.has_same_link(before, after, key.0)
-    })
-
-    tx.guard_rule("removing someone replaces the link", links_replaced)
-
-    no_late_topics = topics.all_changes(before.topics, (key, _, _) => {
-      not rules.is_over(meetings.get(key.0), tx.now)
-    })
-
-    no_late_plans = meetings.all_changes(before.meetings, (_, was, saved) => {
-      not rules.is_over(saved, tx.now) or rules.has_same_plan(was, saved)
-    })
-
-    past_is_fixed = no_late_topics and no_late_plans
-    kept_past = tx.keeps_rule("the agenda of a meeting that's over stays as it was", past_is_fixed)
-    proved require kept_past
-
-    single_presses = meetings.all_changes(
-      before.meetings,
-      (_, was, saved) => rules.is_pressed_once(was, saved, tx.now),
-    )
-    kept_record = tx.keeps_rule(
-      "a record changes by one press, in its meeting or after a break",
-      single_presses,
-    )
-    proved require kept_record
-
-    fixed_times = meetings.all_changes(
-      before.meetings,
-      (_, was, saved) => rules.keeps_times_taken(was, saved, tx.now),
-    )
-    kept_times = tx.keeps_rule("a break doesn't change what a topic took", fixed_times)
-    proved require kept_times
-
-    fixed_starts =
-      meetings.all_changes(before.meetings, (_, was, saved) => rules.keeps_start(was, saved))
-    kept_starts = tx.keeps_rule("a started meeting keeps its date and start", fixed_starts)
-    proved require kept_starts
-
-    fixed_minutes = topics.all_changes(before.topics, (key, was, saved) => {
-      not rules.has_started(after, key.0, key.1) or rules.has_same_need(was, saved)
-    })
-
-    kept_minutes =
-      tx.keeps_rule("a started topic isn't removed or given other minutes", fixed_minutes)
-    proved require kept_minutes
-
-    fixed_places = meetings.all_changes(
-      before.meetings,
-      (_, was, saved) => rules.keeps_started_places(was, saved),
-    )
-    tx.guard_rule("a started topic keeps its place and its pin", fixed_places)
-
-    has_room = meetings.all_changes(before.meetings, (_, was, saved) => {
-      rules.has_same_plan(was, saved) or rules.leaves_room(saved)
-    })
-
-    kept_room = tx.keeps_rule("no pin or finish cuts into the topic that's on", has_room)
-    proved require kept_room
-
-    // A misfiled row has been refused above, and the times can't be worked out with one.
-    if not well_filed { return }
-    topics_skip_nothing = topics.all_changes(before.topics, (key, _, _) => {
-      rules.skips_nothing(before, after, key.0, tx.now)
-    })
-
-    plans_skip_nothing = meetings.all_changes(before.meetings, (id, was, saved) => {
-      rules.has_same_plan(was, saved) or rules.skips_nothing(before, after, id, tx.now)
-    })
-
-    none_skipped = topics_skip_nothing and plans_skip_nothing
-    kept_turns = tx.keeps_rule("a topic that's owed time isn't put into the past", none_skipped)
-    proved require kept_turns
+    // While nobody has started it. The times can't be worked out with a misfiled row, which has
+    // been refused above.
+    if meeting_owns_its_rows { rules.owed_topic_is_not_skipped(before, after, edit tx) }
   }
 
   fn invariants(before: State, after: State, edit checks: saved_state.Checks) {
