@@ -4,16 +4,13 @@ import server/backend { Tx, User }
 import server/private_rows { Private }
 import ../share/agenda { AgendaTopic, Stake }
 import ../share/details { MeetingDetails }
-import ../share/record { Press }
 import ./access
 import ./agendas { agenda_for, place_of }
+import ./reopening
 import ./skipping { check_none_skipped }
 import ./started
 import ./state { Meeting, Seat, State }
 import ./zones
-
-// A break can't be told from running over, so reopening this long after the finish counts as one.
-const shortest_break = 15m
 
 // Returns the new meeting's id. Whoever sets it up is its chair.
 export mutation create(
@@ -38,7 +35,8 @@ export mutation create(
   id
 }
 
-// A meeting that's over can only be moved to a later time, as when it was put off.
+// Saves a meeting's title, place and hours. The finish has to be still to come, so if the meeting
+// was over, this reopens it, whether it was put off or is going on after a break.
 export mutation update(
   user: User,
   edit db: State,
@@ -55,18 +53,10 @@ export mutation update(
       and db.meetings.differs_only_at((old db).meetings, id)
   }
 
-  // The presses stay as they were, but for one that ends the last topic after a break.
   claim if succeeds {
     ((old db).meeting(id), db.meeting(id)) is (some(was), some(held))
       and held.leaves_room()
-      and if was.is_over(tx.now - 15m) and was.record.current() is not none {
-        held.record.is_one_ahead_of(was.record)
-          and held.record.version == was.record.version + 1
-          and held.record.presses.last()
-            == Press { minute: was.details.finish_minute(), turn: none }
-      } else {
-        held.record == was.record
-      }
+      and reopening.only_a_break_presses(was, held, tx.now)
   }
 
   saved = access.chaired_meeting(db, user, id)
@@ -76,12 +66,7 @@ export mutation update(
   check_covers_pins(details, current.topics)
 
   order = current.topics.map(place_of)
-  record = if saved.is_over(tx.now - shortest_break) and saved.record.current() is not none {
-    saved.record.after(Press { minute: saved.details.finish_minute(), turn: none })
-  } else {
-    saved.record
-  }
-
+  record = reopening.record_for_new_hours(saved, tx.now)
   starts_at = zones.start_of(details, saved.zone)
   meeting = Meeting { ..saved, details, order, record, starts_at }
   check_still_to_finish(meeting, tx.now)

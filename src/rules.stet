@@ -147,10 +147,7 @@ pub fn record_changes_by_one_press(before: State, after: State, edit tx: Tx) {
     meeting = opened(was) else return later == Record()
     earlier = meeting.record
     is_fair_press = if meeting.is_over(tx.now) {
-      meeting.is_over(tx.now - 15m)
-        and earlier.current() is not none
-        and later.is_one_ahead_of(earlier)
-        and later.presses.last() == Press { minute: meeting.details.finish_minute(), turn: none }
+      is_press_after_break(meeting, later, tx.now)
     } else {
       meeting.starts_at <= tx.now
         and (later.is_one_ahead_of(earlier) or earlier.is_one_ahead_of(later))
@@ -163,12 +160,26 @@ pub fn record_changes_by_one_press(before: State, after: State, edit tx: Tx) {
   proved require kept
 }
 
-// Once a meeting has been over for 15 minutes, each started topic keeps what it took, even if the
-// meeting is then left to run to a new finish.
+// ## Reopening after a break
+
+// A meeting that has been over this long has had a break, as NOTES.md says. Don't use
+// `reopening.shortest_break`, or a slip in that would pass these rules.
+const promised_break = 15m
+
+// Whether `later` is the meeting's record with one press, which ends its last topic at the finish.
+fn is_press_after_break(meeting: Meeting, later: Record, now: Moment) -> Bool {
+  meeting.is_over(now - promised_break)
+    and meeting.record.current() is not none
+    and later.is_one_ahead_of(meeting.record)
+    and later.presses.last() == Press { minute: meeting.details.finish_minute(), turn: none }
+}
+
+// After a break, each started topic keeps what it took, even if the meeting is then left to run to
+// a new finish.
 pub fn break_keeps_times_taken(before: State, after: State, edit tx: Tx) {
   holds = after.meetings.all_changes(before.meetings, (_, was, saved) => {
     (some(earlier), some(later)) = (opened(was), opened(saved)) else return true
-    not earlier.is_over(tx.now - 15m) or earlier.record.presses.all(press => {
+    not earlier.is_over(tx.now - promised_break) or earlier.record.presses.all(press => {
       turn = press.turn else return true
       final_outcome(later, turn.topic_id) == final_outcome(earlier, turn.topic_id)
     })

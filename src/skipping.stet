@@ -8,6 +8,7 @@ import ../share/agenda { Agenda }
 import ../share/schedule { Entry, Schedule, Timed, first_skipped, is_first_skipped }
 import ./access
 import ./agendas { is_true_to, place_of }
+import ./reopening
 import ./state { Meeting, Place, State }
 
 // A mutation that can alter the times calls this after its edits, which a refusal undoes.
@@ -15,11 +16,7 @@ pub fn check_none_skipped(before: State, after: State, user: User, id: Str, now:
   skipped = skipped_topic(before, after, access.reader(before, user, id), now) else return
   why = "That change would put “{skipped.details.title}” in the past, and it's still owed time."
   if not access.meeting(before, user, id).is_over(now) { fail calls.invalid(why) }
-
-  // The start can't pass a pin, and nothing can be unpinned while the meeting is over.
-  has_pin = access.meeting(after, user, id).order.any(place => place.pin is not none)
-  caveat = if has_pin { ", but only on a later date, since a topic is pinned" } else { "" }
-  fail calls.invalid("{why} A later start would make room{caveat}.")
+  fail calls.invalid("{why} {reopening.how_to_make_room(access.meeting(after, user, id))}")
 }
 
 // Returns the first topic that this change skips, in the meeting that `reader` opens.

@@ -275,6 +275,8 @@ pub State is saved_state.Stored {
     // What has already happened
     rules.past_agenda_stays_as_it_was(before, after, edit tx)
     rules.record_changes_by_one_press(before, after, edit tx)
+
+    // Reopening after a break
     rules.break_keeps_times_taken(before, after, edit tx)
 
     // Once a meeting has been started
