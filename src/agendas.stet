@@ -11,6 +11,7 @@ import ./state { Meeting, Place, State, has_pins_in_order }
 const coming_per_page = 12
 const past_per_page = 500  // These are small, and their table searches one page at a time.
 
+// The page and the mutations both get an agenda from this, so its claims hold for all of them.
 export query get(user: User, db: State, id: Text) -> Agenda {
   claim if succeeds { is_true_to(result, db, id) }
   claim if succeeds {
@@ -19,7 +20,20 @@ export query get(user: User, db: State, id: Text) -> Agenda {
 
   claim if succeeds and result.invitation_code is not none { db.meeting(id)?.chair_id == user.id }
 
-  agenda_for(db, user, id)
+  meeting = access.meeting(db, user, id)
+  is_chair = access.is_chair(user, meeting)
+  Agenda {
+    id,
+    details: meeting.details,
+    zone: meeting.zone,
+    starts_at: meeting.starts_at,
+    chair: name_of(db, meeting.chair_id),
+    is_chair,
+    invitation_code: if is_chair { some(meeting.invitation_code) } else { none },
+    attendees: attendees_of(db, user, id, meeting),
+    topics: topics_of(db, user, id, meeting),
+    record: meeting.record,
+  }
 }
 
 // The user's meetings that aren't over, with the soonest first.
@@ -66,23 +80,6 @@ fn summary_of(held: Agenda, now: Moment) -> PastMeeting {
     chair: held.chair,
     topics: held.topics.size,
     dropped: held.dropped(now).size,
-  }
-}
-
-pub fn agenda_for(db: State, user: User, id: Str) -> Agenda {
-  meeting = access.meeting(db, user, id)
-  is_chair = access.is_chair(user, meeting)
-  Agenda {
-    id,
-    details: meeting.details,
-    zone: meeting.zone,
-    starts_at: meeting.starts_at,
-    chair: name_of(db, meeting.chair_id),
-    is_chair,
-    invitation_code: if is_chair { some(meeting.invitation_code) } else { none },
-    attendees: attendees_of(db, user, id, meeting),
-    topics: topics_of(db, user, id, meeting),
-    record: meeting.record,
   }
 }
 

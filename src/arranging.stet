@@ -7,7 +7,7 @@ import ../share/details { Pin }
 import ../share/moves { is_move, moved }
 import ./access
 import ./agendas { place_of }
-import ./skipping { check_none_skipped }
+import ./skipping { save_unless_skipping }
 import ./started
 import ./state { Meeting, Place, State, has_pins_in_order }
 
@@ -49,9 +49,10 @@ export mutation move(
   spec arranged = order
   rearranged = Meeting { ..meeting, order }
   started.check_room(db, user, id, rearranged)
-  unchanged = copy db
-  db.meetings.put(id, Private(id, rearranged))
-  check_none_skipped(unchanged, db, user, id, now)
+  save_unless_skipping(edit db, user, id, now, rows => {
+    rows.meetings.put(id, Private(id, rearranged))
+  })
+
   proof permutation_map(arranged, places, place => place.topic_id)
   proof saved_order_is_shown(old db, db, id, places, arranged)
 }
@@ -96,9 +97,10 @@ export mutation set_pin(
   spec arranged = order
   rearranged = Meeting { ..meeting, order }
   started.check_room(db, user, id, rearranged)
-  unchanged = copy db
-  db.meetings.put(id, Private(id, rearranged))
-  check_none_skipped(unchanged, db, user, id, now)
+  save_unless_skipping(edit db, user, id, now, rows => {
+    rows.meetings.put(id, Private(id, rearranged))
+  })
+
   prove identical(arranged, places.with_item_at(position, Place { topic_id, pin }))
   prove identical(arranged.map(place => place.topic_id), places.map(place => place.topic_id))
   proof saved_order_is_shown(old db, db, id, places, arranged)

@@ -5,9 +5,9 @@ import server/private_rows { Private }
 import ../share/agenda { AgendaTopic, Stake }
 import ../share/details { MeetingDetails }
 import ./access
-import ./agendas { agenda_for, place_of }
+import ./agendas { place_of }
 import ./reopening
-import ./skipping { check_none_skipped }
+import ./skipping { save_unless_skipping }
 import ./started
 import ./state { Meeting, Seat, State }
 import ./zones
@@ -61,7 +61,7 @@ export mutation update(
 
   saved = access.chaired_meeting(db, user, id)
   details = change.over(saved.details)
-  current = agenda_for(db, user, id)
+  current = agendas.get(user, db, id)
   started.check_hours(current, details, tx.now)
   check_covers_pins(details, current.topics)
 
@@ -71,16 +71,17 @@ export mutation update(
   meeting = Meeting { ..saved, details, order, record, starts_at }
   check_still_to_finish(meeting, tx.now)
   started.check_room(db, user, id, meeting)
-  unchanged = copy db
-  db.meetings.put(id, Private(id, meeting))
-  check_none_skipped(unchanged, db, user, id, tx.now)
+  save_unless_skipping(edit db, user, id, tx.now, rows => {
+    rows.meetings.put(id, Private(id, meeting))
+  })
+
   details
 }
 
 // `seen` has the topics that the chair was shown, so that a new or changed one isn't lost unread.
 export mutation delete(user: User, edit db: State, id: Text, seen: Seen<List<Stake>>) {
   _ = access.chaired_meeting(db, user, id)
-  seen.check_unchanged(agenda_for(db, user, id).topics.map(topic => topic.stake()))
+  seen.check_unchanged(agendas.get(user, db, id).topics.map(topic => topic.stake()))
   _ = db.topics.remove_range(:under(id))
   db.remove_seats(id)
   db.meetings.remove(id)

@@ -11,8 +11,21 @@ import ./agendas { is_true_to, place_of }
 import ./reopening
 import ./state { Meeting, Place, State }
 
-// A mutation that can alter the times calls this after its edits, which a refusal undoes.
-pub fn check_none_skipped(before: State, after: State, user: User, id: Str, now: Moment) {
+// A mutation that can alter the times, other than a press, makes its edit through this. The edit is
+// made first, to see what times it gives, and a refusal undoes it.
+pub fn save_unless_skipping(
+  edit db: State,
+  user: User,
+  id: Str,
+  now: Moment,
+  make_edit: fn(edit State),
+) {
+  before = copy db
+  make_edit(edit db)
+  check_none_skipped(before, db, user, id, now)
+}
+
+fn check_none_skipped(before: State, after: State, user: User, id: Str, now: Moment) {
   skipped = skipped_topic(before, after, access.reader(before, user, id), now) else return
   why = "That change would put “{skipped.details.title}” in the past, and it's still owed time."
   if not access.meeting(before, user, id).is_over(now) { fail calls.invalid(why) }

@@ -6,7 +6,7 @@ import ../share/agenda { Stake }
 import ../share/details { TopicDetails }
 import ./access
 import ./agendas
-import ./skipping { check_none_skipped }
+import ./skipping { save_unless_skipping }
 import ./started
 import ./state { State, Topic }
 
@@ -35,9 +35,10 @@ export mutation add(
   }
 
   topic_id = tx.new_id()
-  unchanged = copy db
-  db.topics.insert((id, topic_id), Private(id, Topic { owner_id: user.id, details }))
-  check_none_skipped(unchanged, db, user, id, tx.now)
+  save_unless_skipping(edit db, user, id, tx.now, rows => {
+    rows.topics.insert((id, topic_id), Private(id, Topic { owner_id: user.id, details }))
+  })
+
   topic_id
 }
 
@@ -58,9 +59,10 @@ export mutation update(
     started.check_unstarted(db, user, id, topic_id, "only its words can change")
   }
 
-  unchanged = copy db
-  db.topics.put((id, topic_id), Private(id, Topic { ..topic, details }))
-  check_none_skipped(unchanged, db, user, id, now)
+  save_unless_skipping(edit db, user, id, now, rows => {
+    rows.topics.put((id, topic_id), Private(id, Topic { ..topic, details }))
+  })
+
   details
 }
 
@@ -75,9 +77,7 @@ export mutation remove(user: User, edit db: State, now: Now, id: Text, seen: See
   current = agendas.get(user, db, id).topics.first_where(topic => topic.id == topic_id)
     else panic("an agenda has each of its topics")
   seen.check_unchanged(current.stake())
-  unchanged = copy db
-  db.topics.remove((id, topic_id))
-  check_none_skipped(unchanged, db, user, id, now)
+  save_unless_skipping(edit db, user, id, now, rows => rows.topics.remove((id, topic_id)))
 }
 
 // No other topic changes, and nor does the meeting's row, even if the caller is the chair. So by
