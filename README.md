@@ -88,7 +88,7 @@ These are only tested:
 - When a refused Start gives advice, how it's worded, and that nothing else refuses a chair who follows it. Its words are followed on generated meetings.
 - That the refusal of a change in mid-meeting, or of a reopening, shows on the page and keeps what was typed, and that such a drag isn't previewed. Which changes are refused, and the times after the others, are compared with a plain model on generated meetings.
 - That a press records the right minute, that Next does start a topic that's due, that Next and “Take now” give a topic just its share, that Undo brings back the topic that was on, and that neither Next nor Undo moves a topic. Generated presses and changes are compared with a plain model, for what's accepted, for why Next is refused, and for every topic's times.
-- That a page follows the server's clock, on a device that's fast or slow, is offline, gets slow replies or has its clock changed. The compiler checks that only site/src/times.stet reads the device's.
+- That a page follows the server's clock, on a device that's fast or slow, is offline, gets slow replies or has its clock changed. The compiler checks that only site/src/server_time.stet reads the device's.
 - Turning clock times into minutes and back, for every minute of the day.
 - That the page draws the figures that it's given. Its rows and free minutes are compared with a plain model on generated agendas. The timeline, the now/next banner, a form's forecast and the copied text are read back on fixed ones, and so is all that a started meeting shows.
 - That a link shows no topics, and that an outsider can't tell what's on an agenda from any reply.

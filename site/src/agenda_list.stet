@@ -4,12 +4,13 @@ import extra/sortable { Sortable }
 import ../../share/agenda { Agenda, Line }
 import ../../src/arranging
 import ./explanations { GettingStarted, HowTimeIsShared }
-import ./times { clock_text }
+import ./server_time
+import ./time_wording { clock_text }
 import ./topic_row { TopicRow }
 
 pub view AgendaList(agenda: Agenda) {
-  live lines = agenda.lines(times.now)
-  live is_open = agenda.stage(times.now) is not :over
+  live lines = agenda.lines(server_time.now)
+  live is_open = agenda.stage(server_time.now) is not :over
 
   <section class="stack" aria-label="Agenda">
     if @lines.is_empty() and @is_open {
@@ -35,7 +36,10 @@ pub view AgendaList(agenda: Agenda) {
             for line in @lines key line.topic.id { <li><Entry agenda={agenda} line={line}/></li> }
           </ul>
         }
-        <FreeTime minutes={agenda.free_at_end(times.now)} until={agenda.details.finish_minute()}/>
+        <FreeTime
+          minutes={agenda.free_at_end(server_time.now)}
+          until={agenda.details.finish_minute()}
+        />
         <p class="marker finish">
           <span class="when">{clock_text(agenda.details.finish_minute())}</span>
           <span><Icon name={icons.flag}/>"Finish"</span>

@@ -12,12 +12,12 @@ import ./meeting_forms
 import ./meeting_screen
 import ./people_screen
 import ./reset_screens
+import ./server_time
 import ./sign_in { SignInForm }
 import ./signing_out
-import ./times
 
-// The device's clock may be wrong, so screens go by `times.now`.
-claim never uses Clock.now except [times.device_time]
+// The device's clock may be wrong, so screens go by `server_time.now`.
+claim never uses Clock.now except [server_time.device_time]
 
 // That changes as soon as the next screen starts to load, so screens go by `links.link_code`.
 claim never uses router.fragment

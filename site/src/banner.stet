@@ -2,14 +2,17 @@
 import icons { Icon }
 import ../../share/agenda { Agenda }
 import ../../src/presses
-import ./times { clock_text, left_text }
+import ./server_time
+import ./time_wording { clock_text, left_text }
 
 pub view Banner(agenda: Agenda) {
-  live minute = agenda.minute_at(times.now)
-  live lines = agenda.lines(times.now)
-  live current = @lines.first_where(line => agenda.is_on(line, times.now))
+  live minute = agenda.minute_at(server_time.now)
+  live lines = agenda.lines(server_time.now)
+  live current = @lines.first_where(line => agenda.is_on(line, server_time.now))
   live next = @lines.first_where(line => {
-    line.outcome is :timed(slot) and slot.start >= @minute and not agenda.is_on(line, times.now)
+    line.outcome is :timed(slot)
+      and slot.start >= @minute
+      and not agenda.is_on(line, server_time.now)
   })
 
   <div class="banner screen-only">

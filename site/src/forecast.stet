@@ -4,13 +4,14 @@ import ../../share/agenda { Agenda, AgendaTopic }
 import ../../share/details { TopicDetails }
 import ../../share/sharing { Need }
 import ../../share/timetable { Outcome }
-import ./times { clock_text }
+import ./server_time
+import ./time_wording { clock_text }
 
 // `topic_id` is none for a topic that's being added.
 pub view Forecast(agenda: Agenda, topic_id: Text?, need: Need?) {
   <p class="forecast" role="status">
     if need is some(wanted) {
-      {forecast_text(agenda, topic_id, wanted, times.now)}
+      {forecast_text(agenda, topic_id, wanted, server_time.now)}
     } else {
       "Give the least time that's worth having, and the most that you could use."
     }

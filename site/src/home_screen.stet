@@ -8,8 +8,9 @@ import ./overview { fit_text }
 import ./pager { Pager }
 import ./past_meetings { PastMeetings }
 import ./plain_text { share_text }
+import ./server_time
+import ./time_wording { clock_text, is_elsewhere, span_text }
 import ./timeline { Timeline }
-import ./times { clock_text, span_text }
 
 view HomeScreen(edit page: Int = 1, edit past_page: Int = 1) at "/" in Shell {
   live coming = await Server.agendas.coming(@page)
@@ -50,12 +51,12 @@ view HomeScreen(edit page: Int = 1, edit past_page: Int = 1) at "/" in Shell {
 
 view MeetingCard(agenda: Agenda) {
   live details = agenda.details
-  live mine = agenda.lines(times.now).filter(line => line.topic.is_mine)
+  live mine = agenda.lines(server_time.now).filter(line => line.topic.is_mine)
 
   <article class="card stack meeting">
     <div class="row">
       <span class="date">{locale.date(@details.date, :full)}</span>
-      match agenda.stage(times.now) {
+      match agenda.stage(server_time.now) {
         :upcoming => {}
         :under_way => <span class="badge primary end">"On now"</span>
         :over => <span class="badge end">"Over"</span>
@@ -66,7 +67,7 @@ view MeetingCard(agenda: Agenda) {
       <span>
         <Icon name={icons.clock}/>{span_text(@details.start_minute(), @details.finish_minute())}
       </span>
-      if times.is_elsewhere(agenda) {
+      if is_elsewhere(agenda) {
         <span><Icon name={icons.globe}/>"{agenda.zone} time"</span>
       }
       <span>
@@ -75,11 +76,11 @@ view MeetingCard(agenda: Agenda) {
       </span>
     </p>
     <Timeline agenda={agenda} is_compact={true}/>
-    <p class="muted">{fit_text(agenda, times.now)}</p>
+    <p class="muted">{fit_text(agenda, server_time.now)}</p>
     if not @mine.is_empty() {
       <ul class="mine" aria-label="Your topics">
         for line in @mine key line.topic.id {
-          <OwnTopic line={line} minute={agenda.minute_at(times.now)}/>
+          <OwnTopic line={line} minute={agenda.minute_at(server_time.now)}/>
         }
       </ul>
     }

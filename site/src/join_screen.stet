@@ -4,7 +4,7 @@ import router
 import ../../src/invitations { Invitation }
 import ./layout { Shell }
 import ./links { link_code }
-import ./times { span_text }
+import ./time_wording { span_text }
 
 // The link is /join/ID#CODE.
 view JoinScreen(id: Text) at "/join/{id}" in Shell {

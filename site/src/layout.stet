@@ -7,9 +7,9 @@ import widgets/toasts
 import widgets/tooltips
 import ../../src/account
 import ../../src/clocks
+import ./server_time
 import ./sign_in { SignInAgain }
 import ./signing_out { sign_out }
-import ./times
 
 // Goes around every screen.
 pub view Layout(children: view()) {
@@ -36,7 +36,7 @@ pub view Shell(children: view()) in Layout {
 
   task live { await Server.follow_changes() }
 
-  <times.FollowServerClock rough_time={@rough_time}/>
+  <server_time.FollowServerClock rough_time={@rough_time}/>
   <div class="shell">
     <header>
       <a class="brand" href="/"><Icon name={icons.chart_no_axes_gantt}/>"Agenda That Fits"</a>

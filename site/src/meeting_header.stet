@@ -3,7 +3,7 @@ import icons { Icon }
 import locale
 import ../../share/agenda { Agenda }
 import ./meeting_menu { MeetingMenu }
-import ./times { span_text }
+import ./time_wording { is_elsewhere, span_text }
 
 pub view MeetingHeader(agenda: Agenda) {
   live details = agenda.details
@@ -24,7 +24,7 @@ pub view MeetingHeader(agenda: Agenda) {
     </hgroup>
     <MeetingMenu agenda={agenda}/>
   </header>
-  if times.is_elsewhere(agenda) {
+  if is_elsewhere(agenda) {
     <p class="alert" id="zone">
       "These times are in the {agenda.zone} time zone. Where you are, it starts on {locale.date_time(agenda.starts_at)}."
     </p>

@@ -12,7 +12,7 @@ import ./copying { copy_text }
 import ./invite_dialog { InviteDialog }
 import ./meeting_forms { MeetingEditor }
 import ./plain_text { agenda_text }
-import ./times
+import ./server_time
 
 pub view MeetingMenu(agenda: Agenda) {
   live decision = calls.deciding_on(agenda.topics.map(topic => topic.stake()))
@@ -22,7 +22,7 @@ pub view MeetingMenu(agenda: Agenda) {
   action copy_agenda() {
     skip if running
 
-    await copy_text(agenda_text(agenda, times.now), "The agenda")
+    await copy_text(agenda_text(agenda, server_time.now), "The agenda")
   }
 
   action delete() {
@@ -48,7 +48,7 @@ pub view MeetingMenu(agenda: Agenda) {
 
   <div class="row screen-only">
     // On a phone, the form is below the whole agenda.
-    if agenda.stage(times.now) is not :over {
+    if agenda.stage(server_time.now) is not :over {
       <button class="narrow-only" on.click={Window.focus("new-topic")}>
         <Icon name={icons.plus}/>"New topic"
       </button>

@@ -8,13 +8,13 @@ import ./attendee_list { AttendeeList }
 import ./layout { Shell }
 import ./meeting_header { MeetingHeader }
 import ./overview { Overview }
-import ./times
+import ./server_time
 import ./topic_forms { NewTopicForm }
 
 view MeetingScreen(id: Text) at "/meetings/{id}" in Shell {
   live saved = await Server.agendas.get(id)
   live agenda = with_pending_moves(@saved)
-  live is_open = @agenda.stage(times.now) is not :over
+  live is_open = @agenda.stage(server_time.now) is not :over
 
   <title>{@agenda.details.title}</title>
   <main class="flow">
@@ -35,7 +35,7 @@ view MeetingScreen(id: Text) at "/meetings/{id}" in Shell {
 fn with_pending_moves(saved: Agenda) -> Agenda {
   var shown = copy saved
   for call in Server.arranging.move.pending {
-    if shown.after_move(call.args.topic_id, call.args.before, times.now) is some(next) {
+    if shown.after_move(call.args.topic_id, call.args.before, server_time.now) is some(next) {
       shown = next
     }
   }

@@ -3,22 +3,23 @@ import locale
 import ../../share/agenda { Agenda }
 import ./banner { Banner }
 import ./plain_text { topic_text }
+import ./server_time
+import ./time_wording { clock_text }
 import ./timeline { Timeline }
-import ./times { clock_text }
 
 pub view Overview(agenda: Agenda) {
-  live dropped = agenda.dropped(times.now).map(topic_text)
+  live dropped = agenda.dropped(server_time.now).map(topic_text)
 
   <div class="stack">
     <div>
       <Timeline agenda={agenda}/>
       <div class="scale">
         <span>{clock_text(agenda.details.start_minute())}</span>
-        <span class="fit">{fit_text(agenda, times.now)}</span>
+        <span class="fit">{fit_text(agenda, server_time.now)}</span>
         <span>{clock_text(agenda.details.finish_minute())}</span>
       </div>
     </div>
-    match agenda.stage(times.now) {
+    match agenda.stage(server_time.now) {
       :upcoming => {}
       :under_way => <Banner agenda={agenda}/>
       :over => <p class="alert">"This meeting is over, so its agenda stays as it was."</p>

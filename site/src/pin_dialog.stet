@@ -5,7 +5,7 @@ import widgets/dialog
 import ../../share/agenda { Agenda, AgendaTopic }
 import ../../src/arranging
 import ./layout { Field }
-import ./times { span_text }
+import ./time_wording { span_text }
 
 pub view PinDialog(agenda: Agenda, topic: AgendaTopic, on.close) {
   var draft = Draft.of(topic.pin)

@@ -1,7 +1,7 @@
 // An agenda as text, to paste into a mail or a calendar for someone who has no account.
 import locale
 import ../../share/agenda { Agenda, Line }
-import ./times { clock_text, left_text, span_text }
+import ./time_wording { clock_text, left_text, span_text }
 
 pub fn agenda_text(agenda: Agenda, now: Moment) -> Text {
   details = agenda.details

@@ -1,13 +1,14 @@
 // The whole meeting as one bar, drawn to scale.
 import icons { Icon }
 import ../../share/agenda { Agenda }
-import ./times { clock_text, span_text }
+import ./server_time
+import ./time_wording { clock_text, span_text }
 import ./topic_row { hue_of }
 
 pub view Timeline(agenda: Agenda, is_compact: Bool = false) {
   live start = agenda.details.start_minute()
-  live minute = agenda.minute_at(times.now)
-  live lines = agenda.lines(times.now)
+  live minute = agenda.minute_at(server_time.now)
+  live lines = agenda.lines(server_time.now)
 
   fn percent(minutes: Int) -> F64 { 100.0 * F64(minutes) / F64(agenda.details.minutes()) }
 
@@ -39,7 +40,7 @@ pub view Timeline(agenda: Agenda, is_compact: Bool = false) {
         </div>
       }
     }
-    if agenda.stage(times.now) is :under_way {
+    if agenda.stage(server_time.now) is :under_way {
       <div class="needle" style.left="{percent(@minute - @start)}%"></div>
     }
   </div>

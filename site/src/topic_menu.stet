@@ -8,15 +8,15 @@ import ../../share/agenda { Agenda, AgendaTopic }
 import ../../src/arranging
 import ../../src/presses
 import ../../src/topics
-import ./carry_over_dialog { CarryOverDialog }
+import ./copy_to_meeting_dialog { CopyToMeetingDialog }
 import ./pin_dialog { PinDialog }
-import ./times
+import ./server_time
 import ./topic_forms { TopicEditor }
 
-type Showing = no_dialog | editor | pin_dialog | carry_over_dialog
+type Showing = no_dialog | editor | pin_dialog | copy_to_meeting_dialog
 
 pub view TopicMenu(agenda: Agenda, topic: AgendaTopic) {
-  live is_open = agenda.stage(times.now) is not :over
+  live is_open = agenda.stage(server_time.now) is not :over
   live can_arrange = @is_open and not agenda.record.has_started(topic.id)
   live decision = calls.deciding_on(topic.stake())
   var showing = Showing.no_dialog
@@ -58,7 +58,7 @@ pub view TopicMenu(agenda: Agenda, topic: AgendaTopic) {
         <PinItems id={agenda.id} topic={topic} on.pin={@showing = :pin_dialog}/>
       }
       if topic.is_mine {
-        <MenuItem on.click={@showing = :carry_over_dialog}>
+        <MenuItem on.click={@showing = :copy_to_meeting_dialog}>
           <Icon name={icons.calendar_plus}/>"Copy to another meeting"
         </MenuItem>
       }
@@ -71,7 +71,7 @@ pub view TopicMenu(agenda: Agenda, topic: AgendaTopic) {
     :no_dialog => {}
     :editor => <TopicEditor agenda={agenda} topic={topic} on.close={close()}/>
     :pin_dialog => <PinDialog agenda={agenda} topic={topic} on.close={close()}/>
-    :carry_over_dialog => <CarryOverDialog
+    :copy_to_meeting_dialog => <CopyToMeetingDialog
       from_id={agenda.id}
       topic={topic.details}
       on.close={close()}

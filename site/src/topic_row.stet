@@ -2,7 +2,8 @@
 import icons { Icon }
 import ../../share/agenda { Agenda, Line }
 import ../../share/sharing { Need }
-import ./times { clock_text, left_text }
+import ./server_time
+import ./time_wording { clock_text, left_text }
 import ./topic_menu { TopicMenu }
 
 // A topic's color goes by when it was added, so that moving it doesn't change that.
@@ -15,7 +16,7 @@ pub view TopicRow(agenda: Agenda, line: Line) {
 
   <div
     class="topic"
-    aria-current={if agenda.is_on(line, times.now) { "time" }}
+    aria-current={if agenda.is_on(line, server_time.now) { "time" }}
     class.dropped={line.slot() is none}
     class.done={line.outcome is :done(_)}
     data-started={if line.outcome is :on(_) | :done(_) { "" }}
@@ -29,7 +30,7 @@ pub view TopicRow(agenda: Agenda, line: Line) {
       <p class="owner">
         {@topic.owner} if @topic.is_mine { " (you)" }
       </p>
-      <Status line={line} minute={agenda.minute_at(times.now)}/>
+      <Status line={line} minute={agenda.minute_at(server_time.now)}/>
       if not @topic.details.note.is_blank() { <p class="note">{@topic.details.note}</p> }
     </div>
     <div class="share">

@@ -1,4 +1,4 @@
-// Where an owner takes a topic, often one that has dropped off, to another of their meetings.
+// Where an owner copies a topic, often one that has dropped off, to another of their meetings.
 import locale
 import router
 import widgets/dialog
@@ -8,9 +8,9 @@ import ../../src/agendas
 import ../../src/topics
 import ./forecast { forecast_text }
 import ./pager { Pager }
-import ./times
+import ./server_time
 
-pub view CarryOverDialog(from_id: Str, topic: TopicDetails, on.close) {
+pub view CopyToMeetingDialog(from_id: Str, topic: TopicDetails, on.close) {
   var page = 1
   live coming = Server.agendas.coming(@page)
 
@@ -42,7 +42,7 @@ view Destination(agenda: Agenda, topic: TopicDetails) {
   live name = "{agenda.details.title}, {locale.date(agenda.details.date, :month_and_day)}"
 
   <li>
-    <div>{@name}<small>{forecast_text(agenda, none, topic.need, times.now)}</small></div>
+    <div>{@name}<small>{forecast_text(agenda, none, topic.need, server_time.now)}</small></div>
     <button
       aria-label="Add to {@name}"
       on.click={

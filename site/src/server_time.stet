@@ -1,8 +1,5 @@
-// The time of day by the server's clock, and how times are written.
-import locale
+// The time now by the server's clock, which this follows by asking src/clocks.stet.
 import tab
-import ../../share/agenda { Agenda }
-import ../../share/clock { time_at }
 import ../../src/clocks
 
 pub var now = device_time()
@@ -49,17 +46,4 @@ pub view FollowServerClock(rough_time: Moment) {
       await sleep(20s)
     }
   }
-}
-
-pub fn clock_text(minute: Int) -> Text { locale.time(time_at(minute)) }
-
-pub fn span_text(start: Int, finish: Int) -> Text { "{clock_text(start)} – {clock_text(finish)}" }
-
-pub fn left_text(minutes: Int) -> Text {
-  if minutes >= 0 { "{minutes} min left" } else { "{-minutes} min over" }
-}
-
-// Whether the meeting's clocks differ from the reader's.
-pub fn is_elsewhere(meeting: Agenda) -> Bool {
-  locale.utc_offset(meeting.starts_at) != locale.utc_offset(meeting.starts_at, meeting.zone)
 }
