@@ -8,8 +8,8 @@ import ./timetable { Outcome, Slot }
 // A topic that was started, and the minutes that it was given then.
 pub data Turn { topic_id: Text, minutes: Minutes }
 
-// A Start, a Next, or a reopening after a break. It ends the turn of the press before it, if that
-// has one.
+// A Start, a Next, a "Take now", or a reopening after a break. It ends the turn of the press before
+// it, if that has one.
 pub data Press { minute: Int, turn: Turn? }
 
 pub type Record {

@@ -1,5 +1,5 @@
-// Finds the topics that a change in mid-meeting would skip. Nothing records what was really
-// discussed, so this goes by the clock.
+// Finds the topics that a change would skip in a meeting that nobody has started. Until Start,
+// nothing records what was really discussed, so this goes by the clock.
 import ./details { MeetingDetails, Pin, TopicDetails }
 import ./timetable { Outcome, Request }
 

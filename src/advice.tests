@@ -86,7 +86,7 @@ test "Start gives no advice if a later topic is pinned" with scenarios {
   })
 }
 
-test "nor does it if the topic that's too long is pinned itself" with scenarios {
+test "Start gives no advice if the topic that's too long is pinned itself" with scenarios {
   play(() => {
     team = five_topics()
     team.wait_until(51m)

@@ -98,18 +98,18 @@ pub fn place_of(topic: AgendaTopic) -> Place { Place { topic_id: topic.id, pin: 
 
 // Only the chair can change a meeting's row (`State.rules`). So whatever anyone else adds, edits or
 // removes, the topics that are there before and after keep their order and their pins.
-pub proof fn topics_stay_put(before: State, after: State, id: Str, was: Agenda, now: Agenda) {
-  require is_true_to(was, before, id) and is_true_to(now, after, id)
+pub proof fn topics_stay_put(before: State, after: State, id: Str, was: Agenda, next: Agenda) {
+  require is_true_to(was, before, id) and is_true_to(next, after, id)
   require before.meetings.row(id) == after.meetings.row(id)
   claim every earlier in was.topics {
-    every later in now.topics {
+    every later in next.topics {
       if earlier.id == later.id { earlier.pin == later.pin }
     }
   }
 
   claim every first: Text {
     every second: Text {
-      not (lists_ahead(was, first, second) and lists_ahead(now, second, first))
+      not (lists_ahead(was, first, second) and lists_ahead(next, second, first))
     }
   }
 }

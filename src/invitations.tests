@@ -140,7 +140,7 @@ test "a newcomer who joins sees the invitation until a slow agenda has come"
   })
 }
 
-test "so does someone who is already in the meeting, and opens its agenda"
+test "someone who is already in the meeting sees the invitation until a slow agenda has come"
     with scenarios, test_tabs {
   play(() => {
     team = gather()
@@ -150,7 +150,7 @@ test "so does someone who is already in the meeting, and opens its agenda"
   })
 }
 
-test "so does someone who goes to their own meetings, and they stay outside this one"
+test "someone who goes to their own meetings sees the invitation until those come, and stays out"
     with scenarios, test_tabs {
   play(() => {
     team = gather()
@@ -193,7 +193,7 @@ test "a press that arrives after its link was replaced says so, and lets nobody 
   })
 }
 
-test "that press's refusal isn't shown with the new link, but is on any other screen"
+test "an old link's late refusal isn't shown with the new link, but is on any other screen"
     with scenarios, test_tabs {
   opens_new_link = each(true, false)
   play(() => {

@@ -78,7 +78,8 @@ test "Undo leaves the topic in its new place, and the chair can drag it back" wi
   })
 }
 
-test "it changes nothing if it arrives again, or from a screen that missed a press" with scenarios {
+test "a “Take now” that arrives again, or from a screen that missed a press, changes nothing"
+    with scenarios {
   play(() => {
     team = with_a_on(4m)
     (taking_d, stale) = (taking(team, "D"), [taking(team, "C"), pressing_next(team)])
@@ -315,7 +316,7 @@ test "the chair takes a topic from its menu, and a colleague's open page follows
   })
 }
 
-test "only the chair is offered it, for unstarted topics, from Start until the finish"
+test "only the chair is offered “Take now”, for unstarted topics, from Start until the finish"
     with scenarios, test_tabs {
   set_time_limit(2m)
   play(() => {
@@ -339,7 +340,8 @@ test "only the chair is offered it, for unstarted topics, from Start until the f
   })
 }
 
-test "the chair's own topic doesn't offer it once it's on or done" with scenarios, test_tabs {
+test "the chair's own topic doesn't offer “Take now” once it's on or done"
+    with scenarios, test_tabs {
   play(() => {
     team = with_a_on(4m)
     team.add(team.ann, "G", 1, 1)

@@ -1,5 +1,5 @@
-// Runs generated meetings on the server and on a plain model, which is written from the ticket's
-// words and keeps each topic's times on the topic itself.
+// Runs generated meetings on the server and on a plain model, which follows the rules in NOTES.md
+// and keeps each topic's times on the topic itself.
 import sim
 import server/scenarios { wait }
 import ../share/sharing { Need }
