@@ -1,11 +1,13 @@
 // Scenes run the real main on a simulated network, disk and clock.
 import calls { Edit }
-import test_tabs
+import test_tabs { open_tab }
 import server/scenarios { kill, move_clock, start, wait }
-import ./account { joined }  // so that stet eval has it
+import ./account { join_by_form, joined }  // `joined` is here so that stet eval has it.
 import ./agendas
 import ./arranging
-import ./scenes { deleting_empty, finishing, gather, moving, pinning, race, topic }
+import ./scenes {
+  deleting_empty, fill_topic, finishing, gather, moving, pinning, race, rows, topic,
+}
 import ./topics
 
 // Starts the server and runs a scene. Put any settings that the server needs here, as in "LIMIT=5".
@@ -127,5 +129,45 @@ test "a topic that changes during the question is only removed or deleted at the
     expect team.bo.send(Server.agendas.coming(1)).items.sum(it => it.topics.size) == 1
     for label in clicks { tab.click(label) }
     expect team.bo.send(Server.agendas.coming(1)).items.sum(it => it.topics.size) == 0
+  })
+}
+
+// ## README.md's example
+
+test "a newcomer who follows README.md's example gets the times that it shows"
+    with scenarios, test_tabs {
+  set_time_limit(2m)
+  play(() => {
+    tab = open_tab("/")
+    join_by_form(tab, "ann")
+    tab.click("New meeting")
+    tab.type("Title", "Planning")
+    tab.type("Date", "2027-03-02")
+    tab.type("Start", "10:00")
+    tab.type("Finish", "11:00")
+    tab.click("Create meeting")
+    needs = [("Roadmap", 15, 25), ("Budget", 10, 20), ("Hiring", 10, 15), ("Audit", 15, 20)]
+    for (title, minimum, ideal) in needs {
+      fill_topic(tab, title, minimum, ideal)
+      tab.click("Add topic")
+    }
+
+    for label in ["Options for Audit", "Pin to a time"] { tab.click(label) }
+    tab.type("Starts at", "10:30")
+    tab.type("Visitor (optional)", "Dana")
+    tab.click("Save pin")
+    expect rows(tab) == [
+      "10:00 AM Roadmap ann (you) 18 min asked for 15–25",
+      "10:18 AM Budget ann (you) 12 min asked for 10–20",
+      "Dropped Hiring ann (you) 5 min short asked for 10–15",
+      "10:30 AM Pinned for Dana",
+      "10:30 AM Audit ann (you) 20 min asked for 15–20",
+      "10:50 AM 10 min free",
+      "11:00 AM Finish",
+    ]
+
+    tab.press_in("Move Hiring", "space")
+    for key in ["down", "space"] { tab.press(key) }
+    expect rows(tab)[4] == "10:48 AM Hiring ann (you) 12 min asked for 10–15"
   })
 }
