@@ -1,6 +1,6 @@
 // All the steps that the tests of meetings share. A step that only one file needs stays private
-// there. The starter's are apart: `play` is in main.tests, and the users come from account.tests.
-// A scene starts on Monday 2027-03-01, just after 09:00 UTC.
+// there. The starter's are apart: `play` is in main.tests, and users come from account.tests and
+// people.tests. A scene starts on Monday 2027-03-01, just after 09:00 UTC.
 import calls { CallErrorKind, Edit, ExportCall, Seen }
 import sim
 import tasks
