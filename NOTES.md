@@ -14,7 +14,7 @@
 - A topic is owed time if it has dropped off, or if its start before the change, plus its minimum after it, is still to come. The topic that's being added or removed isn't.
 
 ### The presses
-- Only the chair's presses record a time or take one back, from the meeting's start until its finish. They go by the server's clock, rounded down to the minute.
+- Only the chair's presses record a time or take one back. Apart from reopening after a break, they're made from the meeting's start until its finish. They go by the server's clock, rounded down to the minute.
 - Next ends the topic that's on, if any, shares out the time from now, and starts the first waiting topic that fits, unless its pin is still to come. Start is the first Next. A press with nothing to end or start is refused.
 - If a refused Start says what to move, the chair can do that within the same minute, and Start then works, so long as the shorter topic's minimum fits before the finish.
 - In a started meeting, "Take now" moves any unstarted topic to just behind the last started one, and starts it as Next would. The others keep their order. Either that topic is then on, or nothing has changed.
@@ -36,7 +36,7 @@
 ### Who sees and does what
 - Everyone sees the same times and the same topic on, whatever their device's clock says. A page that has loaded follows the server's clock to within 10 seconds.
 - Anyone who is signed in may set up a meeting, and chairs it. Only the people in it see it or add topics to it. Staff and admins see no more of it than anyone else, and someone who isn't signed in sees nothing.
-- Only its owner adds a topic or changes its minutes or words. Only they or the chair remove it, and its pin goes with it.
+- Nobody adds a topic in someone else's name, and only its owner changes its minutes or words. Only they or the chair remove it, and its pin goes with it.
 - Only the chair changes the order, the pins or the hours, hands over the chair, or deletes the meeting.
 - Nobody gets into a meeting without its current link, unless the chair adds them. Only the chair sees the link or removes someone else, and removing someone replaces the link.
 - Nobody is told that a link no longer works while it does.
